@@ -1,0 +1,22 @@
+import ./sea { Capital, Letter, Sea }
+import ./spot { Spot }
+
+// A sea drawn as text, with 50 units between rows and between columns, from (100, 100). So a flash
+// reaches the eight neighbors of a letter, and no further. A dot is open water, a small letter is
+// worth 1, and a capital is worth 3.
+pub fn sea_of(rows: [Str]) -> Sea {
+  var letters = List<Letter>()
+  for row, text in rows {
+    for column, byte in text.bytes {
+      symbol = Capital.of(text.upper_ascii()[column]) else continue
+      worth = if symbol == byte { 3 } else { 1 }
+      letters.push(Letter { id: 0, spot: place(column, row), symbol, worth })
+    }
+  }
+
+  Sea(letters)
+}
+
+pub fn place(column: Int, row: Int) -> Spot { Spot { x: 100 + 50 * column, y: 100 + 50 * row } }
+
+pub fn symbols(letters: [Letter]) -> Text { letters.map(it => "{Char(it.symbol)}").join("") }

@@ -1,0 +1,119 @@
+// The field of letters, and what each kind of light has shown of it.
+import ./spot { Spot }
+
+pub const flash_radius = 95
+
+pub type Hunter = fish | squid
+pub type Capital = u8 where 'A' <= it <= 'Z'
+pub type Worth = Int where 1 <= it <= 3
+
+// A letter's id is its position in the sea's list.
+pub data Letter { id: Int, spot: Spot, symbol: Capital, worth: Worth }
+
+pub data Fate { is_lamplit: Bool = false, is_flashed: Bool = false, eater: Hunter? = none }
+
+// Both hunters see blue light, but only the fish sees red.
+pub fn Fate.is_known_to(self, hunter: Hunter) -> Bool {
+  claim if hunter == :squid { result == @is_flashed }
+  claim if hunter == :fish { result == (@is_flashed or @is_lamplit) }
+
+  @is_flashed or (hunter == :fish and @is_lamplit)
+}
+
+pub type Sea { pub readonly letters: List<Letter>, pub readonly fates: List<Fate> }
+  claim @fates.size == @letters.size
+  claim every id, letter in @letters { letter.id == id }
+  // Blue light has shown just the letters that are around an eaten one.
+  claim every id, fate in @fates {
+    fate.is_flashed == (any other in 0..@letters.size {
+      @fates[other].eater is not none and is_in_flash(@letters[id], @letters[other])
+    })
+  }
+
+pub fn is_in_flash(letter: Letter, eaten: Letter) -> Bool {
+  letter.spot.is_within(flash_radius, eaten.spot)
+}
+
+// The letters are given new ids, in order.
+pub fn Sea.new(letters: [Letter]) -> Sea {
+  claim every fate in result.fates { fate == Fate {} }
+
+  Sea {
+    letters: List.filled_by(letters.size, id => Letter { ..letters[id], id }),
+    fates: List.filled(letters.size, Fate {}),
+  }
+}
+
+pub fn Sea.has(self, id: Int) -> Bool { 0 <= id < @letters.size }
+
+// Whether this hunter knows the letter, and it's still there to be eaten.
+pub fn Sea.is_food_for(self, hunter: Hunter, id: Int) -> Bool {
+  @has(id) and @fates[id].is_known_to(hunter) and @fates[id].eater is none
+}
+
+pub fn Sea.food_for(self, hunter: Hunter) -> List<Letter> {
+  @letters.filter(letter => @is_food_for(hunter, letter.id))
+}
+
+// The letters that eating these would newly show to the squid, and leave for it.
+pub fn Sea.exposed_by(self, eaten: [Letter]) -> List<Letter> {
+  @letters.filter(letter => {
+    not @fates[letter.id].is_flashed
+      and not eaten.any(it => it.id == letter.id)
+      and eaten.any(it => is_in_flash(letter, it))
+  })
+}
+
+pub fn Sea.light(edit self, id: Int) {
+  require @has(id)
+  claim @letters == old @letters
+  claim every other, fate in old @fates {
+    @fates[other] == Fate { ..fate, is_lamplit: fate.is_lamplit or other == id }
+  }
+
+  @fates[id].is_lamplit = true
+}
+
+// Eating sets off the blue flash.
+pub fn Sea.eat(edit self, hunter: Hunter, ids: [Int]) {
+  proved require every id in ids { @is_food_for(hunter, id) }
+  claim @letters == old @letters
+  claim every id, fate in old @fates {
+    @fates[id].eater == (if ids.has(id) { some(hunter) } else { fate.eater })
+      and @fates[id].is_lamplit == fate.is_lamplit
+  }
+
+  @fates = List.filled_by(@letters.size, id => {
+    Fate {
+      is_lamplit: @fates[id].is_lamplit,
+      is_flashed: @fates[id].is_flashed or ids.any(it => is_in_flash(@letters[id], @letters[it])),
+      eater: if ids.has(id) { some(hunter) } else { @fates[id].eater },
+    }
+  })
+}
+
+// Blue light has shown the same things in both seas. They may differ in any other way: in what and
+// where their dark letters are, and in what the lamp has lit.
+pub spec fn are_alike_in_blue(one: Sea, other: Sea) -> Bool {
+  one.letters.size == other.letters.size
+    and (every id, fate in one.fates {
+      fate.is_flashed == other.fates[id].is_flashed
+        and (not fate.is_flashed
+          or (one.letters[id] == other.letters[id] and fate.eater == other.fates[id].eater))
+    })
+}
+
+pub proof fn squid_sees_only_blue(one: Sea, other: Sea) {
+  require are_alike_in_blue(one, other)
+  claim one.food_for(:squid) == other.food_for(:squid)
+
+  squid_sees_only_blue_among(one, other, one.letters.size)
+}
+
+proof fn squid_sees_only_blue_among(one: Sea, other: Sea, count: Int) {
+  require are_alike_in_blue(one, other) and 0 <= count <= one.letters.size
+  claim one.letters[..count].filter(it => one.is_food_for(:squid, it.id))
+    == other.letters[..count].filter(it => other.is_food_for(:squid, it.id))
+
+  if count > 0 { squid_sees_only_blue_among(one, other, count - 1) }
+}

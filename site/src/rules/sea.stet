@@ -2,10 +2,12 @@
 import ./spot { Spot }
 
 pub const flash_radius = 95
+pub const lean_worth = 1
+pub const rich_worth = 3
 
 pub type Hunter = fish | squid
 pub type Capital = u8 where 'A' <= it <= 'Z'
-pub type Worth = Int where 1 <= it <= 3
+pub type Worth = Int where it == lean_worth or it == rich_worth
 
 // A letter's id is its position in the sea's list.
 pub data Letter { id: Int, spot: Spot, symbol: Capital, worth: Worth }

@@ -1,0 +1,20 @@
+import ./helpers { symbols }
+
+test "a sea starts dark, with room between its letters and plenty to eat" (number: SeaNumber) {
+  sea = sea_numbered(number)
+  expect sea.food_for(:fish).is_empty()
+  expect 80 <= sea.letters.size <= 120
+  expect 27 <= sea.letters.count(it => it.worth == 3) <= 54
+  vowel_count = sea.letters.count(it => "AEIOU".bytes.has(it.symbol))
+  expect 30 <= 100 * vowel_count / sea.letters.size <= 50
+  for letter in sea.letters {
+    expect 40 <= letter.spot.x <= 1040 and 40 <= letter.spot.y <= 660
+    expect sea.letters.count(other => other.spot.is_within(50, letter.spot)) == 1
+  }
+}
+
+// Shared links and saved dives name a sea by its number alone, so it must never change.
+test "a number always gives the same sea" {
+  expect symbols(sea_numbered(1).letters[..12]) == "GABARNIPTEGD"
+  expect sea_numbered(1) != sea_numbered(2)
+}

@@ -18,5 +18,3 @@ pub fn sea_of(rows: [Str]) -> Sea {
 }
 
 pub fn place(column: Int, row: Int) -> Spot { Spot { x: 100 + 50 * column, y: 100 + 50 * row } }
-
-pub fn symbols(letters: [Letter]) -> Text { letters.map(it => "{Char(it.symbol)}").join("") }

@@ -1,4 +1,4 @@
-import ./helpers { symbols }
+import ./meal { word_of }
 
 test "a sea starts dark, with room between its letters and plenty to eat" (number: SeaNumber) {
   sea = sea_numbered(number)
@@ -15,6 +15,6 @@ test "a sea starts dark, with room between its letters and plenty to eat" (numbe
 
 // Shared links and saved dives name a sea by its number alone, so it must never change.
 test "a number always gives the same sea" {
-  expect symbols(sea_numbered(1).letters[..12]) == "GABARNIPTEGD"
+  expect word_of(sea_numbered(1).letters[..12]) == "GABARNIPTEGD"
   expect sea_numbered(1) != sea_numbered(2)
 }

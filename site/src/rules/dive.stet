@@ -1,0 +1,191 @@
+// One game. The fish and the squid take steps in turn, and the fish has both the first and the
+// last.
+import ./lexicon { Lexicon, longest_word, shortest_word }
+import ./meal { Meal, word_of }
+import ./sea { Hunter, Letter, Sea }
+import ./spot { Radius, Spot, sea_height, sea_width }
+import ./squid { Rival }
+
+pub const turn_count = 8
+pub const step_count = 2 * turn_count - 1
+pub const lamp_charges = 6
+pub const beam_radius = 62
+pub const fish_reach = 135
+
+pub type Refusal = out_of_turn | too_short | too_long | not_food | repeated | too_far | not_a_word
+
+// A hunter that goes without has a meal of no letters. `before` is the sea as it was when the
+// hunter chose, which for the fish is after its sweep.
+pub data Step { meal: Meal, before: Sea, after: Sea }
+
+pub type Dive {
+  pub readonly rival: Rival,
+  pub readonly sea: Sea,
+  pub readonly lamp: Spot,
+  pub readonly charges: Int,
+  pub readonly steps: List<Step>,
+}
+  claim 0 <= @charges <= lamp_charges and @steps.size <= step_count
+  // A hunter only ever eats letters that it knew, and they stay its own.
+  claim every step in @steps {
+    every letter in step.meal.letters {
+      step.before.is_food_for(step.meal.hunter, letter.id)
+        and @sea.has(letter.id)
+        and @sea.fates[letter.id].eater == some(step.meal.hunter)
+    }
+  }
+  // No letter is eaten twice, in one meal or in two.
+  claim every step in @steps { are_distinct(step.meal.letters) }
+  claim every later in 0..@steps.size {
+    every earlier in 0..later { share_no_letter(@steps[earlier].meal, @steps[later].meal) }
+  }
+
+spec fn are_distinct(letters: [Letter]) -> Bool {
+  every later in 0..letters.size {
+    every earlier in 0..later { letters[earlier].id != letters[later].id }
+  }
+}
+
+spec fn share_no_letter(one: Meal, other: Meal) -> Bool {
+  every a in one.letters {
+    every b in other.letters { a.id != b.id }
+  }
+}
+
+pub fn Dive.new(sea: Sea, rival: Rival) -> Dive {
+  lamp = Spot { x: sea_width / 2, y: sea_height / 2 }
+  Dive { rival, sea, lamp, charges: lamp_charges, steps: [] }
+}
+
+pub fn Dive.is_over(self) -> Bool { @steps.size == step_count }
+
+pub fn Dive.is_turn_of(self, hunter: Hunter) -> Bool {
+  not @is_over() and (hunter == :fish) == (@steps.size % 2 == 0)
+}
+
+pub fn Dive.turn(self) -> Int { @steps.size / 2 + 1 }
+
+pub fn Dive.score(self, hunter: Hunter) -> Int { score_in(@steps, hunter) }
+
+pub fn score_in(steps: [Step], hunter: Hunter) -> Int {
+  steps.sum(step => if step.meal.hunter == hunter { step.meal.points() } else { 0 })
+}
+
+// Moves the lamp without lighting anything.
+pub fn Dive.swim(edit self, to: Spot) {
+  claim identical(self, Dive { ..old self, lamp: @lamp })
+
+  if @is_turn_of(:fish) { @lamp = to }
+}
+
+// Spends a charge on each dark letter in the beam, from the middle outward.
+pub fn Dive.shine(edit self) {
+  // The lamp is secret. It changes nothing that the squid could know.
+  claim @sea.letters == old @sea.letters and identical(@steps, old @steps)
+  claim every id, fate in old @sea.fates {
+    @sea.fates[id].is_flashed == fate.is_flashed and @sea.fates[id].eater == fate.eater
+  }
+
+  // Every letter that it lights costs a charge.
+  claim lamplit_count(@sea) + @charges == old (lamplit_count(@sea) + @charges)
+
+  while @is_turn_of(:fish) and @charges > 0 {
+    letter = @nearest_dark_letter() else return
+    @sea.light(letter.id)
+    @charges -= 1
+  }
+}
+
+spec fn lamplit_count(sea: Sea) -> Int { sea.fates.count(fate => fate.is_lamplit) }
+
+fn Dive.nearest_dark_letter(self) -> Letter? {
+  dark = @sea.letters.filter(it => not @sea.fates[it.id].is_known_to(:fish))
+  in_beam = dark.filter(it => it.spot.is_within(beam_radius, @lamp))
+  in_beam.min_by(it => it.spot.distance_squared(@lamp))
+}
+
+fn Dive.reach(self, hunter: Hunter) -> Radius {
+  if hunter == :fish { fish_reach } else { @rival.reach }
+}
+
+// Both hunters' meals are judged here.
+pub fn Dive.objection(self, meal: Meal, lexicon: Lexicon) -> Refusal? {
+  claim (result is none) == is_legal(self, meal, lexicon)
+
+  letters = meal.letters
+  if not @is_turn_of(meal.hunter) { return :out_of_turn }
+  if letters.is_empty() { return none }
+  if letters.size < shortest_word { return :too_short }
+  if letters.size > longest_word { return :too_long }
+  if not letters.all(it => @sea.is_food_for(meal.hunter, it.id) and @sea.letters[it.id] == it) {
+    return :not_food
+  }
+
+  if has_repeat(letters) { return :repeated }
+  if not letters.all(it => it.spot.is_within(@reach(meal.hunter), meal.spot)) { return :too_far }
+  if not lexicon.has(word_of(letters)) { return :not_a_word }
+  none
+}
+
+fn has_repeat(letters: [Letter]) -> Bool {
+  claim result == not are_distinct(letters)
+
+  for later, letter in letters {
+    if letters[..later].any(it => it.id == letter.id) { return true }
+  }
+
+  false
+}
+
+spec fn is_legal(dive: Dive, meal: Meal, lexicon: Lexicon) -> Bool {
+  reach = if meal.hunter == :fish { fish_reach } else { dive.rival.reach }
+  is_word = 3 <= meal.letters.size <= 6 and lexicon.has(word_of(meal.letters))
+  dive.is_turn_of(meal.hunter)
+    and (meal.letters.is_empty() or is_word)
+    and are_distinct(meal.letters)
+    and (every letter in meal.letters {
+      dive.sea.is_food_for(meal.hunter, letter.id)
+        and dive.sea.letters[letter.id] == letter
+        and letter.spot.distance_squared(meal.spot) <= reach * reach
+    })
+}
+
+// The fish eats these letters where its lamp is. With no letters, it lets the turn go by.
+pub fn Dive.feed_fish(edit self, letters: [Letter], lexicon: Lexicon) {
+  @take_step(Meal { hunter: :fish, spot: @lamp, letters }, lexicon)
+}
+
+pub fn Dive.feed_squid(edit self, lexicon: Lexicon) {
+  // The squid's meal is planned from what blue light has shown it, and from nothing else.
+  claim if succeeds and squid.plan(old @sea.food_for(:squid), @rival, lexicon) is some(meal) {
+    @steps[@steps.size - 1].meal == meal
+  }
+
+  planned = squid.plan(@sea.food_for(:squid), @rival, lexicon)
+  @take_step(planned else Meal { hunter: :squid, spot: squid_spot(@steps), letters: [] }, lexicon)
+}
+
+// A hungry squid stays where it was. It begins in a corner.
+pub fn squid_spot(steps: [Step]) -> Spot {
+  for step in reverse steps {
+    if step.meal.hunter == :squid { return step.meal.spot }
+  }
+
+  Spot { x: sea_width - 130, y: 90 }
+}
+
+fn Dive.take_step(edit self, meal: Meal, lexicon: Lexicon) {
+  claim succeeds == is_legal(old self, meal, lexicon)
+  claim if fails { identical(self, old self) }
+
+  // The record that the replay shows is the sea itself, and earlier steps are never rewritten.
+  claim if succeeds {
+    @steps == old @steps + [Step { meal, before: old @sea, after: @sea }]
+  }
+
+  if @objection(meal, lexicon) is some(refusal) { fail refusal }
+  before = copy @sea
+  @sea.eat(meal.hunter, meal.letters.map(it => it.id))
+  @steps.push(Step { meal, before, after: @sea })
+  if meal.hunter == :squid { @charges = lamp_charges }
+}

@@ -1,0 +1,84 @@
+import ./helpers { place, sea_of }
+import ./meal { spell }
+
+fn words() -> Lexicon { Lexicon("cat act dog god eel tot") }
+
+fn Dive.sweep(edit self, column: Int, row: Int) {
+  @swim(place(column, row))
+  @shine()
+}
+
+fn Dive.known(self, hunter: Hunter) -> Text { word_of(@sea.food_for(hunter)) }
+
+fn Dive.eat_word(edit self, word: Str) {
+  @feed_fish(spell(word, @sea.letters) else panic("the sea can't spell that"), words())
+}
+
+test "the lamp lights the nearest letters first, and six at most in a turn" {
+  var dive = Dive(sea_of(["abc.j", "defkl", "ghi.m"]), :glass)
+  dive.sweep(1, 1)
+  expect dive.known(:fish) == "BDEFH" and dive.charges == 1
+  dive.sweep(1, 1)
+  expect dive.charges == 1
+  dive.sweep(4, 1)
+  expect dive.known(:fish) == "BDEFLH" and dive.charges == 0
+  dive.sweep(0, 0)
+  expect dive.known(:fish) == "BDEFLH" and dive.known(:squid) == ""
+
+  dive.feed_fish([], words())
+  dive.feed_squid(words())
+  expect dive.charges == 6 and dive.turn() == 2
+}
+
+test "the squid eats what the fish's flash shows it, and its own flash shows more" {
+  var dive = Dive(sea_of(["cat", "DOG", "eel", "zzz"]), :glass)
+  dive.sweep(1, 0)
+  dive.eat_word("CAT")
+  expect dive.known(:squid) == "DOG"
+  dive.feed_squid(words())
+  expect (dive.score(:fish), dive.score(:squid)) == (3, 9)
+  expect dive.known(:fish) == "EEL" and dive.known(:squid) == "EEL"
+}
+
+test "the squid can't eat a word that only the lamp has lit" {
+  var dive = Dive(sea_of(["cat", "...", "DOG"]), :giant)
+  dive.sweep(1, 2)
+  dive.sweep(1, 0)
+  dive.eat_word("CAT")
+  dive.feed_squid(words())
+  expect dive.score(:squid) == 0 and dive.known(:fish) == "DOG"
+}
+
+test "a meal is refused for each way of breaking the rules" {
+  var dive = Dive(sea_of(["cato....dog"]), :glass)
+  expect dive.eat_word("CAT") fails Refusal.not_food
+  dive.sweep(1, 0)
+  dive.sweep(3, 0)
+  expect dive.eat_word("AT") fails Refusal.too_short
+  expect dive.eat_word("CATODOG") fails Refusal.too_long
+  expect dive.eat_word("CAT") fails Refusal.too_far
+  (t, o) = (copy dive.sea.letters[2], copy dive.sea.letters[3])
+  expect dive.feed_fish([t, o, t], words()) fails Refusal.repeated
+  dive.swim(place(2, 0))
+  expect dive.eat_word("TAC") fails Refusal.not_a_word
+  expect dive.feed_squid(words()) fails Refusal.out_of_turn
+
+  dive.eat_word("CAT")
+  expect dive.eat_word("ACT") fails Refusal.out_of_turn
+  dive.feed_squid(words())
+  expect dive.eat_word("ACT") fails Refusal.not_food
+}
+
+test "the fish's eighth step ends the dive, and the squid gets no reply" {
+  var dive = Dive(sea_of(["cat", "DOG"]), :glass)
+  for _ in 0..7 {
+    dive.feed_fish([], words())
+    dive.feed_squid(words())
+  }
+
+  expect dive.turn() == 8 and not dive.is_over()
+  dive.sweep(1, 0)
+  dive.eat_word("CAT")
+  expect dive.is_over() and dive.turn() == 8
+  expect dive.feed_squid(words()) fails Refusal.out_of_turn
+}

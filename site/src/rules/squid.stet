@@ -6,7 +6,7 @@ import ./spot { Radius }
 
 pub table Rival | title: Str    | reach: Radius | longest_word: Int {
   bobtail       | "Bobtail"     | 160           | 5
-  glass         | "Glass squid" | 200           | 6
+  glass         | "Glass squid" | 230           | 6
   giant         | "Giant squid" | 320           | 6
 }
 

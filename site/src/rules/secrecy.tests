@@ -1,0 +1,73 @@
+// Random dives in real seas, checked against a plain account that's kept apart from the rules.
+import ./dive { Dive }
+import ./lexicon { Lexicon }
+import ./menu
+import ./scatter { SeaNumber, sea_numbered }
+import ./sea { Letter }
+import ./spot { Spot }
+import ./squid { Rival }
+
+data Whim { spot: Spot, dish: u8 }
+
+fn play(edit dive: Dive, whim: Whim, words: Lexicon) {
+  for step in [-60, 60, 0] {
+    dive.swim(Spot.clamped(whim.spot.x + step, whim.spot.y))
+    dive.shine()
+  }
+
+  dishes = menu.dishes(dive, words)
+  dive.feed_fish(
+    if dishes.is_empty() { [] } else { dishes[whim.dish % dishes.size].letters },
+    words,
+  )
+}
+
+fn apart(a: Spot, b: Spot) -> F64 { F64(a.x - b.x).hypot(F64(a.y - b.y)) }
+
+fn shown_by_flashes(dive: Dive) -> List<Letter> {
+  eaten = dive.steps.flat_map(step => step.meal.letters)
+  dive.sea.letters.filter(letter => {
+    not eaten.has(letter) and eaten.any(it => apart(it.spot, letter.spot) <= 95.0)
+  })
+}
+
+// The squid's best score, found by trying each word that it could spell from each perch.
+fn best_points(known: [Letter], rival: Rival, words: Lexicon) -> Int {
+  var best = 0
+  for perch in known {
+    pool = known.filter(it => apart(it.spot, perch.spot) <= F64(rival.reach))
+    for word in words.spelled_from(pool.map(it => u8(it.symbol))) {
+      if word.size <= rival.longest_word { best = max(best, points_for(word, pool)) }
+    }
+  }
+
+  best
+}
+
+fn points_for(word: [u8], pool: [Letter]) -> Int {
+  var points = [0, 1, 2, 4][word.size - 3]
+  for at, symbol in word {
+    rich_count = pool.count(it => it.symbol == symbol and it.worth == 3)
+    points += if word[..at].count(it => it == symbol) < rich_count { 3 } else { 1 }
+  }
+
+  points
+}
+
+test "the squid knows just what was near a meal, and eats the best of it" (
+  number: SeaNumber,
+  rival: Rival,
+  whims: [Whim; 4],
+) {
+  set_time_limit(120s)
+  words = lexicon.built_in()
+  var dive = Dive(sea_numbered(number), rival)
+  for whim in whims {
+    play(edit dive, whim, words)
+    known = shown_by_flashes(dive)
+    expect dive.sea.food_for(:squid) == known
+    score_before = dive.score(:squid)
+    dive.feed_squid(words)
+    expect dive.score(:squid) - score_before == best_points(known, rival, words)
+  }
+}

@@ -1,0 +1,44 @@
+// A sea as one hunter sees it. The pictures are drawn from this, so they can't show a secret.
+import ./sea { Capital, Fate, Hunter, Letter, Sea, rich_worth }
+import ./spot { Spot }
+
+pub type Look = speck | red(Capital) | blue(Capital) | eaten(by: Hunter)
+
+pub data Mark { id: Int, spot: Spot, is_rich: Bool, look: Look }
+
+// The fish can feel where the dark letters are, and which are rich. The squid can't.
+pub fn marks(sea: Sea, viewer: Hunter) -> List<Mark> {
+  claim every mark in result { sea.has(mark.id) and is_true_to(sea, viewer, mark) }
+  claim every id, fate in sea.fates {
+    if fate.is_known_to(viewer) {
+      any mark in result { mark.id == id }
+    }
+  }
+
+  var found = List<Mark>()
+  for id, letter in sea.letters {
+    if viewer == :squid and not sea.fates[id].is_flashed { continue }
+    look = look_of(letter, sea.fates[id])
+    found.push(Mark { id, spot: letter.spot, is_rich: letter.worth == rich_worth, look })
+  }
+
+  found
+}
+
+fn look_of(letter: Letter, fate: Fate) -> Look {
+  if fate.eater is some(hunter) { return :eaten(hunter) }
+  if fate.is_flashed { return :blue(letter.symbol) }
+  if fate.is_lamplit { :red(letter.symbol) } else { :speck }
+}
+
+spec fn is_true_to(sea: Sea, viewer: Hunter, mark: Mark) -> Bool {
+  letter = sea.letters[mark.id]
+  fate = sea.fates[mark.id]
+  mark.spot == letter.spot and match mark.look {
+    :speck => viewer == :fish and not fate.is_known_to(:fish)
+    :red(symbol) =>
+      viewer == :fish and fate.is_lamplit and not fate.is_flashed and symbol == letter.symbol
+    :blue(symbol) => fate.is_flashed and fate.eater is none and symbol == letter.symbol
+    :eaten(hunter) => fate.eater == some(hunter)
+  }
+}

@@ -1,5 +1,10 @@
+import ./hunt { Hunt }
+
 view Page() {
-  <main class="flow narrow">
-    <h1>"The Secret Red Light"</h1>
-  </main>
+  <div class="page dark">
+    <header class="bar">
+      <h1>"The Secret " <em>"Red"</em> " Light"</h1>
+    </header>
+    <Hunt/>
+  </div>
 }

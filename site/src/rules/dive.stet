@@ -9,8 +9,8 @@ import ./squid { Rival }
 pub const turn_count = 8
 pub const step_count = 2 * turn_count - 1
 pub const lamp_charges = 6
-pub const beam_radius = 62
-pub const fish_reach = 135
+pub const beam_radius = 70
+pub const fish_reach = 145
 
 pub type Refusal = out_of_turn | too_short | too_long | not_food | repeated | too_far | not_a_word
 

@@ -1,0 +1,31 @@
+// Steps that the page tests share. Their coordinates are the sea's, and not the screen's.
+import test_tabs { BrowserTab, css, open_blank_tab }
+
+// Frames are slow to draw without a GPU, so the tests ask for few.
+pub fn open_page(address: Str) -> BrowserTab {
+  tab = open_blank_tab()
+  tab.set_frame_rate(2)
+  tab.resize(1200, 720)
+  tab.visit(address)
+  tab
+}
+
+pub fn point(tab: BrowserTab, x: F64, y: F64) {
+  scale = tab.bounding_box(css("#sea")).width / 1080.0
+  tab.point_at(css("#sea"), x * scale, y * scale)
+}
+
+pub fn press(tab: BrowserTab, x: F64, y: F64) {
+  point(tab, x, y)
+  tab.pointer_down()
+  tab.pointer_up()
+}
+
+pub type Light = dark | red | blue
+
+// The light around a letter, read from just beside its glyph.
+pub fn light_at(tab: BrowserTab, canvas: Str, x: F64, y: F64) -> Light {
+  scale = tab.bounding_box(css(canvas)).width / 1080.0
+  color = tab.color_at(css(canvas), x * scale, (y - 25.0) * scale)
+  if color.r > color.b + 5 { :red } else if color.b > 44 { :blue } else { :dark }
+}

@@ -1,0 +1,65 @@
+// The letters: specks in the dark, and glowing glyphs once a light has found them.
+import vectors { vec2 }
+import ../rules/sea { Capital }
+import ../rules/sight { Mark }
+import ./camera { Camera, Point }
+import ./motion { Motion }
+import ./paint { Color, Pen, disc, glow, ring, write }
+import ./scene { Scene }
+
+pub const letter_radius = 20.0
+
+pub fn draw(pen: Pen, scene: Scene, camera: Camera, motion: Motion) {
+  for mark in scene.marks { draw_halo(pen, mark, position(mark, camera, motion), motion) }
+  for mark in scene.marks {
+    at = position(mark, camera, motion)
+    match mark.look {
+      :speck => draw_speck(pen, mark, at, motion.seconds)
+      :red(symbol) | :blue(symbol) => draw_glyph(pen, mark, symbol, at, camera, motion)
+      :eaten(hunter) => ring(pen, at, 4.0, 1.2, Color.of_hunter(hunter).at(0.3))
+    }
+  }
+}
+
+// Each letter bobs a little in the current.
+fn position(mark: Mark, camera: Camera, motion: Motion) -> Point {
+  phase = F64(mark.id) * 2.4
+  bob = vec2((motion.seconds * 0.6 + phase).sin(), (motion.seconds * 0.8 + phase * 1.3).cos())
+  camera.place(mark.spot) + bob * 1.6
+}
+
+fn draw_speck(pen: Pen, mark: Mark, at: Point, seconds: F64) {
+  twinkle = 0.85 + 0.15 * (seconds * 1.3 + F64(mark.id) * 1.7).sin()
+  color = if mark.is_rich { Color.gold } else { Color.mist }
+  glow(pen, at, if mark.is_rich { 22.0 } else { 15.0 }, color, 0.2 * twinkle)
+  disc(pen, at, if mark.is_rich { 3.8 } else { 2.8 }, color.at(0.62 * twinkle))
+}
+
+fn draw_halo(pen: Pen, mark: Mark, at: Point, motion: Motion) {
+  brightness = motion.brightness_of(mark.id)
+  if brightness == 0.0 { return }
+
+  // A letter flares as it's found, and then settles.
+  flare = 4.0 * brightness * (1.0 - brightness)
+  color = if mark.look is :blue(_) { Color.blue } else { Color.red }
+  glow(pen, at, 44.0 + 22.0 * flare, color, 0.42 * brightness + 0.4 * flare)
+}
+
+// Only a letter that the squid knows has a rim, so the two lights differ by more than their color.
+fn draw_glyph(pen: Pen, mark: Mark, symbol: Capital, at: Point, camera: Camera, motion: Motion) {
+  brightness = motion.brightness_of(mark.id)
+  is_blue = mark.look is :blue(_)
+  disc(pen, at, letter_radius, Color.ink.at(0.45 * brightness))
+  if is_blue {
+    ring(pen, at, letter_radius, 1.4, Color.blue.at(0.85 * brightness))
+  }
+
+  color = if mark.is_rich { Color.gold } else if is_blue { Color.ice } else { Color.rose }
+  size = if camera.scale < 0.6 { 33.0 } else { 27.0 }
+  write(pen, "{Char(symbol)}", at, size, color.at(brightness))
+  if mark.is_rich {
+    for offset in [-6.0, 0.0, 6.0] {
+      disc(pen, at + vec2(offset, size * 0.54), 1.7, Color.gold.at(brightness))
+    }
+  }
+}

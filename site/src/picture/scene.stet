@@ -1,0 +1,11 @@
+// All that one picture shows.
+import ../rules/sight { Mark }
+import ../rules/spot { Spot }
+
+pub data Scene {
+  marks: List<Mark>,
+  // This is none in the squid's picture, since it can't see red.
+  lamp: Spot? = none,
+  has_charge: Bool = false,
+  shows_reach: Bool = false,
+}

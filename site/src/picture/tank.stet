@@ -1,0 +1,53 @@
+// A canvas that keeps drawing a scene.
+import browser
+import ./camera { Camera }
+import ./motion { Motion }
+import ./paint { Pen }
+import ./lamp
+import ./letters
+import ./water
+import ./scene { Scene }
+
+pub view Tank(scene: Scene, ...canvas) {
+  live latest = scene
+
+  fn animate(element: HTMLCanvasElement) {
+    pen = element.get_context("2d") else return
+    var motion = Motion {}
+    var last_frame = await Window.next_frame()
+    loop {
+      now = await Window.next_frame()
+      camera = fit(element, pen)
+
+      // A hidden tab gets no frames, so a long gap counts as a short one.
+      elapsed = min(now - last_frame, 250.0) / 1000.0
+      motion.advance(@latest, camera, elapsed, Window.matches_media("(prefers-reduced-motion)"))
+      draw(pen, @latest, camera, motion)
+      last_frame = now
+    }
+  }
+
+  <canvas on.mount={await animate(element)} ...></canvas>
+}
+
+// Gives the canvas a pixel for each of the screen's, and has the pen work in the sea's units.
+fn fit(canvas: HTMLCanvasElement, pen: Pen) -> Camera {
+  (width, height) = (F64(canvas.client_width), F64(canvas.client_height))
+  density = min(window.device_pixel_ratio, 2.0)
+  columns = (width * density).to_int_clamped(1, 8192)
+  rows = (height * density).to_int_clamped(1, 8192)
+  if canvas.width != columns or canvas.height != rows {
+    canvas.width = columns
+    canvas.height = rows
+  }
+
+  camera = Camera.fitting(width, height)
+  pen.set_transform(camera.scale * density, 0, 0, camera.scale * density, 0, 0)
+  camera
+}
+
+fn draw(pen: Pen, scene: Scene, camera: Camera, motion: Motion) {
+  water.draw(pen, camera.size(), motion.seconds)
+  lamp.draw(pen, scene, motion)
+  letters.draw(pen, scene, camera, motion)
+}

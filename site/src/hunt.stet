@@ -2,13 +2,15 @@
 import ./picture/camera { Camera }
 import ./picture/scene { Scene }
 import ./picture/tank { Tank }
-import ./rules/dive { lamp_charges }
+import ./rules/dive { lamp_charges, squid_spot }
 import ./rules/sight
 import ./rules/spot { Spot }
 import ./session
 
 live scene = Scene {
   marks: sight.marks(session.dive.sea, :fish),
+  rival: session.dive.rival,
+  squid: squid_spot(session.dive.steps),
   lamp: session.dive.lamp,
   has_charge: session.is_my_turn and session.dive.charges > 0,
   shows_reach: session.is_my_turn,

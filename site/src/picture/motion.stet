@@ -3,10 +3,21 @@ import vectors { vec2 }
 import ./camera { Camera, Point }
 import ./scene { Scene }
 
+const fish_distance = 160.0
+
+// A step of this many seconds is so long that everything arrives.
+const at_once = 1000.0
+
 pub data Motion {
   // This stands still for someone who has asked for less motion.
   seconds: F64 = 0.0,
   lamp: Point = vec2(0.0, 0.0),
+  fish: Point = vec2(0.0, 0.0),
+  // The fish keeps to one side of its lamp: 1 has it facing right, and -1 facing left.
+  side: F64 = 1.0,
+  facing: F64 = 1.0,
+  squid: Point = vec2(0.0, 0.0),
+  squid_heading: F64 = -0.5,
   // How far each letter has brightened, from 0 to 1, by its id.
   brightness: Map<Int, F64> = Map(),
   has_begun: Bool = false,
@@ -14,12 +25,32 @@ pub data Motion {
 
 pub fn Motion.advance(edit self, scene: Scene, camera: Camera, elapsed: F64, is_calm: Bool) {
   if not is_calm { @seconds += elapsed }
-
-  // A step that's endlessly long arrives at once.
-  step = if is_calm or not @has_begun { 1000.0 } else { elapsed }
+  step = if is_calm or not @has_begun { at_once } else { elapsed }
   @has_begun = true
-  if scene.lamp is some(lamp) { @lamp = @lamp.mix(camera.place(lamp), share(step, 18.0)) }
+  if scene.lamp is some(lamp) { @follow_lamp(camera.place(lamp), camera.size().x, step) }
+  @jet_squid(camera.place(scene.squid), step)
   @brighten(scene, step)
+}
+
+fn Motion.follow_lamp(edit self, goal: Point, width: F64, step: F64) {
+  @lamp = @lamp.mix(goal, share(step, 18.0))
+
+  // The fish turns round only when it runs out of room.
+  if goal.x < 320.0 { @side = -1.0 }
+  if goal.x > width - 320.0 { @side = 1.0 }
+  @fish = @fish.mix(goal + vec2(-@side * fish_distance, -12.0), share(step, 5.0))
+  @facing += (@side - @facing) * share(step, 7.0)
+}
+
+// A squid jets with its mantle first.
+fn Motion.jet_squid(edit self, goal: Point, step: F64) {
+  way = goal - @squid
+  if way.length() > 12.0 and step < at_once {
+    turn = way.y.atan2(way.x) - @squid_heading
+    @squid_heading += turn.sin().atan2(turn.cos()) * share(step, 9.0)
+  }
+
+  @squid = @squid.mix(goal, share(step, 4.0))
 }
 
 fn Motion.brighten(edit self, scene: Scene, step: F64) {

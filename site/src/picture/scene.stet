@@ -1,9 +1,12 @@
 // All that one picture shows.
 import ../rules/sight { Mark }
 import ../rules/spot { Spot }
+import ../rules/squid { Rival }
 
 pub data Scene {
   marks: List<Mark>,
+  rival: Rival,
+  squid: Spot,
   // This is none in the squid's picture, since it can't see red.
   lamp: Spot? = none,
   has_charge: Bool = false,

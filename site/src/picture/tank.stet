@@ -5,6 +5,8 @@ import ./motion { Motion }
 import ./paint { Pen }
 import ./lamp
 import ./letters
+import ./fish
+import ./squid
 import ./water
 import ./scene { Scene }
 
@@ -48,6 +50,8 @@ fn fit(canvas: HTMLCanvasElement, pen: Pen) -> Camera {
 
 fn draw(pen: Pen, scene: Scene, camera: Camera, motion: Motion) {
   water.draw(pen, camera.size(), motion.seconds)
+  squid.draw(pen, motion.squid, motion.squid_heading, squid.size_of(scene.rival), motion.seconds)
   lamp.draw(pen, scene, motion)
+  if scene.lamp is not none { fish.draw(pen, motion.fish, motion.facing, motion.seconds) }
   letters.draw(pen, scene, camera, motion)
 }

@@ -171,7 +171,7 @@ pub fn squid_spot(steps: [Step]) -> Spot {
     if step.meal.hunter == :squid { return step.meal.spot }
   }
 
-  Spot { x: sea_width - 130, y: 90 }
+  Spot { x: sea_width - 190, y: 120 }
 }
 
 fn Dive.take_step(edit self, meal: Meal, lexicon: Lexicon) {

@@ -73,3 +73,52 @@ canvas { display: block; aspect-ratio: 1080 / 700; border-radius: 14px; box-shad
 .charges i { width: 13px; height: 13px; border-radius: 50%; background: var(--line); transition: 0.3s }
 .charges .lit { background: var(--red); box-shadow: 0 0 10px #ff3e38 }
 .charges-left { margin-left: auto; color: var(--faint); font-size: 0.85rem }
+
+.panel > * { flex: none }
+.panel p { margin: 0 }
+
+.score { display: grid; grid-template-columns: 1fr auto 1fr; align-items: end }
+.score p:not(.turn) { display: grid }
+.score b { font: 700 2.2rem/1.1 var(--font-sans); font-variant-numeric: tabular-nums }
+.score .squid { text-align: right }
+.score .label { white-space: nowrap }
+.score .turn { padding-bottom: 6px; color: var(--faint); font-size: 0.85rem }
+.fish b, .by-fish { color: var(--red) }
+.squid b, .by-squid { color: var(--blue) }
+
+.prompt { min-height: 4.2em; font-size: 0.92rem; line-height: 1.4 }
+
+.rack { display: flex; flex-wrap: wrap; align-content: start; gap: 6px; min-height: 76px }
+.rack p { font-size: 0.85rem }
+
+.tile {
+  display: grid;
+  place-items: center;
+  width: 35px;
+  height: 35px;
+  border: 1.5px solid transparent;
+  border-radius: 50%;
+  background: #4a1720;
+  color: #ffd9cf;
+  font: 700 1.15rem var(--font-heading);
+}
+
+.tile.flashed { border-color: var(--blue); background: #102b52; color: #d0eeff }
+.tile.rich { color: var(--gold); text-decoration: underline dotted 2px; text-underline-offset: 3px }
+.tile[aria-pressed="true"] { background: #fff1ec; color: #1a0b10 }
+
+.mouthful { display: grid; gap: 8px }
+.slots { display: grid; grid-template-columns: repeat(6, 1fr) auto; align-items: center; gap: 6px }
+
+.slots span {
+  height: 40px;
+  border-bottom: 2px solid #33456a;
+  font: 700 1.7rem/40px var(--font-heading);
+  text-align: center;
+}
+
+.slots.edible span:not(:empty) { border-color: var(--red) }
+.verdict { min-height: 2.7em; color: var(--faint); font-size: 0.85rem; line-height: 1.35 }
+.verdict.edible { color: var(--blue) }
+.choices { display: flex; gap: 8px }
+.choices .primary { flex: 1 }

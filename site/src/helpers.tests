@@ -29,3 +29,21 @@ pub fn light_at(tab: BrowserTab, canvas: Str, x: F64, y: F64) -> Light {
   color = tab.color_at(css(canvas), x * scale, (y - 25.0) * scale)
   if color.r > color.b + 5 { :red } else if color.b > 44 { :blue } else { :dark }
 }
+
+// In sea 1, this lights D, E, E, M, N and T in the middle shoal, and spends the whole lamp.
+pub fn light_shoal(tab: BrowserTab) {
+  press(tab, 530.0, 200.0)
+  press(tab, 570.0, 240.0)
+}
+
+pub fn spell_meted(tab: BrowserTab) {
+  for (x, y) in [(474.0, 175.0), (512.0, 221.0), (557.0, 266.0), (556.0, 197.0), (604.0, 287.0)] {
+    press(tab, x, y)
+  }
+}
+
+pub fn rack(tab: BrowserTab) -> Text { tab.texts(css(".rack button")).join("") }
+
+pub fn spelled(tab: BrowserTab) -> Text { tab.texts(css(".slots span")).join("") }
+
+pub fn scores(tab: BrowserTab) -> List<Text> { tab.texts(css(".score b")) }

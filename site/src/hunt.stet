@@ -1,16 +1,22 @@
 // The screen on which a dive is played.
+import ./panel { Panel }
 import ./picture/camera { Camera }
 import ./picture/scene { Scene }
 import ./picture/tank { Tank }
-import ./rules/dive { lamp_charges, squid_spot }
+import ./rules/dive { squid_spot }
+import ./rules/sea { Letter }
 import ./rules/sight
 import ./rules/spot { Spot }
 import ./session
 
+// How far from a letter a press may land, and how far it may then slip, and still pick the letter.
+const tap_radius = 30
+const slip_radius = 14
+
 live scene = Scene {
   marks: sight.marks(session.dive.sea, :fish),
   rival: session.dive.rival,
-  squid: squid_spot(session.dive.steps),
+  squid: session.squid_goal else squid_spot(session.dive.steps),
   lamp: session.dive.lamp,
   has_charge: session.is_my_turn and session.dive.charges > 0,
   shows_reach: session.is_my_turn,
@@ -19,20 +25,38 @@ live scene = Scene {
 pub view Hunt() {
   <main class="stage">
     <Water/>
-    <section class="panel" aria-label="Your turn">
-      <Lamp/>
-    </section>
+    <Panel/>
   </main>
 }
 
+// A press on a letter in reach picks it, unless it turns into a drag. Any other press sweeps.
+data Gesture { pointer: Int, start: Spot, tapped: Letter? }
+
 view Water() {
-  // The pointer that's dragging the lamp, if one is.
-  var sweeper: Int? = none
+  var gesture: Gesture? = none
 
   fn press(event: PointerEvent) {
-    if event.button != 0 { return }
-    @sweeper = event.id
-    session.sweep(spot_of(event))
+    if event.button != 0 or not session.is_my_turn { return }
+    spot = spot_of(event)
+    tapped = letter_at(spot)
+    @gesture = Gesture { pointer: event.id, start: spot, tapped }
+    if tapped is none { session.sweep(spot) }
+  }
+
+  fn drag(event: PointerEvent) {
+    held = @gesture else return
+    spot = spot_of(event)
+    if held.pointer != event.id { return }
+    if held.tapped is not none and spot.is_within(slip_radius, held.start) { return }
+    @gesture = Gesture { ..held, tapped: none }
+    session.sweep(spot)
+  }
+
+  fn release(event: PointerEvent) {
+    held = @gesture else return
+    if held.pointer != event.id { return }
+    if held.tapped is some(letter) { session.toggle(letter) }
+    @gesture = none
   }
 
   <div class="water">
@@ -42,9 +66,9 @@ view Water() {
       role="application"
       aria-label="The sea"
       on.pointerdown={press(event)}
-      on.pointermove={if @sweeper == event.id { session.sweep(spot_of(event)) }}
-      on.pointerup={@sweeper = none}
-      on.pointercancel={@sweeper = none}
+      on.pointermove={drag(event)}
+      on.pointerup={release(event)}
+      on.pointercancel={@gesture = none}
     />
   </div>
 }
@@ -53,14 +77,7 @@ fn spot_of(event: PointerEvent) -> Spot {
   Camera.fitting(event.width, event.height).spot_at(event.x, event.y)
 }
 
-view Lamp() {
-  live charges = session.dive.charges
-
-  <div class="lamp">
-    <h2>"Lamp"</h2>
-    <span class="charges" aria-hidden="true">
-      for charge in 0..lamp_charges { <i class.lit={charge < @charges}></i> }
-    </span>
-    <span class="charges-left">"{@charges} left"</span>
-  </div>
+fn letter_at(spot: Spot) -> Letter? {
+  near = session.in_reach.filter(it => it.spot.is_within(tap_radius, spot))
+  near.min_by(it => it.spot.distance_squared(spot))
 }

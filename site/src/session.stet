@@ -1,13 +1,70 @@
 // The dive that's being played, and what the player can do to it.
-import ./rules/dive { Dive }
+import ./rules/dive { Dive, squid_spot }
+import ./rules/lexicon { longest_word }
+import ./rules/meal { Meal }
+import ./rules/menu
 import ./rules/scatter { sea_numbered }
+import ./rules/sea { Letter }
 import ./rules/spot { Spot }
+
+pub live words = lexicon.built_in()
 
 pub var dive = Dive(sea_numbered(1), :glass)
 
+// The letters of the word that's being spelled, in order.
+pub var picked: List<Letter> = []
+
+// Where the squid is heading, in the moment before it eats.
+pub var squid_goal: Spot? = none
+
 pub live is_my_turn = @dive.is_turn_of(:fish)
+pub live in_reach = menu.in_reach(@dive)
+pub live exposed = @dive.sea.exposed_by(@picked)
+
+pub live objection =
+  @dive.objection(Meal { hunter: :fish, spot: @dive.lamp, letters: @picked }, @words)
+
+pub live can_eat = not @picked.is_empty() and @objection is none
 
 pub fn sweep(to: Spot) {
   @dive.swim(to)
   @dive.shine()
+  @picked = @picked.filter(letter => @in_reach.has(letter))
+}
+
+pub fn toggle(letter: Letter) {
+  if @picked.has(letter) {
+    @picked.retain(other => other != letter)
+  } else if @is_my_turn and @picked.size < longest_word and @in_reach.has(letter) {
+    @picked.push(letter)
+  }
+}
+
+pub fn clear() { @picked.clear() }
+
+pub fn eat() {
+  if @can_eat { end_turn(@picked) }
+}
+
+pub fn skip() {
+  if @is_my_turn { end_turn([]) }
+}
+
+fn end_turn(take letters: List<Letter>) {
+  @dive.feed_fish(letters, @words) catch _ { panic("the fish's meal was checked already") }
+  @picked.clear()
+}
+
+// The pauses let the player watch the flash, and then the squid's dash toward it.
+task answer {
+  run while @dive.is_turn_of(:squid)
+
+  @squid_goal = none
+  var answered = copy @dive
+  answered.feed_squid(@words) catch _ { panic("the squid planned a meal that breaks the rules") }
+  await sleep(1100ms)
+  @squid_goal = squid_spot(answered.steps)
+  await sleep(800ms)
+  @squid_goal = none
+  @dive = answered
 }

@@ -1,0 +1,120 @@
+// The controls beside the sea.
+import icons { Icon }
+import ./rules/dive { lamp_charges, turn_count }
+import ./rules/lexicon { longest_word }
+import ./rules/meal { points_of, word_of }
+import ./rules/sea { Letter, rich_worth }
+import ./session
+import ./wording
+
+pub view Panel() {
+  <section class="panel" aria-label="Your turn">
+    <Score/>
+    <Prompt/>
+    <Lamp/>
+    <Rack/>
+    <Mouthful/>
+  </section>
+}
+
+view Score() {
+  <div class="score">
+    <p class="fish"><span class="label">"You"</span><b>"{session.dive.score(:fish)}"</b></p>
+    <p class="turn">"Turn {session.dive.turn()} of {turn_count}"</p>
+    <p class="squid">
+      <span class="label">{session.dive.rival.title}</span>
+      <b>"{session.dive.score(:squid)}"</b>
+    </p>
+  </div>
+}
+
+view Prompt() {
+  <p class="prompt" role="status">
+    if session.dive.steps.last() is some(step) {
+      <strong class="by-{step.meal.hunter.name}">"{wording.of_meal(step.meal)} "</strong>
+    }
+    {advice()}
+  </p>
+}
+
+fn advice() -> Text {
+  if session.dive.is_over() { return "The dive is over." }
+  if not session.is_my_turn { return "The squid is looking…" }
+  if session.dive.turn() == turn_count { return "Last turn! The squid gets no reply, so feast." }
+  if session.dive.charges > 0 { return "Drag the lamp over dark specks to read them." }
+  "Spell a word from the letters in your circle, or drag it somewhere else."
+}
+
+view Lamp() {
+  live charges = session.dive.charges
+
+  <div class="lamp">
+    <h2>"Lamp"</h2>
+    <span class="charges" aria-hidden="true">
+      for charge in 0..lamp_charges { <i class.lit={charge < @charges}></i> }
+    </span>
+    <span class="charges-left">"{@charges} left"</span>
+  </div>
+}
+
+view Rack() {
+  <div class="rack" role="group" aria-label="Letters in reach">
+    for letter in session.in_reach.sorted_by(it => it.symbol) key letter.id {
+      <button
+        class="plain tile"
+        class.rich={letter.worth == rich_worth}
+        class.flashed={session.dive.sea.fates[letter.id].is_flashed}
+        aria-label={description(letter)}
+        aria-pressed={session.picked.has(letter)}
+        disabled={not session.is_my_turn}
+        on.click={session.toggle(letter)}
+      >
+        "{Char(letter.symbol)}"
+      </button>
+    }
+    if session.in_reach.is_empty() { <p class="muted">"No lit letters in reach"</p> }
+  </div>
+}
+
+fn description(letter: Letter) -> Text {
+  gold = if letter.worth == rich_worth { ", gold" } else { "" }
+  seen = if session.dive.sea.fates[letter.id].is_flashed { ", seen by the squid" } else { "" }
+  "{Char(letter.symbol)}{gold}{seen}"
+}
+
+view Mouthful() {
+  <div class="mouthful">
+    <div class="slots" class.edible={session.can_eat}>
+      for slot in 0..longest_word {
+        <span>
+          if session.picked.get(slot) is some(letter) { "{Char(letter.symbol)}" }
+        </span>
+      }
+      <button
+        class="ghost icon"
+        aria-label="Clear the word"
+        disabled={session.picked.is_empty()}
+        on.click={session.clear()}
+      >
+        <Icon name={icons.x}/>
+      </button>
+    </div>
+    <p class="verdict" class.edible={session.can_eat} aria-live="polite">{verdict()}</p>
+    <div class="choices">
+      <button class="primary" disabled={not session.can_eat} on.click={session.eat()}>
+        if session.can_eat { "Eat for {points_of(session.picked)}" } else { "Eat" }
+      </button>
+      <button disabled={not session.is_my_turn} on.click={session.skip()}>"Stay dark"</button>
+    </div>
+  </div>
+}
+
+fn verdict() -> Text {
+  if session.objection == :not_a_word { return "{word_of(session.picked)} isn't in the word list." }
+  if not session.can_eat {
+    return "Pick 3 to 6 letters, or stay dark and skip this meal."
+  }
+
+  if session.dive.turn() == turn_count { return "This flash will come too late to help the squid." }
+  wording.of_exposure(session.exposed)
+}

@@ -88,7 +88,7 @@ canvas { display: block; aspect-ratio: 1080 / 700; border-radius: 14px; box-shad
 
 .prompt { min-height: 4.2em; font-size: 0.92rem; line-height: 1.4 }
 
-.rack { display: flex; flex-wrap: wrap; align-content: start; gap: 6px; min-height: 76px }
+.rack { display: flex; flex-wrap: wrap; align-content: start; gap: 6px; min-height: 35px }
 .rack p { font-size: 0.85rem }
 
 .tile {
@@ -122,3 +122,15 @@ canvas { display: block; aspect-ratio: 1080 / 700; border-radius: 14px; box-shad
 .verdict.edible { color: var(--blue) }
 .choices { display: flex; gap: 8px }
 .choices .primary { flex: 1 }
+
+.panel > .notebook { flex: 1; display: grid; grid-template-rows: auto minmax(0, 1fr); min-height: 150px; font-size: 0.88rem }
+.notebook [role="tabpanel"] { display: grid; grid-template-rows: minmax(0, 1fr); padding: 8px 0 0; overflow-y: auto }
+.notebook [role="tabpanel"] > div { max-height: 100%; --row-background: var(--panel) }
+.notebook :is(th, td) { padding-block: 4px; height: auto }
+.notebook .row-link { font-weight: 600; letter-spacing: 0.05em }
+
+/* The hunters alternate, so each gets a column. */
+.meals { display: grid; grid-template-columns: 1fr 1fr; align-content: start; gap: 3px 12px; margin: 0; padding: 0; list-style: none }
+.meals li { margin: 0; font-weight: 600; letter-spacing: 0.05em }
+.meals .by-squid { text-align: right }
+.meals .muted { font-weight: 400; letter-spacing: 0 }

@@ -20,6 +20,9 @@ live scene = Scene {
   lamp: session.dive.lamp,
   has_charge: session.is_my_turn and session.dive.charges > 0,
   shows_reach: session.is_my_turn,
+  picked: session.picked,
+  exposed: session.exposed.map(it => it.id),
+  latest_meal: session.dive.steps.last()?.meal,
 }
 
 pub view Hunt() {

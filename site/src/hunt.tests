@@ -1,5 +1,5 @@
 import test_tabs { css, wait }
-import ./helpers { light_at, open_page, point, press }
+import ./helpers { light_at, light_shoal, open_page, point, press, spell_meted }
 
 with test_tabs
 
@@ -30,4 +30,17 @@ test "a sweep that's interrupted stops spending the lamp" {
   tab.cancel_touch()
   point(tab, 900.0, 680.0)
   expect tab.is_visible("5 left")
+}
+
+test "the water turns blue where the flash falls, and nowhere else" {
+  tab = open_page("/")
+  light_shoal(tab)
+  spell_meted(tab)
+  tab.click("Eat for 17")
+  wait(6s)
+
+  // The fish's flash shows the R, and the squid's shows the A. The K is far from both.
+  expect light_at(tab, "#sea", 671.0, 345.0) == :blue
+  expect light_at(tab, "#sea", 364.0, 289.0) == :blue
+  expect light_at(tab, "#sea", 547.0, 624.0) == :dark
 }

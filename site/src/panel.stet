@@ -1,5 +1,6 @@
 // The controls beside the sea.
 import icons { Icon }
+import ./notebook { Notebook }
 import ./rules/dive { lamp_charges, turn_count }
 import ./rules/lexicon { longest_word }
 import ./rules/meal { points_of, word_of }
@@ -14,6 +15,7 @@ pub view Panel() {
     <Lamp/>
     <Rack/>
     <Mouthful/>
+    <Notebook/>
   </section>
 }
 

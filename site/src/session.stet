@@ -40,6 +40,10 @@ pub fn toggle(letter: Letter) {
   }
 }
 
+pub fn spell(word: Str) {
+  if @is_my_turn { @picked = meal.spell(word, @in_reach) else [] }
+}
+
 pub fn clear() { @picked.clear() }
 
 pub fn eat() {

@@ -1,20 +1,25 @@
 // The letters: specks in the dark, and glowing glyphs once a light has found them.
+import browser
 import vectors { vec2 }
-import ../rules/sea { Capital }
+import ../rules/sea { Capital, Letter }
 import ../rules/sight { Mark }
 import ./camera { Camera, Point }
 import ./motion { Motion }
-import ./paint { Color, Pen, disc, glow, ring, write }
+import ./paint { Color, Pen, dashed_ring, disc, glow, ring, write }
 import ./scene { Scene }
 
-pub const letter_radius = 20.0
+const letter_radius = 20.0
 
 pub fn draw(pen: Pen, scene: Scene, camera: Camera, motion: Motion) {
   for mark in scene.marks { draw_halo(pen, mark, position(mark, camera, motion), motion) }
+  draw_thread(pen, scene.picked, camera)
   for mark in scene.marks {
     at = position(mark, camera, motion)
+    if scene.exposed.has(mark.id) { dashed_ring(pen, at, letter_radius, 2.0, Color.blue.at(1.0)) }
     match mark.look {
       :speck => draw_speck(pen, mark, at, motion.seconds)
+      :red(symbol) | :blue(symbol) if scene.picked.any(it => it.id == mark.id) =>
+        draw_picked(pen, symbol, at)
       :red(symbol) | :blue(symbol) => draw_glyph(pen, mark, symbol, at, camera, motion)
       :eaten(hunter) => ring(pen, at, 4.0, 1.2, Color.of_hunter(hunter).at(0.3))
     }
@@ -62,4 +67,21 @@ fn draw_glyph(pen: Pen, mark: Mark, symbol: Capital, at: Point, camera: Camera, 
       disc(pen, at + vec2(offset, size * 0.54), 1.7, Color.gold.at(brightness))
     }
   }
+}
+
+fn draw_thread(pen: Pen, picked: [Letter], camera: Camera) {
+  pen.begin_path()
+  for letter in picked {
+    at = camera.place(letter.spot)
+    pen.line_to(at.x, at.y)
+  }
+
+  pen.stroke_style = Color.rose.at(0.6)
+  pen.line_width = 2.5
+  pen.stroke()
+}
+
+fn draw_picked(pen: Pen, symbol: Capital, at: Point) {
+  disc(pen, at, letter_radius, "#fff1ec")
+  write(pen, "{Char(symbol)}", at, 29.0, Color.ink.at(1.0))
 }

@@ -1,9 +1,12 @@
 // What a picture remembers from frame to frame, so that it can ease from one scene to the next.
+import math { pi }
 import vectors { vec2 }
+import ../rules/meal { Meal }
 import ./camera { Camera, Point }
 import ./scene { Scene }
 
 const fish_distance = 160.0
+const lunge_seconds = 0.9
 
 // A step of this many seconds is so long that everything arrives.
 const at_once = 1000.0
@@ -20,6 +23,8 @@ pub data Motion {
   squid_heading: F64 = -0.5,
   // How far each letter has brightened, from 0 to 1, by its id.
   brightness: Map<Int, F64> = Map(),
+  meal: Meal? = none,
+  meal_age: F64 = 0.0,
   has_begun: Bool = false,
 }
 
@@ -30,6 +35,8 @@ pub fn Motion.advance(edit self, scene: Scene, camera: Camera, elapsed: F64, is_
   if scene.lamp is some(lamp) { @follow_lamp(camera.place(lamp), camera.size().x, step) }
   @jet_squid(camera.place(scene.squid), step)
   @brighten(scene, step)
+  if @meal != scene.latest_meal { (@meal, @meal_age) = (scene.latest_meal, 0.0) }
+  @meal_age += step
 }
 
 fn Motion.follow_lamp(edit self, goal: Point, width: F64, step: F64) {
@@ -56,6 +63,13 @@ fn Motion.jet_squid(edit self, goal: Point, step: F64) {
 fn Motion.brighten(edit self, scene: Scene, step: F64) {
   lit = scene.marks.filter(mark => mark.look is :red(_) | :blue(_))
   @brightness = Map.of(lit, mark => (mark.id, min(@brightness_of(mark.id) + 3.0 * step, 1.0)))
+}
+
+// The fish darts in to its meal, and back.
+pub fn Motion.snout(self) -> Point {
+  meal = @meal else return @fish
+  if meal.hunter != :fish or meal.letters.is_empty() or @meal_age > lunge_seconds { return @fish }
+  @fish.mix(@lamp, (pi * (@meal_age / lunge_seconds).sqrt()).sin())
 }
 
 pub fn Motion.brightness_of(self, id: Int) -> F64 { @brightness.get(id) else 0.0 }

@@ -1,4 +1,6 @@
 // All that one picture shows.
+import ../rules/meal { Meal }
+import ../rules/sea { Letter }
 import ../rules/sight { Mark }
 import ../rules/spot { Spot }
 import ../rules/squid { Rival }
@@ -11,4 +13,9 @@ pub data Scene {
   lamp: Spot? = none,
   has_charge: Bool = false,
   shows_reach: Bool = false,
+  // The word that's being spelled, and the letters that its flash would give away.
+  picked: List<Letter> = [],
+  exposed: List<Int> = [],
+  // A flash goes off whenever this changes.
+  latest_meal: Meal? = none,
 }

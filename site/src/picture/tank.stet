@@ -6,6 +6,7 @@ import ./paint { Pen }
 import ./lamp
 import ./letters
 import ./fish
+import ./flash
 import ./squid
 import ./water
 import ./scene { Scene }
@@ -52,6 +53,11 @@ fn draw(pen: Pen, scene: Scene, camera: Camera, motion: Motion) {
   water.draw(pen, camera.size(), motion.seconds)
   squid.draw(pen, motion.squid, motion.squid_heading, squid.size_of(scene.rival), motion.seconds)
   lamp.draw(pen, scene, motion)
-  if scene.lamp is not none { fish.draw(pen, motion.fish, motion.facing, motion.seconds) }
+  if scene.lamp is not none {
+    fish.draw(pen, motion.snout(), motion.facing, motion.seconds)
+  }
+
+  flash.draw_forecast(pen, scene.picked, camera)
   letters.draw(pen, scene, camera, motion)
+  if motion.meal is some(meal) { flash.draw(pen, meal, motion.meal_age, camera) }
 }

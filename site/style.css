@@ -46,6 +46,7 @@ canvas { display: block; aspect-ratio: 1080 / 700; border-radius: 14px; box-shad
 .water canvas { width: var(--sea-width); height: auto }
 
 #sea { cursor: crosshair; touch-action: none; user-select: none }
+#sea:focus-visible { outline: 1px solid #46597f; outline-offset: 0 }
 
 .panel {
   display: flex;

@@ -1,4 +1,5 @@
 // The screen on which a dive is played.
+import ./keys
 import ./panel { Panel }
 import ./picture/camera { Camera }
 import ./picture/scene { Scene }
@@ -67,7 +68,10 @@ view Water() {
       id="sea"
       scene={@scene}
       role="application"
-      aria-label="The sea"
+      aria-label="The sea. The arrow keys swim, Space shines the lamp, letters spell and Enter eats."
+      tabindex="0"
+      autofocus
+      on.keydown={keys.command(event)}
       on.pointerdown={press(event)}
       on.pointermove={drag(event)}
       on.pointerup={release(event)}

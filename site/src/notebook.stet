@@ -2,6 +2,7 @@
 import fields
 import extra/data_table
 import widgets/tabs
+import ./keys
 import ./rules/meal { Meal }
 import ./rules/menu { Dish }
 import ./session
@@ -81,7 +82,13 @@ view Words(dishes: List<Dish>) {
   >
     view cell(row, field) {
       match field {
-        "word" => <button class="plain row-link" on.click={session.spell(row.word)}>
+        "word" => <button
+          class="plain row-link"
+          on.click={
+            session.spell(row.word)
+            keys.leave_button(event)
+          }
+        >
           {row.word}
         </button>
         else => "{@table.cell_text(row, field)}"

@@ -1,5 +1,6 @@
 // The controls beside the sea.
 import icons { Icon }
+import ./keys
 import ./notebook { Notebook }
 import ./rules/dive { lamp_charges, turn_count }
 import ./rules/lexicon { longest_word }
@@ -69,7 +70,10 @@ view Rack() {
         aria-label={description(letter)}
         aria-pressed={session.picked.has(letter)}
         disabled={not session.is_my_turn}
-        on.click={session.toggle(letter)}
+        on.click={
+          session.toggle(letter)
+          keys.leave_button(event)
+        }
       >
         "{Char(letter.symbol)}"
       </button>
@@ -96,17 +100,35 @@ view Mouthful() {
         class="ghost icon"
         aria-label="Clear the word"
         disabled={session.picked.is_empty()}
-        on.click={session.clear()}
+        on.click={
+          session.clear()
+          keys.focus_sea()
+        }
       >
         <Icon name={icons.x}/>
       </button>
     </div>
     <p class="verdict" class.edible={session.can_eat} aria-live="polite">{verdict()}</p>
     <div class="choices">
-      <button class="primary" disabled={not session.can_eat} on.click={session.eat()}>
+      <button
+        class="primary"
+        disabled={not session.can_eat}
+        on.click={
+          session.eat()
+          keys.focus_sea()
+        }
+      >
         if session.can_eat { "Eat for {points_of(session.picked)}" } else { "Eat" }
       </button>
-      <button disabled={not session.is_my_turn} on.click={session.skip()}>"Stay dark"</button>
+      <button
+        disabled={not session.is_my_turn}
+        on.click={
+          session.skip()
+          keys.focus_sea()
+        }
+      >
+        "Stay dark"
+      </button>
     </div>
   </div>
 }

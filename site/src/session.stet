@@ -26,10 +26,14 @@ pub live objection =
 
 pub live can_eat = not @picked.is_empty() and @objection is none
 
-pub fn sweep(to: Spot) {
+pub fn swim(to: Spot) {
   @dive.swim(to)
-  @dive.shine()
   @picked = @picked.filter(letter => @in_reach.has(letter))
+}
+
+pub fn sweep(to: Spot) {
+  swim(to)
+  @dive.shine()
 }
 
 pub fn toggle(letter: Letter) {
@@ -39,6 +43,12 @@ pub fn toggle(letter: Letter) {
     @picked.push(letter)
   }
 }
+
+pub fn pick(symbol: u8) {
+  if meal.next_letter(symbol, @in_reach, @picked) is some(letter) { toggle(letter) }
+}
+
+pub fn erase() { _ = @picked.pop() }
 
 pub fn spell(word: Str) {
   if @is_my_turn { @picked = meal.spell(word, @in_reach) else [] }

@@ -1,0 +1,42 @@
+import test_tabs { BrowserTab, wait }
+import ./helpers { light_shoal, open_page, rack, scores, spelled }
+
+with test_tabs
+
+fn press_all(tab: BrowserTab, keys: Str) {
+  for key in keys.words() { tab.press(key) }
+}
+
+// The lamp starts at (540, 350). Two strides up, its beam holds an O, a T, an L, a D and an E.
+test "a turn can be played with the keyboard alone" {
+  tab = open_page("/")
+  press_all(tab, "up up left right up down")
+  expect tab.is_visible("6 left")
+  tab.press("space")
+  expect rack(tab) == "DELOT" and tab.is_visible("1 left")
+
+  press_all(tab, "t o o x l e backspace d")
+  expect spelled(tab) == "TOLD"
+  press_all(tab, "enter enter")
+  expect scores(tab) == ["13", "0"]
+  wait(2s)
+  expect tab.is_visible("Turn 2 of 8")
+}
+
+test "Enter doesn't end the turn without a word, and Escape clears one" {
+  tab = open_page("/")
+  light_shoal(tab)
+  press_all(tab, "enter m t n enter")
+  expect tab.is_enabled("Stay dark") and spelled(tab) == "MTN"
+  press_all(tab, "escape backspace control+t")
+  expect spelled(tab) == ""
+}
+
+test "Enter eats a word that was spelled with the mouse" {
+  tab = open_page("/")
+  light_shoal(tab)
+  tab.click("Words in reach (19)")
+  tab.click("MEET")
+  tab.press("enter")
+  expect scores(tab) == ["13", "0"]
+}

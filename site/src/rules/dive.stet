@@ -26,6 +26,11 @@ pub type Dive {
   pub readonly steps: List<Step>,
 }
   claim 0 <= @charges <= lamp_charges and @steps.size <= step_count
+  // Nothing changes the sea between the fish's meal and the squid's answer.
+  claim every index in 1..@steps.size {
+    if index % 2 == 1 { @steps[index].before == @steps[index - 1].after }
+  }
+  claim if @steps.size % 2 == 1 { @sea == @steps[@steps.size - 1].after }
   // A hunter only ever eats letters that it knew, and they stay its own.
   claim every step in @steps {
     every letter in step.meal.letters {

@@ -135,3 +135,58 @@ canvas { display: block; aspect-ratio: 1080 / 700; border-radius: 14px; box-shad
 .meals li { margin: 0; font-weight: 600; letter-spacing: 0.05em }
 .meals .by-squid { text-align: right }
 .meals .muted { font-weight: 400; letter-spacing: 0 }
+
+/* The replay */
+
+.debrief { display: flex; flex-direction: column; justify-content: safe center; gap: 12px; overflow-y: auto }
+.debrief > * { flex: none; width: min(100%, max(900px, (100cqh - 300px) * 2160 / 700)); margin: 0 auto }
+.debrief > header { display: flex; flex-wrap: wrap; align-items: center; gap: 8px }
+.debrief h2 { margin: 0 auto 0 0; font: 400 2rem var(--font-heading); outline: none }
+
+.minds { display: grid; grid-template-columns: 1fr 1fr; gap: 16px; padding-inline: 1px }
+.mind { min-width: 0 }
+.mind header { display: flex; align-items: baseline; gap: 10px; margin-bottom: 6px }
+.mind h3 { margin: 0; font-size: 1.1rem }
+.mind b { margin-left: auto; font-size: 1.4rem }
+.mind .count { color: var(--faint); font-size: 0.85rem }
+.mind canvas { width: 100%; height: auto }
+
+.known { display: flex; flex-wrap: wrap; align-content: start; gap: 2px; min-height: 42px; margin: 8px 0 0 }
+
+.known span {
+  width: 20px;
+  border: 1px solid var(--blue);
+  border-radius: 50%;
+  background: #102b52;
+  font: 700 12px/18px var(--font-heading);
+  text-align: center;
+}
+
+.known .secret { border-color: transparent; background: #7a1f2a }
+.known .rich { color: var(--gold) }
+
+.transport { display: flex; flex-wrap: wrap; align-items: center; gap: 8px }
+.transport input { flex: 1; width: auto; min-width: 120px; margin-inline: 8px }
+.caption { width: 21em; margin: 0 }
+
+.turns { display: grid; grid-template-columns: repeat(8, 1fr); gap: 8px; padding: 0; list-style: none }
+.turns li { margin: 0 }
+
+.turns button {
+  display: grid;
+  align-content: start;
+  gap: 1px;
+  width: 100%;
+  height: 100%;
+  padding: 8px 10px;
+  border: 1px solid var(--line);
+  border-radius: 10px;
+  background: var(--panel);
+  font-size: 0.85rem;
+  font-weight: 600;
+  white-space: nowrap;
+}
+
+.turns button:hover { border-color: #46597f }
+.turns button[aria-current] { border-color: var(--text) }
+.turns .muted { font-weight: 400 }

@@ -1,5 +1,5 @@
 // Steps that the page tests share. Their coordinates are the sea's, and not the screen's.
-import test_tabs { BrowserTab, css, open_blank_tab }
+import test_tabs { BrowserTab, css, open_blank_tab, wait }
 
 // Frames are slow to draw without a GPU, so the tests ask for few.
 pub fn open_page(address: Str) -> BrowserTab {
@@ -47,3 +47,10 @@ pub fn rack(tab: BrowserTab) -> Text { tab.texts(css(".rack button")).join("") }
 pub fn spelled(tab: BrowserTab) -> Text { tab.texts(css(".slots span")).join("") }
 
 pub fn scores(tab: BrowserTab) -> List<Text> { tab.texts(css(".score b")) }
+
+pub fn stay_dark(tab: BrowserTab, turns: Int) {
+  for _ in 0..turns {
+    tab.click("Stay dark")
+    wait(2500ms)
+  }
+}

@@ -3,12 +3,16 @@ import ./rules/dive { Dive, squid_spot }
 import ./rules/lexicon { longest_word }
 import ./rules/meal { Meal }
 import ./rules/menu
-import ./rules/scatter { sea_numbered }
+import ./rules/scatter { SeaNumber, sea_numbered }
 import ./rules/sea { Letter }
 import ./rules/spot { Spot }
+import ./rules/squid { Rival }
 
 pub live words = lexicon.built_in()
 
+pub type Screen = hunt | debrief
+
+pub var screen = Screen.hunt
 pub var dive = Dive(sea_numbered(1), :glass)
 
 // The letters of the word that's being spelled, in order.
@@ -81,4 +85,17 @@ task answer {
   await sleep(800ms)
   @squid_goal = none
   @dive = answered
+}
+
+task surface {
+  run while @screen == :hunt and @dive.is_over()
+
+  await sleep(2200ms)
+  @screen = :debrief
+}
+
+pub fn start(number: SeaNumber, rival: Rival) {
+  @dive = Dive(sea_numbered(number), rival)
+  @picked.clear()
+  @screen = :hunt
 }

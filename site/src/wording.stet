@@ -1,6 +1,8 @@
 // The sentences that describe a dive.
+import ./rules/dive { Dive }
+import ./rules/replay { Frame }
 import ./rules/meal { Meal }
-import ./rules/sea { Letter, rich_worth }
+import ./rules/sea { Hunter, Letter, Sea, rich_worth }
 
 pub fn of_meal(meal: Meal) -> Text {
   who = if meal.hunter == :fish { "You" } else { "The squid" }
@@ -13,4 +15,20 @@ pub fn of_exposure(exposed: [Letter]) -> Text {
   rich_count = exposed.count(it => it.worth == rich_worth)
   gold = if rich_count == 0 { "" } else { " ({rich_count} gold)" }
   "The flash will show the squid {exposed.size.with_noun("new letter", "new letters")}{gold}."
+}
+
+pub fn of_result(dive: Dive) -> Text {
+  (yours, its) = (dive.score(:fish), dive.score(:squid))
+  if yours > its { return "You win, {yours} to {its}" }
+  if its > yours { "The squid wins, {its} to {yours}" } else { "A tie, at {yours} each" }
+}
+
+pub fn of_frame(frame: Frame) -> Text {
+  "Turn {frame.turn}. {frame.meal.map(of_meal) else "You swept the lamp."}"
+}
+
+pub fn of_knowledge(sea: Sea, viewer: Hunter) -> Text {
+  count = sea.food_for(viewer).size
+  letters = count.with_noun("letter", "letters")
+  if viewer == :squid { letters } else { "{letters}, {count - sea.food_for(:squid).size} secret" }
 }

@@ -1,0 +1,82 @@
+import test_tabs { BrowserTab, css, wait }
+import ./helpers { light_at, light_shoal, open_page, press, spell_meted, stay_dark }
+
+with test_tabs
+
+// The fish eats METED, and the squid LOPING. On turn 2 the fish lights a B in the far corner.
+fn finished_dive() -> BrowserTab {
+  tab = open_page("/")
+  light_shoal(tab)
+  spell_meted(tab)
+  tab.click("Eat for 17")
+  wait(2s)
+  press(tab, 1040.0, 680.0)
+  stay_dark(tab, 7)
+  tab
+}
+
+fn knowledge(tab: BrowserTab) -> List<Text> {
+  [".fish", ".squid"].map(side => tab.texts(css("{side} .known span")).join(""))
+}
+
+fn caption(tab: BrowserTab) -> Text { tab.texts(css(".caption")).join("") }
+
+test "the replay lists what each side knew at each moment" {
+  set_time_limit(120s)
+  tab = finished_dive()
+  expect tab.is_visible("The squid wins, 22 to 17")
+  tab.click("Pause")
+  expect caption(tab) == "Turn 1. You swept the lamp."
+  expect knowledge(tab) == ["DEEMNT", ""]
+  expect tab.texts(css(".count")) == ["6 letters, 6 secret", "0 letters"]
+
+  tab.click("Step forward")
+  expect caption(tab) == "Turn 1. You ate METED for 17."
+  expect knowledge(tab) == ["GILNOPRT", "GILNOPRT"] and tab.texts(css(".mind b")) == ["17", "0"]
+
+  tab.click("Step forward")
+  expect knowledge(tab) == ["ACERTT", "ACERTT"] and tab.texts(css(".mind b")) == ["17", "22"]
+
+  tab.type("Moment in the dive", "3")
+  expect knowledge(tab) == ["ABCERTT", "ACERTT"] and tab.texts(css(".known .secret")) == ["B"]
+  expect tab.texts(css(".count")) == ["7 letters, 1 secret", "6 letters"]
+  expect tab.texts(css(".turns li:first-child button > span"))
+    == ["Turn 1", "METED +17", "LOPING +22"]
+}
+
+test "a letter that only the lamp lit is never in the squid's picture" {
+  set_time_limit(120s)
+  tab = finished_dive()
+  tab.click(css(".turns li:nth-child(3) button"))
+  wait(2s)
+  expect caption(tab) == "Turn 3. You swept the lamp."
+  expect light_at(tab, ".fish canvas", 1001.0, 649.0) == :red
+  expect light_at(tab, ".squid canvas", 1001.0, 649.0) == :dark
+  expect light_at(tab, ".squid canvas", 671.0, 345.0) == :blue
+
+  // Going back to the start takes away what was learned later.
+  tab.click(css(".turns li:first-child button"))
+  wait(2s)
+  expect light_at(tab, ".fish canvas", 1001.0, 649.0) == :dark
+  expect light_at(tab, ".squid canvas", 671.0, 345.0) == :dark
+}
+
+test "the replay plays by itself, stops at each end, and can be played again" {
+  set_time_limit(120s)
+  tab = open_page("/")
+  stay_dark(tab, 8)
+  expect tab.is_visible("A tie, at 0 each")
+  wait(2s)
+  expect caption(tab) == "Turn 1. You stayed dark."
+  tab.type("Moment in the dive", "21")
+  tab.click("Play")
+  wait(4s)
+  tab.click("Step forward")
+  expect caption(tab) == "Turn 8. You stayed dark."
+  tab.click("Play")
+  tab.click("Step back")
+  expect caption(tab) == "Turn 1. You swept the lamp."
+
+  tab.click("Same sea again")
+  expect tab.is_visible("Turn 1 of 8") and tab.is_visible("6 left")
+}

@@ -30,8 +30,9 @@ body { background: var(--abyss); color: var(--text) }
   background: var(--abyss);
 }
 
-.bar { display: flex; align-items: center; gap: 16px; min-height: 44px }
-.bar h1 { margin: 0; font-size: 1.35rem; font-weight: 400; letter-spacing: 0.02em }
+.bar { display: flex; align-items: center; gap: 8px; min-height: 44px }
+.sea-number { color: var(--faint); font-size: 0.85rem; white-space: nowrap }
+.bar h1 { margin: 0 auto 0 0; font-size: 1.35rem; font-weight: 400; letter-spacing: 0.02em }
 .bar h1 em { color: var(--red); text-shadow: 0 0 18px #ff3e38aa }
 
 /* The sea, with a panel beside it */
@@ -190,3 +191,23 @@ canvas { display: block; aspect-ratio: 1080 / 700; border-radius: 14px; box-shad
 .turns button:hover { border-color: #46597f }
 .turns button[aria-current] { border-color: var(--text) }
 .turns .muted { font-weight: 400 }
+
+/* The first screen */
+
+.title .panel { gap: 16px; padding: 20px }
+.lead { font: 1.3rem/1.3 var(--font-heading) }
+.primer { display: grid; gap: 8px; margin: 0; padding-left: 1.2em; font-size: 0.92rem; line-height: 1.4 }
+.primer li { margin: 0 }
+.gold { color: var(--gold) }
+
+.title form { display: grid; gap: 14px; margin-top: auto }
+.rivals { display: grid; gap: 6px; margin: 0; padding: 0; border: 0 }
+.rivals legend { margin-bottom: 6px }
+.rivals label { display: flex; align-items: center; gap: 10px; padding: 7px 12px; border: 1px solid var(--line); border-radius: 10px; cursor: pointer }
+.rivals label:has(:checked) { border-color: var(--blue); background: #102142 }
+.rivals span { display: grid; line-height: 1.3 }
+.rivals small { color: var(--faint) }
+
+.launch { display: grid; grid-template-columns: 104px 1fr; align-items: end; gap: 10px }
+.launch :is(input, button) { height: 42px }
+.launch button { font-size: 1.05rem }

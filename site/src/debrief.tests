@@ -1,11 +1,11 @@
 import test_tabs { BrowserTab, css, wait }
-import ./helpers { light_at, light_shoal, open_page, press, spell_meted, stay_dark }
+import ./helpers { light_at, light_shoal, open_dive, press, spell_meted, stay_dark }
 
 with test_tabs
 
 // The fish eats METED, and the squid LOPING. On turn 2 the fish lights a B in the far corner.
 fn finished_dive() -> BrowserTab {
-  tab = open_page("/")
+  tab = open_dive()
   light_shoal(tab)
   spell_meted(tab)
   tab.click("Eat for 17")
@@ -63,7 +63,7 @@ test "a letter that only the lamp lit is never in the squid's picture" {
 
 test "the replay plays by itself, stops at each end, and can be played again" {
   set_time_limit(120s)
-  tab = open_page("/")
+  tab = open_dive()
   stay_dark(tab, 8)
   expect tab.is_visible("A tie, at 0 each")
   wait(2s)

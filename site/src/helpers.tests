@@ -10,6 +10,12 @@ pub fn open_page(address: Str) -> BrowserTab {
   tab
 }
 
+pub fn open_dive() -> BrowserTab {
+  tab = open_page("/?sea=1")
+  tab.click("Dive")
+  tab
+}
+
 pub fn point(tab: BrowserTab, x: F64, y: F64) {
   scale = tab.bounding_box(css("#sea")).width / 1080.0
   tab.point_at(css("#sea"), x * scale, y * scale)

@@ -1,12 +1,12 @@
 import test_tabs { css, wait }
-import ./helpers { light_at, light_shoal, open_page, point, press, spell_meted }
+import ./helpers { light_at, light_shoal, open_dive, point, press, spell_meted }
 
 with test_tabs
 
 // In sea 1, the bottom right corner has a B at (1001, 649), a D at (901, 653) and an E at (1028,
 // 551).
 test "dragging the lamp lights the letters that it passes, and they stay lit" {
-  tab = open_page("/")
+  tab = open_dive()
   point(tab, 1040.0, 680.0)
   expect tab.is_visible("6 left")
   tab.pointer_down()
@@ -24,7 +24,7 @@ test "dragging the lamp lights the letters that it passes, and they stay lit" {
 }
 
 test "a sweep that's interrupted stops spending the lamp" {
-  tab = open_page("/")
+  tab = open_dive()
   tab.finger_down(css("#sea"), 800.0, 525.0)
   expect tab.is_visible("5 left")
   tab.cancel_touch()
@@ -33,7 +33,7 @@ test "a sweep that's interrupted stops spending the lamp" {
 }
 
 test "the water turns blue where the flash falls, and nowhere else" {
-  tab = open_page("/")
+  tab = open_dive()
   light_shoal(tab)
   spell_meted(tab)
   tab.click("Eat for 17")

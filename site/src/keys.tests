@@ -1,5 +1,5 @@
 import test_tabs { BrowserTab, wait }
-import ./helpers { light_shoal, open_page, rack, scores, spelled }
+import ./helpers { light_shoal, open_dive, rack, scores, spelled }
 
 with test_tabs
 
@@ -9,7 +9,7 @@ fn press_all(tab: BrowserTab, keys: Str) {
 
 // The lamp starts at (540, 350). Two strides up, its beam holds an O, a T, an L, a D and an E.
 test "a turn can be played with the keyboard alone" {
-  tab = open_page("/")
+  tab = open_dive()
   press_all(tab, "up up left right up down")
   expect tab.is_visible("6 left")
   tab.press("space")
@@ -24,7 +24,7 @@ test "a turn can be played with the keyboard alone" {
 }
 
 test "Enter doesn't end the turn without a word, and Escape clears one" {
-  tab = open_page("/")
+  tab = open_dive()
   light_shoal(tab)
   press_all(tab, "enter m t n enter")
   expect tab.is_enabled("Stay dark") and spelled(tab) == "MTN"
@@ -33,7 +33,7 @@ test "Enter doesn't end the turn without a word, and Escape clears one" {
 }
 
 test "Enter eats a word that was spelled with the mouse" {
-  tab = open_page("/")
+  tab = open_dive()
   light_shoal(tab)
   tab.click("Words in reach (19)")
   tab.click("MEET")

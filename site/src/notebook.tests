@@ -1,10 +1,10 @@
 import test_tabs { css, wait }
-import ./helpers { light_shoal, open_page, spell_meted, spelled }
+import ./helpers { light_shoal, open_dive, spell_meted, spelled }
 
 with test_tabs
 
 test "the words in reach are listed only when asked for, and one can be picked" {
-  tab = open_page("/")
+  tab = open_dive()
   light_shoal(tab)
   expect not tab.is_visible("METED")
   tab.click("Words in reach (19)")
@@ -17,7 +17,7 @@ test "the words in reach are listed only when asked for, and one can be picked" 
 }
 
 test "each hunter's meals are listed in order" {
-  tab = open_page("/")
+  tab = open_dive()
   light_shoal(tab)
   spell_meted(tab)
   tab.click("Eat for 17")

@@ -1,11 +1,11 @@
 import test_tabs { css, wait }
-import ./helpers { light_shoal, open_page, point, press, rack, scores, spell_meted, spelled }
+import ./helpers { light_shoal, open_dive, point, press, rack, scores, spell_meted, spelled }
 
 with test_tabs
 
 // The figures in these tests were worked out apart from the game, from sea 1's list of letters.
 test "a greedy meal in a shoal hands the squid a better one" {
-  tab = open_page("/")
+  tab = open_dive()
   expect tab.is_visible("No lit letters in reach") and tab.is_disabled("Eat")
   light_shoal(tab)
   expect rack(tab) == "DEEMNT" and tab.is_visible("0 left")
@@ -24,7 +24,7 @@ test "a greedy meal in a shoal hands the squid a better one" {
 }
 
 test "nonsense can't be eaten, and a letter can be put back" {
-  tab = open_page("/")
+  tab = open_dive()
   light_shoal(tab)
   for name in ["T, gold", "M, gold", "N, gold"] { tab.click(name) }
   expect tab.is_visible("TMN isn't in the word list.") and tab.is_disabled("Eat")
@@ -35,7 +35,7 @@ test "nonsense can't be eaten, and a letter can be put back" {
 }
 
 test "dragging from a letter moves the lamp, and drops the picks that it leaves behind" {
-  tab = open_page("/")
+  tab = open_dive()
   light_shoal(tab)
   spell_meted(tab)
   point(tab, 557.0, 266.0)
@@ -46,7 +46,7 @@ test "dragging from a letter moves the lamp, and drops the picks that it leaves 
 }
 
 test "staying dark shows the squid nothing, and nothing can be done during its turn" {
-  tab = open_page("/")
+  tab = open_dive()
   light_shoal(tab)
   tab.click("T, gold")
   tab.click("Stay dark")

@@ -1,18 +1,25 @@
 // The dive that's being played, and what the player can do to it.
+import router
 import ./rules/dive { Dive, squid_spot }
 import ./rules/lexicon { longest_word }
 import ./rules/meal { Meal }
 import ./rules/menu
-import ./rules/scatter { SeaNumber, sea_numbered }
+import ./rules/scatter { SeaNumber, last_sea_number, sea_numbered }
 import ./rules/sea { Letter }
 import ./rules/spot { Spot }
 import ./rules/squid { Rival }
 
 pub live words = lexicon.built_in()
 
-pub type Screen = hunt | debrief
+pub type Screen = title | hunt | debrief
 
-pub var screen = Screen.hunt
+pub var screen = Screen.title
+
+// What the first screen offers. A friend's link can name both.
+pub var next_sea = linked_sea() else random_sea()
+pub var next_rival = Rival.from_name(router.query("rival") else "") else Rival.glass
+
+pub var sea_number: SeaNumber = 1
 pub var dive = Dive(sea_numbered(1), :glass)
 
 // The letters of the word that's being spelled, in order.
@@ -77,7 +84,6 @@ fn end_turn(take letters: List<Letter>) {
 task answer {
   run while @dive.is_turn_of(:squid)
 
-  @squid_goal = none
   var answered = copy @dive
   answered.feed_squid(@words) catch _ { panic("the squid planned a meal that breaks the rules") }
   await sleep(1100ms)
@@ -96,6 +102,19 @@ task surface {
 
 pub fn start(number: SeaNumber, rival: Rival) {
   @dive = Dive(sea_numbered(number), rival)
+  @sea_number = number
   @picked.clear()
+  @squid_goal = none
   @screen = :hunt
 }
+
+pub fn choose(rival: Rival) { @next_rival = rival }
+
+pub fn show_title() {
+  @next_sea = random_sea()
+  @screen = :title
+}
+
+fn linked_sea() -> SeaNumber? { SeaNumber.of(try (try router.query("sea")).to_int()) }
+
+fn random_sea() -> SeaNumber { 1 + Random.below(last_sea_number) }

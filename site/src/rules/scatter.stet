@@ -5,7 +5,7 @@ import ./spot { Radius, Spot, sea_height, sea_width }
 
 pub const last_sea_number = 99_999
 
-pub type SeaNumber = Int where 1 <= it <= last_sea_number
+pub type SeaNumber = Int where 1 <= it <= last_sea_number, "Seas are numbered from 1 to 99999."
 
 const shore = 40
 const shoal_radius = 108

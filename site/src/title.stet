@@ -1,0 +1,83 @@
+// The first screen, where the player picks a sea and a rival.
+import ./overture { last_beat }
+import ./picture/tank { Tank }
+import ./rules/scatter { SeaNumber }
+import ./rules/squid { Rival }
+import ./session
+
+pub view Title() {
+  <main class="stage title">
+    <Overture/>
+    <section class="panel" aria-label="Start a dive">
+      <p class="lead">
+        "You're a dragonfish, with a red lamp that nothing else down here can see."
+      </p>
+      <Primer/>
+      <Setup/>
+    </section>
+  </main>
+}
+
+view Overture() {
+  var beat = 0
+  live sea = overture.dark_sea()
+
+  task play {
+    while @beat < last_beat {
+      await sleep(190ms)
+      @beat += 1
+    }
+  }
+
+  <div class="water">
+    <Tank
+      scene={overture.scene_at(@beat, @sea, session.next_rival)}
+      role="img"
+      aria-label="A dragonfish's lamp picks out the words The Secret Red Light in dark water."
+    />
+  </div>
+}
+
+view Primer() {
+  <ol class="primer">
+    <li><b class="by-fish">"Sweep"</b>" the lamp to read six letters a turn, in secret."</li>
+    <li>
+      <b class="by-squid">"Eat"</b>" a word. The blue flash shows the letters around it to a squid."
+    </li>
+    <li><b class="gold">"Save"</b>" the gold shoals for last, or the squid will feast on them."</li>
+  </ol>
+}
+
+view Setup() {
+  var number: SeaNumber? = session.next_sea
+
+  <form on.submit={if @number is some(chosen) { session.start(chosen, session.next_rival) }}>
+    <fieldset class="rivals">
+      <legend class="label">"Your rival"</legend>
+      for rival in Rival.all {
+        <label>
+          <input
+            type="radio"
+            name="rival"
+            aria-label={rival.title}
+            checked={rival == session.next_rival}
+            on.change={session.choose(rival)}
+          />
+          <span><b>{rival.title}</b><small>{temperament(rival)}</small></span>
+        </label>
+      }
+    </fieldset>
+    <div class="launch">
+      <label>
+        <span class="label">"Sea number"</span><input inputmode="numeric" value={edit @number}/>
+      </label>
+      <button class="primary" disabled={@number is none}>"Dive"</button>
+    </div>
+  </form>
+}
+
+table temperament(rival: Rival) -> Str {
+  :bobtail => "Short arms, and five letters at most"
+  :glass   => "Longer arms, and knows every word"
+  :giant   => "Its arms span half the sea"
+}

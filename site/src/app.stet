@@ -10,7 +10,7 @@ view Page() {
   <div class="page dark" on.keydown={if session.screen == :hunt { keys.type_letter(event) }}>
     <header class="bar">
       <h1>"The Secret " <em>"Red"</em> " Light"</h1>
-      if session.screen != :title { <span class="sea-number">"Sea {session.sea_number}"</span> }
+      if session.screen != :title { <span class="sea-number">"Sea {session.logbook.sea}"</span> }
       if session.screen == :hunt {
         <button class="ghost" on.click={session.show_title()}>"New dive"</button>
       }
@@ -25,7 +25,9 @@ view Page() {
 }
 
 view Encore() {
-  <button on.click={session.start(session.sea_number, session.dive.rival)}>"Same sea again"</button>
+  <button on.click={session.start(session.logbook.sea, session.dive.rival)}>
+    "Same sea again"
+  </button>
   <button on.click={share()}>"Challenge a friend"</button>
   <button class="primary" on.click={session.show_title()}>"Dive again"</button>
 }
@@ -35,7 +37,7 @@ action share() {
 
   dive = copy session.dive
   here = window.location
-  link = "{here.origin}{here.pathname}?sea={session.sea_number}&rival={dive.rival.name}"
+  link = "{here.origin}{here.pathname}?sea={session.logbook.sea}&rival={dive.rival.name}"
   boast =
     "I scored {dive.score(:fish)} to the squid's {dive.score(:squid)} in The Secret Red Light."
   if await Clipboard.write("{boast} Try the same sea: {link}") {

@@ -1,7 +1,9 @@
 // The dive that's being played, and what the player can do to it.
 import router
+import storage
 import ./rules/dive { Dive, squid_spot }
 import ./rules/lexicon { longest_word }
+import ./rules/logbook { Logbook, Move }
 import ./rules/meal { Meal }
 import ./rules/menu
 import ./rules/scatter { SeaNumber, last_sea_number, sea_numbered }
@@ -19,7 +21,7 @@ pub var screen = Screen.title
 pub var next_sea = linked_sea() else random_sea()
 pub var next_rival = Rival.from_name(router.query("rival") else "") else Rival.glass
 
-pub var sea_number: SeaNumber = 1
+pub var logbook = Logbook { sea: 1, rival: :glass }
 pub var dive = Dive(sea_numbered(1), :glass)
 
 // The letters of the word that's being spelled, in order.
@@ -27,6 +29,8 @@ pub var picked: List<Letter> = []
 
 // Where the squid is heading, in the moment before it eats.
 pub var squid_goal: Spot? = none
+
+live saved = storage.slot<Logbook?>("dive", none)
 
 pub live is_my_turn = @dive.is_turn_of(:fish)
 pub live in_reach = menu.in_reach(@dive)
@@ -44,7 +48,9 @@ pub fn swim(to: Spot) {
 
 pub fn sweep(to: Spot) {
   swim(to)
+  charges = @dive.charges
   @dive.shine()
+  if @dive.charges < charges { record(:shine(to)) }
 }
 
 pub fn toggle(letter: Letter) {
@@ -77,7 +83,13 @@ pub fn skip() {
 
 fn end_turn(take letters: List<Letter>) {
   @dive.feed_fish(letters, @words) catch _ { panic("the fish's meal was checked already") }
+  record(:feed(@dive.lamp, letters.map(it => it.id)))
   @picked.clear()
+}
+
+fn record(take move: Move) {
+  @logbook.moves.push(move)
+  @saved.set(@logbook)
 }
 
 // The pauses let the player watch the flash, and then the squid's dash toward it.
@@ -101,11 +113,21 @@ task surface {
 }
 
 pub fn start(number: SeaNumber, rival: Rival) {
-  @dive = Dive(sea_numbered(number), rival)
-  @sea_number = number
+  open(Logbook { sea: number, rival }, Dive(sea_numbered(number), rival))
+}
+
+// The last dive in which a move was made, in this tab or another.
+pub fn saved_dive() -> Dive? { @saved.value?.dive(@words) }
+
+pub fn resume() {
+  if (@saved.value, saved_dive()) is (some(logbook), some(resumed)) { open(logbook, resumed) }
+}
+
+fn open(take moves: Logbook, take opened: Dive) {
+  @screen = if opened.is_over() { :debrief } else { :hunt }
+  (@logbook, @dive) = (moves, opened)
   @picked.clear()
   @squid_goal = none
-  @screen = :hunt
 }
 
 pub fn choose(rival: Rival) { @next_rival = rival }

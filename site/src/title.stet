@@ -14,6 +14,7 @@ pub view Title() {
       </p>
       <Primer/>
       <Setup/>
+      <Resume/>
     </section>
   </main>
 }
@@ -74,6 +75,18 @@ view Setup() {
       <button class="primary" disabled={@number is none}>"Dive"</button>
     </div>
   </form>
+}
+
+view Resume() {
+  if session.saved_dive() is some(saved) {
+    <button on.click={session.resume()}>
+      if saved.is_over() {
+        "Watch your last dive"
+      } else {
+        "Go back to your dive, on turn {saved.turn()}"
+      }
+    </button>
+  }
 }
 
 table temperament(rival: Rival) -> Str {

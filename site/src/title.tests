@@ -1,5 +1,5 @@
 import test_tabs { css, wait }
-import ./helpers { light_shoal, open_dive, open_page, rack, scores, spell_meted, stay_dark }
+import ./helpers { light_shoal, open_dive, open_page, press, rack, scores, spell_meted, stay_dark }
 
 with test_tabs
 
@@ -36,6 +36,10 @@ test "a challenge has the score, and a link to the same sea and rival" {
   message = tab.copied() else ""
   expect message.starts_with("I scored 17 to the squid's 0 ")
   expect message.ends_with("/?sea=1&rival=bobtail")
+
+  tab.click("Dive again")
+  tab.click("Watch your last dive")
+  expect tab.is_visible("You win, 17 to 0")
 }
 
 test "a dive that's begun while the squid is answering the last one isn't touched by it" {
@@ -48,4 +52,54 @@ test "a dive that's begun while the squid is answering the last one isn't touche
   tab.click("Dive")
   wait(3s)
   expect tab.is_visible("Turn 1 of 8") and scores(tab) == ["0", "0"]
+}
+
+test "a dive survives a reload, even during the squid's turn or halfway through a sweep" {
+  tab = open_dive()
+  light_shoal(tab)
+  spell_meted(tab)
+  tab.click("Eat for 17")
+  tab.reload()
+  tab.click("Go back to your dive, on turn 2")
+  expect scores(tab) == ["17", "22"]
+
+  press(tab, 1040.0, 680.0)
+  tab.reload()
+  tab.click("Go back to your dive, on turn 2")
+  expect tab.is_visible("5 left") and rack(tab) == "B" and tab.is_visible("Sea 1")
+}
+
+test "a saved dive that's been tampered with isn't offered" {
+  tab = open_dive()
+  light_shoal(tab)
+  spell_meted(tab)
+  tab.click("Eat for 17")
+  saved = tab.stored(:local, "dive") else panic("nothing was saved")
+  tab.click("New dive")
+  expect tab.is_visible("Go back to your dive, on turn 2")
+  tab.store(:local, "dive", saved.replace("[17,", "[0,"))
+  tab.reload()
+  expect not tab.is_visible("Go back to your dive, on turn 2") and tab.is_enabled("Dive")
+}
+
+test "two tabs play their own dives, and the one that moved last is saved" {
+  (first, second) = (open_dive(), open_dive())
+  light_shoal(first)
+  stay_dark(second, 2)
+  spell_meted(first)
+  first.click("Eat for 17")
+  expect second.is_visible("Turn 3 of 8") and scores(second) == ["0", "0"]
+  second.reload()
+  second.click("Go back to your dive, on turn 2")
+  expect scores(second) == ["17", "22"]
+}
+
+test "a dive can be played in a browser that won't save it" {
+  tab = open_dive()
+  tab.set_storage_full(true)
+  light_shoal(tab)
+  spell_meted(tab)
+  tab.press("enter")
+  wait(2s)
+  expect scores(tab) == ["17", "22"]
 }

@@ -1,4 +1,5 @@
 // Places in the water. They're whole numbers, so "nearby" means the same on every device.
+import json { Json }
 
 pub const sea_width = 1080
 pub const sea_height = 700
@@ -8,6 +9,7 @@ pub type Down = Int where 0 <= it <= sea_height
 pub type Radius = Int where 0 <= it <= sea_width
 
 pub data Spot { x: Across, y: Down }
+pub Spot is Json
 
 // The place in the sea that's closest to these coordinates.
 pub fn Spot.clamped(x: Int, y: Int) -> Spot {

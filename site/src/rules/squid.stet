@@ -1,4 +1,5 @@
 // How the squid chooses a meal. It's never given the sea, only a list of letters that it knows.
+import json { Json }
 import ./lexicon { Lexicon }
 import ./meal { Meal, points_of, spell, words_in }
 import ./sea { Letter }
@@ -9,6 +10,8 @@ pub table Rival | title: Str    | reach: Radius | longest_word: Int {
   glass         | "Glass squid" | 230           | 6
   giant         | "Giant squid" | 320           | 6
 }
+
+pub Rival is Json
 
 // The squid can settle over any letter that it knows, and takes the word that scores most.
 pub fn plan(known: [Letter], rival: Rival, lexicon: Lexicon) -> Meal? {

@@ -1,0 +1,37 @@
+// A dive as it's saved. Only the player's moves are kept, and they're played again through the
+// rules, so no saved text can make a dive that breaks them.
+import json { Json }
+import ./dive { Dive }
+import ./lexicon { Lexicon }
+import ./scatter { SeaNumber, sea_numbered }
+import ./spot { Spot }
+import ./squid { Rival }
+
+pub type Move = shine(at: Spot) | feed(at: Spot, ids: List<Int>)
+pub Move is Json
+
+pub data Logbook { sea: SeaNumber, rival: Rival, moves: List<Move> = [] }
+pub Logbook is Json
+
+// This is none if a move breaks the rules.
+pub fn Logbook.dive(self, lexicon: Lexicon) -> Dive? {
+  var dive = Dive(sea_numbered(@sea), @rival)
+  for move in @moves {
+    match move {
+      :shine(at) => {
+        dive.swim(at)
+        dive.shine()
+      }
+      :feed(at, ids) => {
+        if not ids.all(id => dive.sea.has(id)) { return none }
+        dive.swim(at)
+        dive.feed_fish(ids.map(id => dive.sea.letters[id]), lexicon) catch _ { return none }
+        if not dive.is_over() {
+          dive.feed_squid(lexicon) catch _ { return none }
+        }
+      }
+    }
+  }
+
+  dive
+}

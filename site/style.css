@@ -211,3 +211,11 @@ canvas { display: block; aspect-ratio: 1080 / 700; border-radius: 14px; box-shad
 .launch { display: grid; grid-template-columns: 104px 1fr; align-items: end; gap: 10px }
 .launch :is(input, button) { height: 42px }
 .launch button { font-size: 1.05rem }
+
+/* The rules in full */
+
+dialog.help { width: min(600px, 100vw - 24px); max-width: none; gap: 0; background: var(--panel); font-size: 0.92rem }
+.help h2 { margin: 0; font: 400 1.6rem var(--font-heading); outline: none }
+.help h3 { margin: 14px 0 0; font-size: 1rem }
+.help p { margin: 4px 0 0 }
+.help dl { margin: 6px 0 16px }

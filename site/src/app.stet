@@ -1,5 +1,9 @@
 import browser
+import icons { Icon }
 import widgets/toasts
+import widgets/tooltips
+import ./help { Help }
+import ./sound
 import ./debrief { Debrief }
 import ./hunt { Hunt }
 import ./keys
@@ -8,20 +12,42 @@ import ./title { Title }
 
 view Page() {
   <div class="page dark" on.keydown={if session.screen == :hunt { keys.type_letter(event) }}>
-    <header class="bar">
-      <h1>"The Secret " <em>"Red"</em> " Light"</h1>
-      if session.screen != :title { <span class="sea-number">"Sea {session.logbook.sea}"</span> }
-      if session.screen == :hunt {
-        <button class="ghost" on.click={session.show_title()}>"New dive"</button>
-      }
-    </header>
+    <Bar/>
     match session.screen {
       :title => <Title/>
       :hunt => <Hunt/>
       :debrief => <Debrief dive={session.dive}><Encore/></Debrief>
     }
     <toasts.ToastList/>
+    <tooltips.Tooltips/>
   </div>
+}
+
+view Bar() {
+  var shows_help = false
+
+  <header class="bar">
+    <h1>"The Secret " <em>"Red"</em> " Light"</h1>
+    if session.screen != :title {
+      <span class="sea-number wide-only">"Sea {session.logbook.sea}"</span>
+    }
+    if session.screen == :hunt {
+      <BarButton label="New dive" icon={icons.rotate_ccw} on.press={session.show_title()}/>
+    }
+    <BarButton
+      label={if sound.is_muted { "Turn sound on" } else { "Turn sound off" }}
+      icon={if sound.is_muted { icons.volume_x } else { icons.volume_2 }}
+      on.press={sound.toggle()}
+    />
+    <BarButton label="How to play" icon={icons.circle_question_mark} on.press={@shows_help = true}/>
+    if @shows_help { <Help on.close={@shows_help = false}/> }
+  </header>
+}
+
+view BarButton(label: Str, icon: icons.Drawing, on.press) {
+  <button class="ghost icon" aria-label={label} data-tip={label} on.click={on.press()}>
+    <Icon name={icon}/>
+  </button>
 }
 
 view Encore() {

@@ -10,6 +10,7 @@ import ./rules/scatter { SeaNumber, last_sea_number, sea_numbered }
 import ./rules/sea { Letter }
 import ./rules/spot { Spot }
 import ./rules/squid { Rival }
+import ./sound
 
 pub live words = lexicon.built_in()
 
@@ -50,7 +51,9 @@ pub fn sweep(to: Spot) {
   swim(to)
   charges = @dive.charges
   @dive.shine()
-  if @dive.charges < charges { record(:shine(to)) }
+  if @dive.charges == charges { return }
+  record(:shine(to))
+  sound.lamp(@dive.charges)
 }
 
 pub fn toggle(letter: Letter) {
@@ -58,6 +61,7 @@ pub fn toggle(letter: Letter) {
     @picked.retain(other => other != letter)
   } else if @is_my_turn and @picked.size < longest_word and @in_reach.has(letter) {
     @picked.push(letter)
+    sound.pick(@picked.size)
   }
 }
 
@@ -85,6 +89,11 @@ fn end_turn(take letters: List<Letter>) {
   @dive.feed_fish(letters, @words) catch _ { panic("the fish's meal was checked already") }
   record(:feed(@dive.lamp, letters.map(it => it.id)))
   @picked.clear()
+  sound_latest_meal()
+}
+
+fn sound_latest_meal() {
+  if @screen == :hunt and @dive.steps.last() is some(step) { sound.flash(step.meal) }
 }
 
 fn record(take move: Move) {
@@ -103,6 +112,7 @@ task answer {
   await sleep(800ms)
   @squid_goal = none
   @dive = answered
+  sound_latest_meal()
 }
 
 task surface {

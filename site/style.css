@@ -39,9 +39,20 @@ body { background: var(--abyss); color: var(--text) }
 
 main { container-type: size }
 
-.stage { display: flex; justify-content: center; align-items: center; gap: 16px; --sea-width: min(100cqw - 336px, 100cqh * 1080 / 700) }
+.stage {
+  display: flex;
+  justify-content: center;
+  align-items: center;
+  gap: 16px;
+  --sea-width: min(100cqw - 336px, 100cqh * 1080 / 700);
+}
 
-canvas { display: block; aspect-ratio: 1080 / 700; border-radius: 14px; box-shadow: 0 0 0 1px var(--line) }
+canvas {
+  display: block;
+  aspect-ratio: 1080 / 700;
+  border-radius: 14px;
+  box-shadow: 0 0 0 1px var(--line);
+}
 
 .water { position: relative }
 .water canvas { width: var(--sea-width); height: auto }
@@ -72,7 +83,15 @@ canvas { display: block; aspect-ratio: 1080 / 700; border-radius: 14px; box-shad
 
 .lamp { display: flex; align-items: center; gap: 12px }
 .charges { display: flex; gap: 7px }
-.charges i { width: 13px; height: 13px; border-radius: 50%; background: var(--line); transition: 0.3s }
+
+.charges i {
+  width: 13px;
+  height: 13px;
+  border-radius: 50%;
+  background: var(--line);
+  transition: 0.3s;
+}
+
 .charges .lit { background: var(--red); box-shadow: 0 0 10px #ff3e38 }
 .charges-left { margin-left: auto; color: var(--faint); font-size: 0.85rem }
 
@@ -125,22 +144,56 @@ canvas { display: block; aspect-ratio: 1080 / 700; border-radius: 14px; box-shad
 .choices { display: flex; gap: 8px }
 .choices .primary { flex: 1 }
 
-.panel > .notebook { flex: 1; display: grid; grid-template-rows: auto minmax(0, 1fr); min-height: 150px; font-size: 0.88rem }
-.notebook [role="tabpanel"] { display: grid; grid-template-rows: minmax(0, 1fr); padding: 8px 0 0; overflow-y: auto }
+.panel > .notebook {
+  flex: 1;
+  display: grid;
+  grid-template-rows: auto minmax(0, 1fr);
+  min-height: 150px;
+  font-size: 0.88rem;
+}
+
+.notebook [role="tabpanel"] {
+  display: grid;
+  grid-template-rows: minmax(0, 1fr);
+  padding: 8px 0 0;
+  overflow-y: auto;
+}
+
 .notebook [role="tabpanel"] > div { max-height: 100%; --row-background: var(--panel) }
 .notebook :is(th, td) { padding-block: 4px; height: auto }
 .notebook .row-link { font-weight: 600; letter-spacing: 0.05em }
 
 /* The hunters alternate, so each gets a column. */
-.meals { display: grid; grid-template-columns: 1fr 1fr; align-content: start; gap: 3px 12px; margin: 0; padding: 0; list-style: none }
+.meals {
+  display: grid;
+  grid-template-columns: 1fr 1fr;
+  align-content: start;
+  gap: 3px 12px;
+  margin: 0;
+  padding: 0;
+  list-style: none;
+}
+
 .meals li { margin: 0; font-weight: 600; letter-spacing: 0.05em }
 .meals .by-squid { text-align: right }
 .meals .muted { font-weight: 400; letter-spacing: 0 }
 
 /* The replay */
 
-.debrief { display: flex; flex-direction: column; justify-content: safe center; gap: 12px; overflow-y: auto }
-.debrief > * { flex: none; width: min(100%, max(900px, (100cqh - 300px) * 2160 / 700)); margin: 0 auto }
+.debrief {
+  display: flex;
+  flex-direction: column;
+  justify-content: safe center;
+  gap: 12px;
+  overflow-y: auto;
+}
+
+.debrief > * {
+  flex: none;
+  width: min(100%, max(900px, (100cqh - 300px) * 2160 / 700));
+  margin: 0 auto;
+}
+
 .debrief > header { display: flex; flex-wrap: wrap; align-items: center; gap: 8px }
 .debrief h2 { margin: 0 auto 0 0; font: 400 2rem var(--font-heading); outline: none }
 
@@ -152,7 +205,14 @@ canvas { display: block; aspect-ratio: 1080 / 700; border-radius: 14px; box-shad
 .mind .count { color: var(--faint); font-size: 0.85rem }
 .mind canvas { width: 100%; height: auto }
 
-.known { display: flex; flex-wrap: wrap; align-content: start; gap: 2px; min-height: 42px; margin: 8px 0 0 }
+.known {
+  display: flex;
+  flex-wrap: wrap;
+  align-content: start;
+  gap: 2px;
+  min-height: 42px;
+  margin: 8px 0 0;
+}
 
 .known span {
   width: 20px;
@@ -170,7 +230,14 @@ canvas { display: block; aspect-ratio: 1080 / 700; border-radius: 14px; box-shad
 .transport input { flex: 1; width: auto; min-width: 120px; margin-inline: 8px }
 .caption { width: 21em; margin: 0 }
 
-.turns { display: grid; grid-template-columns: repeat(8, 1fr); gap: 8px; padding: 0; list-style: none }
+.turns {
+  display: grid;
+  grid-template-columns: repeat(8, 1fr);
+  gap: 8px;
+  padding: 0;
+  list-style: none;
+}
+
 .turns li { margin: 0 }
 
 .turns button {
@@ -196,14 +263,33 @@ canvas { display: block; aspect-ratio: 1080 / 700; border-radius: 14px; box-shad
 
 .title .panel { gap: 16px; padding: 20px }
 .lead { font: 1.3rem/1.3 var(--font-heading) }
-.primer { display: grid; gap: 8px; margin: 0; padding-left: 1.2em; font-size: 0.92rem; line-height: 1.4 }
+
+.primer {
+  display: grid;
+  gap: 8px;
+  margin: 0;
+  padding-left: 1.2em;
+  font-size: 0.92rem;
+  line-height: 1.4;
+}
+
 .primer li { margin: 0 }
 .gold { color: var(--gold) }
 
 .title form { display: grid; gap: 14px; margin-top: auto }
 .rivals { display: grid; gap: 6px; margin: 0; padding: 0; border: 0 }
 .rivals legend { margin-bottom: 6px }
-.rivals label { display: flex; align-items: center; gap: 10px; padding: 7px 12px; border: 1px solid var(--line); border-radius: 10px; cursor: pointer }
+
+.rivals label {
+  display: flex;
+  align-items: center;
+  gap: 10px;
+  padding: 7px 12px;
+  border: 1px solid var(--line);
+  border-radius: 10px;
+  cursor: pointer;
+}
+
 .rivals label:has(:checked) { border-color: var(--blue); background: #102142 }
 .rivals span { display: grid; line-height: 1.3 }
 .rivals small { color: var(--faint) }
@@ -214,8 +300,61 @@ canvas { display: block; aspect-ratio: 1080 / 700; border-radius: 14px; box-shad
 
 /* The rules in full */
 
-dialog.help { width: min(600px, 100vw - 24px); max-width: none; gap: 0; background: var(--panel); font-size: 0.92rem }
+dialog.help {
+  width: min(700px, 100vw - 24px);
+  max-width: none;
+  gap: 0;
+  background: var(--panel);
+  font-size: 0.92rem;
+}
+
 .help h2 { margin: 0; font: 400 1.6rem var(--font-heading); outline: none }
 .help h3 { margin: 14px 0 0; font-size: 1rem }
 .help p { margin: 4px 0 0 }
-.help dl { margin: 6px 0 16px }
+.help dl { display: block; columns: 220px; column-gap: 32px; margin: 6px 0 16px }
+.help dl > * { break-inside: avoid }
+
+/* On a tall screen, the panel goes under the sea, which is turned on its side. */
+@media (orientation: portrait) {
+  .page { display: block; height: auto; min-height: 100dvh; padding: 2px 10px 12px }
+  .bar { gap: 0 }
+  .bar h1 { font-size: 1.15rem }
+  .sea-number { margin-right: 8px }
+  main { container-type: inline-size }
+
+  .stage { flex-direction: column; gap: 8px; --sea-width: 100cqw }
+  #sea { aspect-ratio: 700 / 1080; width: min(100cqw, max(100svh - 296px, 440px) * 700 / 1080) }
+  .panel { width: min(100%, 560px); height: auto }
+
+  .debrief { overflow: visible }
+  .known { min-height: 20px }
+  .debrief > * { width: min(100%, 720px) }
+  .debrief h2 { width: 100%; font-size: 1.6rem }
+  .debrief > header button { flex: auto; padding-inline: 8px; font-size: 0.8rem }
+  .minds { grid-template-columns: 1fr; gap: 4px }
+  .transport { position: sticky; bottom: 0; padding-block: 8px; background: var(--abyss) }
+  .caption { width: 100% }
+  .turns { grid-template-columns: repeat(auto-fill, minmax(110px, 1fr)) }
+}
+
+/* What's needed on every turn comes first, so that it fits on the screen with the sea. */
+@media (orientation: portrait), (max-height: 560px) {
+  .panel, .title .panel { gap: 8px; padding: 10px 12px }
+  .panel > .notebook { flex: none; height: 260px }
+  .lead { font-size: 1.15rem }
+  .score { order: -4; display: flex; justify-content: space-between; align-items: center }
+  .score p:not(.turn) { display: flex; align-items: baseline; gap: 6px }
+  .score .squid { flex-direction: row-reverse }
+  .score b { font-size: 1.4rem }
+  .score .turn { padding: 0 }
+  .lamp { order: -3 }
+  .rack { order: -2 }
+  .mouthful { order: -1; gap: 4px }
+  .slots span { height: 32px; font-size: 1.4rem; line-height: 32px }
+  .verdict, .prompt { min-height: 0 }
+  .verdict { font-size: 0.78rem }
+}
+
+@media (orientation: landscape) and (max-width: 920px) {
+  .turns { grid-template-columns: repeat(4, 1fr) }
+}

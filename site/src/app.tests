@@ -1,5 +1,5 @@
-import test_tabs { role }
-import ./helpers { light_shoal, open_dive, spelled }
+import test_tabs { css, open_blank_tab, role, wait }
+import ./helpers { light_shoal, open_dive, rack, scores, spelled, stay_dark }
 
 with test_tabs
 
@@ -21,4 +21,40 @@ test "turning the sound off is remembered" {
   tab.click("Turn sound off")
   tab.reload()
   expect tab.is_visible("Turn sound on")
+}
+
+test "on a phone, the sea lies on its side, and a dive can be played by touch" {
+  set_time_limit(120s)
+  tab = open_blank_tab()
+  tab.add_touch_screen()
+  tab.set_frame_rate(2)
+  tab.resize(390, 800)
+  tab.visit("/?sea=1")
+  expect not tab.overflows_horizontally(css("html"))
+  tab.tap("Dive")
+
+  // Two touches sweep the shoal, and three more spell MET.
+  scale = tab.bounding_box(css("#sea")).height / 1080.0
+  for (x, y) in [(530.0, 200.0), (570.0, 240.0), (474.0, 175.0), (512.0, 221.0), (557.0, 266.0)] {
+    tab.finger_down(css("#sea"), y * scale, x * scale)
+    tab.finger_up()
+  }
+
+  expect rack(tab) == "DEEMNT" and spelled(tab) == "MET"
+  button = tab.bounding_box("Eat for 9")
+  expect button.y + button.height <= 800.0 and not tab.overflows_horizontally(css("html"))
+  tab.tap("Eat for 9")
+  expect scores(tab) == ["9", "0"]
+
+  wait(2s)
+  stay_dark(tab, 7)
+  expect tab.is_visible("What the squid knew") and not tab.overflows_horizontally(css("html"))
+}
+
+test "nothing that's pressed at random breaks the page" {
+  set_time_limit(120s)
+  tab = open_dive()
+  light_shoal(tab)
+  tab.run_random_steps(80)
+  expect tab.is_visible(css("h1"))
 }

@@ -68,9 +68,9 @@ view Words(dishes: List<Dish>) {
   live rows =
     dishes.map(dish => Row { word: dish.word, points: dish.points, exposed: dish.exposed })
   live columns = [
-    data_table.column("word", "Word", width: 92),
-    data_table.column("points", "Points", width: 72, numeric: true),
-    data_table.column("exposed", "Gives away", width: 104, numeric: true),
+    data_table.column("word", "Word", width: 80),
+    data_table.column("points", "Points", width: 88, numeric: true),
+    data_table.column("exposed", "Gives away", width: 112, numeric: true),
   ]
   live table = data_table.table(@rows, row => row.word, @columns, is_paged: false)
 

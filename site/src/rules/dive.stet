@@ -157,6 +157,8 @@ spec fn is_legal(dive: Dive, meal: Meal, lexicon: Lexicon) -> Bool {
 
 // The fish eats these letters where its lamp is. With no letters, it lets the turn go by.
 pub fn Dive.feed_fish(edit self, letters: [Letter], lexicon: Lexicon) {
+  claim succeeds == is_legal(old self, Meal { hunter: :fish, spot: old @lamp, letters }, lexicon)
+
   @take_step(Meal { hunter: :fish, spot: @lamp, letters }, lexicon)
 }
 
@@ -164,6 +166,10 @@ pub fn Dive.feed_squid(edit self, lexicon: Lexicon) {
   // The squid's meal is planned from what blue light has shown it, and from nothing else.
   claim if succeeds and squid.plan(old @sea.food_for(:squid), @rival, lexicon) is some(meal) {
     @steps[@steps.size - 1].meal == meal
+  }
+
+  claim if succeeds and squid.plan(old @sea.food_for(:squid), @rival, lexicon) is none {
+    @steps[@steps.size - 1].meal.letters.is_empty()
   }
 
   planned = squid.plan(@sea.food_for(:squid), @rival, lexicon)
@@ -187,6 +193,9 @@ fn Dive.take_step(edit self, meal: Meal, lexicon: Lexicon) {
   claim if succeeds {
     @steps == old @steps + [Step { meal, before: old @sea, after: @sea }]
   }
+
+  // The lamp is recharged only as a new turn begins.
+  claim @charges == (if succeeds and meal.hunter == :squid { lamp_charges } else { old @charges })
 
   if @objection(meal, lexicon) is some(refusal) { fail refusal }
   before = copy @sea

@@ -54,6 +54,15 @@ pub fn Sea.is_food_for(self, hunter: Hunter, id: Int) -> Bool {
 }
 
 pub fn Sea.food_for(self, hunter: Hunter) -> List<Letter> {
+  // The squid is told of every uneaten letter that a flash has reached, and of no other.
+  claim if hunter == :squid {
+    every id, letter in @letters {
+      result.has(letter) == (@fates[id].is_flashed and @fates[id].eater is none)
+    }
+  }
+
+  claim every letter in result { @letters.has(letter) }
+
   @letters.filter(letter => @is_food_for(hunter, letter.id))
 }
 

@@ -71,3 +71,17 @@ test "the squid knows just what was near a meal, and eats the best of it" (
     expect dive.score(:squid) - score_before == best_points(known, rival, words)
   }
 }
+
+test "a meal gives away just the letters that were forecast" (number: SeaNumber, whims: [Whim; 4]) {
+  set_time_limit(120s)
+  words = lexicon.built_in()
+  var dive = Dive(sea_numbered(number), :glass)
+  for whim in whims {
+    known_before = shown_by_flashes(dive)
+    play(edit dive, whim, words)
+    step = copy dive.steps[dive.steps.size - 1]
+    newly_known = shown_by_flashes(dive).filter(letter => not known_before.has(letter))
+    expect step.before.exposed_by(step.meal.letters) == newly_known
+    dive.feed_squid(words)
+  }
+}

@@ -34,7 +34,7 @@ fn look_of(letter: Letter, fate: Fate) -> Look {
 spec fn is_true_to(sea: Sea, viewer: Hunter, mark: Mark) -> Bool {
   letter = sea.letters[mark.id]
   fate = sea.fates[mark.id]
-  mark.spot == letter.spot and match mark.look {
+  mark.is_rich == (letter.worth == 3) and mark.spot == letter.spot and match mark.look {
     :speck => viewer == :fish and not fate.is_known_to(:fish)
     :red(symbol) =>
       viewer == :fish and fate.is_lamplit and not fate.is_flashed and symbol == letter.symbol

@@ -14,8 +14,10 @@ import ./session
 const tap_radius = 30
 const slip_radius = 14
 
+live marks = sight.marks(session.sea, :fish)
+
 live scene = Scene {
-  marks: sight.marks(session.dive.sea, :fish),
+  marks: @marks,
   rival: session.dive.rival,
   squid: session.squid_goal else squid_spot(session.dive.steps),
   lamp: session.dive.lamp,

@@ -11,7 +11,11 @@ type Leaf = meals | words
 
 var leaf = Leaf.meals
 
-live dishes = if session.is_my_turn { menu.dishes(session.dive, session.words) } else { [] }
+live dishes = if session.is_my_turn {
+  menu.dishes(session.in_reach, session.sea, session.words)
+} else {
+  []
+}
 
 pub view Notebook() {
   <div class="notebook">

@@ -66,7 +66,7 @@ view Rack() {
       <button
         class="plain tile"
         class.rich={letter.worth == rich_worth}
-        class.flashed={session.dive.sea.fates[letter.id].is_flashed}
+        class.flashed={session.sea.fates[letter.id].is_flashed}
         aria-label={description(letter)}
         aria-pressed={session.picked.has(letter)}
         disabled={not session.is_my_turn}
@@ -84,7 +84,7 @@ view Rack() {
 
 fn description(letter: Letter) -> Text {
   gold = if letter.worth == rich_worth { ", gold" } else { "" }
-  seen = if session.dive.sea.fates[letter.id].is_flashed { ", seen by the squid" } else { "" }
+  seen = if session.sea.fates[letter.id].is_flashed { ", seen by the squid" } else { "" }
   "{Char(letter.symbol)}{gold}{seen}"
 }
 

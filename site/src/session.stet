@@ -33,9 +33,11 @@ pub var squid_goal: Spot? = none
 
 live saved = storage.slot<Logbook?>("dive", none)
 
+// What's worked out from the sea alone can rest while the lamp only moves.
+pub live sea = @dive.sea
 pub live is_my_turn = @dive.is_turn_of(:fish)
 pub live in_reach = menu.in_reach(@dive)
-pub live exposed = @dive.sea.exposed_by(@picked)
+pub live exposed = @sea.exposed_by(@picked)
 
 pub live objection =
   @dive.objection(Meal { hunter: :fish, spot: @dive.lamp, letters: @picked }, @words)

@@ -18,7 +18,9 @@ fn play_turn(edit dive: Dive, player: Player, words: Lexicon) {
   var offers = List<(Spot, Dish)>()
   for letter in dive.sea.food_for(:fish) {
     dive.swim(letter.spot)
-    for dish in menu.dishes(dive, words) { offers.push((letter.spot, dish)) }
+    for dish in menu.dishes(menu.in_reach(dive), dive.sea, words) {
+      offers.push((letter.spot, dish))
+    }
   }
 
   if offers.max_by(((_, dish)) => appeal(dive, dish, is_wary)) is some((spot, dish)) {

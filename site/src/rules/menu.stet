@@ -2,7 +2,7 @@
 import ./dive { Dive, fish_reach }
 import ./lexicon { Lexicon }
 import ./meal { points_of, spell, words_in }
-import ./sea { Letter }
+import ./sea { Letter, Sea }
 
 pub data Dish { word: Text, letters: List<Letter>, points: Int, exposed: Int }
 
@@ -16,12 +16,11 @@ pub fn in_reach(dive: Dive) -> List<Letter> {
 }
 
 // The dishes that score most come first, and the more discreet of those that tie.
-pub fn dishes(dive: Dive, lexicon: Lexicon) -> List<Dish> {
-  pool = in_reach(dive)
+pub fn dishes(pool: [Letter], sea: Sea, lexicon: Lexicon) -> List<Dish> {
   var found = List<Dish>()
   for word in words_in(pool, lexicon) {
     letters = spell(word, pool) else panic("the pool can't spell one of its own words")
-    exposed = dive.sea.exposed_by(letters).size
+    exposed = sea.exposed_by(letters).size
     found.push(Dish { word, letters, points: points_of(letters), exposed })
   }
 

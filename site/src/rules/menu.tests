@@ -11,7 +11,7 @@ fn lit_at(rows: [Str], columns: [Int]) -> Dive {
 }
 
 fn menu_of(dive: Dive) -> List<Text> {
-  offered = dishes(dive, Lexicon("ate eat tea teas sea zest"))
+  offered = dishes(in_reach(dive), dive.sea, Lexicon("ate eat tea teas sea zest"))
   offered.map(dish => "{dish.word} {dish.points} {dish.exposed}")
 }
 
@@ -26,5 +26,6 @@ test "a known letter that's out of reach isn't offered" {
 
 test "of two lean letters, the one that gives away less is used" {
   dive = lit_at([".etae", "z....", "z...."], [2, 3])
-  expect dishes(dive, Lexicon("tea")).map(dish => dish.letters.map(it => it.id)) == [[1, 3, 2]]
+  expect dishes(in_reach(dive), dive.sea, Lexicon("tea")).map(dish => dish.letters.map(it => it.id))
+    == [[1, 3, 2]]
 }

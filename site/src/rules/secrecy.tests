@@ -15,7 +15,7 @@ fn play(edit dive: Dive, whim: Whim, words: Lexicon) {
     dive.shine()
   }
 
-  dishes = menu.dishes(dive, words)
+  dishes = menu.dishes(menu.in_reach(dive), dive.sea, words)
   dive.feed_fish(
     if dishes.is_empty() { [] } else { dishes[whim.dish % dishes.size].letters },
     words,

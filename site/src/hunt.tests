@@ -1,4 +1,4 @@
-import test_tabs { css, wait }
+import test_tabs { BrowserTab, TestColor, css, wait }
 import ./helpers { light_at, light_shoal, open_dive, point, press, spell_meted }
 
 with test_tabs
@@ -43,4 +43,38 @@ test "the water turns blue where the flash falls, and nowhere else" {
   expect light_at(tab, "#sea", 671.0, 345.0) == :blue
   expect light_at(tab, "#sea", 364.0, 289.0) == :blue
   expect light_at(tab, "#sea", 547.0, 624.0) == :dark
+}
+
+// The colors along a short line across the sea. It's wide enough to allow for a letter's bobbing.
+fn colors_across(tab: BrowserTab, x: F64, y: F64) -> List<TestColor> {
+  scale = tab.bounding_box(css("#sea")).width / 1080.0
+  List.filled_by(7, step => tab.color_at(css("#sea"), (x + F64(step) - 3.0) * scale, y * scale))
+}
+
+fn has_blue_dots(tab: BrowserTab, x: F64, y: F64) -> Bool {
+  around = [-3.0, 0.0, 3.0].flat_map(down => colors_across(tab, x - 20.0, y + down))
+  around.any(color => color.b > 150 and color.r < 110)
+}
+
+test "dotted rings mark the letters that a meal would give away" {
+  tab = open_dive()
+  light_shoal(tab)
+  wait(1s)
+  expect not has_blue_dots(tab, 671.0, 345.0)
+  spell_meted(tab)
+  wait(1s)
+
+  // The R is 89 from the word's D, and the C is 130 from the nearest of its letters.
+  expect has_blue_dots(tab, 671.0, 345.0)
+  expect not has_blue_dots(tab, 685.0, 183.0)
+}
+
+test "each letter is drawn as itself, so an I has a stem where an O has a hole" {
+  tab = open_dive()
+  tab.set_reduced_motion(true)
+  press(tab, 246.0, 165.0)
+  press(tab, 900.0, 600.0)
+  wait(1s)
+  expect colors_across(tab, 257.0, 204.0).any(color => color.g > 150)
+  expect not colors_across(tab, 236.0, 127.0)[2..5].any(color => color.g > 150)
 }

@@ -40,3 +40,10 @@ test "Enter eats a word that was spelled with the mouse" {
   tab.press("enter")
   expect scores(tab) == ["13", "0"]
 }
+
+test "the arrows follow the screen when the sea is on its side" {
+  tab = open_dive()
+  tab.resize(390, 800)
+  press_all(tab, "left left space")
+  expect rack(tab) == "DELOT"
+}

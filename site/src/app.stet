@@ -2,12 +2,12 @@ import browser
 import icons { Icon }
 import widgets/toasts
 import widgets/tooltips
-import ./help { Help }
-import ./sound
 import ./debrief { Debrief }
+import ./help { Help }
 import ./hunt { Hunt }
 import ./keys
 import ./session
+import ./sound
 import ./title { Title }
 
 view Page() {

@@ -1,7 +1,7 @@
 // The sentences that describe a dive.
 import ./rules/dive { Dive }
-import ./rules/replay { Frame }
 import ./rules/meal { Meal }
+import ./rules/replay { Frame }
 import ./rules/sea { Hunter, Letter, Sea, rich_worth }
 
 pub fn of_meal(meal: Meal) -> Text {

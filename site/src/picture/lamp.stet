@@ -1,8 +1,8 @@
 // The pool of red light, and the circle that the fish can reach from it.
 import browser
 import vectors { vec2 }
-import ./camera { Point }
 import ../rules/dive { beam_radius, fish_reach }
+import ./camera { Point }
 import ./motion { Motion }
 import ./paint { Color, Pen, dashed_ring, glow, ring }
 import ./scene { Scene }

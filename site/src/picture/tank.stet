@@ -1,15 +1,15 @@
 // A canvas that keeps drawing a scene.
 import browser
 import ./camera { Camera }
-import ./motion { Motion }
-import ./paint { Pen }
-import ./lamp
-import ./letters
 import ./fish
 import ./flash
+import ./lamp
+import ./letters
+import ./motion { Motion }
+import ./paint { Pen }
+import ./scene { Scene }
 import ./squid
 import ./water
-import ./scene { Scene }
 
 pub view Tank(scene: Scene, ...canvas) {
   live latest = scene

@@ -46,8 +46,8 @@ can also see where the dark letters are and which are gold, but the squid can't.
   that it lights costs a charge, and the six charges come back only after the squid's move.
 - **The replay has the real seas.** A turn's first frame is the sea from which you chose, its second
   the one from which the squid chose, and its third the one that the squid left.
-- **A picture is given every letter that its hunter knows, and the name of no other.** The squid's
-  picture isn't even given the dark letters' places.
+- **A hunter's view has every letter that it knows, and names no other.** The squid's doesn't even
+  have the dark letters' places. That each canvas is drawn from the right view is only tested.
 
 These claims share the functions that measure a distance, read letters as a word and look it up,
 which are only tested. That the squid's plan is a legal meal is checked on every call.

@@ -93,6 +93,7 @@ pub fn Dive.shine(edit self) {
 
   // Every letter that it lights costs a charge.
   claim lamplit_count(@sea) + @charges == old (lamplit_count(@sea) + @charges)
+  claim @charges <= old @charges
 
   while @is_turn_of(:fish) and @charges > 0 {
     letter = @nearest_dark_letter() else return

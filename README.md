@@ -49,8 +49,9 @@ can also see where the dark letters are and which are gold, but the squid can't.
 - **A hunter's view has every letter that it knows, and names no other.** The squid's doesn't even
   have the dark letters' places. That each canvas is drawn from the right view is only tested.
 
-These claims share the functions that measure a distance, read letters as a word and look it up,
-which are only tested. That the squid's plan is a legal meal is checked on every call.
+These claims share a few small functions with the code, which are only tested. They measure a
+distance, say whose turn it is and whether a letter is there to eat, read letters as a word, and look
+it up. That the squid's plan is a legal meal is checked on every call.
 
 ### Only tested
 

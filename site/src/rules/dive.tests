@@ -1,5 +1,7 @@
 import ./helpers { place, sea_of }
 import ./meal { spell }
+import ./menu
+import ./scatter { SeaNumber, sea_numbered }
 
 fn words() -> Lexicon { Lexicon("cat act dog god eel tot") }
 
@@ -81,4 +83,32 @@ test "the fish's eighth step ends the dive, and the squid gets no reply" {
   dive.eat_word("CAT")
   expect dive.is_over() and dive.turn() == 8
   expect dive.feed_squid(words()) fails Refusal.out_of_turn
+}
+
+// The squid's answer in a real sea, once the fish has pressed at these places and eaten a word.
+fn answer_to(word: Str, number: SeaNumber, rival: Rival, presses: [(Int, Int)]) -> Text {
+  var dive = Dive(sea_numbered(number), rival)
+  for (x, y) in presses {
+    dive.swim(Spot { x, y })
+    dive.shine()
+  }
+
+  letters = spell(word, menu.in_reach(dive)) else panic("that word isn't in reach")
+  dive.feed_fish(letters, lexicon.built_in())
+  dive.feed_squid(lexicon.built_in())
+  "{dive.steps[1].meal.word()} {dive.score(:fish)}:{dive.score(:squid)}"
+}
+
+test "the squid eats a word that it can only reach from between the letters" {
+  expect answer_to("EAT", 2, :bobtail, [(450, 250)]) == "FLIP 3:5"
+  expect answer_to("RAY", 24, :glass, [(300, 200)]) == "LICE 3:5"
+}
+
+test "each rival takes the best word that isn't too long for it" {
+  expect answer_to("BID", 2, :bobtail, [(800, 300)]) == "FARCE 7:15"
+  expect answer_to("BID", 2, :glass, [(800, 300)]) is "LOAFER 7:16" | "ORACLE 7:16"
+}
+
+test "the squid doesn't lengthen its word with a letter that only the lamp has shown" {
+  expect answer_to("EAT", 2, :bobtail, [(680, 200), (450, 250)]) == "FLIP 3:5"
 }

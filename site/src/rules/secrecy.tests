@@ -31,11 +31,31 @@ fn shown_by_flashes(dive: Dive) -> List<Letter> {
   })
 }
 
-// The squid's best score, found by trying each word that it could spell from each perch.
+// The sets of letters that are in reach from the sea's spots, leaving out any that's part of
+// another. Going along a row, a set only grows where a letter comes into reach.
+fn pools_of(known: [Letter], reach: Int) -> List<List<Letter>> {
+  var pools = List<List<Letter>>()
+  for y in 0..=700 {
+    for letter in known {
+      room = reach * reach - (letter.spot.y - y).pow(2)
+      if room < 0 { continue }
+      x = max(0, letter.spot.x - F64(room).sqrt().floor().to_int_clamped(0, reach))
+      pool = known.filter(it => (it.spot.x - x).pow(2) + (it.spot.y - y).pow(2) <= reach * reach)
+      if pools.any(other => is_part_of(pool, other)) { continue }
+      pools.retain(other => not is_part_of(other, pool))
+      pools.insert(0, pool)
+    }
+  }
+
+  pools
+}
+
+fn is_part_of(part: [Letter], whole: [Letter]) -> Bool { part.all(letter => whole.has(letter)) }
+
+// The squid's best score, found by trying each word that it could spell from each spot in the sea.
 fn best_points(known: [Letter], rival: Rival, words: Lexicon) -> Int {
   var best = 0
-  for perch in known {
-    pool = known.filter(it => apart(it.spot, perch.spot) <= F64(rival.reach))
+  for pool in pools_of(known, rival.reach) {
     for word in words.spelled_from(pool.map(it => u8(it.symbol))) {
       if word.size <= rival.longest_word { best = max(best, points_for(word, pool)) }
     }

@@ -1,4 +1,5 @@
 import ./helpers { sea_of }
+import ./spot { Spot }
 
 fn choice(rows: [Str], rival: Rival, words: Str) -> Text? {
   meal = try plan(sea_of(rows).letters, rival, Lexicon(words))
@@ -28,4 +29,28 @@ test "a bigger squid reaches further" {
 test "it goes hungry when it knows no word" {
   expect choice([], :giant, "cat") is none
   expect choice(["ca"], :giant, "cat") is none
+}
+
+// The furthest that the squid reaches in this direction, or the sea's edge.
+fn at_arms_length(from: Spot, reach: Radius, direction: u8) -> Spot {
+  angle = F64(direction) / 40.0
+  across = (F64(reach) * angle.cos()).to_int_clamped(-reach, reach)
+  down = F64(reach * reach - across * across).sqrt().floor().to_int_clamped(0, reach)
+  Spot.clamped(from.x + across, from.y + (if angle.sin() < 0.0 { -down } else { down }))
+}
+
+// With its letters all round the squid, a word may be in reach from just one spot.
+test "a word that's barely in reach from some spot is eaten" (
+  spot: Spot,
+  rival: Rival,
+  directions: [u8; 4],
+) {
+  known = List.filled_by(4, id => {
+    place = at_arms_length(spot, rival.reach, directions[id] +% u8(64 * id))
+    Letter { id, spot: place, symbol: "CATS"[id], worth: 1 }
+  })
+
+  meal = plan(known, rival, Lexicon("cat cats"))
+  expect meal?.word() == "CATS"
+  expect meal is some(eaten) and known.all(it => it.spot.is_within(rival.reach, eaten.spot))
 }

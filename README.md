@@ -17,7 +17,8 @@ A dive has eight turns, and the higher score wins.
 2. **Eat,** or stay dark. Tap or type a word of 3 to 6 lit letters from inside your dotted circle.
    Gold letters score 3 and the rest 1, and a word of 4, 5 or 6 letters earns 1, 2 or 4 more. Dotted
    blue rings show what the flash would give away. "Words in reach" lists your choices, if you ask.
-3. **The squid answers** with the best word that it can reach. Its meals flash too.
+3. **The squid answers** with the best word that it can reach from any spot in the sea, and goes
+   hungry only if there's none. Its meals flash too.
 
 You have the last bite, so save a gold shoal for it. A replay then shows, side by side, what each of
 you knew at each moment. The arrow keys, Space and Enter work in place of a pointer.
@@ -58,8 +59,8 @@ it up. That the squid's plan is a legal meal is checked on every call.
 - The squid finds its best word, and the forecast names just the letters that the flash then shows.
   Random dives compare both with a plain model.
 - The scores, which letters the lamp picks, the words in reach, and how seas are scattered.
-- Discretion pays. In seas 1 to 30 against the giant squid, a greedy player wins 9 dives, one that
-  weighs what it gives away wins 21, and one that also saves the shoals for last wins 28.
+- Discretion pays. In seas 1 to 30 against the giant squid, a greedy player wins 5 dives, one that
+  weighs what it gives away wins 15, and one that also saves the shoals for last wins 28.
 - All that's on the screen. Page tests play by mouse, touch and keys, and read back the scores, the
   lists, the replay and samples of the canvases' pixels.
 - Saving. A saved dive is played again through the rules, and isn't offered if it breaks them.

@@ -3,7 +3,8 @@ import ./helpers { light_at, light_shoal, open_dive, press, spell_meted, stay_da
 
 with test_tabs
 
-// The fish eats METED, and the squid LOPING. On turn 2 the fish lights a B in the far corner.
+// The fish eats METED, and the squid LOPING, CARTE and BUTTE. On turn 2 the fish lights a B in the
+// far corner.
 fn finished_dive() -> BrowserTab {
   tab = open_dive()
   light_shoal(tab)
@@ -24,7 +25,7 @@ fn caption(tab: BrowserTab) -> Text { tab.texts(css(".caption")).join("") }
 test "the replay lists what each side knew at each moment" {
   set_time_limit(120s)
   tab = finished_dive()
-  expect tab.is_visible("The squid wins, 22 to 17")
+  expect tab.is_visible("The squid wins, 38 to 17")
   tab.click("Pause")
   expect caption(tab) == "Turn 1. You swept the lamp."
   expect knowledge(tab) == ["DEEMNT", ""]
@@ -52,13 +53,13 @@ test "a letter that only the lamp lit is never in the squid's picture" {
   expect caption(tab) == "Turn 3. You swept the lamp."
   expect light_at(tab, ".fish canvas", 1001.0, 649.0) == :red
   expect light_at(tab, ".squid canvas", 1001.0, 649.0) == :dark
-  expect light_at(tab, ".squid canvas", 671.0, 345.0) == :blue
+  expect light_at(tab, ".squid canvas", 611.0, 412.0) == :blue
 
   // Going back to the start takes away what was learned later.
   tab.click(css(".turns li:first-child button"))
   wait(2s)
   expect light_at(tab, ".fish canvas", 1001.0, 649.0) == :dark
-  expect light_at(tab, ".squid canvas", 671.0, 345.0) == :dark
+  expect light_at(tab, ".squid canvas", 611.0, 412.0) == :dark
 }
 
 test "the replay plays by itself, stops at each end, and can be played again" {

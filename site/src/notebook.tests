@@ -1,5 +1,5 @@
 import test_tabs { css, wait }
-import ./helpers { light_shoal, open_dive, spell_meted, spelled }
+import ./helpers { light_shoal, open_dive, spell_meted, spelled, stay_dark }
 
 with test_tabs
 
@@ -22,8 +22,8 @@ test "each hunter's meals are listed in order" {
   spell_meted(tab)
   tab.click("Eat for 17")
   wait(2s)
-  tab.click("Stay dark")
-  wait(2s)
-  expect tab.texts(css(".meals .by-fish")) == ["METED +17", "stayed dark"]
-  expect tab.texts(css(".meals .by-squid")) == ["LOPING +22", "went hungry"]
+  stay_dark(tab, 3)
+  expect tab.texts(css(".meals .by-fish"))
+    == ["METED +17", "stayed dark", "stayed dark", "stayed dark"]
+  expect tab.texts(css(".meals .by-squid")) == ["LOPING +22", "CARTE +9", "BUTTE +7", "went hungry"]
 }

@@ -1,0 +1,24 @@
+// A rectangle of the sea's spots, with those on its edges.
+import ./spot { Across, Down, Spot, sea_height, sea_width }
+
+pub data Patch { left: Across, right: Across, top: Down, bottom: Down }
+  where left <= right and top <= bottom
+
+pub const whole_sea = Patch { left: 0, right: sea_width, top: 0, bottom: sea_height }
+
+pub fn Patch.nearest_to(self, spot: Spot) -> Spot {
+  Spot { x: spot.x.clamp(@left, @right), y: spot.y.clamp(@top, @bottom) }
+}
+
+// Cuts across the longer side.
+pub fn Patch.halves(self) -> (Patch, Patch) {
+  require @left < @right or @top < @bottom
+
+  if @right - @left >= @bottom - @top {
+    middle = (@left + @right) / 2
+    (Patch { ..self, right: middle }, Patch { ..self, left: middle + 1 })
+  } else {
+    middle = (@top + @bottom) / 2
+    (Patch { ..self, bottom: middle }, Patch { ..self, top: middle + 1 })
+  }
+}

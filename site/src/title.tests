@@ -103,3 +103,24 @@ test "a dive can be played in a browser that won't save it" {
   wait(2s)
   expect scores(tab) == ["17", "22"]
 }
+
+test "the squid's best word is eaten on the page, and is still there after a reload" {
+  tab = open_page("/?sea=2&rival=bobtail")
+  tab.click("Dive")
+  press(tab, 450.0, 250.0)
+  for key in ["e", "a", "t", "enter"] { tab.press(key) }
+  wait(2s)
+  expect tab.is_visible("The squid ate FLIP for 5.") and scores(tab) == ["3", "5"]
+  tab.reload()
+  tab.click("Go back to your dive, on turn 2")
+  expect tab.is_visible("The squid ate FLIP for 5.") and scores(tab) == ["3", "5"]
+}
+
+// When this was played, the squid went hungry. Today's would eat FLIP.
+test "a saved dive that doesn't say what the squid ate isn't offered" {
+  tab = open_page("/")
+  moves = `[{"shine":{"x":450,"y":250}},{"feed":[{"x":450,"y":250},[75,38,84]]}]`
+  tab.store(:local, "dive", `{"sea":2,"rival":"bobtail","moves":` + moves + "}")
+  tab.reload()
+  expect tab.texts(css(".panel button")) == ["Dive"]
+}

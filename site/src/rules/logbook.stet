@@ -3,6 +3,8 @@
 import json { Json }
 import ./dive { Dive }
 import ./lexicon { Lexicon }
+import ./meal { Meal }
+import ./sea { Hunter }
 import ./scatter { SeaNumber, sea_numbered }
 import ./spot { Spot }
 import ./squid { Rival }
@@ -15,6 +17,11 @@ pub Logbook is Json
 
 // This is none if a move breaks the rules.
 pub fn Logbook.dive(self, lexicon: Lexicon) -> Dive? {
+  // The dive has the meals that were written down, and no others.
+  claim if result is some(dive) {
+    dive.steps.map(step => bite_of(step.meal)) == @moves.filter_map(bite_in)
+  }
+
   var dive = Dive(sea_numbered(@sea), @rival)
   for move in @moves {
     match move {
@@ -34,4 +41,17 @@ pub fn Logbook.dive(self, lexicon: Lexicon) -> Dive? {
   }
 
   dive
+}
+
+spec data Bite { hunter: Hunter, spot: Spot, ids: [Int] }
+
+spec fn bite_of(meal: Meal) -> Bite {
+  Bite { hunter: meal.hunter, spot: meal.spot, ids: meal.letters.map(it => it.id) }
+}
+
+spec fn bite_in(move: Move) -> Bite? {
+  match move {
+    :shine(_) => none
+    :feed(spot, ids) => Bite { hunter: :fish, spot, ids }
+  }
 }

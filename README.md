@@ -45,6 +45,7 @@ can also see where the dark letters are and which are gold, but the squid can't.
   alike in blue, whatever their dark letters are and whatever the lamp has lit.
 - **The lamp is secret and limited.** Shining it changes nothing that the squid knows. Each letter
   that it lights costs a charge, and the six charges come back only after the squid's move.
+- **A saved dive opens with just the meals that were saved,** the squid's too, or isn't offered.
 - **The replay has the real seas.** A turn's first frame is the sea from which you chose, its second
   the one from which the squid chose, and its third the one that the squid left.
 - **A hunter's view has every letter that it knows, and names no other.** The squid's doesn't even
@@ -63,7 +64,7 @@ it up. That the squid's plan is a legal meal is checked on every call.
   weighs what it gives away wins 15, and one that also saves the shoals for last wins 28.
 - All that's on the screen. Page tests play by mouse, touch and keys, and read back the scores, the
   lists, the replay and samples of the canvases' pixels.
-- Saving. A saved dive is played again through the rules, and isn't offered if it breaks them.
+- That the page saves each meal as it's played, and that a sound dive is offered again.
 
 No test listens to the sound. The list of about 12,600 words was written for this game, so it lacks
 some real ones.
@@ -77,8 +78,9 @@ some real ones.
 | session.stet | The dive that's being played, and what the player can do to it. |
 | title.stet, hunt.stet, debrief.stet | The three screens. |
 
-A saved dive or a link names its sea by number. So a change to scatter.stet changes those seas, and
-one to the words or the squid can change how a saved dive plays out.
+A saved dive or a link names its sea by number, so a change to scatter.stet changes those seas. A
+saved dive is played again through the rules. It isn't offered if it breaks them, or if it lacks an
+answer of the squid's, or has one that a change to the words or the squid has made different.
 
 The page uses Stet's look, icons, data_table, dialog, tabs, toasts, tooltips and shortcuts. It
 leaves out extra/gestures, since the sea never pans or zooms, and a drag moves the lamp. The meals

@@ -28,6 +28,9 @@ pub var dive = Dive(sea_numbered(1), :glass)
 // The letters of the word that's being spelled, in order.
 pub var picked: List<Letter> = []
 
+// The dive as it will be once the squid's answer has been shown.
+var answered = Dive(sea_numbered(1), :glass)
+
 // Where the squid is heading, in the moment before it eats.
 pub var squid_goal: Spot? = none
 
@@ -54,7 +57,7 @@ pub fn sweep(to: Spot) {
   charges = @dive.charges
   @dive.shine()
   if @dive.charges == charges { return }
-  record(:shine(to))
+  record([:shine(to)])
   sound.lamp(@dive.charges)
 }
 
@@ -87,9 +90,16 @@ pub fn skip() {
   if @is_my_turn { end_turn([]) }
 }
 
+// The squid's answer is settled at once, so that it's saved together with the fish's meal.
 fn end_turn(take letters: List<Letter>) {
+  steps_before = @dive.steps.size
   @dive.feed_fish(letters, @words) catch _ { panic("the fish's meal was checked already") }
-  record(:feed(@dive.lamp, letters.map(it => it.id)))
+  @answered = @dive
+  if not @dive.is_over() {
+    @answered.feed_squid(@words) catch _ { panic("the squid planned a meal that breaks the rules") }
+  }
+
+  record(@answered.steps[steps_before..].map(step => Move.of_meal(step.meal)))
   @picked.clear()
   sound_latest_meal()
 }
@@ -98,8 +108,8 @@ fn sound_latest_meal() {
   if @screen == :hunt and @dive.steps.last() is some(step) { sound.flash(step.meal) }
 }
 
-fn record(take move: Move) {
-  @logbook.moves.push(move)
+fn record(take moves: List<Move>) {
+  @logbook.moves.append(moves)
   @saved.set(@logbook)
 }
 
@@ -107,13 +117,11 @@ fn record(take move: Move) {
 task answer {
   run while @dive.is_turn_of(:squid)
 
-  var answered = copy @dive
-  answered.feed_squid(@words) catch _ { panic("the squid planned a meal that breaks the rules") }
   await sleep(1100ms)
-  @squid_goal = squid_spot(answered.steps)
+  @squid_goal = squid_spot(@answered.steps)
   await sleep(800ms)
   @squid_goal = none
-  @dive = answered
+  @dive = @answered
   sound_latest_meal()
 }
 

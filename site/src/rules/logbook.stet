@@ -1,29 +1,39 @@
-// A dive as it's saved. Only the player's moves are kept, and they're played again through the
-// rules, so no saved text can make a dive that breaks them.
+// A dive as it's saved. The moves are played again through the rules, so no saved text can make a
+// dive that breaks them.
 import json { Json }
 import ./dive { Dive }
 import ./lexicon { Lexicon }
 import ./meal { Meal }
-import ./sea { Hunter }
 import ./scatter { SeaNumber, sea_numbered }
 import ./spot { Spot }
 import ./squid { Rival }
 
-pub type Move = shine(at: Spot) | feed(at: Spot, ids: List<Int>)
+// The fish shines and feeds, and the squid answers.
+pub type Move = shine(at: Spot) | feed(at: Spot, ids: List<Int>) | answer(at: Spot, ids: List<Int>)
 pub Move is Json
+
+pub fn Move.of_meal(meal: Meal) -> Move {
+  ids = meal.letters.map(it => it.id)
+  if meal.hunter == :fish { :feed(meal.spot, ids) } else { :answer(meal.spot, ids) }
+}
 
 pub data Logbook { sea: SeaNumber, rival: Rival, moves: List<Move> = [] }
 pub Logbook is Json
 
-// This is none if a move breaks the rules.
+// This is none if a move breaks the rules, or if today's squid wouldn't have answered as written.
 pub fn Logbook.dive(self, lexicon: Lexicon) -> Dive? {
-  // The dive has the meals that were written down, and no others.
+  // The dive has the meals that were written down, and no others. The squid doesn't owe one, which
+  // it could now choose afresh.
   claim if result is some(dive) {
-    dive.steps.map(step => bite_of(step.meal)) == @moves.filter_map(bite_in)
+    dive.steps.map(step => Move.of_meal(step.meal)) == @moves.filter(move => move is not :shine(_))
+      and not dive.is_turn_of(:squid)
   }
 
   var dive = Dive(sea_numbered(@sea), @rival)
-  for move in @moves {
+  for index, move in @moves {
+    invariant dive.steps.map(step => Move.of_meal(step.meal))
+      == @moves[..index].filter(it => it is not :shine(_))
+
     match move {
       :shine(at) => {
         dive.swim(at)
@@ -33,25 +43,13 @@ pub fn Logbook.dive(self, lexicon: Lexicon) -> Dive? {
         if not ids.all(id => dive.sea.has(id)) { return none }
         dive.swim(at)
         dive.feed_fish(ids.map(id => dive.sea.letters[id]), lexicon) catch _ { return none }
-        if not dive.is_over() {
-          dive.feed_squid(lexicon) catch _ { return none }
-        }
+      }
+      :answer(_, _) => {
+        dive.feed_squid(lexicon) catch _ { return none }
+        if Move.of_meal(dive.steps[dive.steps.size - 1].meal) != move { return none }
       }
     }
   }
 
-  dive
-}
-
-spec data Bite { hunter: Hunter, spot: Spot, ids: [Int] }
-
-spec fn bite_of(meal: Meal) -> Bite {
-  Bite { hunter: meal.hunter, spot: meal.spot, ids: meal.letters.map(it => it.id) }
-}
-
-spec fn bite_in(move: Move) -> Bite? {
-  match move {
-    :shine(_) => none
-    :feed(spot, ids) => Bite { hunter: :fish, spot, ids }
-  }
+  if dive.is_turn_of(:squid) { none } else { dive }
 }

@@ -1,5 +1,5 @@
-import test_tabs { css, open_blank_tab, role, wait }
-import ./helpers { light_shoal, open_dive, rack, scores, spelled, stay_dark }
+import test_tabs { css, role, wait }
+import ./helpers { light_shoal, open_dive, open_phone, rack, scores, spelled, stay_dark, touch }
 
 with test_tabs
 
@@ -25,21 +25,12 @@ test "turning the sound off is remembered" {
 
 test "on a phone, the sea lies on its side, and a dive can be played by touch" {
   set_time_limit(120s)
-  tab = open_blank_tab()
-  tab.add_touch_screen()
-  tab.set_frame_rate(2)
-  tab.resize(390, 800)
-  tab.visit("/?sea=1")
+  tab = open_phone("/?sea=1", 390, 800)
   expect not tab.overflows_horizontally(css("html"))
   tab.tap("Dive")
 
   // Two touches sweep the shoal, and three more spell MET.
-  scale = tab.bounding_box(css("#sea")).height / 1080.0
-  for (x, y) in [(530.0, 200.0), (570.0, 240.0), (474.0, 175.0), (512.0, 221.0), (557.0, 266.0)] {
-    tab.finger_down(css("#sea"), y * scale, x * scale)
-    tab.finger_up()
-  }
-
+  touch(tab, [(530.0, 200.0), (570.0, 240.0), (474.0, 175.0), (512.0, 221.0), (557.0, 266.0)])
   expect rack(tab) == "DEEMNT" and spelled(tab) == "MET"
   button = tab.bounding_box("Eat for 9")
   expect button.y + button.height <= 800.0 and not tab.overflows_horizontally(css("html"))

@@ -60,3 +60,21 @@ pub fn stay_dark(tab: BrowserTab, turns: Int) {
     wait(2500ms)
   }
 }
+
+pub fn open_phone(address: Str, width: Int, height: Int) -> BrowserTab {
+  tab = open_blank_tab()
+  tab.add_touch_screen()
+  tab.set_frame_rate(2)
+  tab.resize(width, height)
+  tab.visit(address)
+  tab
+}
+
+// Touches each of these places on an upright phone, where the sea lies on its side.
+pub fn touch(tab: BrowserTab, places: [(F64, F64)]) {
+  scale = tab.bounding_box(css("#sea")).height / 1080.0
+  for (x, y) in places {
+    tab.finger_down(css("#sea"), y * scale, x * scale)
+    tab.finger_up()
+  }
+}

@@ -1,6 +1,10 @@
 // What a small screen shows without scrolling.
+import json
 import test_tabs { BrowserTab, css, wait }
 import ./helpers { open_phone, rack, stay_dark, touch }
+import ./rules/logbook { Logbook, Move }
+import ./rules/scatter { sea_numbered }
+import ./rules/spot { Spot }
 
 with test_tabs
 
@@ -25,7 +29,7 @@ test "an upright phone shows what to do, with the sea, the scores, the letters a
 
   touch(tab, [(530.0, 200.0), (570.0, 240.0)])
   stay_dark(tab, 1)
-  touch(tab, [(510.0, 300.0), (550.0, 120.0), (630.0, 205.0), (585.0, 232.0)])
+  touch(tab, [(510.0, 300.0), (560.0, 140.0), (660.0, 205.0), (580.0, 232.0)])
   expect rack(tab).size == 12
   expect out_of_view(tab, 390, 664) == []
 
@@ -34,4 +38,41 @@ test "an upright phone shows what to do, with the sea, the scores, the letters a
   wait(2s)
   expect prompt(tab).starts_with("The squid ate LOPING for 22.")
   expect out_of_view(tab, 390, 664) == []
+}
+
+// No place in the first 400 seas has more letters in reach than the 18 that are here, in sea 48.
+const crowd = Spot { x: 876, y: 388 }
+
+// A dive on turn 7, in which the fish has lit all of the crowd and eaten nothing. Its lamp is
+// spent, which brings the longest advice.
+fn crowded_dive() -> Logbook {
+  sea = sea_numbered(48)
+  near = sea.letters.filter(it => it.spot.is_within(145, crowd))
+  turn = near.map(it => Move.shine(it.spot))
+    + [Move.feed(crowd, []), Move.answer(Spot { x: 890, y: 120 }, [])]
+  sweep = sea.letters.map(it => Move.shine(it.spot)) + [Move.shine(crowd)]
+  Logbook { sea: 48, rival: :giant, moves: List.filled(6, turn).flat_map(moves => moves) + sweep }
+}
+
+test "a small screen of any shape shows all that a turn needs, with the fullest rack" {
+  set_time_limit(180s)
+  (width, height) =
+    each((320, 568), (375, 553), (360, 640), (390, 664), (390, 844), (768, 950), (750, 340))
+  tab = open_phone("/", width, height)
+  tab.store(:local, "dive", json.encode(crowded_dive()))
+  tab.tap("Go back to your dive, on turn 7")
+  tab.scroll_by(css(".score"), 0.0, -1000.0)
+  sea = tab.bounding_box(css("#sea"))
+  expect rack(tab).size == 18
+  expect prompt(tab).ends_with("or drag it somewhere else.")
+  expect out_of_view(tab, width, height) == []
+
+  tab.tap("Stay dark")
+  wait(2s)
+  expect prompt(tab).contains("Last turn!")
+  expect out_of_view(tab, width, height) == []
+
+  // The sea stays put, or a drag would slip as letters came into reach.
+  expect tab.bounding_box(css("#sea")) == sea
+  expect not tab.overflows_horizontally(css("html"))
 }

@@ -323,7 +323,6 @@ dialog.help {
   main { container-type: inline-size }
 
   .stage { flex-direction: column; gap: 8px; --sea-width: 100cqw }
-  #sea { aspect-ratio: 700 / 1080; width: min(100cqw, max(100svh - 296px, 440px) * 700 / 1080) }
   .panel { width: min(100%, 560px); height: auto }
 
   .debrief { overflow: visible }
@@ -337,22 +336,62 @@ dialog.help {
   .turns { grid-template-columns: repeat(auto-fill, minmax(110px, 1fr)) }
 }
 
-/* What's needed on every turn comes first, so that it fits on the screen with the sea. */
+/* What's needed on every turn is drawn smaller, so that it fits on the screen with the sea. */
 @media (orientation: portrait), (max-height: 560px) {
   .panel, .title .panel { gap: 8px; padding: 10px 12px }
   .panel > .notebook { flex: none; height: 260px }
   .lead { font-size: 1.15rem }
-  .score { order: -4; display: flex; justify-content: space-between; align-items: center }
+  .score { display: flex; justify-content: space-between; align-items: center }
   .score p:not(.turn) { display: flex; align-items: baseline; gap: 6px }
   .score .squid { flex-direction: row-reverse }
   .score b { font-size: 1.4rem }
   .score .turn { padding: 0 }
-  .lamp { order: -3 }
-  .rack { order: -2 }
-  .mouthful { order: -1; gap: 4px }
+  .prompt { min-height: 2.6em; font-size: 0.85rem; line-height: 1.3 }
+  .rack { gap: 3px }
+  .mouthful { gap: 4px }
+  .slots button { margin-block: -6px }
   .slots span { height: 32px; font-size: 1.4rem; line-height: 32px }
-  .verdict, .prompt { min-height: 0 }
-  .verdict { font-size: 0.78rem }
+  .verdict { min-height: 0; font-size: 0.78rem }
+}
+
+/* The letters in reach go beside the upright sea, where twenty fit without moving anything else. */
+@media (orientation: portrait) {
+  .hunt {
+    --controls-height: 230px;
+    --sea-height: max(100svh - var(--controls-height), 280px);
+    display: grid;
+    grid-template-columns: min(100% - 84px, var(--sea-height) * 700 / 1080) minmax(0, 150px);
+    grid-template-rows: auto 1fr;
+    align-items: start;
+    gap: 4px 6px;
+  }
+
+  #sea { aspect-ratio: 700 / 1080; width: 100% }
+  .hunt .water { grid-area: 1 / 1 / 3 }
+  .hunt .panel { display: contents }
+  .score, .prompt, .mouthful, .notebook { grid-column: 1 / -1 }
+  .notebook { margin-top: 8px }
+  .lamp { grid-area: 1 / 2; flex-wrap: wrap; gap: 2px 4px; padding-block: 2px }
+  .charges { order: 1; gap: 4px; width: 100% }
+  .charges i { width: 9px; height: 9px }
+  .charges-left { font-size: 0.78rem }
+  .rack { grid-area: 2 / 2 }
+}
+
+/* Smaller tiles keep a full rack in view on the smallest screens. */
+@media (max-width: 370px), (orientation: portrait) and (max-height: 640px), (max-height: 560px) {
+  .tile { width: 30px; height: 30px }
+}
+
+/* Each of the two messages may need another line. */
+@media (orientation: portrait) and (max-width: 370px) {
+  .hunt { --controls-height: 264px }
+}
+
+/* A phone on its side has little height to spare. */
+@media (orientation: landscape) and (max-height: 560px) {
+  .page { gap: 0; padding-block: 0 6px }
+  .hunt .panel { gap: 4px; padding-block: 6px }
 }
 
 @media (orientation: landscape) and (max-width: 920px) {

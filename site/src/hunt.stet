@@ -29,7 +29,7 @@ live scene = Scene {
 }
 
 pub view Hunt() {
-  <main class="stage">
+  <main class="stage hunt">
     <Water/>
     <Panel/>
   </main>

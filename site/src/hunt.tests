@@ -1,5 +1,5 @@
 import test_tabs { BrowserTab, TestColor, css, wait }
-import ./helpers { light_at, light_shoal, open_dive, point, press, spell_meted }
+import ./helpers { light_at, light_shoal, open_dive, open_phone, point, press, spell_meted, touch }
 
 with test_tabs
 
@@ -67,6 +67,39 @@ test "dotted rings mark the letters that a meal would give away" {
   // The R is 89 from the word's D, and the C is 130 from the nearest of its letters.
   expect has_blue_dots(tab, 671.0, 345.0)
   expect not has_blue_dots(tab, 685.0, 183.0)
+}
+
+// How many of the pixels in the upper half of a letter's forecast ring are plainly blue.
+fn ring_strength(tab: BrowserTab, x: F64, y: F64) -> Int {
+  box = tab.bounding_box(css("#sea"))
+  scale = max(box.width, box.height) / 1080.0
+  (across, down) = if box.height > box.width { (y, x) } else { (x, y) }
+  var count = 0
+  for row in -24..=0 {
+    for column in -24..=24 {
+      if not (16.0 <= F64(row).hypot(F64(column)) / scale <= 24.0) { continue }
+      color = tab.color_at(css("#sea"), across * scale + F64(column), down * scale + F64(row))
+      if color.b > 130 and color.b > color.r + 70 { count += 1 }
+    }
+  }
+
+  count
+}
+
+test "on a phone, the rings are as plain on lit letters as on dark specks" {
+  set_time_limit(120s)
+  tab = open_phone("/?sea=1", 390, 664)
+  tab.set_reduced_motion(true)
+  tab.tap("Dive")
+  touch(tab, [(530.0, 200.0), (570.0, 240.0), (474.0, 175.0), (512.0, 221.0), (557.0, 266.0)])
+  wait(1s)
+  specks = [(495.0, 270.0), (439.0, 242.0), (524.0, 322.0), (636.0, 237.0)].map(
+    ((x, y)) => ring_strength(tab, x, y)
+  )
+  lit = [(510.0, 137.0), (556.0, 197.0), (604.0, 287.0)].map(((x, y)) => ring_strength(tab, x, y))
+  faintest_speck = specks.min() else 0
+  expect faintest_speck >= 4
+  expect lit.filter(strength => strength < faintest_speck) == []
 }
 
 test "each letter is drawn as itself, so an I has a stem where an O has a hole" {

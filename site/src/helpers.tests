@@ -70,11 +70,17 @@ pub fn open_phone(address: Str, width: Int, height: Int) -> BrowserTab {
   tab
 }
 
-// Touches each of these places on an upright phone, where the sea lies on its side.
+// A place's pixel in the canvas. On an upright screen, the sea lies on its side.
+pub fn pixel_of(tab: BrowserTab, x: F64, y: F64) -> (F64, F64) {
+  box = tab.bounding_box(css("#sea"))
+  scale = max(box.width, box.height) / 1080.0
+  if box.height > box.width { (y * scale, x * scale) } else { (x * scale, y * scale) }
+}
+
 pub fn touch(tab: BrowserTab, places: [(F64, F64)]) {
-  scale = tab.bounding_box(css("#sea")).height / 1080.0
   for (x, y) in places {
-    tab.finger_down(css("#sea"), y * scale, x * scale)
+    (across, down) = pixel_of(tab, x, y)
+    tab.finger_down(css("#sea"), across, down)
     tab.finger_up()
   }
 }

@@ -1,5 +1,8 @@
 import test_tabs { BrowserTab, TestColor, css, wait }
-import ./helpers { light_at, light_shoal, open_dive, open_phone, point, press, spell_meted, touch }
+import ./helpers {
+  light_at, light_shoal, open_dive, open_phone, pixel_of, point, press, rack, spell_meted, spelled,
+  stay_dark, touch,
+}
 
 with test_tabs
 
@@ -71,14 +74,13 @@ test "dotted rings mark the letters that a meal would give away" {
 
 // How many of the pixels in the upper half of a letter's forecast ring are plainly blue.
 fn ring_strength(tab: BrowserTab, x: F64, y: F64) -> Int {
-  box = tab.bounding_box(css("#sea"))
-  scale = max(box.width, box.height) / 1080.0
-  (across, down) = if box.height > box.width { (y, x) } else { (x, y) }
+  (across, down) = pixel_of(tab, x, y)
+  scale = pixel_of(tab, 1.0, 1.0).0
   var count = 0
   for row in -24..=0 {
     for column in -24..=24 {
-      if not (16.0 <= F64(row).hypot(F64(column)) / scale <= 24.0) { continue }
-      color = tab.color_at(css("#sea"), across * scale + F64(column), down * scale + F64(row))
+      if not (16.0 <= F64(row).hypot(F64(column)) / scale <= 27.0) { continue }
+      color = tab.color_at(css("#sea"), across + F64(column), down + F64(row))
       if color.b > 130 and color.b > color.r + 70 { count += 1 }
     }
   }
@@ -100,6 +102,31 @@ test "on a phone, the rings are as plain on lit letters as on dark specks" {
   faintest_speck = specks.min() else 0
   expect faintest_speck >= 4
   expect lit.filter(strength => strength < faintest_speck) == []
+}
+
+// The same letter is measured dark and then lit, so that nothing but the light differs.
+test "lighting a letter never dims its ring, on a screen of any size" {
+  set_time_limit(180s)
+  (width, height) = each((320, 568), (750, 340), (1200, 720))
+  tab = open_phone("/?sea=1", width, height)
+  tab.set_reduced_motion(true)
+  tab.tap("Dive")
+  touch(tab, [(530.0, 200.0), (570.0, 240.0)])
+  stay_dark(tab, 1)
+  for key in ["m", "e", "t", "e", "d"] { tab.press(key) }
+  wait(1s)
+
+  // These are a gold P and a lean R.
+  places = [(636.0, 237.0), (671.0, 345.0)]
+  dark = places.map(((x, y)) => ring_strength(tab, x, y))
+  touch(tab, places + [(590.0, 230.0)])
+  tab.press("escape")
+  for key in ["m", "e", "t", "e", "d"] { tab.press(key) }
+  wait(1s)
+  expect rack(tab).contains("PR") and spelled(tab) == "METED"
+  for index, (x, y) in places {
+    expect dark[index] >= 4 and ring_strength(tab, x, y) >= dark[index]
+  }
 }
 
 test "each letter is drawn as itself, so an I has a stem where an O has a hole" {

@@ -13,6 +13,8 @@ pub fn Camera.fitting(width: F64, height: F64) -> Camera {
   Camera { is_upright: height > width, scale: max(max(width, height), 1.0) / sea_width }
 }
 
+pub fn Camera.is_small(self) -> Bool { @scale < 0.6 }
+
 pub fn Camera.size(self) -> Point { @place(Spot { x: sea_width, y: sea_height }) }
 
 pub fn Camera.place(self, spot: Spot) -> Point {

@@ -15,7 +15,6 @@ pub fn draw(pen: Pen, scene: Scene, camera: Camera, motion: Motion) {
   draw_thread(pen, scene.picked, camera)
   for mark in scene.marks {
     at = position(mark, camera, motion)
-    if scene.exposed.has(mark.id) { dashed_ring(pen, at, letter_radius, 2.0, Color.blue.at(1.0)) }
     match mark.look {
       :speck => draw_speck(pen, mark, at, motion.seconds)
       :red(symbol) | :blue(symbol) if scene.picked.any(it => it.id == mark.id) =>
@@ -23,7 +22,17 @@ pub fn draw(pen: Pen, scene: Scene, camera: Camera, motion: Motion) {
       :red(symbol) | :blue(symbol) => draw_glyph(pen, mark, symbol, at, camera, motion)
       :eaten(hunter) => ring(pen, at, 4.0, 1.2, Color.of_hunter(hunter).at(0.3))
     }
+
+    if scene.exposed.has(mark.id) { draw_warning(pen, at, camera) }
   }
+}
+
+// The dots lie on a dark band, so they look the same in red light as in open water. In a small
+// picture they're bolder, and further out to clear its larger glyphs.
+fn draw_warning(pen: Pen, at: Point, camera: Camera) {
+  (radius, width) = if camera.is_small() { (23.0, 4.0) } else { (letter_radius, 2.0) }
+  ring(pen, at, radius, width + 2.0, Color.ink.at(0.8))
+  dashed_ring(pen, at, radius, width, Color.blue.at(1.0))
 }
 
 // Each letter bobs a little in the current.
@@ -60,7 +69,7 @@ fn draw_glyph(pen: Pen, mark: Mark, symbol: Capital, at: Point, camera: Camera, 
   }
 
   color = if mark.is_rich { Color.gold } else if is_blue { Color.ice } else { Color.rose }
-  size = if camera.scale < 0.6 { 33.0 } else { 27.0 }
+  size = if camera.is_small() { 33.0 } else { 27.0 }
   write(pen, "{Char(symbol)}", at, size, color.at(brightness))
   if mark.is_rich {
     for offset in [-6.0, 0.0, 6.0] {

@@ -173,6 +173,22 @@ pub fn Dive.feed_squid(edit self, lexicon: Lexicon) {
     @steps[@steps.size - 1].meal.letters.is_empty()
   }
 
+  // No meal that it could have eaten, from any spot, scores more. So it's hungry only if there's
+  // none.
+  claim if succeeds {
+    every other: Meal {
+      if other.hunter == :squid
+          and is_legal(old self, other, lexicon)
+          and other.letters.size <= @rival.longest_word {
+        other.points() <= @steps[@steps.size - 1].meal.points()
+      }
+    }
+  }
+
+  claim if succeeds {
+    @steps[@steps.size - 1].meal.letters.size <= @rival.longest_word
+  }
+
   planned = squid.plan(@sea.food_for(:squid), @rival, lexicon)
   @take_step(planned else Meal { hunter: :squid, spot: squid_spot(@steps), letters: [] }, lexicon)
 }

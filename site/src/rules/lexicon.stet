@@ -9,6 +9,7 @@ const word_list: Str = embed "words.txt"
 data Entry { word: Text, alphabet: u32 }
 
 pub type Lexicon { entries: List<Entry>, words: Set<Text> }
+  claim every word in @words { @entries.has(Entry { word, alphabet: alphabet_of(word) }) }
 
 // The words may be in either case, with any white space between them.
 pub fn Lexicon.new(text: Str) -> Lexicon {
@@ -23,22 +24,57 @@ pub fn Lexicon.has(self, word: Str) -> Bool { @words.has(word) }
 
 // The words that can be made from these capitals, using each at most once.
 pub fn Lexicon.spelled_from(self, letters: [u8]) -> List<Text> {
+  claim every word: Text {
+    if @has(word) and can_spell(word, letters) { result.has(word) }
+  }
+
   missing = ~alphabet_of(letters)
   var found = List<Text>()
-  for entry in @entries {
+  for at, entry in @entries {
+    invariant every done in @entries[..at] {
+      if done.alphabet & missing == 0 and can_spell(done.word, letters) { found.has(done.word) }
+    }
+
     if entry.alphabet & missing == 0 and can_spell(entry.word, letters) { found.push(entry.word) }
+  }
+
+  prove every word in @words {
+    if can_spell(word, letters) { alphabet_of(word) & missing == 0 }
+  } by {
+    alphabet_is_within(word, letters)
   }
 
   found
 }
 
-fn can_spell(word: [u8], letters: [u8]) -> Bool {
+pub fn can_spell(word: [u8], letters: [u8]) -> Bool {
   word.all(wanted => word.count(it => it == wanted) <= letters.count(it => it == wanted))
 }
 
 fn alphabet_of(letters: [u8]) -> u32 {
+  claim every letter in letters { result & bit_of(letter) != 0 }
+  claim every mask: u32 {
+    if every letter in letters { mask & bit_of(letter) != 0 } { result & ~mask == 0 }
+  }
+
   var bits: u32 = 0
-  for letter in letters { bits |= u32(1) << (letter & 31) }
+  for letter in letters { bits |= bit_of(letter) }
 
   bits
+}
+
+fn bit_of(letter: u8) -> u32 { u32(1) << (letter & 31) }
+
+// The quick test never rules out a word that can be spelled.
+proof fn alphabet_is_within(word: [u8], letters: [u8]) {
+  require can_spell(word, letters)
+  claim alphabet_of(word) & ~alphabet_of(letters) == 0
+
+  prove every letter in word { letters.has(letter) } by {
+    count_range(word, it => it == letter)
+    count_range(letters, it => it == letter)
+  }
+
+  mask = alphabet_of(letters)
+  prove every letter in word { mask & bit_of(letter) != 0 }
 }

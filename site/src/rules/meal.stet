@@ -1,6 +1,7 @@
 // Words made of particular letters in the sea, and what they score.
-import ./lexicon { Lexicon }
+import ./lexicon { Lexicon, can_spell }
 import ./sea { Hunter, Letter }
+import ./spelling { have_own_ids, is_greedy, is_richest_first, spells, worth_of }
 import ./spot { Spot }
 
 // `spot` is where the hunter was when it ate.
@@ -10,7 +11,11 @@ pub fn Meal.word(self) -> Text { word_of(@letters) }
 
 pub fn Meal.points(self) -> Int { points_of(@letters) }
 
-pub fn word_of(letters: [Letter]) -> Text { letters.map(it => "{Char(it.symbol)}").join("") }
+pub fn word_of(letters: [Letter]) -> Text {
+  claim result.bytes == letters.map(it => u8(it.symbol))
+
+  letters.map(it => "{Char(it.symbol)}").join("")
+}
 
 pub fn points_of(letters: [Letter]) -> Int {
   letters.sum(it => Int(it.worth)) + length_bonus(letters.size)
@@ -26,11 +31,40 @@ pub table length_bonus(size: Int) -> Int {
 // Where the pool has a choice of letters for a place in the word, the earlier one is used.
 pub fn spell(word: [u8], pool: [Letter]) -> List<Letter>? {
   claim if result is some(letters) {
-    every letter in letters { pool.has(letter) }
+    letters.size == word.size and (every letter in letters { pool.has(letter) })
+  }
+
+  claim if have_own_ids(pool) and is_richest_first(pool) {
+    every other: List<Letter> {
+      if spells(other, word, pool) {
+        result is some(letters) and worth_of(other) <= worth_of(letters)
+      }
+    }
   }
 
   var letters = List<Letter>()
-  for symbol in word { letters.push(try next_letter(symbol, pool, letters)) }
+  for at, symbol in word {
+    invariant letters.size == at
+    invariant if is_richest_first(pool) { is_greedy(letters, word, pool) }
+
+    prove every other: List<Letter> {
+      if have_own_ids(pool) and is_richest_first(pool) and spells(other, word, pool) {
+        any letter in pool { spelling.is_free(letter, symbol, letters) }
+      }
+    } by {
+      spelling.greedy_is_best(letters, other, word, pool, 0)
+    }
+
+    letters.push(try next_letter(symbol, pool, letters))
+  }
+
+  prove every other: List<Letter> {
+    if have_own_ids(pool) and is_richest_first(pool) and spells(other, word, pool) {
+      worth_of(other) <= worth_of(letters)
+    }
+  } by {
+    spelling.greedy_is_best(letters, other, word, pool, 0)
+  }
 
   letters
 }
@@ -40,5 +74,24 @@ pub fn next_letter(symbol: u8, pool: [Letter], used: [Letter]) -> Letter? {
 }
 
 pub fn words_in(pool: [Letter], lexicon: Lexicon) -> List<Text> {
-  lexicon.spelled_from(pool.map(it => u8(it.symbol)))
+  claim every word: Text {
+    every letters: List<Letter> {
+      if lexicon.has(word) and spells(letters, word, pool) { result.has(word) }
+    }
+  }
+
+  symbols = pool.map(it => u8(it.symbol))
+  prove every word: Text {
+    every letters: List<Letter> {
+      if spells(letters, word, pool) { can_spell(word, symbols) }
+    }
+  } by {
+    prove every wanted in word.bytes {
+      word.bytes.count(it => it == wanted) <= symbols.count(it => it == wanted)
+    } by {
+      spelling.has_enough(letters, word, pool, wanted)
+    }
+  }
+
+  lexicon.spelled_from(symbols)
 }

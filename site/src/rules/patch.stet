@@ -6,13 +6,25 @@ pub data Patch { left: Across, right: Across, top: Down, bottom: Down }
 
 pub const whole_sea = Patch { left: 0, right: sea_width, top: 0, bottom: sea_height }
 
+pub spec fn Patch.has(self, spot: Spot) -> Bool {
+  @left <= spot.x <= @right and @top <= spot.y <= @bottom
+}
+
 pub fn Patch.nearest_to(self, spot: Spot) -> Spot {
+  claim @has(result)
+  claim every other: Spot {
+    if @has(other) {
+      spot.distance_squared(result) <= spot.distance_squared(other)
+    }
+  }
+
   Spot { x: spot.x.clamp(@left, @right), y: spot.y.clamp(@top, @bottom) }
 }
 
 // Cuts across the longer side.
 pub fn Patch.halves(self) -> (Patch, Patch) {
   require @left < @right or @top < @bottom
+  claim every spot: Spot { @has(spot) == (result.0.has(spot) or result.1.has(spot)) }
 
   if @right - @left >= @bottom - @top {
     middle = (@left + @right) / 2

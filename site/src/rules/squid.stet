@@ -1,9 +1,10 @@
 // How the squid chooses a meal. It's never given the sea, only a list of letters that it knows.
 import json { Json }
 import ./lexicon { Lexicon }
-import ./meal { Meal, points_of, spell, words_in }
+import ./meal { Meal, points_of, spell, word_of, words_in }
 import ./patch { Patch, whole_sea }
 import ./sea { Letter }
+import ./spelling { have_own_ids, is_richest_first, spells }
 import ./spot { Radius, Spot }
 
 pub table Rival | title: Str    | reach: Radius | longest_word: Int {
@@ -17,24 +18,97 @@ pub Rival is Json
 // The squid can settle anywhere, and takes the word that scores most.
 pub fn plan(known: [Letter], rival: Rival, lexicon: Lexicon) -> Meal? {
   claim if result is some(meal) {
-    meal.hunter == :squid and (every letter in meal.letters { known.has(letter) })
+    meal.hunter == :squid
+      and (every letter in meal.letters { known.has(letter) })
+      and meal.letters.size <= rival.longest_word
+  }
+
+  claim if have_own_ids(known) {
+    every other: Meal {
+      if could_eat(other, known, rival, lexicon) { other.points() <= (result?.points() else 0) }
+    }
   }
 
   richest_first = known.sorted_by(it => -Int(it.worth))
   words = words_in(known, lexicon).filter(word => word.size <= rival.longest_word)
   var best: Meal? = none
+  prove is_richest_first(richest_first)
+  prove if have_own_ids(known) { have_own_ids(richest_first) }
+  prove every other: Meal {
+    if could_eat(other, known, rival, lexicon) {
+      words.has(word_of(other.letters))
+        and spells(other.letters, word_of(other.letters), richest_first)
+        and whole_sea.has(other.spot)
+    }
+  }
+
   improve(edit best, whole_sea, richest_first, words, rival.reach)
   best
+}
+
+pub spec fn could_eat(meal: Meal, known: [Letter], rival: Rival, lexicon: Lexicon) -> Bool {
+  meal.letters.size <= rival.longest_word
+    and lexicon.has(word_of(meal.letters))
+    and spells(meal.letters, word_of(meal.letters), known)
+    and is_in_reach(meal, rival.reach)
+}
+
+spec fn is_in_reach(meal: Meal, reach: Radius) -> Bool {
+  every letter in meal.letters { letter.spot.distance_squared(meal.spot) <= reach * reach }
 }
 
 // Replaces `best` if a spot in the patch has a better meal. No spot can beat the top word from all
 // the letters that the patch reaches, so it's only split when that word is better but too spread
 // out.
 fn improve(edit best: Meal?, patch: Patch, known: [Letter], words: [Text], reach: Radius) {
+  claim best == old best
+    or (best is some(meal)
+      and meal.hunter == :squid
+      and words.any(word => word.size == meal.letters.size)
+      and (every letter in meal.letters { known.has(letter) }))
+  claim (best?.points() else 0) >= ((old best)?.points() else 0)
+  claim if have_own_ids(known) and is_richest_first(known) {
+    every word in words {
+      every other: Meal {
+        if patch.has(other.spot)
+            and spells(other.letters, word, known)
+            and is_in_reach(other, reach) {
+          other.points() <= (best?.points() else 0)
+        }
+      }
+    }
+  }
+
   pool = known.filter(it => it.spot.is_within(reach, patch.nearest_to(it.spot)))
+  prove if have_own_ids(known) { have_own_ids(pool) }
+  prove if is_richest_first(known) { is_richest_first(pool) }
+  prove every word in words {
+    every other: Meal {
+      if patch.has(other.spot)
+          and spells(other.letters, word, known)
+          and is_in_reach(other, reach) {
+        spells(other.letters, word, pool)
+      }
+    }
+  }
+
   to_beat = best?.points() else 0
   var better = List<Text>(), top = List<Letter>()
-  for word in words {
+  for at, word in words {
+    invariant every letter in top { pool.has(letter) }
+    invariant every word_kept in better { words.has(word_kept) }
+    invariant top.is_empty() or words.any(it => it.size == top.size)
+    invariant better.is_empty() or points_of(top) > to_beat
+    invariant if have_own_ids(pool) and is_richest_first(pool) {
+      every done in words[..at] {
+        every other: List<Letter> {
+          if spells(other, done, pool) {
+            points_of(other) <= points_of(top) and (points_of(other) <= to_beat or better.has(done))
+          }
+        }
+      }
+    }
+
     letters = spell(word, pool) else continue
     if points_of(letters) > to_beat { better.push(word) }
     if points_of(letters) > points_of(top) { top = letters }

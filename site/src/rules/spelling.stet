@@ -1,0 +1,84 @@
+// Why no other choice of letters for a word is worth more than the one that `spell` makes from a
+// pool that has its rich letters first. Nothing here runs.
+import ./sea { Letter }
+
+// These are different letters of the pool, and they read as the word.
+pub spec fn spells(letters: [Letter], word: [u8], pool: [Letter]) -> Bool {
+  letters.size == word.size
+    and letters.all_distinct(it => it.id)
+    and (every at, letter in letters { letter.symbol == word[at] and pool.has(letter) })
+}
+
+pub spec fn worth_of(letters: [Letter]) -> Int { letters.sum(it => Int(it.worth)) }
+
+pub spec fn have_own_ids(pool: [Letter]) -> Bool {
+  every one in pool {
+    every other in pool { one.id != other.id or one == other }
+  }
+}
+
+pub spec fn is_richest_first(pool: [Letter]) -> Bool {
+  every later in 0..pool.size {
+    every earlier in 0..later { pool[earlier].worth >= pool[later].worth }
+  }
+}
+
+pub spec fn is_free(letter: Letter, symbol: u8, used: [Letter]) -> Bool {
+  letter.symbol == symbol and (every other in used { other.id != letter.id })
+}
+
+// Each of these is the richest letter that was still free for its place in the word.
+pub spec fn is_greedy(chosen: [Letter], word: [u8], pool: [Letter]) -> Bool {
+  chosen.size <= word.size
+    and (every at, letter in chosen {
+      pool.has(letter)
+        and is_free(letter, word[at], chosen[..at])
+        and (every other in pool {
+          if is_free(other, word[at], chosen[..at]) { other.worth <= letter.worth }
+        })
+    })
+}
+
+// Another spelling can be turned into the greedy one, a place at a time, and never lose worth.
+pub proof fn greedy_is_best(
+  chosen: [Letter],
+  other: [Letter],
+  word: [u8],
+  pool: [Letter],
+  at: Int,
+) {
+  require have_own_ids(pool) and is_greedy(chosen, word, pool) and spells(other, word, pool)
+  require 0 <= at <= chosen.size and other[..at] == chosen[..at]
+  claim if chosen.size == word.size { worth_of(other) <= worth_of(chosen) }
+  claim if chosen.size < word.size {
+    any letter in pool { is_free(letter, word[chosen.size], chosen) }
+  }
+
+  decreases chosen.size - at
+
+  if at < word.size { prove is_free(other[at], word[at], chosen[..at]) }
+  if at == chosen.size { return }
+  replaced = other.with_item_at(at, chosen[at])
+  prove other[at].worth <= chosen[at].worth
+  if other.find(chosen[at]) is some(place) {
+    prove place >= at
+    swapped = replaced.with_item_at(place, other[at])
+    prove worth_of(swapped) == worth_of(other)
+    greedy_is_best(chosen, swapped, word, pool, at + 1)
+  } else {
+    prove worth_of(replaced) >= worth_of(other)
+    greedy_is_best(chosen, replaced, word, pool, at + 1)
+  }
+}
+
+// A pool that spells a word has at least as many of each symbol as the word does.
+pub proof fn has_enough(letters: [Letter], word: [u8], pool: [Letter], symbol: u8) {
+  require spells(letters, word, pool)
+  claim word.count(it => it == symbol) <= pool.map(it => u8(it.symbol)).count(it => it == symbol)
+
+  used = letters.filter(it => it.symbol == symbol)
+  there = pool.filter(it => it.symbol == symbol)
+  prove word == letters.map(it => u8(it.symbol))
+  prove used.all_distinct(it => it.id)
+  pigeonhole(used, it => it, there)
+}

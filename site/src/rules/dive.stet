@@ -173,8 +173,7 @@ pub fn Dive.feed_squid(edit self, lexicon: Lexicon) {
     @steps[@steps.size - 1].meal.letters.is_empty()
   }
 
-  // No meal that it could have eaten, from any spot, scores more. So it's hungry only if there's
-  // none.
+  // No meal that it could have eaten from any spot scores more, so it never starves by choice.
   claim if succeeds {
     every other: Meal {
       if other.hunter == :squid

@@ -70,11 +70,6 @@ proof fn alphabet_is_within(word: [u8], letters: [u8]) {
   require can_spell(word, letters)
   claim alphabet_of(word) & ~alphabet_of(letters) == 0
 
-  prove every letter in word { letters.has(letter) } by {
-    count_range(word, it => it == letter)
-    count_range(letters, it => it == letter)
-  }
-
   mask = alphabet_of(letters)
   prove every letter in word { mask & bit_of(letter) != 0 }
 }

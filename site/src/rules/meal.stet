@@ -45,6 +45,8 @@ pub fn spell(word: [u8], pool: [Letter]) -> List<Letter>? {
   var letters = List<Letter>()
   for at, symbol in word {
     invariant letters.size == at
+
+    // The first free letter is the richest, so no other spelling can go on where this one stops.
     invariant if is_richest_first(pool) { is_greedy(letters, word, pool) }
 
     prove every other: List<Letter> {

@@ -39,7 +39,8 @@ pub spec fn is_greedy(chosen: [Letter], word: [u8], pool: [Letter]) -> Bool {
     })
 }
 
-// Another spelling can be turned into the greedy one, a place at a time, and never lose worth.
+// Another spelling that agrees up to `at` can be turned into the greedy one, a place at a time, and
+// never lose worth.
 pub proof fn greedy_is_best(
   chosen: [Letter],
   other: [Letter],
@@ -56,17 +57,12 @@ pub proof fn greedy_is_best(
 
   decreases chosen.size - at
 
-  if at < word.size { prove is_free(other[at], word[at], chosen[..at]) }
   if at == chosen.size { return }
   replaced = other.with_item_at(at, chosen[at])
-  prove other[at].worth <= chosen[at].worth
   if other.find(chosen[at]) is some(place) {
-    prove place >= at
     swapped = replaced.with_item_at(place, other[at])
-    prove worth_of(swapped) == worth_of(other)
     greedy_is_best(chosen, swapped, word, pool, at + 1)
   } else {
-    prove worth_of(replaced) >= worth_of(other)
     greedy_is_best(chosen, replaced, word, pool, at + 1)
   }
 }
@@ -79,6 +75,5 @@ pub proof fn has_enough(letters: [Letter], word: [u8], pool: [Letter], symbol: u
   used = letters.filter(it => it.symbol == symbol)
   there = pool.filter(it => it.symbol == symbol)
   prove word == letters.map(it => u8(it.symbol))
-  prove used.all_distinct(it => it.id)
   pigeonhole(used, it => it, there)
 }

@@ -32,13 +32,10 @@ pub fn plan(known: [Letter], rival: Rival, lexicon: Lexicon) -> Meal? {
   richest_first = known.sorted_by(it => -Int(it.worth))
   words = words_in(known, lexicon).filter(word => word.size <= rival.longest_word)
   var best: Meal? = none
-  prove is_richest_first(richest_first)
-  prove if have_own_ids(known) { have_own_ids(richest_first) }
   prove every other: Meal {
     if could_eat(other, known, rival, lexicon) {
       words.has(word_of(other.letters))
         and spells(other.letters, word_of(other.letters), richest_first)
-        and whole_sea.has(other.spot)
     }
   }
 
@@ -46,20 +43,22 @@ pub fn plan(known: [Letter], rival: Rival, lexicon: Lexicon) -> Meal? {
   best
 }
 
-pub spec fn could_eat(meal: Meal, known: [Letter], rival: Rival, lexicon: Lexicon) -> Bool {
+spec fn could_eat(meal: Meal, known: [Letter], rival: Rival, lexicon: Lexicon) -> Bool {
   meal.letters.size <= rival.longest_word
     and lexicon.has(word_of(meal.letters))
     and spells(meal.letters, word_of(meal.letters), known)
-    and is_in_reach(meal, rival.reach)
+    and is_within(meal, whole_sea, rival.reach)
 }
 
-spec fn is_in_reach(meal: Meal, reach: Radius) -> Bool {
-  every letter in meal.letters { letter.spot.distance_squared(meal.spot) <= reach * reach }
+// The meal is eaten in the patch, from a spot that reaches all of its letters.
+spec fn is_within(meal: Meal, patch: Patch, reach: Radius) -> Bool {
+  patch.has(meal.spot)
+    and (every letter in meal.letters { letter.spot.distance_squared(meal.spot) <= reach * reach })
 }
 
-// Replaces `best` if a spot in the patch has a better meal. No spot can beat the top word from all
-// the letters that the patch reaches, so it's only split when that word is better but too spread
-// out.
+// Replaces `best` if a spot in the patch has a better meal. No spot there can beat the top word of
+// all the letters that the patch reaches. So it's split only if that word is better, and may be too
+// spread out to eat.
 fn improve(edit best: Meal?, patch: Patch, known: [Letter], words: [Text], reach: Radius) {
   claim best == old best
     or (best is some(meal)
@@ -70,9 +69,7 @@ fn improve(edit best: Meal?, patch: Patch, known: [Letter], words: [Text], reach
   claim if have_own_ids(known) and is_richest_first(known) {
     every word in words {
       every other: Meal {
-        if patch.has(other.spot)
-            and spells(other.letters, word, known)
-            and is_in_reach(other, reach) {
+        if spells(other.letters, word, known) and is_within(other, patch, reach) {
           other.points() <= (best?.points() else 0)
         }
       }
@@ -84,21 +81,31 @@ fn improve(edit best: Meal?, patch: Patch, known: [Letter], words: [Text], reach
   prove if is_richest_first(known) { is_richest_first(pool) }
   prove every word in words {
     every other: Meal {
-      if patch.has(other.spot)
-          and spells(other.letters, word, known)
-          and is_in_reach(other, reach) {
+      if spells(other.letters, word, known) and is_within(other, patch, reach) {
         spells(other.letters, word, pool)
       }
     }
   }
 
-  to_beat = best?.points() else 0
+  (better, top) = weigh(words, pool, best?.points() else 0)
+  if better.is_empty() { return }
+  spot = patch.nearest_to(middle_of(top))
+  if top.all(it => it.spot.is_within(reach, spot)) {
+    best = Meal { hunter: :squid, spot, letters: top }
+    return
+  }
+
+  (one, other) = patch.halves()
+  improve(edit best, one, pool, better, reach)
+  improve(edit best, other, pool, better, reach)
+}
+
+// Returns the words that the pool spells for more than `to_beat`, and the letters of its top word.
+fn weigh(words: [Text], pool: [Letter], to_beat: Int) -> (List<Text>, List<Letter>) {
   var better = List<Text>(), top = List<Letter>()
   for at, word in words {
-    invariant every letter in top { pool.has(letter) }
-    invariant every word_kept in better { words.has(word_kept) }
+    invariant every kept in better { words.has(kept) }
     invariant top.is_empty() or words.any(it => it.size == top.size)
-    invariant better.is_empty() or points_of(top) > to_beat
     invariant if have_own_ids(pool) and is_richest_first(pool) {
       every done in words[..at] {
         every other: List<Letter> {
@@ -114,16 +121,7 @@ fn improve(edit best: Meal?, patch: Patch, known: [Letter], words: [Text], reach
     if points_of(letters) > points_of(top) { top = letters }
   }
 
-  if better.is_empty() { return }
-  spot = patch.nearest_to(middle_of(top))
-  if top.all(it => it.spot.is_within(reach, spot)) {
-    best = Meal { hunter: :squid, spot, letters: top }
-    return
-  }
-
-  (one, other) = patch.halves()
-  improve(edit best, one, pool, better, reach)
-  improve(edit best, other, pool, better, reach)
+  (better, top)
 }
 
 fn middle_of(letters: [Letter]) -> Spot {

@@ -24,8 +24,8 @@ You have the last bite, so save a gold shoal for it. A replay then shows, side b
 you knew at each moment. The arrow keys, Space and Enter work in place of a pointer.
 
 There are three rivals, which differ in how far they reach, and the smallest can't eat six letters.
-A link such as `?sea=1&rival=giant` offers a friend the same dive. The last dive in which you moved
-is kept in the browser.
+The same sea, rival and moves always give the same dive, and a link such as `?sea=1&rival=giant`
+offers it to a friend. The last dive in which you moved is kept in the browser.
 
 The brief leaves some things open, and they were decided like this. Both hunters can swim anywhere,
 and "nearby" means within a hunter's reach of where it is. You see blue light as well as red. You
@@ -43,6 +43,9 @@ can also see where the dark letters are and which are gold, but the squid can't.
 - **The squid plans only with those.** Its meal is the planner's answer to the list of uneaten
   letters that blue light has shown. That list is the same for any two seas of one size that look
   alike in blue, whatever their dark letters are and whatever the lamp has lit.
+- **The squid eats the best word that it can reach.** No meal that the rules would accept from it,
+  at any spot in the sea and within its longest word, scores more than the one that it eats. So it
+  goes hungry only when there's none. It never eats a word that's too long for it.
 - **The lamp is secret and limited.** Shining it changes nothing that the squid knows. Each letter
   that it lights costs a charge, and the six charges come back only after the squid's move.
 - **A saved dive opens with just the meals that were saved,** the squid's too, or isn't offered.
@@ -52,19 +55,22 @@ can also see where the dark letters are and which are gold, but the squid can't.
   have the dark letters' places. That each canvas is drawn from the right view is only tested.
 
 These claims share a few small functions with the code, which are only tested. They measure a
-distance, say whose turn it is and whether a letter is there to eat, read letters as a word, and look
-it up. That the squid's plan is a legal meal is checked on every call.
+distance, say whose turn it is and whether a letter is there to eat, look a word up, score it, and
+write a meal down. That the squid's plan is a legal meal, with every letter in reach of its spot, is
+checked on every call.
 
 ### Only tested
 
-- The squid finds its best word, and the forecast names just the letters that the flash then shows.
-  Random dives compare both with a plain model.
+- The forecast names just the letters that the flash then shows. Random dives compare that, and the
+  squid's score, with a plain model.
 - The scores, which letters the lamp picks, the words in reach, and how seas are scattered.
 - Discretion pays. In seas 1 to 30 against the giant squid, a greedy player wins 5 dives, one that
   weighs what it gives away wins 15, and one that also saves the shoals for last wins 28.
 - All that's on the screen. Page tests play by mouse, touch and keys, and read back the scores, the
-  lists, the replay and samples of the canvases' pixels.
-- That the page saves each meal as it's played, and that a sound dive is offered again.
+  lists, the replay and samples of the canvases' pixels. On seven small screens, they check that the
+  advice, the sea, the scores, 18 letters in reach and both buttons are in view together. They also
+  check that the forecast's rings are as plain on a lit letter as on a dark one.
+- The page saves each meal as it's played, and offers an undamaged dive again.
 
 No test listens to the sound. The list of about 12,600 words was written for this game, so it lacks
 some real ones.
@@ -73,7 +79,7 @@ some real ones.
 
 | In site/src | What's there |
 |-|-|
-| rules/ | The game and its claims, with no vars or views. Begin with sea.stet and dive.stet. |
+| rules/ | The game and its claims, with no vars or views. Begin with sea.stet and dive.stet. spelling.stet is all proof. |
 | picture/ | The canvas, which draws a `Scene` and knows nothing else of the dive. |
 | session.stet | The dive that's being played, and what the player can do to it. |
 | title.stet, hunt.stet, debrief.stet | The three screens. |

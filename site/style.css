@@ -370,7 +370,7 @@ dialog.help {
   .hunt .water { grid-area: 1 / 1 / 3 }
   .hunt .panel { display: contents }
   .score, .prompt, .mouthful, .notebook { grid-column: 1 / -1 }
-  .notebook { margin-top: 8px }
+  .notebook { margin-top: 8px; padding: 0 12px 10px; border-radius: 14px; background: var(--panel) }
   .lamp { grid-area: 1 / 2; flex-wrap: wrap; gap: 2px 4px; padding-block: 2px }
   .charges { order: 1; gap: 4px; width: 100% }
   .charges i { width: 9px; height: 9px }

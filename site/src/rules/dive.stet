@@ -62,13 +62,25 @@ pub fn Dive.new(sea: Sea, rival: Rival) -> Dive {
   Dive { rival, sea, lamp, charges: lamp_charges, steps: [] }
 }
 
-pub fn Dive.is_over(self) -> Bool { @steps.size == step_count }
+// The fish has eight steps, and the squid the seven between them.
+pub fn Dive.is_over(self) -> Bool {
+  claim result == (@steps.size == 8 + 7)
+
+  @steps.size == step_count
+}
 
 pub fn Dive.is_turn_of(self, hunter: Hunter) -> Bool {
+  claim if hunter == :fish { result == (@steps.size is 0 | 2 | 4 | 6 | 8 | 10 | 12 | 14) }
+  claim if hunter == :squid { result == (@steps.size is 1 | 3 | 5 | 7 | 9 | 11 | 13) }
+
   not @is_over() and (hunter == :fish) == (@steps.size % 2 == 0)
 }
 
-pub fn Dive.turn(self) -> Int { @steps.size / 2 + 1 }
+pub fn Dive.turn(self) -> Int {
+  claim 1 <= result <= 8 and 2 * (result - 1) <= @steps.size < 2 * result
+
+  @steps.size / 2 + 1
+}
 
 pub fn Dive.score(self, hunter: Hunter) -> Int { score_in(@steps, hunter) }
 

@@ -1,4 +1,4 @@
-import ./helpers { place, sea_of }
+import ./helpers { place, row_of, sea_of }
 import ./meal { spell }
 import ./menu
 import ./scatter { SeaNumber, sea_numbered }
@@ -30,6 +30,21 @@ test "the lamp lights the nearest letters first, and six at most in a turn" {
   dive.feed_fish([], words())
   dive.feed_squid(words())
   expect dive.charges == 6 and dive.turn() == 2
+}
+
+test "the beam reaches 70 units, and no further" {
+  var dive = Dive(row_of("AB", [30, 171]), :glass)
+  dive.sweep(0, 0)
+  expect dive.known(:fish) == "A"
+}
+
+test "the fish reaches 145 units, and no further" {
+  var dive = Dive(row_of("CAT", [100, 150, 245]), :glass)
+  for column in [0, 3] { dive.sweep(column, 0) }
+  dive.swim(Spot { x: 99, y: 100 })
+  expect dive.eat_word("CAT") fails Refusal.too_far
+  dive.swim(Spot { x: 100, y: 100 })
+  expect dive.eat_word("CAT") succeeds
 }
 
 test "the squid eats what the fish's flash shows it, and its own flash shows more" {

@@ -17,4 +17,11 @@ pub fn sea_of(rows: [Str]) -> Sea {
   Sea(letters)
 }
 
+// A sea of lean letters in a row, at these distances from its left edge.
+pub fn row_of(word: Str, distances: [Int]) -> Sea {
+  Sea(List.filled_by(word.size, id => {
+    Letter { id, spot: Spot { x: distances[id], y: 100 }, symbol: word[id], worth: 1 }
+  }))
+}
+
 pub fn place(column: Int, row: Int) -> Spot { Spot { x: 100 + 50 * column, y: 100 + 50 * row } }

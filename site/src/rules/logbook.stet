@@ -13,8 +13,20 @@ pub type Move = shine(at: Spot) | feed(at: Spot, ids: List<Int>) | answer(at: Sp
 pub Move is Json
 
 pub fn Move.of_meal(meal: Meal) -> Move {
+  claim match result {
+    :shine(_) => false
+    :feed(at, ids) => meal.hunter == :fish and is_written_as(meal, at, ids)
+    :answer(at, ids) => meal.hunter == :squid and is_written_as(meal, at, ids)
+  }
+
   ids = meal.letters.map(it => it.id)
   if meal.hunter == :fish { :feed(meal.spot, ids) } else { :answer(meal.spot, ids) }
+}
+
+spec fn is_written_as(meal: Meal, at: Spot, ids: [Int]) -> Bool {
+  at == meal.spot
+    and ids.size == meal.letters.size
+    and (every place, letter in meal.letters { ids[place] == letter.id })
 }
 
 pub data Logbook { sea: SeaNumber, rival: Rival, moves: List<Move> = [] }

@@ -1,15 +1,23 @@
 // Words made of particular letters in the sea, and what they score.
 import ./lexicon { Lexicon, can_spell }
-import ./sea { Hunter, Letter }
+import ./sea { Hunter, Letter, rich_worth }
 import ./spelling { have_own_ids, is_greedy, is_richest_first, spells, worth_of }
 import ./spot { Spot }
 
 // `spot` is where the hunter was when it ate.
 pub data Meal { hunter: Hunter, spot: Spot, letters: List<Letter> }
 
-pub fn Meal.word(self) -> Text { word_of(@letters) }
+pub fn Meal.word(self) -> Text {
+  claim result.bytes == @letters.map(it => u8(it.symbol))
 
-pub fn Meal.points(self) -> Int { points_of(@letters) }
+  word_of(@letters)
+}
+
+pub fn Meal.points(self) -> Int {
+  claim result == due_for(@letters)
+
+  points_of(@letters)
+}
 
 pub fn word_of(letters: [Letter]) -> Text {
   claim result.bytes == letters.map(it => u8(it.symbol))
@@ -17,7 +25,19 @@ pub fn word_of(letters: [Letter]) -> Text {
   letters.map(it => "{Char(it.symbol)}").join("")
 }
 
+// Gold letters score 3 and the rest 1, and a word of 4, 5 or 6 letters earns 1, 2 or 4 more.
+pub spec fn due_for(letters: [Letter]) -> Int {
+  gold = letters.count(it => it.worth == rich_worth)
+  bonus = if 4 <= letters.size <= 6 { [1, 2, 4][letters.size - 4] } else { 0 }
+  3 * gold + (letters.size - gold) + bonus
+}
+
 pub fn points_of(letters: [Letter]) -> Int {
+  claim result == due_for(letters)
+
+  // Eating is never worth less than going without.
+  claim result >= letters.size and (result == 0) == letters.is_empty()
+
   letters.sum(it => Int(it.worth)) + length_bonus(letters.size)
 }
 

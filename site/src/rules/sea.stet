@@ -33,6 +33,8 @@ pub type Sea { pub readonly letters: List<Letter>, pub readonly fates: List<Fate
   }
 
 pub fn is_in_flash(letter: Letter, eaten: Letter) -> Bool {
+  claim result == (letter.spot.distance_squared(eaten.spot) <= flash_radius * flash_radius)
+
   letter.spot.is_within(flash_radius, eaten.spot)
 }
 
@@ -50,6 +52,11 @@ pub fn Sea.has(self, id: Int) -> Bool { 0 <= id < @letters.size }
 
 // Whether this hunter knows the letter, and it's still there to be eaten.
 pub fn Sea.is_food_for(self, hunter: Hunter, id: Int) -> Bool {
+  claim result
+    == (0 <= id < @letters.size
+      and @fates[id].eater is none
+      and (@fates[id].is_flashed or (hunter == :fish and @fates[id].is_lamplit)))
+
   @has(id) and @fates[id].is_known_to(hunter) and @fates[id].eater is none
 }
 

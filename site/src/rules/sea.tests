@@ -1,4 +1,4 @@
-import ./helpers { sea_of }
+import ./helpers { row_of, sea_of }
 import ./meal { word_of }
 
 test "the lamp shows a letter to the fish alone" {
@@ -25,4 +25,11 @@ test "letters that the squid already knows aren't given away again" {
   sea.eat(:fish, [1])
   expect sea.exposed_by([sea.letters[0]]).is_empty()
   expect word_of(sea.exposed_by([sea.letters[3]])) == "E"
+}
+
+test "a flash reaches 95 units, and no further" {
+  var sea = row_of("ABC", [5, 100, 196])
+  sea.light(1)
+  sea.eat(:fish, [1])
+  expect word_of(sea.food_for(:squid)) == "A"
 }

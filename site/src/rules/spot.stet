@@ -17,10 +17,22 @@ pub fn Spot.clamped(x: Int, y: Int) -> Spot {
 }
 
 pub fn Spot.distance_squared(self, other: Spot) -> Int {
+  spec across = (@x - other.x).abs()
+  spec down = (@y - other.y).abs()
+  claim result == across * across + down * down
+
   (@x - other.x) * (@x - other.x) + (@y - other.y) * (@y - other.y)
 }
 
 pub fn Spot.is_within(self, radius: Radius, other: Spot) -> Bool {
+  spec across = (@x - other.x).abs()
+  spec down = (@y - other.y).abs()
+  claim result == (across * across + down * down <= radius * radius)
+
+  // The circle has its rim, and doesn't go past the square around it.
+  claim if across + down <= radius { result }
+  claim if across > radius or down > radius { not result }
+
   @distance_squared(other) <= radius * radius
 }
 

@@ -1,4 +1,4 @@
-import ./helpers { sea_of }
+import ./helpers { row_of, sea_of }
 import ./spot { Spot }
 
 fn choice(rows: [Str], rival: Rival, words: Str) -> Text? {
@@ -24,6 +24,13 @@ test "a bigger squid reaches further" {
   expect choice(["c...a...t"], :glass, "cat") == "CAT 3"
   expect choice(["c.....a.....t"], :glass, "cat") is none
   expect choice(["c.....a.....t"], :giant, "cat") == "CAT 3"
+}
+
+test "the rivals reach 160, 230 and 320 units each way, and no further" {
+  (rival, reach) = each((Rival.bobtail, 160), (Rival.glass, 230), (Rival.giant, 320))
+  words = Lexicon("cat")
+  expect plan(row_of("CAT", [0, 50, 2 * reach]).letters, rival, words)?.spot.x == reach
+  expect plan(row_of("CAT", [0, 50, 2 * reach + 1]).letters, rival, words) is none
 }
 
 test "it goes hungry when it knows no word" {

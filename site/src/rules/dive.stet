@@ -176,6 +176,11 @@ pub fn Dive.feed_fish(edit self, letters: [Letter], lexicon: Lexicon) {
 }
 
 pub fn Dive.feed_squid(edit self, lexicon: Lexicon) {
+  // Its plan is always a legal meal, so on its turn it always answers.
+  claim succeeds == old @is_turn_of(:squid)
+  claim never panics except ["deep recursion"]
+  claim terminates
+
   // The squid's meal is planned from what blue light has shown it, and from nothing else.
   claim if succeeds and squid.plan(old @sea.food_for(:squid), @rival, lexicon) is some(meal) {
     @steps[@steps.size - 1].meal == meal

@@ -127,3 +127,12 @@ test "each rival takes the best word that isn't too long for it" {
 test "the squid doesn't lengthen its word with a letter that only the lamp has shown" {
   expect answer_to("EAT", 2, :bobtail, [(680, 200), (450, 250)]) == "FLIP 3:5"
 }
+
+test "a word in the list that's too short to eat doesn't trip the squid up" {
+  list = Lexicon("cat go")
+  var dive = Dive(sea_of(["cat", "GO."]), :glass)
+  dive.sweep(1, 0)
+  dive.eat_word("CAT")
+  dive.feed_squid(list)
+  expect dive.known(:squid) == "GO" and dive.turn() == 2
+}

@@ -10,23 +10,36 @@ data Entry { word: Text, alphabet: u32 }
 
 pub type Lexicon { entries: List<Entry>, words: Set<Text> }
   claim every word in @words { @entries.has(Entry { word, alphabet: alphabet_of(word) }) }
+  claim every entry in @entries { @words.has(entry.word) and 3 <= entry.word.size <= 6 }
 
-// The words may be in either case, with any white space between them.
+// The words may be in either case, with any white space between them. One that's too short or too
+// long to eat is left out, so that neither the squid nor the menu can choose it.
 pub fn Lexicon.new(text: Str) -> Lexicon {
-  words = text.upper_ascii().words().list().map(word => Text(word))
+  claim every word: Text {
+    result.has(word) == (3 <= word.size <= 6 and text.upper_ascii().words().list().has(word))
+  }
+
+  listed = text.upper_ascii().words().list().map(word => Text(word))
+  words = listed.filter(word => shortest_word <= word.size <= longest_word)
   entries = words.map(word => Entry { word, alphabet: alphabet_of(word) })
   Lexicon { entries, words: Set.of(words) }
 }
 
 pub fn built_in() -> Lexicon { Lexicon(word_list) }
 
-pub fn Lexicon.has(self, word: Str) -> Bool { @words.has(word) }
+pub fn Lexicon.has(self, word: Str) -> Bool {
+  claim if result { 3 <= word.size <= 6 }
+
+  @words.has(word)
+}
 
 // The words that can be made from these capitals, using each at most once.
 pub fn Lexicon.spelled_from(self, letters: [u8]) -> List<Text> {
   claim every word: Text {
     if @has(word) and can_spell(word, letters) { result.has(word) }
   }
+
+  claim every word in result { @has(word) and can_spell(word, letters) }
 
   missing = ~alphabet_of(letters)
   var found = List<Text>()

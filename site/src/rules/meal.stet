@@ -50,9 +50,7 @@ pub table length_bonus(size: Int) -> Int {
 
 // Where the pool has a choice of letters for a place in the word, the earlier one is used.
 pub fn spell(word: [u8], pool: [Letter]) -> List<Letter>? {
-  claim if result is some(letters) {
-    letters.size == word.size and (every letter in letters { pool.has(letter) })
-  }
+  claim if result is some(letters) { spells(letters, word, pool) }
 
   claim if have_own_ids(pool) and is_richest_first(pool) {
     every other: List<Letter> {
@@ -64,7 +62,7 @@ pub fn spell(word: [u8], pool: [Letter]) -> List<Letter>? {
 
   var letters = List<Letter>()
   for at, symbol in word {
-    invariant letters.size == at
+    invariant spells(letters, word[..at], pool)
 
     // The first free letter is the richest, so no other spelling can go on where this one stops.
     invariant if is_richest_first(pool) { is_greedy(letters, word, pool) }
@@ -101,6 +99,8 @@ pub fn words_in(pool: [Letter], lexicon: Lexicon) -> List<Text> {
       if lexicon.has(word) and spells(letters, word, pool) { result.has(word) }
     }
   }
+
+  claim every word in result { lexicon.has(word) }
 
   symbols = pool.map(it => u8(it.symbol))
   prove every word: Text {

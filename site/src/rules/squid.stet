@@ -18,9 +18,7 @@ pub Rival is Json
 // The squid can settle anywhere, and takes the word that scores most.
 pub fn plan(known: [Letter], rival: Rival, lexicon: Lexicon) -> Meal? {
   claim if result is some(meal) {
-    meal.hunter == :squid
-      and (every letter in meal.letters { known.has(letter) })
-      and meal.letters.size <= rival.longest_word
+    meal.hunter == :squid and could_eat(meal, known, rival, lexicon)
   }
 
   claim if have_own_ids(known) {
@@ -28,6 +26,10 @@ pub fn plan(known: [Letter], rival: Rival, lexicon: Lexicon) -> Meal? {
       if could_eat(other, known, rival, lexicon) { other.points() <= (result?.points() else 0) }
     }
   }
+
+  // Each split halves a patch, so the search goes only about twenty calls deep.
+  claim never panics except ["deep recursion"]
+  claim terminates
 
   richest_first = known.sorted_by(it => -Int(it.worth))
   words = words_in(known, lexicon).filter(word => word.size <= rival.longest_word)
@@ -63,8 +65,8 @@ fn improve(edit best: Meal?, patch: Patch, known: [Letter], words: [Text], reach
   claim best == old best
     or (best is some(meal)
       and meal.hunter == :squid
-      and words.any(word => word.size == meal.letters.size)
-      and (every letter in meal.letters { known.has(letter) }))
+      and (any word in words { spells(meal.letters, word, known) })
+      and is_within(meal, whole_sea, reach))
   claim (best?.points() else 0) >= ((old best)?.points() else 0)
   claim if have_own_ids(known) and is_richest_first(known) {
     every word in words {
@@ -75,6 +77,8 @@ fn improve(edit best: Meal?, patch: Patch, known: [Letter], words: [Text], reach
       }
     }
   }
+
+  decreases (patch.right - patch.left) + (patch.bottom - patch.top)
 
   pool = known.filter(it => it.spot.is_within(reach, patch.nearest_to(it.spot)))
   prove if have_own_ids(known) { have_own_ids(pool) }
@@ -105,7 +109,7 @@ fn weigh(words: [Text], pool: [Letter], to_beat: Int) -> (List<Text>, List<Lette
   var better = List<Text>(), top = List<Letter>()
   for at, word in words {
     invariant every kept in better { words.has(kept) }
-    invariant top.is_empty() or words.any(it => it.size == top.size)
+    invariant top.is_empty() or (any spelled in words { spells(top, spelled, pool) })
     invariant if have_own_ids(pool) and is_richest_first(pool) {
       every done in words[..at] {
         every other: List<Letter> {

@@ -5,6 +5,7 @@ import ./meal { Meal, word_of }
 import ./sea { Hunter, Letter, Sea }
 import ./spot { Radius, Spot, sea_height, sea_width }
 import ./squid { Rival }
+import ./step { Step, account_for, takes_just_its_meal }
 
 pub const turn_count = 8
 pub const step_count = 2 * turn_count - 1
@@ -14,10 +15,6 @@ pub const fish_reach = 145
 
 pub type Refusal = out_of_turn | too_short | too_long | not_food | repeated | too_far | not_a_word
 
-// A hunter that goes without has a meal of no letters. `before` is the sea as it was when the
-// hunter chose, which for the fish is after its sweep.
-pub data Step { meal: Meal, before: Sea, after: Sea }
-
 pub type Dive {
   pub readonly rival: Rival,
   pub readonly sea: Sea,
@@ -26,6 +23,13 @@ pub type Dive {
   pub readonly steps: List<Step>,
 }
   claim 0 <= @charges <= lamp_charges and @steps.size <= step_count
+  // The hunters take turns, and the fish begins.
+  claim every index, step in @steps { (step.meal.hunter == :fish) == (index % 2 == 0) }
+  // A step takes its meal out of the sea, and no letter goes in any other way.
+  claim every step in @steps {
+    takes_just_its_meal(step) and step.before.letters == @sea.letters
+  }
+  claim account_for(@steps, @sea)
   // Nothing changes the sea between the fish's meal and the squid's answer.
   claim every index in 1..@steps.size {
     if index % 2 == 1 { @steps[index].before == @steps[index - 1].after }
@@ -44,6 +48,12 @@ pub type Dive {
   claim every later in 0..@steps.size {
     every earlier in 0..later { share_no_letter(@steps[earlier].meal, @steps[later].meal) }
   }
+  // The past is never rewritten, and the rival stays the same.
+  claim every method {
+    @rival == old @rival
+      and @steps.size >= old @steps.size
+      and @steps[..old @steps.size] == old @steps
+  }
 
 spec fn are_distinct(letters: [Letter]) -> Bool {
   every later in 0..letters.size {
@@ -58,6 +68,10 @@ spec fn share_no_letter(one: Meal, other: Meal) -> Bool {
 }
 
 pub fn Dive.new(sea: Sea, rival: Rival) -> Dive {
+  proved require sea.is_untouched()
+  claim result.sea == sea and result.rival == rival
+  claim result.steps.is_empty() and result.charges == 6
+
   lamp = Spot { x: sea_width / 2, y: sea_height / 2 }
   Dive { rival, sea, lamp, charges: lamp_charges, steps: [] }
 }
@@ -168,9 +182,19 @@ spec fn is_legal(dive: Dive, meal: Meal, lexicon: Lexicon) -> Bool {
     })
 }
 
+// All that a meal does to a dive. The record that the replay shows is the sea itself, and the lamp
+// is recharged only as a new turn begins.
+pub spec fn follows(earlier: Dive, meal: Meal, later: Dive) -> Bool {
+  later.steps == earlier.steps + [Step { meal, before: earlier.sea, after: later.sea }]
+    and later.charges == (if meal.hunter == :squid { 6 } else { earlier.charges })
+    and later.lamp == earlier.lamp
+}
+
 // The fish eats these letters where its lamp is. With no letters, it lets the turn go by.
 pub fn Dive.feed_fish(edit self, letters: [Letter], lexicon: Lexicon) {
-  claim succeeds == is_legal(old self, Meal { hunter: :fish, spot: old @lamp, letters }, lexicon)
+  spec meal = Meal { hunter: :fish, spot: old @lamp, letters }
+  claim succeeds == is_legal(old self, meal, lexicon)
+  claim if succeeds { follows(old self, meal, self) } else { identical(self, old self) }
 
   @take_step(Meal { hunter: :fish, spot: @lamp, letters }, lexicon)
 }
@@ -178,6 +202,13 @@ pub fn Dive.feed_fish(edit self, letters: [Letter], lexicon: Lexicon) {
 pub fn Dive.feed_squid(edit self, lexicon: Lexicon) {
   // Its plan is always a legal meal, so on its turn it always answers.
   claim succeeds == old @is_turn_of(:squid)
+  claim if fails { identical(self, old self) }
+  claim if succeeds {
+    @steps.last() is some(step)
+      and is_legal(old self, step.meal, lexicon)
+      and follows(old self, step.meal, self)
+  }
+
   claim never panics except ["deep recursion"]
   claim terminates
 
@@ -220,15 +251,7 @@ pub fn squid_spot(steps: [Step]) -> Spot {
 
 fn Dive.take_step(edit self, meal: Meal, lexicon: Lexicon) {
   claim succeeds == is_legal(old self, meal, lexicon)
-  claim if fails { identical(self, old self) }
-
-  // The record that the replay shows is the sea itself, and earlier steps are never rewritten.
-  claim if succeeds {
-    @steps == old @steps + [Step { meal, before: old @sea, after: @sea }]
-  }
-
-  // The lamp is recharged only as a new turn begins.
-  claim @charges == (if succeeds and meal.hunter == :squid { lamp_charges } else { old @charges })
+  claim if succeeds { follows(old self, meal, self) } else { identical(self, old self) }
 
   if @objection(meal, lexicon) is some(refusal) { fail refusal }
   before = copy @sea

@@ -18,6 +18,8 @@ const vowels = "AAAAEEEEEEIIIOOOU"
 const consonants = "TTTTSSSNNNRRRRLLLDDDHHCCMMPPGGBBFWYK"
 
 pub fn sea_numbered(number: SeaNumber) -> Sea {
+  claim result.is_untouched()
+
   var rng = random.new(number)
   var spots = List<Spot>()
   for center in shoal_centers(edit rng) { add_shoal(edit spots, edit rng, center) }

@@ -40,12 +40,16 @@ pub fn is_in_flash(letter: Letter, eaten: Letter) -> Bool {
 
 // The letters are given new ids, in order.
 pub fn Sea.new(letters: [Letter]) -> Sea {
-  claim every fate in result.fates { fate == Fate {} }
+  claim result.is_untouched()
 
   Sea {
     letters: List.filled_by(letters.size, id => Letter { ..letters[id], id }),
     fates: List.filled(letters.size, Fate {}),
   }
+}
+
+pub spec fn Sea.is_untouched(self) -> Bool {
+  every fate in @fates { fate == Fate {} }
 }
 
 pub fn Sea.has(self, id: Int) -> Bool { 0 <= id < @letters.size }

@@ -1,0 +1,34 @@
+// One hunter's move, with the sea on each side of it.
+import ./meal { Meal }
+import ./sea { Hunter, Letter, Sea }
+
+// A hunter that goes without has a meal of no letters. `before` is the sea as it was when the
+// hunter chose, which for the fish is after its sweep.
+pub data Step { meal: Meal, before: Sea, after: Sea }
+
+pub spec fn has_id(letters: [Letter], id: Int) -> Bool {
+  any letter in letters { letter.id == id }
+}
+
+// The sea after is the sea before, with just the meal gone. What its flash shows follows from that,
+// by the claim on Sea.
+pub spec fn takes_just_its_meal(step: Step) -> Bool {
+  step.after.letters == step.before.letters
+    and (every letter in step.meal.letters {
+      step.before.has(letter.id) and step.before.letters[letter.id] == letter
+    })
+    and (every id, fate in step.before.fates {
+      step.after.fates[id].is_lamplit == fate.is_lamplit
+        and step.after.fates[id].eater
+          == (if has_id(step.meal.letters, id) { some(step.meal.hunter) } else { fate.eater })
+    })
+}
+
+// Each letter that's gone from this sea was in one of these meals.
+pub spec fn account_for(steps: [Step], sea: Sea) -> Bool {
+  every id, fate in sea.fates {
+    if fate.eater is not none {
+      any step in steps { has_id(step.meal.letters, id) }
+    }
+  }
+}

@@ -2,10 +2,11 @@
 // last.
 import ./lexicon { Lexicon, longest_word, shortest_word }
 import ./meal { Meal, word_of }
-import ./sea { Hunter, Letter, Sea }
+import ./sea { Fate, Hunter, Letter, Sea }
 import ./spot { Radius, Spot, sea_height, sea_width }
 import ./squid { Rival }
 import ./step { Step, account_for, takes_just_its_meal }
+import ./sweep { is_swept, lamplit_count, left_for }
 
 pub const turn_count = 8
 pub const step_count = 2 * turn_count - 1
@@ -30,6 +31,18 @@ pub type Dive {
     takes_just_its_meal(step) and step.before.letters == @sea.letters
   }
   claim account_for(@steps, @sea)
+  // The fish chooses from the sea that the squid left, with only that turn's sweep added. That's a
+  // letter for each charge that it has spent.
+  claim if @steps.size % 2 == 0 {
+    is_swept(left_for(@steps.size, @steps, @sea), @sea.fates, 6 - @charges)
+  }
+  claim every index, step in @steps {
+    if index % 2 == 0 {
+      any count in 0..=6 {
+        is_swept(left_for(index, @steps, @sea), step.before.fates, count)
+      }
+    }
+  }
   // Nothing changes the sea between the fish's meal and the squid's answer.
   claim every index in 1..@steps.size {
     if index % 2 == 1 { @steps[index].before == @steps[index - 1].after }
@@ -53,6 +66,10 @@ pub type Dive {
     @rival == old @rival
       and @steps.size >= old @steps.size
       and @steps[..old @steps.size] == old @steps
+  }
+  // Only shining lights a letter.
+  claim every method except [shine] {
+    every id, fate in old @sea.fates { @sea.fates[id].is_lamplit == fate.is_lamplit }
   }
 
 spec fn are_distinct(letters: [Letter]) -> Bool {
@@ -105,6 +122,7 @@ pub fn score_in(steps: [Step], hunter: Hunter) -> Int {
 // Moves the lamp without lighting anything.
 pub fn Dive.swim(edit self, to: Spot) {
   claim identical(self, Dive { ..old self, lamp: @lamp })
+  claim @lamp == (if @is_turn_of(:fish) { to } else { old @lamp })
 
   if @is_turn_of(:fish) { @lamp = to }
 }
@@ -118,19 +136,55 @@ pub fn Dive.shine(edit self) {
   }
 
   // Every letter that it lights costs a charge.
-  claim lamplit_count(@sea) + @charges == old (lamplit_count(@sea) + @charges)
-  claim @charges <= old @charges
+  claim is_swept(old @sea.fates, @sea.fates, old @charges - @charges)
+  claim @charges <= old @charges and @lamp == old @lamp
+  claim if not old @is_turn_of(:fish) { identical(self, old self) }
+
+  // It lights only letters in its beam, and passes over none that's nearer.
+  claim every id, fate in old @sea.fates {
+    if @sea.fates[id] != fate { comes_first(@sea.letters[id], @sea, @lamp) }
+  }
+
+  // It leaves a letter in its beam dark only when it's spent.
+  claim if @is_turn_of(:fish) and @charges > 0 {
+    every id, letter in @sea.letters {
+      if letter.spot.is_within(beam_radius, @lamp) { @sea.fates[id].is_known_to(:fish) }
+    }
+  }
+
+  claim never panics
+  claim terminates
 
   while @is_turn_of(:fish) and @charges > 0 {
+    invariant every id, fate in old @sea.fates {
+      if @sea.fates[id] != fate { comes_first(@sea.letters[id], @sea, @lamp) }
+    }
+
     letter = @nearest_dark_letter() else return
     @sea.light(letter.id)
     @charges -= 1
   }
 }
 
-spec fn lamplit_count(sea: Sea) -> Int { sea.fates.count(fate => fate.is_lamplit) }
+// The letter is in the beam, and none that's still dark is nearer. A saved dive doesn't say which
+// letters were lit, so even the order of a tie has to stay as it is.
+spec fn comes_first(letter: Letter, sea: Sea, lamp: Spot) -> Bool {
+  near = letter.spot.distance_squared(lamp)
+  near <= beam_radius * beam_radius
+    and (every id, other in sea.letters {
+      far = other.spot.distance_squared(lamp)
+      if not sea.fates[id].is_known_to(:fish) { near < far or (near == far and letter.id <= id) }
+    })
+}
 
 fn Dive.nearest_dark_letter(self) -> Letter? {
+  claim if result is some(letter) {
+    @sea.has(letter.id)
+      and @sea.letters[letter.id] == letter
+      and @sea.fates[letter.id] == Fate {}
+      and comes_first(letter, @sea, @lamp)
+  }
+
   dark = @sea.letters.filter(it => not @sea.fates[it.id].is_known_to(:fish))
   in_beam = dark.filter(it => it.spot.is_within(beam_radius, @lamp))
   in_beam.min_by(it => it.spot.distance_squared(@lamp))

@@ -5,7 +5,7 @@ import ./meal { Meal, word_of }
 import ./sea { Fate, Hunter, Letter, Sea }
 import ./spot { Radius, Spot, sea_height, sea_width }
 import ./squid { Rival }
-import ./step { Step, account_for, takes_just_its_meal }
+import ./step { Step, account_for, forecast_comes_true, gives_away, takes_just_its_meal }
 import ./sweep { is_swept, lamplit_count, left_for }
 
 pub const turn_count = 8
@@ -250,7 +250,11 @@ pub fn Dive.feed_fish(edit self, letters: [Letter], lexicon: Lexicon) {
   claim succeeds == is_legal(old self, meal, lexicon)
   claim if succeeds { follows(old self, meal, self) } else { identical(self, old self) }
 
+  // The forecast comes true.
+  claim if succeeds { gives_away(old @sea, @sea, (old @sea).exposed_by(letters)) }
+
   @take_step(Meal { hunter: :fish, spot: @lamp, letters }, lexicon)
+  proof forecast_comes_true(@steps[@steps.size - 1])
 }
 
 pub fn Dive.feed_squid(edit self, lexicon: Lexicon) {

@@ -64,6 +64,11 @@ pub fn Sea.is_food_for(self, hunter: Hunter, id: Int) -> Bool {
   @has(id) and @fates[id].is_known_to(hunter) and @fates[id].eater is none
 }
 
+// These are letters of this sea, and none is listed twice, so counting them gives a true number.
+pub spec fn Sea.has_once_each(self, listed: [Letter]) -> Bool {
+  listed.all_distinct(it => it.id) and (every letter in listed { @letters.has(letter) })
+}
+
 pub fn Sea.food_for(self, hunter: Hunter) -> List<Letter> {
   // The squid is told of every uneaten letter that a flash has reached, and of no other.
   claim if hunter == :squid {
@@ -72,13 +77,30 @@ pub fn Sea.food_for(self, hunter: Hunter) -> List<Letter> {
     }
   }
 
-  claim every letter in result { @letters.has(letter) }
+  // The fish is told of those, and of the uneaten ones that its lamp has lit.
+  claim if hunter == :fish {
+    every id, letter in @letters {
+      result.has(letter)
+        == ((@fates[id].is_flashed or @fates[id].is_lamplit) and @fates[id].eater is none)
+    }
+  }
+
+  claim @has_once_each(result)
 
   @letters.filter(letter => @is_food_for(hunter, letter.id))
 }
 
 // The letters that eating these would newly show to the squid, and leave for it.
 pub fn Sea.exposed_by(self, eaten: [Letter]) -> List<Letter> {
+  claim every id, letter in @letters {
+    result.has(letter)
+      == (not @fates[id].is_flashed
+        and (every bite in eaten { bite.id != id })
+        and (any bite in eaten { is_in_flash(letter, bite) }))
+  }
+
+  claim @has_once_each(result)
+
   @letters.filter(letter => {
     not @fates[letter.id].is_flashed
       and not eaten.any(it => it.id == letter.id)
@@ -103,6 +125,11 @@ pub fn Sea.eat(edit self, hunter: Hunter, ids: [Int]) {
   claim every id, fate in old @fates {
     @fates[id].eater == (if ids.has(id) { some(hunter) } else { fate.eater })
       and @fates[id].is_lamplit == fate.is_lamplit
+  }
+
+  claim every id, fate in old @fates {
+    @fates[id].is_flashed
+      == (fate.is_flashed or (any eaten in ids { is_in_flash(@letters[id], @letters[eaten]) }))
   }
 
   @fates = List.filled_by(@letters.size, id => {

@@ -10,10 +10,11 @@ pub data Mark { id: Int, spot: Spot, is_rich: Bool, look: Look }
 pub fn marks(sea: Sea, viewer: Hunter) -> List<Mark> {
   claim every mark in result { sea.has(mark.id) and is_true_to(sea, viewer, mark) }
   claim every id, fate in sea.fates {
-    if fate.is_known_to(viewer) {
-      any mark in result { mark.id == id }
-    }
+    (any mark in result { mark.id == id }) == (viewer == :fish or fate.is_flashed)
   }
+
+  // Each is there once, and their order gives nothing away.
+  claim every at in 1..result.size { result[at - 1].id < result[at].id }
 
   var found = List<Mark>()
   for id, letter in sea.letters {

@@ -1,6 +1,6 @@
 // One hunter's move, with the sea on each side of it.
 import ./meal { Meal }
-import ./sea { Hunter, Letter, Sea }
+import ./sea { Hunter, Letter, Sea, is_in_flash }
 
 // A hunter that goes without has a meal of no letters. `before` is the sea as it was when the
 // hunter chose, which for the fish is after its sweep.
@@ -30,5 +30,23 @@ pub spec fn account_for(steps: [Step], sea: Sea) -> Bool {
     if fate.eater is not none {
       any step in steps { has_id(step.meal.letters, id) }
     }
+  }
+}
+
+// These are just the letters that the squid can eat in the later sea, and couldn't in the earlier.
+pub spec fn gives_away(earlier: Sea, later: Sea, shown: [Letter]) -> Bool {
+  every id, letter in earlier.letters {
+    shown.has(letter) == (later.is_food_for(:squid, id) and not earlier.is_food_for(:squid, id))
+  }
+}
+
+pub proof fn forecast_comes_true(step: Step) {
+  require takes_just_its_meal(step)
+  claim gives_away(step.before, step.after, step.before.exposed_by(step.meal.letters))
+
+  prove every id, letter in step.before.letters {
+    step.after.fates[id].is_flashed
+      == (step.before.fates[id].is_flashed
+        or (any bite in step.meal.letters { is_in_flash(letter, bite) }))
   }
 }

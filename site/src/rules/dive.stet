@@ -1,11 +1,11 @@
 // One game. The fish and the squid take steps in turn, and the fish has both the first and the
 // last.
 import ./lexicon { Lexicon, longest_word, shortest_word }
-import ./meal { Meal, word_of }
+import ./meal { Meal, due_for, word_of }
 import ./sea { Fate, Hunter, Letter, Sea }
 import ./spot { Radius, Spot, sea_height, sea_width }
 import ./squid { Rival }
-import ./step { Step, account_for, forecast_comes_true, gives_away, takes_just_its_meal }
+import ./step { Step, account_for, earned_in, forecast_comes_true, gives_away, takes_just_its_meal }
 import ./sweep { is_swept, lamplit_count, left_for }
 
 pub const turn_count = 8
@@ -13,6 +13,7 @@ pub const step_count = 2 * turn_count - 1
 pub const lamp_charges = 6
 pub const beam_radius = 70
 pub const fish_reach = 145
+pub const squid_start = Spot { x: sea_width - 190, y: 120 }
 
 pub type Refusal = out_of_turn | too_short | too_long | not_food | repeated | too_far | not_a_word
 
@@ -113,9 +114,15 @@ pub fn Dive.turn(self) -> Int {
   @steps.size / 2 + 1
 }
 
-pub fn Dive.score(self, hunter: Hunter) -> Int { score_in(@steps, hunter) }
+pub fn Dive.score(self, hunter: Hunter) -> Int {
+  claim result == earned_in(@steps, hunter)
+
+  score_in(@steps, hunter)
+}
 
 pub fn score_in(steps: [Step], hunter: Hunter) -> Int {
+  claim result == earned_in(steps, hunter)
+
   steps.sum(step => if step.meal.hunter == hunter { step.meal.points() } else { 0 })
 }
 
@@ -260,56 +267,71 @@ pub fn Dive.feed_fish(edit self, letters: [Letter], lexicon: Lexicon) {
 pub fn Dive.feed_squid(edit self, lexicon: Lexicon) {
   // Its plan is always a legal meal, so on its turn it always answers.
   claim succeeds == old @is_turn_of(:squid)
-  claim if fails { identical(self, old self) }
   claim if succeeds {
-    @steps.last() is some(step)
-      and is_legal(old self, step.meal, lexicon)
-      and follows(old self, step.meal, self)
+    follows(old self, (old self).squid_choice(lexicon), self)
+  } else {
+    identical(self, old self)
   }
 
   claim never panics except ["deep recursion"]
   claim terminates
 
-  // The squid's meal is planned from what blue light has shown it, and from nothing else.
-  claim if succeeds and squid.plan(old @sea.food_for(:squid), @rival, lexicon) is some(meal) {
-    @steps[@steps.size - 1].meal == meal
-  }
+  @take_step(@squid_choice(lexicon), lexicon)
+}
 
-  claim if succeeds and squid.plan(old @sea.food_for(:squid), @rival, lexicon) is none {
-    @steps[@steps.size - 1].meal.letters.is_empty()
+pub fn Dive.squid_choice(self, lexicon: Lexicon) -> Meal {
+  spec planned = squid.plan(@sea.food_for(:squid), @rival, lexicon)
+  claim result.hunter == :squid and result.letters.size <= @rival.longest_word
+  claim is_legal(self, result, lexicon) == @is_turn_of(:squid)
+
+  // The squid's meal is planned from what blue light has shown it, and from nothing else.
+  claim if planned is some(meal) { result == meal }
+  claim if planned is none {
+    result.letters.is_empty() and result.spot == squid_spot(@steps)
   }
 
   // No meal that it could have eaten from any spot scores more, so it never starves by choice.
-  claim if succeeds {
-    every other: Meal {
-      if other.hunter == :squid
-          and is_legal(old self, other, lexicon)
-          and other.letters.size <= @rival.longest_word {
-        other.points() <= @steps[@steps.size - 1].meal.points()
-      }
+  claim every other: Meal {
+    if other.hunter == :squid
+        and is_legal(self, other, lexicon)
+        and other.letters.size <= @rival.longest_word {
+      other.points() <= result.points()
     }
   }
 
-  claim if succeeds {
-    @steps[@steps.size - 1].meal.letters.size <= @rival.longest_word
+  // The planner misses no meal that the rules would accept.
+  prove every other: Meal {
+    if other.hunter == :squid
+        and is_legal(self, other, lexicon)
+        and 0 < other.letters.size <= @rival.longest_word {
+      squid.could_eat(other, @sea.food_for(:squid), @rival, lexicon)
+    }
   }
 
-  planned = squid.plan(@sea.food_for(:squid), @rival, lexicon)
-  @take_step(planned else Meal { hunter: :squid, spot: squid_spot(@steps), letters: [] }, lexicon)
+  squid.plan(@sea.food_for(:squid), @rival, lexicon)
+    else Meal { hunter: :squid, spot: squid_spot(@steps), letters: [] }
 }
 
 // A hungry squid stays where it was. It begins in a corner.
 pub fn squid_spot(steps: [Step]) -> Spot {
+  claim result == (steps.last_where(step => step.meal.hunter == :squid)?.meal.spot else squid_start)
+
   for step in reverse steps {
     if step.meal.hunter == :squid { return step.meal.spot }
   }
 
-  Spot { x: sea_width - 190, y: 120 }
+  squid_start
 }
 
 fn Dive.take_step(edit self, meal: Meal, lexicon: Lexicon) {
   claim succeeds == is_legal(old self, meal, lexicon)
   claim if succeeds { follows(old self, meal, self) } else { identical(self, old self) }
+
+  // A meal adds its due to its eater's score, and nothing to the other's.
+  claim every hunter: Hunter {
+    gain = if succeeds and hunter == meal.hunter { due_for(meal.letters) } else { 0 }
+    earned_in(@steps, hunter) == earned_in(old @steps, hunter) + gain
+  }
 
   if @objection(meal, lexicon) is some(refusal) { fail refusal }
   before = copy @sea

@@ -45,7 +45,7 @@ pub fn plan(known: [Letter], rival: Rival, lexicon: Lexicon) -> Meal? {
   best
 }
 
-spec fn could_eat(meal: Meal, known: [Letter], rival: Rival, lexicon: Lexicon) -> Bool {
+pub spec fn could_eat(meal: Meal, known: [Letter], rival: Rival, lexicon: Lexicon) -> Bool {
   meal.letters.size <= rival.longest_word
     and lexicon.has(word_of(meal.letters))
     and spells(meal.letters, word_of(meal.letters), known)

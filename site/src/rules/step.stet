@@ -1,5 +1,5 @@
 // One hunter's move, with the sea on each side of it.
-import ./meal { Meal }
+import ./meal { Meal, due_for }
 import ./sea { Hunter, Letter, Sea, is_in_flash }
 
 // A hunter that goes without has a meal of no letters. `before` is the sea as it was when the
@@ -31,6 +31,10 @@ pub spec fn account_for(steps: [Step], sea: Sea) -> Bool {
       any step in steps { has_id(step.meal.letters, id) }
     }
   }
+}
+
+pub spec fn earned_in(steps: [Step], hunter: Hunter) -> Int {
+  steps.filter(step => step.meal.hunter == hunter).sum(step => due_for(step.meal.letters))
 }
 
 // These are just the letters that the squid can eat in the later sea, and couldn't in the earlier.

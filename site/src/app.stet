@@ -29,7 +29,7 @@ view Bar() {
   <header class="bar">
     <h1>"The Secret " <em>"Red"</em> " Light"</h1>
     if session.screen != :title {
-      <span class="sea-number wide-only">"Sea {session.logbook.sea}"</span>
+      <span class="sea-number wide-only">"Sea {session.sea_number}"</span>
     }
     if session.screen == :hunt {
       <BarButton label="New dive" icon={icons.rotate_ccw} on.press={session.show_title()}/>
@@ -51,9 +51,7 @@ view BarButton(label: Str, icon: icons.Drawing, on.press) {
 }
 
 view Encore() {
-  <button on.click={session.start(session.logbook.sea, session.dive.rival)}>
-    "Same sea again"
-  </button>
+  <button on.click={session.start(session.sea_number, session.dive.rival)}>"Same sea again"</button>
   <button on.click={share()}>"Challenge a friend"</button>
   <button class="primary" on.click={session.show_title()}>"Dive again"</button>
 }
@@ -63,7 +61,7 @@ action share() {
 
   dive = copy session.dive
   here = window.location
-  link = "{here.origin}{here.pathname}?sea={session.logbook.sea}&rival={dive.rival.name}"
+  link = "{here.origin}{here.pathname}?sea={session.sea_number}&rival={dive.rival.name}"
   boast =
     "I scored {dive.score(:fish)} to the squid's {dive.score(:squid)} in The Secret Red Light."
   if await Clipboard.write("{boast} Try the same sea: {link}") {

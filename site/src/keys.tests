@@ -47,3 +47,13 @@ test "the arrows follow the screen when the sea is on its side" {
   press_all(tab, "left left space")
   expect rack(tab) == "DELOT"
 }
+
+test "keys that are pressed while the squid is looking don't touch the next turn" {
+  (restless, calm) = (open_dive(), open_dive())
+  for tab in [restless, calm] { press_all(tab, "up up space t o l d enter") }
+  press_all(restless, "down down down down space")
+  expect restless.is_visible("1 left")
+  wait(2s)
+  expect restless.is_visible("Turn 2 of 8") and restless.is_visible("6 left")
+  expect rack(restless) == rack(calm) and not rack(calm).is_empty()
+}

@@ -2,11 +2,12 @@
 import router
 import storage
 import ./rules/dive { Dive, squid_spot }
+import ./rules/journal { Journal }
 import ./rules/lexicon { longest_word }
-import ./rules/logbook { Logbook, Move }
+import ./rules/logbook { Logbook }
 import ./rules/meal { Meal }
 import ./rules/menu
-import ./rules/scatter { SeaNumber, last_sea_number, sea_numbered }
+import ./rules/scatter { SeaNumber, last_sea_number }
 import ./rules/sea { Letter }
 import ./rules/spot { Spot }
 import ./rules/squid { Rival }
@@ -22,14 +23,16 @@ pub var screen = Screen.title
 pub var next_sea = linked_sea() else random_sea()
 pub var next_rival = Rival.from_name(router.query("rival") else "") else Rival.glass
 
-pub var logbook = Logbook { sea: 1, rival: :glass }
-pub var dive = Dive(sea_numbered(1), :glass)
+var journal = Journal(1, :glass)
+
+// The journal has the squid's answer at once. Until that's been shown, this is the dive without it.
+var unanswered: Dive? = none
+
+pub live dive = @unanswered else @journal.dive
+pub live sea_number = @journal.logbook.sea
 
 // The letters of the word that's being spelled, in order.
 pub var picked: List<Letter> = []
-
-// The dive as it will be once the squid's answer has been shown.
-var answered = Dive(sea_numbered(1), :glass)
 
 // Where the squid is heading, in the moment before it eats.
 pub var squid_goal: Spot? = none
@@ -48,16 +51,18 @@ pub live objection =
 pub live can_eat = not @picked.is_empty() and @objection is none
 
 pub fn swim(to: Spot) {
-  @dive.swim(to)
+  if not @is_my_turn { return }
+  @journal.swim(to)
   @picked = @picked.filter(letter => @in_reach.has(letter))
 }
 
 pub fn sweep(to: Spot) {
+  if not @is_my_turn { return }
   swim(to)
   charges = @dive.charges
-  @dive.shine()
+  @journal.sweep(to)
   if @dive.charges == charges { return }
-  record([:shine(to)])
+  @saved.set(@journal.logbook)
   sound.lamp(@dive.charges)
 }
 
@@ -90,16 +95,11 @@ pub fn skip() {
   if @is_my_turn { end_turn([]) }
 }
 
-// The squid's answer is settled at once, so that it's saved together with the fish's meal.
-fn end_turn(take letters: List<Letter>) {
-  steps_before = @dive.steps.size
-  @dive.feed_fish(letters, @words) catch _ { panic("the fish's meal was checked already") }
-  @answered = @dive
-  if not @dive.is_over() {
-    @answered.feed_squid(@words) catch _ { panic("the squid planned a meal that breaks the rules") }
-  }
-
-  record(@answered.steps[steps_before..].map(step => Move.of_meal(step.meal)))
+fn end_turn(letters: [Letter]) {
+  ids = letters.map(it => it.id)
+  between = @journal.end_turn(ids, @words) else panic("the fish's meal was checked already")
+  if not between.is_over() { @unanswered = between }
+  @saved.set(@journal.logbook)
   @picked.clear()
   sound_latest_meal()
 }
@@ -108,20 +108,15 @@ fn sound_latest_meal() {
   if @screen == :hunt and @dive.steps.last() is some(step) { sound.flash(step.meal) }
 }
 
-fn record(take moves: List<Move>) {
-  @logbook.moves.append(moves)
-  @saved.set(@logbook)
-}
-
 // The pauses let the player watch the flash, and then the squid's dash toward it.
 task answer {
   run while @dive.is_turn_of(:squid)
 
   await sleep(1100ms)
-  @squid_goal = squid_spot(@answered.steps)
+  @squid_goal = squid_spot(@journal.dive.steps)
   await sleep(800ms)
   @squid_goal = none
-  @dive = @answered
+  @unanswered = none
   sound_latest_meal()
 }
 
@@ -132,20 +127,18 @@ task surface {
   @screen = :debrief
 }
 
-pub fn start(number: SeaNumber, rival: Rival) {
-  open(Logbook { sea: number, rival }, Dive(sea_numbered(number), rival))
-}
+pub fn start(number: SeaNumber, rival: Rival) { open(Journal(number, rival)) }
 
 // The last dive in which a move was made, in this tab or another.
-pub fn saved_dive() -> Dive? { @saved.value?.dive(@words) }
+pub fn saved_journal() -> Journal? { Journal.open(try @saved.value, @words) }
 
 pub fn resume() {
-  if (@saved.value, saved_dive()) is (some(logbook), some(resumed)) { open(logbook, resumed) }
+  if saved_journal() is some(resumed) { open(resumed) }
 }
 
-fn open(take moves: Logbook, take opened: Dive) {
-  @screen = if opened.is_over() { :debrief } else { :hunt }
-  (@logbook, @dive) = (moves, opened)
+fn open(take opened: Journal) {
+  @screen = if opened.dive.is_over() { :debrief } else { :hunt }
+  (@journal, @unanswered) = (opened, none)
   @picked.clear()
   @squid_goal = none
 }

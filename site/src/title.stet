@@ -78,7 +78,7 @@ view Setup() {
 }
 
 view Resume() {
-  if session.saved_dive() is some(saved) {
+  if session.saved_journal()?.dive is some(saved) {
     <button on.click={session.resume()}>
       if saved.is_over() {
         "Watch your last dive"

@@ -230,7 +230,7 @@ fn has_repeat(letters: [Letter]) -> Bool {
   false
 }
 
-spec fn is_legal(dive: Dive, meal: Meal, lexicon: Lexicon) -> Bool {
+pub spec fn is_legal(dive: Dive, meal: Meal, lexicon: Lexicon) -> Bool {
   reach = if meal.hunter == :fish { fish_reach } else { dive.rival.reach }
   is_word = 3 <= meal.letters.size <= 6 and lexicon.has(word_of(meal.letters))
   dive.is_turn_of(meal.hunter)
@@ -249,6 +249,7 @@ pub spec fn follows(earlier: Dive, meal: Meal, later: Dive) -> Bool {
   later.steps == earlier.steps + [Step { meal, before: earlier.sea, after: later.sea }]
     and later.charges == (if meal.hunter == :squid { 6 } else { earlier.charges })
     and later.lamp == earlier.lamp
+    and later.rival == earlier.rival
 }
 
 // The fish eats these letters where its lamp is. With no letters, it lets the turn go by.

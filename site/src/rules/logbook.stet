@@ -1,7 +1,7 @@
 // A dive as it's saved. The moves are played again through the rules, so no saved text can make a
 // dive that breaks them.
 import json { Json }
-import ./dive { Dive }
+import ./dive { Dive, follows, is_legal }
 import ./lexicon { Lexicon }
 import ./meal { Meal }
 import ./scatter { SeaNumber, sea_numbered }
@@ -41,27 +41,99 @@ pub fn Logbook.dive(self, lexicon: Lexicon) -> Dive? {
       and not dive.is_turn_of(:squid)
   }
 
-  var dive = Dive(sea_numbered(@sea), @rival)
+  // Its lit letters and its charges are those that the moves leave, as is all else in it.
+  claim result
+    == (if played(@start(), @moves, lexicon) is some(dive) and not dive.is_turn_of(:squid) {
+      some(dive)
+    } else {
+      none
+    })
+
+  var dive = @start()
   for index, move in @moves {
+    invariant played(@start(), @moves[..index], lexicon) == some(dive)
     invariant dive.steps.map(step => Move.of_meal(step.meal))
       == @moves[..index].filter(it => it is not :shine(_))
 
-    match move {
-      :shine(at) => {
-        dive.swim(at)
-        dive.shine()
-      }
-      :feed(at, ids) => {
-        if not ids.all(id => dive.sea.has(id)) { return none }
-        dive.swim(at)
-        dive.feed_fish(ids.map(id => dive.sea.letters[id]), lexicon) catch _ { return none }
-      }
-      :answer(_, _) => {
-        dive.feed_squid(lexicon) catch _ { return none }
-        if Move.of_meal(dive.steps[dive.steps.size - 1].meal) != move { return none }
-      }
-    }
+    proof stays_refused(@start(), @moves, index + 1, lexicon)
+    dive = try after(dive, move, lexicon)
   }
 
   if dive.is_turn_of(:squid) { none } else { dive }
+}
+
+pub fn Logbook.start(self) -> Dive {
+  claim result.sea == sea_numbered(@sea) and result.rival == @rival and result.steps.is_empty()
+
+  Dive(sea_numbered(@sea), @rival)
+}
+
+pub fn after(take dive: Dive, move: Move, lexicon: Lexicon) -> Dive? {
+  match move {
+    :shine(at) => swept(dive, at)
+    :feed(at, ids) => fed(swum(dive, at), ids, lexicon)
+    :answer(_, _) => {
+      later = try answered(dive, lexicon)
+      if latest_move(later) == move { later } else { none }
+    }
+  }
+}
+
+// A dive that's played and one that's opened go through these same functions.
+pub fn swum(take dive: Dive, to: Spot) -> Dive {
+  dive.swim(to)
+  dive
+}
+
+pub fn swept(take dive: Dive, at: Spot) -> Dive {
+  dive.swim(at)
+  dive.shine()
+  dive
+}
+
+pub fn fed(take dive: Dive, ids: [Int], lexicon: Lexicon) -> Dive? {
+  claim (result is not none) == is_legal_pick(old dive, ids, lexicon)
+  claim if result is some(later) { follows(old dive, meal_of(old dive, ids), later) }
+
+  if not ids.all(id => dive.sea.has(id)) { return none }
+  dive.feed_fish(ids.map(id => dive.sea.letters[id]), lexicon) catch _ { return none }
+  dive
+}
+
+pub spec fn is_legal_pick(dive: Dive, ids: [Int], lexicon: Lexicon) -> Bool {
+  (every id in ids { dive.sea.has(id) }) and is_legal(dive, meal_of(dive, ids), lexicon)
+}
+
+pub spec fn meal_of(dive: Dive, ids: [Int]) -> Meal {
+  require every id in ids { dive.sea.has(id) }
+
+  Meal { hunter: :fish, spot: dive.lamp, letters: ids.map(id => dive.sea.letters[id]) }
+}
+
+pub fn answered(take dive: Dive, lexicon: Lexicon) -> Dive? {
+  claim (result is not none) == (old dive).is_turn_of(:squid)
+  claim if result is some(later) { follows(old dive, (old dive).squid_choice(lexicon), later) }
+
+  dive.feed_squid(lexicon) catch _ { return none }
+  dive
+}
+
+pub fn latest_move(dive: Dive) -> Move {
+  require not dive.steps.is_empty()
+
+  Move.of_meal(dive.steps[dive.steps.size - 1].meal)
+}
+
+pub spec fn played(start: Dive, moves: [Move], lexicon: Lexicon) -> Dive? {
+  last = moves.last() else return start
+  after(try played(start, moves[..moves.size - 1], lexicon), last, lexicon)
+}
+
+proof fn stays_refused(start: Dive, moves: [Move], count: Int, lexicon: Lexicon) {
+  require 0 <= count <= moves.size
+  claim if played(start, moves[..count], lexicon) is none { played(start, moves, lexicon) is none }
+
+  if count < moves.size {
+    stays_refused(start, moves[..moves.size - 1], count, lexicon)
+  }
 }

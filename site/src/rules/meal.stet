@@ -51,6 +51,9 @@ pub table length_bonus(size: Int) -> Int {
 // Where the pool has a choice of letters for a place in the word, the earlier one is used.
 pub fn spell(word: [u8], pool: [Letter]) -> List<Letter>? {
   claim if result is some(letters) { spells(letters, word, pool) }
+  claim if pool.all_distinct(it => it.id) and can_spell(word, pool.map(it => u8(it.symbol))) {
+    result is not none
+  }
 
   claim if have_own_ids(pool) and is_richest_first(pool) {
     every other: List<Letter> {
@@ -73,6 +76,10 @@ pub fn spell(word: [u8], pool: [Letter]) -> List<Letter>? {
       }
     } by {
       spelling.greedy_is_best(letters, other, word, pool, 0)
+    }
+
+    proof if pool.all_distinct(it => it.id) and can_spell(word, pool.map(it => u8(it.symbol))) {
+      spelling.has_one_more(letters, word, pool)
     }
 
     letters.push(try next_letter(symbol, pool, letters))
@@ -100,7 +107,9 @@ pub fn words_in(pool: [Letter], lexicon: Lexicon) -> List<Text> {
     }
   }
 
-  claim every word in result { lexicon.has(word) }
+  claim every word in result {
+    lexicon.has(word) and can_spell(word, pool.map(it => u8(it.symbol)))
+  }
 
   symbols = pool.map(it => u8(it.symbol))
   prove every word: Text {

@@ -1,15 +1,21 @@
 // What the fish could eat where it is, and what each meal would give away.
-import ./dive { Dive, fish_reach }
+import ./dive { Dive, fish_reach, is_legal }
 import ./lexicon { Lexicon }
-import ./meal { points_of, spell, words_in }
+import ./meal { Meal, due_for, points_of, spell, word_of, words_in }
 import ./sea { Letter, Sea }
+import ./spelling { have_own_ids, is_richest_first, spells }
 
 pub data Dish { word: Text, letters: List<Letter>, points: Int, exposed: Int }
 
 // The rich letters come first, and then those that give away least. So where there are two of a
 // letter, spelling picks the one that the player probably wants.
 pub fn in_reach(dive: Dive) -> List<Letter> {
-  claim every letter in result { dive.sea.is_food_for(:fish, letter.id) }
+  claim every id, letter in dive.sea.letters {
+    result.has(letter)
+      == (dive.sea.is_food_for(:fish, id) and letter.spot.is_within(fish_reach, dive.lamp))
+  }
+
+  claim dive.sea.has_once_each(result) and is_richest_first(result)
 
   near = dive.sea.food_for(:fish).filter(it => it.spot.is_within(fish_reach, dive.lamp))
   near.sorted_by(it => (-Int(it.worth), dive.sea.exposed_by([it]).size))
@@ -17,12 +23,68 @@ pub fn in_reach(dive: Dive) -> List<Letter> {
 
 // The dishes that score most come first, and the more discreet of those that tie.
 pub fn dishes(pool: [Letter], sea: Sea, lexicon: Lexicon) -> List<Dish> {
+  // Each dish is a word in the list that the pool spells, and its figures are true.
+  claim every dish in result { is_served(dish, pool, sea, lexicon) }
+
+  // No word is missing, or offered for less than some other choice of its letters would score.
+  claim if have_own_ids(pool) and is_richest_first(pool) {
+    every letters: List<Letter> {
+      if lexicon.has(word_of(letters)) and spells(letters, word_of(letters), pool) {
+        any dish in result {
+          dish.word == word_of(letters) and dish.points >= due_for(letters)
+        }
+      }
+    }
+  }
+
+  claim every at in 1..result.size {
+    (one, next) = (result[at - 1], result[at])
+    one.points > next.points or (one.points == next.points and one.exposed <= next.exposed)
+  }
+
   var found = List<Dish>()
-  for word in words_in(pool, lexicon) {
+  words = words_in(pool, lexicon)
+  for at, word in words {
+    invariant every dish in found { is_served(dish, pool, sea, lexicon) }
+    invariant if have_own_ids(pool) and is_richest_first(pool) {
+      every done in words[..at] {
+        every letters: List<Letter> {
+          if spells(letters, done, pool) {
+            any dish in found { dish.word == done and dish.points >= due_for(letters) }
+          }
+        }
+      }
+    }
+
     letters = spell(word, pool) else panic("the pool can't spell one of its own words")
+    prove every other: List<Letter> {
+      if have_own_ids(pool) and is_richest_first(pool) and spells(other, word, pool) {
+        points_of(other) <= points_of(letters)
+      }
+    }
+
     exposed = sea.exposed_by(letters).size
     found.push(Dish { word, letters, points: points_of(letters), exposed })
   }
 
   found.sorted_by(dish => (-dish.points, dish.exposed))
+}
+
+spec fn is_served(dish: Dish, pool: [Letter], sea: Sea, lexicon: Lexicon) -> Bool {
+  lexicon.has(dish.word)
+    and spells(dish.letters, dish.word, pool)
+    and dish.points == due_for(dish.letters)
+    and dish.exposed == sea.exposed_by(dish.letters).size
+}
+
+// The rules accept whatever is offered in reach, and accept no word that isn't spelled from there.
+pub proof fn menu_is_fair(dive: Dive, letters: [Letter], lexicon: Lexicon) {
+  require dive.is_turn_of(:fish) and not letters.is_empty()
+  claim is_legal(dive, Meal { hunter: :fish, spot: dive.lamp, letters }, lexicon)
+    == (lexicon.has(word_of(letters)) and spells(letters, word_of(letters), in_reach(dive)))
+}
+
+// So `dishes` doesn't panic, given the letters in reach.
+pub proof fn words_in_reach_can_be_spelled(dive: Dive, lexicon: Lexicon) {
+  claim every word in words_in(in_reach(dive), lexicon) { spell(word, in_reach(dive)) is not none }
 }

@@ -1,5 +1,6 @@
 // Why no other choice of letters for a word is worth more than the one that `spell` makes from a
 // pool that has its rich letters first. Nothing here runs.
+import ./lexicon { can_spell }
 import ./sea { Letter }
 
 // These are different letters of the pool, and they read as the word.
@@ -76,4 +77,20 @@ pub proof fn has_enough(letters: [Letter], word: [u8], pool: [Letter], symbol: u
   there = pool.filter(it => it.symbol == symbol)
   prove word == letters.map(it => u8(it.symbol))
   pigeonhole(used, it => it, there)
+}
+
+// A pool that has enough of each symbol still has a letter for the next place in the word.
+pub proof fn has_one_more(chosen: [Letter], word: [u8], pool: [Letter]) {
+  require chosen.size < word.size and spells(chosen, word[..chosen.size], pool)
+  require pool.all_distinct(it => it.id) and can_spell(word, pool.map(it => u8(it.symbol)))
+  claim any letter in pool { is_free(letter, word[chosen.size], chosen) }
+
+  symbol = word[chosen.size]
+  used = chosen.filter(it => it.symbol == symbol)
+  there = pool.filter(it => it.symbol == symbol)
+  prove word[..chosen.size] == chosen.map(it => u8(it.symbol))
+  prove used.size == word[..chosen.size].count(it => it == symbol)
+  prove word == word[..chosen.size] + [symbol] + word[chosen.size + 1..]
+  prove used.size < word.count(it => it == symbol) <= there.size
+  if every letter in there { used.has(letter) } { pigeonhole(there, it => it, used) }
 }

@@ -1,5 +1,10 @@
+import json
 import test_tabs { BrowserTab, css, wait }
 import ./helpers { light_at, light_shoal, open_dive, press, spell_meted, stay_dark }
+import ./rules/account { glimpses }
+import ./rules/logbook { Logbook }
+import ./rules/meal { word_of }
+import ./rules/sea { Letter }
 
 with test_tabs
 
@@ -43,6 +48,33 @@ test "the replay lists what each side knew at each moment" {
   expect tab.texts(css(".count")) == ["7 letters, 1 secret", "6 letters"]
   expect tab.texts(css(".turns li:first-child button > span"))
     == ["Turn 1", "METED +17", "LOPING +22"]
+}
+
+fn sorted_symbols(letters: [Letter]) -> Text { word_of(letters.sorted_by(it => it.symbol)) }
+
+test "all 23 frames list what a plain account of the saved moves says that each side knew" {
+  set_time_limit(120s)
+  tab = open_dive()
+  light_shoal(tab)
+  spell_meted(tab)
+  tab.click("Eat for 17")
+  wait(2s)
+  for turn in 2..=8 {
+    press(tab, 140.0 * F64(turn) - 100.0, 600.0)
+    stay_dark(tab, 1)
+  }
+
+  logbook = json.decode<Logbook>(tab.stored(:local, "dive") else panic("nothing was saved"))
+  tab.click("Pause")
+  expect glimpses(logbook).size == 23
+  for glimpse in glimpses(logbook) {
+    secrets = glimpse.fish_knows.filter(it => not glimpse.squid_knows.has(it))
+    expect knowledge(tab)
+      == [sorted_symbols(glimpse.fish_knows), sorted_symbols(glimpse.squid_knows)]
+    expect tab.texts(css(".known .secret")).join("") == sorted_symbols(secrets)
+    expect tab.texts(css(".mind b")) == ["{glimpse.scores.0}", "{glimpse.scores.1}"]
+    tab.click("Step forward")
+  }
 }
 
 test "a letter that only the lamp lit is never in the squid's picture" {

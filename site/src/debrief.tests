@@ -1,5 +1,5 @@
 import json
-import test_tabs { BrowserTab, css, wait }
+import test_tabs { BrowserTab, TestColor, css, wait }
 import ./helpers { light_at, light_shoal, open_dive, press, spell_meted, stay_dark }
 import ./rules/account { glimpses }
 import ./rules/logbook { Logbook }
@@ -92,6 +92,40 @@ test "a letter that only the lamp lit is never in the squid's picture" {
   wait(2s)
   expect light_at(tab, ".fish canvas", 1001.0, 649.0) == :dark
   expect light_at(tab, ".squid canvas", 611.0, 412.0) == :dark
+}
+
+// The colors at a grid of points over one side's picture, once the replay is at this frame.
+fn picture(tab: BrowserTab, side: Str, number: Int) -> List<TestColor> {
+  tab.type("Moment in the dive", "{number}")
+  wait(1s)
+  canvas = css("{side} canvas")
+  step = tab.bounding_box(canvas).width / 18.0
+  List.filled_by(18 * 11, at => {
+    tab.color_at(canvas, (F64(at % 18) + 0.5) * step, (F64(at / 18) + 0.5) * step)
+  })
+}
+
+// In both of these dives the fish eats METED, and then sweeps one place and stays dark.
+fn dive_that_sweeps(x: F64, y: F64) -> BrowserTab {
+  tab = open_dive()
+  tab.set_reduced_motion(true)
+  light_shoal(tab)
+  spell_meted(tab)
+  tab.click("Eat for 17")
+  wait(2s)
+  press(tab, x, y)
+  stay_dark(tab, 7)
+  tab
+}
+
+test "the squid's picture is the same wherever the lamp has been" {
+  set_time_limit(180s)
+  (one, other) = (dive_that_sweeps(1000.0, 620.0), dive_that_sweeps(120.0, 520.0))
+  for number in [3, 4] {
+    expect picture(one, ".squid", number) == picture(other, ".squid", number)
+  }
+
+  expect picture(one, ".fish", 3) != picture(other, ".fish", 3)
 }
 
 test "the replay plays by itself, stops at each end, and can be played again" {

@@ -35,6 +35,31 @@ test "a sweep that's interrupted stops spending the lamp" {
   expect tab.is_visible("5 left")
 }
 
+test "a press that slips a little still picks its letter, and spends no charge" {
+  tab = open_dive()
+  press(tab, 1040.0, 680.0)
+  point(tab, 1001.0, 649.0)
+  tab.pointer_down()
+  point(tab, 992.0, 649.0)
+  tab.pointer_up()
+  expect spelled(tab) == "B" and tab.is_visible("5 left")
+}
+
+test "with two fingers down, only the later one moves the lamp" {
+  tab = open_dive()
+  (corner, d, e) =
+    (pixel_of(tab, 1040.0, 680.0), pixel_of(tab, 900.0, 680.0), pixel_of(tab, 1040.0, 551.0))
+  for finger in [1, 2] {
+    tab.finger_down(css("#sea"), corner.0, corner.1, finger: finger)
+  }
+
+  tab.finger_move(css("#sea"), e.0, e.1, finger: 1)
+  tab.finger_up(finger: 1)
+  expect tab.is_visible("5 left")
+  tab.finger_move(css("#sea"), d.0, d.1, finger: 2)
+  expect tab.is_visible("4 left") and rack(tab) == "BD"
+}
+
 test "the water turns blue where the flash falls, and nowhere else" {
   tab = open_dive()
   light_shoal(tab)

@@ -94,6 +94,19 @@ test "a letter that only the lamp lit is never in the squid's picture" {
   expect light_at(tab, ".squid canvas", 611.0, 412.0) == :dark
 }
 
+test "the replay's squid stays in its corner until its first meal" {
+  set_time_limit(120s)
+  tab = finished_dive()
+  tab.set_reduced_motion(true)
+  lights = [0, 1, 2].map(number => {
+    tab.type("Moment in the dive", "{number}")
+    wait(1s)
+    light_at(tab, ".squid canvas", 930.0, 123.0)
+  })
+
+  expect lights == [:blue, :blue, :dark]
+}
+
 // The colors at a grid of points over one side's picture, once the replay is at this frame.
 fn picture(tab: BrowserTab, side: Str, number: Int) -> List<TestColor> {
   tab.type("Moment in the dive", "{number}")

@@ -57,3 +57,14 @@ test "keys that are pressed while the squid is looking don't touch the next turn
   expect restless.is_visible("Turn 2 of 8") and restless.is_visible("6 left")
   expect rack(restless) == rack(calm) and not rack(calm).is_empty()
 }
+
+test "the lamp doesn't shine while the squid is looking, though there's dark water in its beam" {
+  tab = open_dive()
+  press_all(tab, "up up")
+  tab.click("Stay dark")
+  tab.press("space")
+  wait(2s)
+  expect tab.is_visible("Turn 2 of 8") and tab.is_visible("6 left") and rack(tab) == ""
+  tab.press("space")
+  expect rack(tab) == "DELOT"
+}

@@ -50,6 +50,7 @@ test "a dive that's begun while the squid is answering the last one isn't touche
   wait(1200ms)
   tab.click("New dive")
   tab.click("Dive")
+  expect scores(tab) == ["0", "0"] and tab.is_enabled("Stay dark")
   wait(3s)
   expect tab.is_visible("Turn 1 of 8") and scores(tab) == ["0", "0"]
 }

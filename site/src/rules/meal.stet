@@ -64,9 +64,7 @@ pub fn spell(word: [u8], pool: [Letter]) -> List<Letter>? {
   }
 
   var letters = List<Letter>()
-  for at, symbol in word {
-    invariant spells(letters, word[..at], pool)
-
+  for symbol in word {
     // The first free letter is the richest, so no other spelling can go on where this one stops.
     invariant if is_richest_first(pool) { is_greedy(letters, word, pool) }
 

@@ -88,9 +88,6 @@ pub proof fn has_one_more(chosen: [Letter], word: [u8], pool: [Letter]) {
   symbol = word[chosen.size]
   used = chosen.filter(it => it.symbol == symbol)
   there = pool.filter(it => it.symbol == symbol)
-  prove word[..chosen.size] == chosen.map(it => u8(it.symbol))
   prove used.size == word[..chosen.size].count(it => it == symbol)
-  prove word == word[..chosen.size] + [symbol] + word[chosen.size + 1..]
-  prove used.size < word.count(it => it == symbol) <= there.size
   if every letter in there { used.has(letter) } { pigeonhole(there, it => it, used) }
 }

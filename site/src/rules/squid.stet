@@ -81,7 +81,6 @@ fn improve(edit best: Meal?, patch: Patch, known: [Letter], words: [Text], reach
   decreases (patch.right - patch.left) + (patch.bottom - patch.top)
 
   pool = known.filter(it => it.spot.is_within(reach, patch.nearest_to(it.spot)))
-  prove if have_own_ids(known) { have_own_ids(pool) }
   prove if is_richest_first(known) { is_richest_first(pool) }
   prove every word in words {
     every other: Meal {

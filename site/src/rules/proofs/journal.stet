@@ -15,8 +15,6 @@ proof fn feed_is_written(journal: Journal, ids: [Int], later: Dive, lexicon: Lex
   if played(start, journal.logbook.moves, lexicon) is some(reopened) {
     prove latest_move(later) == :feed(journal.dive.lamp, ids)
     prove swum(reopened, journal.dive.lamp) == journal.dive
-    prove after(reopened, latest_move(later), lexicon) returns _
-    prove after(reopened, latest_move(later), lexicon) == some(later)
   }
 
   prove every other: Lexicon {

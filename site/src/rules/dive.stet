@@ -6,7 +6,7 @@ import ./sea { Fate, Hunter, Letter, Sea }
 import ./spot { Radius, Spot, sea_height, sea_width }
 import ./squid { Rival }
 import ./step { Step, account_for, earned_in, forecast_comes_true, gives_away, takes_just_its_meal }
-import ./sweep { is_swept, lamplit_count, left_for }
+import ./sweep { is_swept, left_for }
 
 pub const turn_count = 8
 pub const step_count = 2 * turn_count - 1

@@ -1,7 +1,7 @@
 // A dive as it's saved. The moves are played again through the rules, so no saved text can make a
 // dive that breaks them.
 import json { Json }
-import ./dive { Dive, follows, is_legal }
+import ./dive { Dive, beam_radius, follows, is_legal }
 import ./lexicon { Lexicon }
 import ./meal { Meal }
 import ./scatter { SeaNumber, sea_numbered }
@@ -68,7 +68,11 @@ pub fn Logbook.start(self) -> Dive {
   Dive(sea_numbered(@sea), @rival)
 }
 
+// The dive after one more move, or none if the move can't be made as it's written.
 pub fn after(take dive: Dive, move: Move, lexicon: Lexicon) -> Dive? {
+  claim never panics except ["deep recursion"]
+  claim terminates
+
   match move {
     :shine(at) => swept(dive, at)
     :feed(at, ids) => fed(swum(dive, at), ids, lexicon)
@@ -81,11 +85,23 @@ pub fn after(take dive: Dive, move: Move, lexicon: Lexicon) -> Dive? {
 
 // A dive that's played and one that's opened go through these same functions.
 pub fn swum(take dive: Dive, to: Spot) -> Dive {
+  claim result.lamp == (if (old dive).is_turn_of(:fish) { to } else { (old dive).lamp })
+  claim result.sea == (old dive).sea and result.charges == (old dive).charges
+
   dive.swim(to)
   dive
 }
 
 pub fn swept(take dive: Dive, at: Spot) -> Dive {
+  // The beam is at the place that was swept, and not where the lamp had been.
+  claim every id, letter in result.sea.letters {
+    if letter.spot.is_within(beam_radius, at) {
+      result.sea.fates[id].is_known_to(:fish) or result.charges == 0 or not result.is_turn_of(:fish)
+    } else {
+      result.sea.fates[id] == (old dive).sea.fates[id]
+    }
+  }
+
   dive.swim(at)
   dive.shine()
   dive
@@ -124,6 +140,7 @@ pub fn latest_move(dive: Dive) -> Move {
   Move.of_meal(dive.steps[dive.steps.size - 1].meal)
 }
 
+// The dive after all of these moves, even if the squid then owes an answer.
 pub spec fn played(start: Dive, moves: [Move], lexicon: Lexicon) -> Dive? {
   last = moves.last() else return start
   after(try played(start, moves[..moves.size - 1], lexicon), last, lexicon)

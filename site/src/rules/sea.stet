@@ -40,7 +40,8 @@ pub fn is_in_flash(letter: Letter, eaten: Letter) -> Bool {
 
 // The letters are given new ids, in order.
 pub fn Sea.new(letters: [Letter]) -> Sea {
-  claim result.is_untouched()
+  claim result.is_untouched() and result.letters.size == letters.size
+  claim every id, letter in letters { result.letters[id] == Letter { ..letter, id } }
 
   Sea {
     letters: List.filled_by(letters.size, id => Letter { ..letters[id], id }),

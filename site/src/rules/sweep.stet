@@ -11,7 +11,7 @@ pub spec fn is_swept(earlier: [Fate], later: [Fate], count: Int) -> Bool {
     and lamplit_count(later) == lamplit_count(earlier) + count
 }
 
-pub spec fn lamplit_count(fates: [Fate]) -> Int { fates.count(fate => fate.is_lamplit) }
+spec fn lamplit_count(fates: [Fate]) -> Int { fates.count(fate => fate.is_lamplit) }
 
 // The sea as the step before this one left it. Before the first, it's all dark.
 pub spec fn left_for(index: Int, steps: [Step], sea: Sea) -> [Fate] {

@@ -35,42 +35,66 @@ can also see where the dark letters are and which are gold, but the squid can't.
 
 ### Proved
 
-- **No letter is eaten twice,** in one meal or in two, and an eaten letter stays its eater's.
+- **No letter is eaten twice,** in one meal or in two, and an eaten letter stays its eater's. A step
+  takes just its meal out of the sea, and no letter goes in any other way.
 - **A hunter eats only letters that it knew.** A meal is accepted just when it's that hunter's turn
   and it's 3 to 6 different letters, known, uneaten and in reach, whose word is in the list. A hunter
-  may also go without. A refused meal changes nothing.
-- **Blue light has shown exactly the letters that are around an eaten one.**
+  may also go without. A refused meal changes nothing. The fish has eight steps, and the squid the
+  seven between them.
+- **The scores** are the sums of each hunter's own meals, counted as "How to play" says.
+- **Blue light has shown exactly the letters that are around an eaten one.** The forecast names just
+  those that the fish's meal then gives the squid.
 - **The squid plans only with those.** Its meal is the planner's answer to the list of uneaten
   letters that blue light has shown. That list is the same for any two seas of one size that look
   alike in blue, whatever their dark letters are and whatever the lamp has lit.
-- **The squid eats the best word that it can reach.** No meal that the rules would accept from it,
-  at any spot in the sea and within its longest word, scores more than the one that it eats. So it
-  goes hungry only when there's none. It never eats a word that's too long for it.
-- **The lamp is secret and limited.** Shining it changes nothing that the squid knows. Each letter
-  that it lights costs a charge, and the six charges come back only after the squid's move.
-- **A saved dive opens with just the meals that were saved,** the squid's too, or isn't offered.
-- **The replay has the real seas.** A turn's first frame is the sea from which you chose, its second
-  the one from which the squid chose, and its third the one that the squid left.
-- **A hunter's view has every letter that it knows, and names no other.** The squid's doesn't even
-  have the dark letters' places. That each canvas is drawn from the right view is only tested.
+- **The squid always answers, with the best word that it can reach.** Its plan is a legal meal, and
+  planning ends without a panic. No meal that the rules would accept from it, at any spot in the sea
+  and within its longest word, scores more. So it goes hungry only when there's none. It never eats a
+  word that's too long for it.
+- **The lamp is secret and limited.** It lights the dark letters in its beam, nearest first, until
+  it's spent, and no others. That changes nothing that the squid knows. Each letter costs a charge,
+  and the six charges come back only after the squid's move.
+- **Each hunter's list of known letters is exact,** and has no letter twice. So is its view, which
+  names no letter that it doesn't know. The squid's doesn't even have the dark letters' places.
+- **The words in reach** are just those that the rules would accept where the lamp is. Each is
+  offered at its best score, with a true count of the letters that it would give away.
+- **The replay has the real seas.** A turn's first frame is the sea from which you chose. That's the
+  one that the squid left, with only that turn's sweep added. Its second is the one from which the
+  squid chose, and its third the one that the squid left. In each, the eaten letters, the blue light
+  and the scores are those of the meals so far. The lamp is where you ended that turn, and the squid
+  is where it took its latest step.
+- **A saved dive comes back as you left it,** with the same meals, lit letters and charges. Only the
+  lamp's place may differ, since a swim that lights nothing isn't saved. The moves that were written
+  down always open with the list of words that they were played with. With another, they give that
+  same dive or none.
 
-These claims share a few small functions with the code, which are only tested. They measure a
-distance, say whose turn it is and whether a letter is there to eat, look a word up, score it, and
-write a meal down. That the squid's plan is a legal meal, with every letter in reach of its spot, is
-checked on every call.
+### Where the proofs stop
+
+- They're about the values in rules/. That the page passes the right ones in, and draws each canvas,
+  list and figure from the right answer, is only tested.
+- They take the word list, the seas and the distances as given. Tests pin the beam, the flash and
+  each reach at its rim.
+- The proof about a saved dive covers its list of moves, in one build. Storing that as text is only
+  tested, and so is opening a save from an earlier build.
+- They suppose that the browser doesn't run out of memory or stack. The squid's search goes about
+  twenty calls deep.
+
+The page also checks, on every call, that the meal that it hands to the rules was accepted.
 
 ### Only tested
 
-- The forecast names just the letters that the flash then shows. Random dives compare that, and the
-  squid's score, with a plain model.
-- The scores, which letters the lamp picks, the words in reach, and how seas are scattered.
+- Random dives are compared with plain models, which share little with the rules or their claims.
+  One works out every frame of the replay, and another the squid's best score.
+- How seas are scattered, and which of two equally rich letters a typed word uses.
 - Discretion pays. In seas 1 to 30 against the giant squid, a greedy player wins 5 dives, one that
   weighs what it gives away wins 15, and one that also saves the shoals for last wins 28.
 - All that's on the screen. Page tests play by mouse, touch and keys, and read back the scores, the
-  lists, the replay and samples of the canvases' pixels. On seven small screens, they check that the
+  lists, every frame of a replay and samples of the canvases' pixels. Those of the squid's picture are
+  the same in two dives that differ only in a sweep. On seven small screens, they check that the
   advice, the sea, the scores, 18 letters in reach and both buttons are in view together. They also
   check that the forecast's rings are as plain on a lit letter as on a dark one.
-- The page saves each meal as it's played, and offers an undamaged dive again.
+- The page saves each sweep and meal as it's played, and offers an undamaged dive again. It takes no
+  move of yours during the squid's turn.
 
 No test listens to the sound. The list of about 12,600 words was written for this game, so it lacks
 some real ones.
@@ -79,13 +103,15 @@ some real ones.
 
 | In site/src | What's there |
 |-|-|
-| rules/ | The game and its claims, with no vars or views. Begin with sea.stet and dive.stet. spelling.stet is all proof. |
+| rules/ | The game and its claims, with no vars or views. Begin with sea.stet and dive.stet. spelling.stet, sweep.stet and proofs/ are all proof. |
 | picture/ | The canvas, which draws a `Scene` and knows nothing else of the dive. |
+| rules/journal.stet | A dive and its saved moves, which only change together. |
 | session.stet | The dive that's being played, and what the player can do to it. |
 | title.stet, hunt.stet, debrief.stet | The three screens. |
 
 A saved dive or a link names its sea by number, so a change to scatter.stet changes those seas. A
-saved dive is played again through the rules. It isn't offered if it breaks them, or if it lacks an
+save says where the lamp shone and not what it lit, so a change to the beam changes saved dives too.
+A saved dive is played again through the rules. It isn't offered if it breaks them, or if it lacks an
 answer of the squid's, or has one that a change to the words or the squid has made different.
 
 The page uses Stet's look, icons, data_table, dialog, tabs, toasts, tooltips and shortcuts. It

@@ -79,7 +79,7 @@ can also see where the dark letters are and which are gold, but the squid can't.
 - They suppose that the browser doesn't run out of memory or stack. The squid's search goes about
   twenty calls deep.
 
-The page also checks, on every call, that the meal that it hands to the rules was accepted.
+That the page ends a turn only with a meal that the rules accept is checked on every call.
 
 ### Only tested
 
@@ -89,10 +89,10 @@ The page also checks, on every call, that the meal that it hands to the rules wa
 - Discretion pays. In seas 1 to 30 against the giant squid, a greedy player wins 5 dives, one that
   weighs what it gives away wins 15, and one that also saves the shoals for last wins 28.
 - All that's on the screen. Page tests play by mouse, touch and keys, and read back the scores, the
-  lists, every frame of a replay and samples of the canvases' pixels. Those of the squid's picture are
-  the same in two dives that differ only in a sweep. On seven small screens, they check that the
-  advice, the sea, the scores, 18 letters in reach and both buttons are in view together. They also
-  check that the forecast's rings are as plain on a lit letter as on a dark one.
+  lists, every frame of a replay and samples of the canvases' pixels. Those of the squid's picture
+  are the same in two dives that differ only in a sweep. On seven small screens, the tests check that
+  the advice, the sea, the scores, 18 letters in reach and both buttons are in view together. They
+  also check that the forecast's rings are as plain on a lit letter as on a dark one.
 - The page saves each sweep and meal as it's played, and offers an undamaged dive again. It takes no
   move of yours during the squid's turn.
 

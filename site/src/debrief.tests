@@ -141,6 +141,32 @@ test "the squid's picture is the same wherever the lamp has been" {
   expect picture(one, ".fish", 3) != picture(other, ".fish", 3)
 }
 
+// The fish eats METED with its lamp at this place. The replay is then paused on its first frame.
+fn replay_of_meal_from(x: F64, y: F64) -> BrowserTab {
+  tab = open_dive()
+  light_shoal(tab)
+  press(tab, x, y)
+  spell_meted(tab)
+  tab.click("Eat for 17")
+  wait(2s)
+  stay_dark(tab, 7)
+  tab.click("Pause")
+  tab
+}
+
+test "the flash in the squid's picture doesn't show where the lamp was" {
+  set_time_limit(180s)
+  pictures = [(480.0, 280.0), (600.0, 190.0)].map(((x, y)) => {
+    tab = replay_of_meal_from(x, y)
+    flash = picture(tab, ".squid", 1)
+    tab.close()
+    flash
+  })
+
+  expect pictures[0].count(color => color.b > 150) >= 3
+  expect pictures[0] == pictures[1]
+}
+
 test "the replay plays by itself, stops at each end, and can be played again" {
   set_time_limit(120s)
   tab = open_dive()

@@ -1,12 +1,11 @@
 // The result, and the replay of what each side knew.
 import icons { Icon }
+import ./hindsight
 import ./notebook { MealName }
-import ./picture/scene { Scene }
 import ./picture/tank { Tank }
 import ./rules/dive { Dive, turn_count }
 import ./rules/replay { Frame, FrameNumber, first_frame_of, last_frame }
 import ./rules/sea { Hunter, rich_worth }
-import ./rules/sight
 import ./wording
 
 pub view Debrief(dive: Dive, children: view()) {
@@ -77,14 +76,7 @@ view Mind(dive: Dive, frame: Frame, viewer: Hunter) {
   live is_fish = viewer == :fish
   live known = frame.sea.food_for(viewer).sorted_by(it => it.symbol)
   live title = if @is_fish { "What you knew" } else { "What the squid knew" }
-  live scene = Scene {
-    marks: sight.marks(frame.sea, viewer),
-    rival: dive.rival,
-    squid: frame.squid,
-    lamp: if @is_fish { frame.lamp } else { none },
-    has_charge: frame.meal is none,
-    latest_meal: frame.meal,
-  }
+  live scene = hindsight.scene_of(frame, viewer, dive.rival)
 
   <section class="mind {viewer.name}" aria-label={@title}>
     <header>

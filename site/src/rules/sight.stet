@@ -1,5 +1,5 @@
 // A sea as one hunter sees it. The pictures are drawn from this, so they can't show a secret.
-import ./sea { Capital, Fate, Hunter, Letter, Sea, rich_worth }
+import ./sea { Capital, Fate, Hunter, Letter, Sea, are_alike_in_blue, rich_worth }
 import ./spot { Spot }
 
 pub type Look = speck | red(Capital) | blue(Capital) | eaten(by: Hunter)
@@ -16,14 +16,17 @@ pub fn marks(sea: Sea, viewer: Hunter) -> List<Mark> {
   // Each is there once, and their order gives nothing away.
   claim every at in 1..result.size { result[at - 1].id < result[at].id }
 
-  var found = List<Mark>()
-  for id, letter in sea.letters {
-    if viewer == :squid and not sea.fates[id].is_flashed { continue }
-    look = look_of(letter, sea.fates[id])
-    found.push(Mark { id, spot: letter.spot, is_rich: letter.worth == rich_worth, look })
-  }
+  marks_among(sea.letters, sea, viewer)
+}
 
-  found
+fn marks_among(letters: [Letter], sea: Sea, viewer: Hunter) -> List<Mark> {
+  require every letter in letters { sea.has(letter.id) }
+  claim never panics
+
+  letters.filter(it => viewer == :fish or sea.fates[it.id].is_flashed).map(it => {
+    look = look_of(it, sea.fates[it.id])
+    Mark { id: it.id, spot: it.spot, is_rich: it.worth == rich_worth, look }
+  })
 }
 
 fn look_of(letter: Letter, fate: Fate) -> Look {
@@ -42,4 +45,19 @@ spec fn is_true_to(sea: Sea, viewer: Hunter, mark: Mark) -> Bool {
     :blue(symbol) => fate.is_flashed and fate.eater is none and symbol == letter.symbol
     :eaten(hunter) => fate.eater == some(hunter)
   }
+}
+
+pub proof fn squid_marks_only_blue(one: Sea, other: Sea) {
+  require are_alike_in_blue(one, other)
+  claim marks(one, :squid) == marks(other, :squid)
+
+  squid_marks_only_blue_among(one, other, one.letters.size)
+}
+
+proof fn squid_marks_only_blue_among(one: Sea, other: Sea, count: Int) {
+  require are_alike_in_blue(one, other) and 0 <= count <= one.letters.size
+  claim marks_among(one.letters[..count], one, :squid)
+    == marks_among(other.letters[..count], other, :squid)
+
+  if count > 0 { squid_marks_only_blue_among(one, other, count - 1) }
 }

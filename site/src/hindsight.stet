@@ -19,7 +19,7 @@ pub fn scene_of(frame: Frame, viewer: Hunter, rival: Rival) -> Scene {
     squid: frame.squid,
     lamp: if viewer == :fish { frame.lamp } else { none },
     has_charge: frame.meal is none,
-    latest_meal: frame.meal,
+    latest_meal: if frame.meal is some(meal) { sight.meal_seen_by(viewer, meal) } else { none },
   }
 }
 

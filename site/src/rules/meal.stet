@@ -25,6 +25,14 @@ pub fn word_of(letters: [Letter]) -> Text {
   letters.map(it => "{Char(it.symbol)}").join("")
 }
 
+pub fn middle_of(letters: [Letter]) -> Spot {
+  require not letters.is_empty()
+
+  x = letters.sum(it => Int(it.spot.x)) / letters.size
+  y = letters.sum(it => Int(it.spot.y)) / letters.size
+  Spot.clamped(x, y)
+}
+
 // Gold letters score 3 and the rest 1, and a word of 4, 5 or 6 letters earns 1, 2 or 4 more.
 pub spec fn due_for(letters: [Letter]) -> Int {
   gold = letters.count(it => it.worth == rich_worth)

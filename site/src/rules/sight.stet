@@ -1,4 +1,5 @@
 // A sea as one hunter sees it. The pictures are drawn from this, so they can't show a secret.
+import ./meal { Meal, middle_of }
 import ./sea { Capital, Fate, Hunter, Letter, Sea, are_alike_in_blue, rich_worth }
 import ./spot { Spot }
 
@@ -33,6 +34,12 @@ fn look_of(letter: Letter, fate: Fate) -> Look {
   if fate.eater is some(hunter) { return :eaten(hunter) }
   if fate.is_flashed { return :blue(letter.symbol) }
   if fate.is_lamplit { :red(letter.symbol) } else { :speck }
+}
+
+// The squid sees which letters the fish ate, and not where from, so it places the meal among them.
+pub fn meal_seen_by(viewer: Hunter, meal: Meal) -> Meal? {
+  if viewer == :fish or meal.hunter == :squid { return meal }
+  if meal.letters.is_empty() { none } else { Meal { ..meal, spot: middle_of(meal.letters) } }
 }
 
 spec fn is_true_to(sea: Sea, viewer: Hunter, mark: Mark) -> Bool {

@@ -1,11 +1,11 @@
 // How the squid chooses a meal. It's never given the sea, only a list of letters that it knows.
 import json { Json }
 import ./lexicon { Lexicon }
-import ./meal { Meal, points_of, spell, word_of, words_in }
+import ./meal { Meal, middle_of, points_of, spell, word_of, words_in }
 import ./patch { Patch, whole_sea }
 import ./sea { Letter }
 import ./spelling { have_own_ids, is_richest_first, spells }
-import ./spot { Radius, Spot }
+import ./spot { Radius }
 
 pub table Rival | title: Str    | reach: Radius | longest_word: Int {
   bobtail       | "Bobtail"     | 160           | 5
@@ -125,10 +125,4 @@ fn weigh(words: [Text], pool: [Letter], to_beat: Int) -> (List<Text>, List<Lette
   }
 
   (better, top)
-}
-
-fn middle_of(letters: [Letter]) -> Spot {
-  x = letters.sum(it => Int(it.spot.x)) / letters.size
-  y = letters.sum(it => Int(it.spot.y)) / letters.size
-  Spot.clamped(x, y)
 }

@@ -45,6 +45,29 @@ test "a press that slips a little still picks its letter, and spends no charge" 
   expect spelled(tab) == "B" and tab.is_visible("5 left")
 }
 
+// The finger comes down on a place in the sea, and moves this many pixels before it lifts.
+fn slide(tab: BrowserTab, from: (F64, F64), right: F64, down: F64) {
+  (x, y) = pixel_of(tab, from.0, from.1)
+  tab.finger_down(css("#sea"), x, y)
+  tab.finger_move(css("#sea"), x + right, y + down)
+  tab.finger_up()
+}
+
+// This lights an A, and the M at (474, 175), from which the beam would reach more dark letters.
+fn phone_with_two_letters(width: Int, height: Int) -> BrowserTab {
+  tab = open_phone("/?sea=1", width, height)
+  tab.tap("Dive")
+  touch(tab, [(430.0, 165.0)])
+  expect rack(tab) == "AM" and tab.is_visible("4 left")
+  tab
+}
+
+test "on a phone, a tap that rolls a little picks its letter, and spends no charge" {
+  tab = phone_with_two_letters(390, 664)
+  slide(tab, (474.0, 175.0), 0.0, 7.0)
+  expect tab.texts(css(".charges-left")) == ["4 left"] and spelled(tab) == "M"
+}
+
 test "with two fingers down, only the later one moves the lamp" {
   tab = open_dive()
   (corner, d, e) =

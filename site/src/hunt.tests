@@ -68,6 +68,21 @@ test "on a phone, a tap that rolls a little picks its letter, and spends no char
   expect tab.texts(css(".charges-left")) == ["4 left"] and spelled(tab) == "M"
 }
 
+// Phones themselves count a touch as a tap until it has moved 8 to 10 pixels.
+test "on a screen of any size, a tap may roll 10 pixels each way, and a drag of 20 sweeps" {
+  set_time_limit(180s)
+  (width, height) = each((320, 568), (568, 320), (768, 950), (1600, 900))
+  tab = phone_with_two_letters(width, height)
+  for (right, down) in [(10.0, 0.0), (-10.0, 0.0), (0.0, 10.0), (0.0, -10.0), (7.0, 7.0)] {
+    slide(tab, (474.0, 175.0), right, down)
+    expect tab.texts(css(".charges-left")) == ["4 left"] and spelled(tab) == "M"
+    tab.press("escape")
+  }
+
+  slide(tab, (474.0, 175.0), 14.0, 14.0)
+  expect tab.texts(css(".charges-left")) != ["4 left"] and spelled(tab) == ""
+}
+
 test "with two fingers down, only the later one moves the lamp" {
   tab = open_dive()
   (corner, d, e) =

@@ -11,8 +11,9 @@ import ./rules/spot { Spot }
 import ./session
 
 // How far from a letter a press may land, and how far it may then slip, and still pick the letter.
+// The slip is in pixels, since a finger rolls just as far however small the sea is drawn.
 const tap_radius = 30
-const slip_radius = 14
+const slip_pixels = 12.0
 
 live marks = sight.marks(session.sea, :fish)
 
@@ -36,7 +37,7 @@ pub view Hunt() {
 }
 
 // A press on a letter in reach picks it, unless it turns into a drag. Any other press sweeps.
-data Gesture { pointer: Int, start: Spot, tapped: Letter? }
+data Gesture { pointer: Int, start_x: F64, start_y: F64, tapped: Letter? }
 
 view Water() {
   var gesture: Gesture? = none
@@ -45,17 +46,17 @@ view Water() {
     if event.button != 0 or not session.is_my_turn { return }
     spot = spot_of(event)
     tapped = letter_at(spot)
-    @gesture = Gesture { pointer: event.id, start: spot, tapped }
+    @gesture = Gesture { pointer: event.id, start_x: event.x, start_y: event.y, tapped }
     if tapped is none { session.sweep(spot) }
   }
 
   fn drag(event: PointerEvent) {
     held = @gesture else return
-    spot = spot_of(event)
     if held.pointer != event.id { return }
-    if held.tapped is not none and spot.is_within(slip_radius, held.start) { return }
+    slip = (event.x - held.start_x).hypot(event.y - held.start_y)
+    if held.tapped is not none and slip <= slip_pixels { return }
     @gesture = Gesture { ..held, tapped: none }
-    session.sweep(spot)
+    session.sweep(spot_of(event))
   }
 
   fn release(event: PointerEvent) {

@@ -23,6 +23,17 @@ test "a turn can be played with the keyboard alone" {
   expect tab.is_visible("Turn 2 of 8")
 }
 
+// LUTE is in reach only from around (575, 190), which is between two strides.
+test "a word that's only just in reach can be eaten with the keyboard alone" {
+  tab = open_dive()
+  press_all(tab, "space right right up up up up up up up space left down down")
+  for _ in 0..15 { tab.press("shift+down") }
+  press_all(tab, "l u t e")
+  expect spelled(tab) == "LUTE"
+  tab.press("enter")
+  expect scores(tab) == ["9", "0"]
+}
+
 test "Enter doesn't end the turn without a word, and Escape clears one" {
   tab = open_dive()
   light_shoal(tab)

@@ -6,13 +6,13 @@ import ./session
 
 const stride = 35
 
-type Move = left | right | up | down | shine | eat | erase | clear
+type Move = swim(right: Int, down: Int) | shine | eat | erase | clear
 
 pub const commands: List<Command<Move>> = [
-  Command { id: :left, label: "Swim left", keys: "left" },
-  Command { id: :right, label: "Swim right", keys: "right" },
-  Command { id: :up, label: "Swim up", keys: "up" },
-  Command { id: :down, label: "Swim down", keys: "down" },
+  Command { id: :swim(-stride, 0), label: "Swim left", keys: "left" },
+  Command { id: :swim(stride, 0), label: "Swim right", keys: "right" },
+  Command { id: :swim(0, -stride), label: "Swim up", keys: "up" },
+  Command { id: :swim(0, stride), label: "Swim down", keys: "down" },
   Command { id: :shine, label: "Shine the lamp", keys: "space" },
   Command { id: :eat, label: "Eat the word", keys: "enter" },
   Command { id: :erase, label: "Put a letter back", keys: "backspace" },
@@ -25,10 +25,7 @@ var listener = shortcuts.Listener()
 pub fn command(event: KeyEvent) {
   move = @listener.press(event, commands) else return
   match move {
-    :left => swim(-stride, 0)
-    :right => swim(stride, 0)
-    :up => swim(0, -stride)
-    :down => swim(0, stride)
+    :swim(right, down) => swim(right, down)
     :shine => session.sweep(session.dive.lamp)
     :eat => session.eat()
     :erase => session.erase()
@@ -36,11 +33,28 @@ pub fn command(event: KeyEvent) {
   }
 }
 
-// The arrows follow the screen, on which the sea may be lying on its side.
 fn swim(right: Int, down: Int) {
   box = page.rect("#sea") else return
-  (x, y) = if box.height > box.width { (down, right) } else { (right, down) }
-  session.swim(Spot.clamped(session.dive.lamp.x + x, session.dive.lamp.y + y))
+  session.swim(steered(session.dive.lamp, right, down, box.height > box.width))
+}
+
+// The arrows follow the screen, on which the sea may be lying on its side.
+fn steered(lamp: Spot, right: Int, down: Int, is_upright: Bool) -> Spot {
+  (x, y) = if is_upright { (down, right) } else { (right, down) }
+  Spot.clamped(lamp.x + x, lamp.y + y)
+}
+
+// Some key always brings the lamp nearer, so the keys can take it wherever a pointer can.
+pub proof fn keys_reach_every_spot(lamp: Spot, goal: Spot, is_upright: Bool) {
+  require lamp != goal
+  claim any it in commands {
+    it.id is :swim(right, down)
+      and steps_apart(steered(lamp, right, down, is_upright), goal) < steps_apart(lamp, goal)
+  }
+}
+
+spec fn steps_apart(one: Spot, other: Spot) -> Int {
+  (one.x - other.x).abs() + (one.y - other.y).abs()
 }
 
 // Letters can be typed wherever the focus is. That brings it back to the sea, so Enter will eat.

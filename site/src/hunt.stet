@@ -71,7 +71,7 @@ view Water() {
       id="sea"
       scene={@scene}
       role="application"
-      aria-label="The sea. The arrow keys swim, Space shines the lamp, letters spell and Enter eats."
+      aria-label="The sea. Arrows swim, or inch with Shift. Space shines the lamp, letters spell and Enter eats."
       tabindex="0"
       autofocus
       on.keydown={keys.command(event)}

@@ -13,6 +13,10 @@ pub const commands: List<Command<Move>> = [
   Command { id: :swim(stride, 0), label: "Swim right", keys: "right" },
   Command { id: :swim(0, -stride), label: "Swim up", keys: "up" },
   Command { id: :swim(0, stride), label: "Swim down", keys: "down" },
+  Command { id: :swim(-1, 0), label: "Inch left", keys: "shift+left" },
+  Command { id: :swim(1, 0), label: "Inch right", keys: "shift+right" },
+  Command { id: :swim(0, -1), label: "Inch up", keys: "shift+up" },
+  Command { id: :swim(0, 1), label: "Inch down", keys: "shift+down" },
   Command { id: :shine, label: "Shine the lamp", keys: "space" },
   Command { id: :eat, label: "Eat the word", keys: "enter" },
   Command { id: :erase, label: "Put a letter back", keys: "backspace" },

@@ -95,6 +95,17 @@ test "two tabs play their own dives, and the one that moved last is saved" {
   expect scores(second) == ["17", "22"]
 }
 
+test "a dive isn't lost because a friend's link was tried in another tab" {
+  tab = open_dive()
+  stay_dark(tab, 4)
+  friend = open_page("/?sea=2")
+  friend.click("Dive")
+  press(friend, 500.0, 300.0)
+  tab.reload()
+  tab.click("Go back to your dive, on turn 5")
+  expect tab.is_visible("Sea 1") and tab.is_visible("Turn 5 of 8")
+}
+
 test "a dive can be played in a browser that won't save it" {
   tab = open_dive()
   tab.set_storage_full(true)

@@ -262,6 +262,7 @@ canvas {
 /* The first screen */
 
 .title .panel { gap: 16px; padding: 20px }
+.title .panel:has(> button + button) { gap: 8px; padding-block: 12px }
 .lead { font: 1.3rem/1.3 var(--font-heading) }
 
 .primer {

@@ -7,6 +7,7 @@ import ./rules/lexicon { longest_word }
 import ./rules/logbook { Logbook }
 import ./rules/meal { Meal }
 import ./rules/menu
+import ./rules/offer { Offer }
 import ./rules/scatter { SeaNumber, last_sea_number }
 import ./rules/sea { Letter }
 import ./rules/spot { Spot }
@@ -37,7 +38,9 @@ pub var picked: List<Letter> = []
 // Where the squid is heading, in the moment before it eats.
 pub var squid_goal: Spot? = none
 
+// Any tab's move replaces the dive that the browser keeps, so each tab keeps its own as well.
 live saved = storage.slot<Logbook?>("dive", none)
+live saved_here = storage.slot<Logbook?>("tab-dive", none, area: :session, shows_notice: false)
 
 // What's worked out from the sea alone can rest while the lamp only moves.
 pub live sea = @dive.sea
@@ -62,7 +65,7 @@ pub fn sweep(to: Spot) {
   charges = @dive.charges
   @journal.sweep(to)
   if @dive.charges == charges { return }
-  @saved.set(@journal.logbook)
+  save()
   sound.lamp(@dive.charges)
 }
 
@@ -99,9 +102,14 @@ fn end_turn(letters: [Letter]) {
   ids = letters.map(it => it.id)
   between = @journal.end_turn(ids, @words) else panic("the fish's meal was checked already")
   if not between.is_over() { @unanswered = between }
-  @saved.set(@journal.logbook)
+  save()
   @picked.clear()
   sound_latest_meal()
+}
+
+fn save() {
+  @saved_here.set(@journal.logbook)
+  @saved.set(@journal.logbook)
 }
 
 fn sound_latest_meal() {
@@ -129,11 +137,21 @@ task surface {
 
 pub fn start(number: SeaNumber, rival: Rival) { open(Journal(number, rival)) }
 
-// The last dive in which a move was made, in this tab or another.
-pub fn saved_journal() -> Journal? { Journal.open(try @saved.value, @words) }
+pub fn offer() -> Offer {
+  Offer.of(reopened(@saved_here.value), reopened(@saved.value))
+}
+
+fn reopened(logbook: Logbook?) -> Journal? { Journal.open(try logbook, @words) }
 
 pub fn resume() {
-  if saved_journal() is some(resumed) { open(resumed) }
+  yours = offer().yours else return
+  @saved_here.set(yours.logbook)
+  open(yours)
+}
+
+// This tab's own dive is kept until a move is made in the other.
+pub fn open_another() {
+  if offer().another is some(another) { open(another) }
 }
 
 fn open(take opened: Journal) {

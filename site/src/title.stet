@@ -78,13 +78,20 @@ view Setup() {
 }
 
 view Resume() {
-  if session.saved_journal()?.dive is some(saved) {
+  live offer = session.offer()
+
+  if @offer.yours?.dive is some(saved) {
     <button on.click={session.resume()}>
       if saved.is_over() {
         "Watch your last dive"
       } else {
         "Go back to your dive, on turn {saved.turn()}"
       }
+    </button>
+  }
+  if @offer.another?.logbook is some(logbook) {
+    <button on.click={session.open_another()}>
+      "Open another tab's dive, in sea {logbook.sea}"
     </button>
   }
 }

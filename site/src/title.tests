@@ -79,6 +79,7 @@ test "a saved dive that's been tampered with isn't offered" {
   tab.click("New dive")
   expect tab.is_visible("Go back to your dive, on turn 2")
   tab.store(:local, "dive", saved.replace("[17,", "[0,"))
+  tab.store(:session, "tab-dive", saved.replace("[17,", "[0,"))
   tab.reload()
   expect not tab.is_visible("Go back to your dive, on turn 2") and tab.is_enabled("Dive")
 }
@@ -91,8 +92,13 @@ test "two tabs play their own dives, and the one that moved last is saved" {
   first.click("Eat for 17")
   expect second.is_visible("Turn 3 of 8") and scores(second) == ["0", "0"]
   second.reload()
-  second.click("Go back to your dive, on turn 2")
+  second.click("Open another tab's dive, in sea 1")
   expect scores(second) == ["17", "22"]
+
+  // Looking at it hasn't cost the second tab its own.
+  second.reload()
+  expect second.is_visible("Go back to your dive, on turn 3")
+  expect open_page("/").texts(css(".panel button")) == ["Dive", "Go back to your dive, on turn 2"]
 }
 
 test "a dive isn't lost because a friend's link was tried in another tab" {

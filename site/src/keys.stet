@@ -6,7 +6,8 @@ import ./session
 
 const stride = 35
 
-type Move = swim(right: Int, down: Int) | shine | eat | erase | clear
+type Offset = Int where -stride <= it <= stride
+type Move = swim(right: Offset, down: Offset) | shine | eat | erase | clear
 
 pub const commands: List<Command<Move>> = [
   Command { id: :swim(-stride, 0), label: "Swim left", keys: "left" },
@@ -37,13 +38,13 @@ pub fn command(event: KeyEvent) {
   }
 }
 
-fn swim(right: Int, down: Int) {
+fn swim(right: Offset, down: Offset) {
   box = page.rect("#sea") else return
   session.swim(steered(session.dive.lamp, right, down, box.height > box.width))
 }
 
 // The arrows follow the screen, on which the sea may be lying on its side.
-fn steered(lamp: Spot, right: Int, down: Int, is_upright: Bool) -> Spot {
+fn steered(lamp: Spot, right: Offset, down: Offset, is_upright: Bool) -> Spot {
   (x, y) = if is_upright { (down, right) } else { (right, down) }
   Spot.clamped(lamp.x + x, lamp.y + y)
 }

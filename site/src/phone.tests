@@ -76,3 +76,11 @@ test "a small screen of any shape shows all that a turn needs, with the fullest 
   expect tab.bounding_box(css("#sea")) == sea
   expect not tab.overflows_horizontally(css("html"))
 }
+
+test "the sea is still there in a window of 1280 by 1024 that's zoomed to 400%" {
+  tab = open_phone("/?sea=1", 320, 256)
+  tab.click("Dive")
+  expect tab.bounding_boxes(css(".water")).all(box => box.width >= 180.0)
+  touch(tab, [(530.0, 200.0), (570.0, 240.0)])
+  expect rack(tab) == "DEEMNT"
+}

@@ -84,3 +84,26 @@ test "the sea is still there in a window of 1280 by 1024 that's zoomed to 400%" 
   touch(tab, [(530.0, 200.0), (570.0, 240.0)])
   expect rack(tab) == "DEEMNT"
 }
+
+// The windows in which this screen's pictures are too small to use, or something sticks out.
+fn cramped_windows(tab: BrowserTab) -> List<(Int, Int)> {
+  windows = [320, 420, 500, 560, 570, 700, 1000].flat_map(width => {
+    [200, 300, 500, 800].map(height => (width, height))
+  })
+
+  windows.filter(((width, height)) => {
+    tab.resize(width, height)
+    sizes = tab.bounding_boxes(css(".water, .mind canvas")).map(box => max(box.width, box.height))
+    sizes.any(size => size < 190.0) or tab.overflows_horizontally(css("html, main"))
+  })
+}
+
+test "in a window of any shape, each screen has a sea that's large enough to use" {
+  set_time_limit(180s)
+  tab = open_phone("/?sea=1", 700, 500)
+  expect cramped_windows(tab) == []
+  tab.click("Dive")
+  expect cramped_windows(tab) == []
+  stay_dark(tab, 8)
+  expect tab.is_visible("What the squid knew") and cramped_windows(tab) == []
+}

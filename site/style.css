@@ -315,8 +315,8 @@ dialog.help {
 .help dl { display: block; columns: 220px; column-gap: 32px; margin: 6px 0 16px }
 .help dl > * { break-inside: avoid }
 
-/* On a tall screen, the panel goes under the sea, which is turned on its side. */
-@media (orientation: portrait) {
+/* On a tall or narrow screen, the panel goes under the sea, which is turned on its side. */
+@media (orientation: portrait), (max-width: 560px) {
   .page { display: block; height: auto; min-height: 100dvh; padding: 2px 10px 12px }
   .bar { gap: 0 }
   .bar h1 { font-size: 1.15rem }
@@ -356,7 +356,7 @@ dialog.help {
 }
 
 /* The letters in reach go beside the upright sea, where twenty fit without moving anything else. */
-@media (orientation: portrait) {
+@media (orientation: portrait), (max-width: 560px) {
   .hunt {
     --controls-height: 230px;
     --sea-height: max(100svh - var(--controls-height), 280px);
@@ -385,16 +385,16 @@ dialog.help {
 }
 
 /* Each of the two messages may need another line. */
-@media (orientation: portrait) and (max-width: 370px) {
+@media (max-width: 370px) {
   .hunt { --controls-height: 264px }
 }
 
 /* A phone on its side has little height to spare. */
-@media (orientation: landscape) and (max-height: 560px) {
+@media (orientation: landscape) and (width > 560px) and (max-height: 560px) {
   .page { gap: 0; padding-block: 0 6px }
   .hunt .panel { gap: 4px; padding-block: 6px }
 }
 
-@media (orientation: landscape) and (max-width: 920px) {
+@media (orientation: landscape) and (560px < width <= 920px) {
   .turns { grid-template-columns: repeat(4, 1fr) }
 }

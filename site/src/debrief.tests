@@ -82,7 +82,7 @@ test "a letter that only the lamp lit is never in the squid's picture" {
   tab = finished_dive()
   tab.click(css(".turns li:nth-child(3) button"))
   wait(2s)
-  expect caption(tab) == "Turn 3. You swept the lamp."
+  expect caption(tab) == "Turn 3. You lit no letters."
   expect light_at(tab, ".fish canvas", 1001.0, 649.0) == :red
   expect light_at(tab, ".squid canvas", 1001.0, 649.0) == :dark
   expect light_at(tab, ".squid canvas", 611.0, 412.0) == :blue
@@ -181,7 +181,7 @@ test "the replay plays by itself, stops at each end, and can be played again" {
   expect caption(tab) == "Turn 8. You stayed dark."
   tab.click("Play")
   tab.click("Step back")
-  expect caption(tab) == "Turn 1. You swept the lamp."
+  expect caption(tab) == "Turn 1. You lit no letters."
 
   tab.click("Same sea again")
   expect tab.is_visible("Turn 1 of 8") and tab.is_visible("6 left")

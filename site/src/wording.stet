@@ -24,7 +24,8 @@ pub fn of_result(dive: Dive) -> Text {
 }
 
 pub fn of_frame(frame: Frame) -> Text {
-  "Turn {frame.turn}. {frame.meal.map(of_meal) else "You swept the lamp."}"
+  sweep = if frame.has_swept { "You swept the lamp." } else { "You lit no letters." }
+  "Turn {frame.turn}. {frame.meal.map(of_meal) else sweep}"
 }
 
 pub fn of_knowledge(sea: Sea, viewer: Hunter) -> Text {

@@ -11,11 +11,12 @@ pub const last_frame = 3 * turn_count - 2
 
 pub type FrameNumber = Int where 0 <= it <= last_frame
 
-// `meal` is none in a sweep's frame.
+// `meal` is none in a sweep's frame, and `has_swept` is whether the lamp lit anything that turn.
 pub data Frame {
   turn: Int,
   sea: Sea,
   meal: Meal?,
+  has_swept: Bool,
   lamp: Spot,
   squid: Spot,
   fish_score: Int,
@@ -42,6 +43,10 @@ pub fn frame(dive: Dive, number: FrameNumber) -> Frame {
     any count in 0..=6 {
       is_swept(left_for(so_far.size, dive.steps, dive.sea), result.sea.fates, count)
     }
+  }
+
+  claim if number % 3 == 0 {
+    result.has_swept == (result.sea.fates != left_for(so_far.size, dive.steps, dive.sea))
   }
 
   // Its second is the sea from which the squid chose its answer.
@@ -83,6 +88,11 @@ pub fn frame(dive: Dive, number: FrameNumber) -> Frame {
     turn: turns_done + 1,
     sea: if meals_done == 0 { step.before } else { step.after },
     meal: if meals_done == 0 { none } else { step.meal },
+    has_swept: if turns_done == 0 {
+      sweep.before.fates.any(it => it.is_lamplit)
+    } else {
+      sweep.before.fates != dive.steps[2 * turns_done - 1].after.fates
+    },
     lamp: sweep.meal.spot,
     squid: squid_spot(done),
     fish_score: score_in(done, :fish),

@@ -11,7 +11,7 @@ test "every built-in word is three to six capitals, and is listed once" {
 test "plurals and past tenses are words, and names and nonsense aren't" {
   lexicon = built_in()
   expect ["EEL", "LAMPS", "DIVED", "SQUID", "KRAKEN"].all(word => lexicon.has(word))
-  expect not ["", "AT", "PARIS", "TSRN", "LANTERN"].any(word => lexicon.has(word))
+  expect not ["", "AT", "PARIS", "TSRN", "SWAPED", "LANTERN"].any(word => lexicon.has(word))
 }
 
 test "a letter spells only as many places as there are of it" {

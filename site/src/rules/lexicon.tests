@@ -14,6 +14,30 @@ test "plurals and past tenses are words, and names and nonsense aren't" {
   expect not ["", "AT", "PARIS", "TSRN", "SWAPED", "LANTERN"].any(word => lexicon.has(word))
 }
 
+fn is_vowel(letter: u8) -> Bool { "AEIOU".bytes.has(letter) }
+
+// TAP doubles its last letter before an ending, and TRY turns it into an I. TAPED is TAPE's.
+fn needs_a_change(stem: Str, ending: Str, lexicon: Lexicon) -> Bool {
+  (before, last) = (stem[stem.size - 2], stem[stem.size - 1])
+  if last == 'Y' { return not is_vowel(before) and ending != "ING" }
+  is_short = stem.bytes.count(is_vowel) == 1 and is_vowel(before) and last is not 'W' | 'X'
+  is_short and ending != "S" and not lexicon.has("{stem}E")
+}
+
+test "no built-in word is another with an ending stuck on against the rules of spelling" {
+  lexicon = built_in()
+  suspects = lexicon.entries.map(it => it.word).filter(word => {
+    ["ED", "ING", "S"].any(ending => {
+      word.strip_suffix(ending) is some(stem)
+        and lexicon.has(stem)
+        and needs_a_change(stem, ending, lexicon)
+    })
+  })
+
+  // These two are right as they are.
+  expect suspects == ["BATED", "BUSED"]
+}
+
 test "a letter spells only as many places as there are of it" {
   lexicon = Lexicon("eel lee led\nreel deer")
   expect lexicon.spelled_from("DLE") == ["LED"]

@@ -746,7 +746,7 @@ stylus stymie subbed subdue sublet submit subpar subset subtle subtly suburb sub
 sucker suckle sudden suedes suffer suffix sugars sugary suited suites suitor sulfur sulked sullen
 sultan sultry summed summer summit summon sunbed sundae sunder sundry sunken sunlit sunned sunset
 suntan superb supine supped supper supple supply surely surest surety surfed surfer surged surges
-surtax survey suture svelte swamps swampy swanky swaped swarms swatch swathe swaths swayed swears
+surtax survey suture svelte swamps swampy swanky swarms swatch swathe swaths swayed swears
 sweats sweaty sweeps sweets swells swerve swifts swills swings swiped swipes swirls switch swivel
 swoons swoops swords sylvan symbol synced synods syntax syrups syrupy system tabled tables tablet
 taboos tacked tackle tactic tagged tailed tailor taints takers taking talcum talent talked talker

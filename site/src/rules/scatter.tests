@@ -18,3 +18,17 @@ test "a number always gives the same sea" {
   expect word_of(sea_numbered(1).letters[..12]) == "GABARNIPTEGD"
   expect sea_numbered(1) != sea_numbered(2)
 }
+
+// If this changes, so have the seas that players' links and saves name. Don't just update it.
+test "every letter is where it was, in a hundred seas from across the whole range" {
+  var fingerprint = 0
+  for number in 1..=last_sea_number by 1009 {
+    for letter in sea_numbered(SeaNumber(number)).letters {
+      for part in [Int(letter.spot.x), Int(letter.spot.y), Int(letter.symbol), Int(letter.worth)] {
+        fingerprint = (fingerprint * 2003 + part) % 1_000_000_007
+      }
+    }
+  }
+
+  expect fingerprint == 230372183
+}

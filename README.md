@@ -9,6 +9,22 @@ that you eat sets off a blue flash, which shows the letters around it to a rival
 
 It's written in Stet, whose pages are experimental. It has only been tried in Chromium.
 
+## Open questions for the owner
+
+1. **Should the browser keep more than one dive?** An open tab keeps its own, but only the last dive
+   to have moved outlasts its tab. So one sweep in a new dive, or in an old tab, replaces yesterday's
+   without a warning. The alternatives are to ask first, or to keep a list of unfinished dives.
+2. **Should a saved dive outlast a change to the game?** It's played again through today's rules. A
+   new word can make it vanish without a message, and a wider beam would light other letters in it.
+   The alternative is to save the letters that were lit, and to trust the squid's saved meals.
+3. **Should the word list be a published one?** It lacks everyday words such as PREP, TEMP, WIPER and
+   COLDS, and it has never been checked against a dictionary. Changing it raises question 2.
+4. **Should a word use the letters that give away least?** Where there are two of a letter, typing
+   and "Words in reach" choose one at a time. About one word in 25 then gives away up to four letters
+   more than it needs to for the same score. The forecast is true, and you can tap the other letter.
+5. **Should a reload keep the lamp's place and a half-spelled word?** It keeps neither, which costs
+   no charge or score. The alternative is to save on every move of the pointer.
+
 ## How to play
 
 A dive has eight turns, and the higher score wins.
@@ -21,11 +37,13 @@ A dive has eight turns, and the higher score wins.
    hungry only if there's none. Its meals flash too.
 
 You have the last bite, so save a gold shoal for it. A replay then shows, side by side, what each of
-you knew at each moment. The arrow keys, Space and Enter work in place of a pointer.
+you knew at each moment. The arrow keys, Space and Enter work in place of a pointer, and with Shift
+an arrow takes the smallest step.
 
 There are three rivals, which differ in how far they reach, and the smallest can't eat six letters.
 The same sea, rival and moves always give the same dive, and a link such as `?sea=1&rival=giant`
-offers it to a friend. The last dive in which you moved is kept in the browser.
+offers it to a friend. The last dive in which you moved is kept in the browser. Each open tab also
+keeps its own, and if the two differ, the first screen offers both.
 
 The brief leaves some things open, and they were decided like this. Both hunters can swim anywhere,
 and "nearby" means within a hunter's reach of where it is. You see blue light as well as red. You
@@ -63,17 +81,22 @@ can also see where the dark letters are and which are gold, but the squid can't.
   squid chose, and its third the one that the squid left. In each, the eaten letters, the blue light
   and the scores are those of the meals so far. The lamp is where you ended that turn, and the squid
   is where it took its latest step.
+- **The squid's side of the replay holds no secret.** The scene that it's drawn from is the same
+  whatever the dark letters are, whatever the lamp has lit, and wherever the fish was when it ate.
+- **The keys can take the lamp to every spot.** From any other, one of them brings it nearer.
 - **A saved dive comes back as you left it,** with the same meals, lit letters and charges. Only the
   lamp's place may differ, since a swim that lights nothing isn't saved. The moves that were written
   down always open with the list of words that they were played with. With another, they give that
   same dive or none.
+- **Neither a tab's own dive nor the browser's latest hides the other.** Of those that still open,
+  each is offered, as it was left or played further. Telling that it's the same dive is only tested.
 
 ### Where the proofs stop
 
-- They're about the values in rules/. That the page passes the right ones in, and draws each canvas,
-  list and figure from the right answer, is only tested.
+- They're about the values in rules/, hindsight.stet and keys.stet. That the page passes the right
+  ones in, and draws each canvas, list and figure from the right answer, is only tested.
 - They take the word list, the seas and the distances as given. Tests pin the beam, the flash and
-  each reach at its rim.
+  each reach at its rim, and every letter of a hundred seas.
 - The proof about a saved dive covers its list of moves, in one build. Storing that as text is only
   tested, and so is opening a save from an earlier build.
 - They suppose that the browser doesn't run out of memory or stack. The squid's search goes about
@@ -90,11 +113,13 @@ That the page ends a turn only with a meal that the rules accept is checked on e
   weighs what it gives away wins 15, and one that also saves the shoals for last wins 28.
 - All that's on the screen. Page tests play by mouse, touch and keys, and read back the scores, the
   lists, every frame of a replay and samples of the canvases' pixels. Those of the squid's picture
-  are the same in two dives that differ only in a sweep. On seven small screens, the tests check that
-  the advice, the sea, the scores, 18 letters in reach and both buttons are in view together. They
-  also check that the forecast's rings are as plain on a lit letter as on a dark one.
-- The page saves each sweep and meal as it's played, and offers an undamaged dive again. It takes no
-  move of yours during the squid's turn.
+  are the same in two dives that differ only in a sweep, or in where the fish ate from. On seven
+  small screens, the tests check that the advice, the sea, the scores, 18 letters in reach and both
+  buttons are in view together. They also check that the forecast's rings are as plain on a lit
+  letter as on a dark one, that a tap may roll 10 pixels, and that the sea is at least 190 pixels
+  long in windows down to 320 by 200.
+- The page saves each sweep and meal as it's played, and offers an undamaged dive again, whatever
+  another tab has played while this one was open. It takes no move of yours during the squid's turn.
 
 No test listens to the sound. The list of about 12,600 words was written for this game, so it lacks
 some real ones.
@@ -107,6 +132,7 @@ some real ones.
 | picture/ | The canvas, which draws a `Scene` and knows nothing else of the dive. |
 | rules/journal.stet | A dive and its saved moves, which only change together. |
 | session.stet | The dive that's being played, and what the player can do to it. |
+| hindsight.stet | Each side's `Scene` for a frame of the replay. |
 | title.stet, hunt.stet, debrief.stet | The three screens. |
 
 A saved dive or a link names its sea by number, so a change to scatter.stet changes those seas. A

@@ -12,16 +12,18 @@ It's written in Stet, whose pages are experimental. It has only been tried in Ch
 ## Open questions for the owner
 
 1. **Should the browser keep more than one dive?** An open tab keeps its own, but only the last dive
-   to have moved outlasts its tab. So one sweep in a new dive, or in an old tab, replaces yesterday's
-   without a warning. The alternatives are to ask first, or to keep a list of unfinished dives.
+   to have moved outlasts its tab. So one sweep in a new dive, or in an old tab, replaces
+   yesterday's without a warning. The alternatives are to ask first, or to keep a list of unfinished
+   dives.
 2. **Should a saved dive outlast a change to the game?** It's played again through today's rules. A
    new word can make it vanish without a message, and a wider beam would light other letters in it.
    The alternative is to save the letters that were lit, and to trust the squid's saved meals.
-3. **Should the word list be a published one?** It lacks everyday words such as PREP, TEMP, WIPER and
-   COLDS, and it has never been checked against a dictionary. Changing it raises question 2.
+3. **Should the word list be a published one?** It lacks everyday words such as PREP, TEMP, WIPER
+   and COLDS, and it has never been checked against a dictionary. Changing it raises question 2.
 4. **Should a word use the letters that give away least?** Where there are two of a letter, typing
-   and "Words in reach" choose one at a time. About one word in 25 then gives away up to four letters
-   more than it needs to for the same score. The forecast is true, and you can tap the other letter.
+   and "Words in reach" choose one at a time. With a dozen letters lit, about one word in 25 then
+   gives away up to four letters more than it needs to for the same score. The forecast is true, and
+   you can tap the other letter.
 5. **Should a reload keep the lamp's place and a half-spelled word?** It keeps neither, which costs
    no charge or score. The alternative is to save on every move of the pointer.
 
@@ -131,6 +133,7 @@ some real ones.
 | rules/ | The game and its claims, with no vars or views. Begin with sea.stet and dive.stet. spelling.stet, sweep.stet and proofs/ are all proof. |
 | picture/ | The canvas, which draws a `Scene` and knows nothing else of the dive. |
 | rules/journal.stet | A dive and its saved moves, which only change together. |
+| rules/offer.stet | Which saved dives the first screen offers. |
 | session.stet | The dive that's being played, and what the player can do to it. |
 | hindsight.stet | Each side's `Scene` for a frame of the replay. |
 | title.stet, hunt.stet, debrief.stet | The three screens. |

@@ -27,6 +27,18 @@ pub fn press(tab: BrowserTab, x: F64, y: F64) {
   tab.pointer_up()
 }
 
+pub fn press_all(tab: BrowserTab, keys: Str) {
+  for key in keys.words() { tab.press(key) }
+}
+
+// A new dive against the glass squid, after one press on the water.
+pub fn open_pressed(sea: Int, x: F64, y: F64) -> BrowserTab {
+  tab = open_page("/?sea={sea}")
+  tab.click("Dive")
+  press(tab, x, y)
+  tab
+}
+
 pub type Light = dark | red | blue
 
 // The light around a letter, read from just beside its glyph.

@@ -1,11 +1,7 @@
-import test_tabs { BrowserTab, wait }
-import ./helpers { light_shoal, open_dive, rack, scores, spelled }
+import test_tabs { wait }
+import ./helpers { light_shoal, open_dive, press_all, rack, scores, spelled }
 
 with test_tabs
-
-fn press_all(tab: BrowserTab, keys: Str) {
-  for key in keys.words() { tab.press(key) }
-}
 
 // The lamp starts at (540, 350). Two strides up, its beam holds an O, a T, an L, a D and an E.
 test "a turn can be played with the keyboard alone" {

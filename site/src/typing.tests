@@ -1,0 +1,62 @@
+// Which letters a word uses, where there are two of one in reach.
+import test_tabs { BrowserTab, css }
+import ./helpers { open_pressed, press, press_all, spelled }
+
+with test_tabs
+
+fn forecast(tab: BrowserTab) -> Text {
+  tab.texts(css(".verdict")).join("").replace("The flash will show the squid ", "")
+}
+
+// A tap on a letter of the word puts it back, which shows that it was the one in use.
+fn left_after_tap(tab: BrowserTab, x: F64, y: F64) -> Text {
+  press(tab, x, y)
+  spelled(tab)
+}
+
+// Sea 13 has a gold A at (846, 245), and another at (842, 118).
+fn open_two_as() -> BrowserTab { open_pressed(13, 860.0, 180.0) }
+
+test "a typed word uses the twin that gives away least" {
+  tab = open_two_as()
+  press_all(tab, "o k a y")
+  expect forecast(tab) == "6 new letters (5 gold)." and tab.is_enabled("Eat for 13")
+  expect left_after_tap(tab, 846.0, 245.0) == "OKY"
+}
+
+test "the words in reach have the figures of the best twins, and choosing one uses those" {
+  tab = open_two_as()
+  tab.click(css("[role=tab]", showing: "Words in reach"))
+  rows = tab.texts(css("tbody tr"))
+  for row in ["OKAY 13 6", "OAK 9 6", "OAT 9 7", "TOY 9 7", "YAK 9 7"] { expect rows.has(row) }
+  tab.click("OAK")
+  expect forecast(tab) == "6 new letters (5 gold)."
+}
+
+test "a letter that was tapped isn't swapped for its twin" {
+  tab = open_two_as()
+  press_all(tab, "o k")
+  press(tab, 842.0, 118.0)
+  tab.press("y")
+  expect spelled(tab) == "OKAY" and forecast(tab) == "9 new letters (8 gold)."
+  expect left_after_tap(tab, 842.0, 118.0) == "OKY"
+}
+
+test "each typed letter or Backspace chooses all the typed letters afresh" {
+  tab = open_pressed(15, 130.0, 510.0)
+  for (keys, x, y, left) in [
+    ("e a t", 193.0, 540.0, "AT"),
+    ("s e t", 77.0, 471.0, "ST"),
+    ("e a t s backspace", 193.0, 540.0, "AT"),
+  ] {
+    press_all(tab, "escape {keys}")
+    expect forecast(tab) == "6 new letters (5 gold)." and tab.is_enabled("Eat for 9")
+    expect left_after_tap(tab, x, y) == left
+  }
+}
+
+test "a gold letter is used, though its plain twin would give away less" {
+  tab = open_pressed(1, 490.0, 280.0)
+  press_all(tab, "g e t")
+  expect forecast(tab) == "9 new letters (7 gold)." and tab.is_enabled("Eat for 9")
+}

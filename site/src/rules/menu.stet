@@ -37,6 +37,13 @@ pub fn dishes(pool: [Letter], sea: Sea, lexicon: Lexicon) -> List<Dish> {
     }
   }
 
+  // Of the choices that score as much, none gives away fewer letters, or as few with less gold.
+  claim every dish in result {
+    every other: List<Letter> {
+      if spells(other, dish.word, pool) { is_no_worse(dish.letters, other, sea) }
+    }
+  }
+
   claim every at in 1..result.size {
     (one, next) = (result[at - 1], result[at])
     one.points > next.points or (one.points == next.points and one.exposed <= next.exposed)
@@ -68,6 +75,13 @@ pub fn dishes(pool: [Letter], sea: Sea, lexicon: Lexicon) -> List<Dish> {
   }
 
   found.sorted_by(dish => (-dish.points, dish.exposed))
+}
+
+spec fn is_no_worse(one: [Letter], other: [Letter], sea: Sea) -> Bool {
+  (shown, rival) = (sea.exposed_by(one), sea.exposed_by(other))
+  if due_for(one) != due_for(other) { return due_for(one) > due_for(other) }
+  if shown.size != rival.size { return shown.size < rival.size }
+  shown.count(it => it.worth == 3) <= rival.count(it => it.worth == 3)
 }
 
 spec fn is_served(dish: Dish, pool: [Letter], sea: Sea, lexicon: Lexicon) -> Bool {

@@ -1,0 +1,62 @@
+// A plain model of the choice between twins, which shares no code with the rules.
+import ./dive { Dive }
+import ./lexicon { Lexicon }
+import ./menu
+import ./scatter { SeaNumber, sea_numbered }
+import ./sea { Letter, Sea }
+import ./spot { Spot }
+
+pub fn all_choices(word: [u8], pool: [Letter]) -> List<List<Letter>> {
+  if word.is_empty() { return [[]] }
+  pool.filter(it => it.symbol == word[0]).flat_map(first => {
+    all_choices(word[1..], pool.filter(it => it != first)).map(rest => [first] + rest)
+  })
+}
+
+// The least of these is best: the worth that's forgone, the letters given away, and the gold ones.
+pub fn figures(letters: [Letter], sea: Sea) -> (Int, Int, Int) {
+  shown = sea.letters.filter(letter => {
+    not sea.fates[letter.id].is_flashed and not letters.has(letter) and letters.any(it => {
+      F64(it.spot.x - letter.spot.x).hypot(F64(it.spot.y - letter.spot.y)) <= 95.0
+    })
+  })
+
+  (-letters.sum(it => Int(it.worth)), shown.size, shown.count(it => it.worth == 3))
+}
+
+// The fish lights up to 18 letters around one place. It may eat there once, so some are blue.
+pub data Visit { sea: SeaNumber, letter: u8, dish: u8? }
+
+pub fn dive_after(visit: Visit, words: Lexicon) -> Dive {
+  var dive = Dive(sea_numbered(visit.sea), :bobtail)
+  center = copy dive.sea.letters[visit.letter % dive.sea.letters.size].spot
+  for turn in 1..=3 {
+    for (right, down) in [(-70, 0), (70, 0), (0, -70), (0, 70), (0, 0)] {
+      dive.swim(Spot.clamped(center.x + right, center.y + down))
+      dive.shine()
+    }
+
+    dishes = menu.dishes(menu.in_reach(dive), dive.sea, words)
+    if turn == 1 and visit.dish is some(dish) and not dishes.is_empty() {
+      dive.feed_fish(dishes[dish % dishes.size].letters, words)
+    } else {
+      dive.feed_fish([], words)
+    }
+
+    dive.feed_squid(Lexicon(""))
+  }
+
+  dive
+}
+
+test "no word in reach has a better choice of letters than the one that's offered" (visit: Visit) {
+  set_time_limit(120s)
+  words = lexicon.built_in()
+  dive = dive_after(visit, words)
+  pool = menu.in_reach(dive)
+  for dish in menu.dishes(pool, dive.sea, words) {
+    choices = all_choices(dish.word, pool)
+    expect choices.has(dish.letters) and dish.exposed == figures(dish.letters, dive.sea).1
+    expect figures(dish.letters, dive.sea) == choices.map(it => figures(it, dive.sea)).min()
+  }
+}

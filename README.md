@@ -20,11 +20,7 @@ It's written in Stet, whose pages are experimental. It has only been tried in Ch
    The alternative is to save the letters that were lit, and to trust the squid's saved meals.
 3. **Should the word list be a published one?** It lacks everyday words such as PREP, TEMP, WIPER
    and COLDS, and it has never been checked against a dictionary. Changing it raises question 2.
-4. **Should a word use the letters that give away least?** Where there are two of a letter, typing
-   and "Words in reach" choose one at a time. With a dozen letters lit, about one word in 25 then
-   gives away up to four letters more than it needs to for the same score. The forecast is true, and
-   you can tap the other letter.
-5. **Should a reload keep the lamp's place and a half-spelled word?** It keeps neither, which costs
+4. **Should a reload keep the lamp's place and a half-spelled word?** It keeps neither, which costs
    no charge or score. The alternative is to save on every move of the pointer.
 
 ## How to play
@@ -37,6 +33,13 @@ A dive has eight turns, and the higher score wins.
    blue rings show what the flash would give away. "Words in reach" lists your choices, if you ask.
 3. **The squid answers** with the best word that it can reach from any spot in the sea, and goes
    hungry only if there's none. Its meals flash too.
+
+Where there are two of a letter in reach, a word that you type uses those that score most. Of those
+choices it takes the one that gives away fewest letters, and then fewest gold ones. Any other tie
+always goes the same way. Each typed letter or Backspace chooses all the typed letters afresh, but a
+letter that you tapped, in the sea or the panel, is never swapped for its twin. A tap changes only
+its own letter, and moving the circle only drops those that it leaves behind. A word from "Words in
+reach" replaces all that you'd spelled, as if you'd typed it, so it has the list's figures.
 
 You have the last bite, so save a gold shoal for it. A replay then shows, side by side, what each of
 you knew at each moment. The arrow keys, Space and Enter work in place of a pointer, and with Shift
@@ -77,7 +80,11 @@ can also see where the dark letters are and which are gold, but the squid can't.
 - **Each hunter's list of known letters is exact,** and has no letter twice. So is its view, which
   names no letter that it doesn't know. The squid's doesn't even have the dark letters' places.
 - **The words in reach** are just those that the rules would accept where the lamp is. Each is
-  offered at its best score, with a true count of the letters that it would give away.
+  offered with its best letters, and a true count of those that it would give away.
+- **When the game chooses your letters, there's no better choice.** It keeps the tapped ones in their
+  places. No other choice in reach that does so scores more, or scores the same and gives away fewer
+  letters, or as many with fewer gold. It finds a choice whenever there is one. That the page asks it
+  at each typed letter and Backspace, and remembers what was tapped, is only tested.
 - **The replay has the real seas.** A turn's first frame is the sea from which you chose. That's the
   one that the squid left, with only that turn's sweep added. Its second is the one from which the
   squid chose, and its third the one that the squid left. In each, the eaten letters, the blue light
@@ -109,10 +116,11 @@ That the page ends a turn only with a meal that the rules accept is checked on e
 ### Only tested
 
 - Random dives are compared with plain models, which share little with the rules or their claims.
-  One works out every frame of the replay, and another the squid's best score.
-- How seas are scattered, and which of two equally rich letters a typed word uses.
+  One works out every frame of the replay, another the squid's best score, and a third tries every
+  choice of a word's letters.
+- How seas are scattered, and that a word gets the same letters from the keys as from the list.
 - Discretion pays. In seas 1 to 30 against the giant squid, a greedy player wins 5 dives, one that
-  weighs what it gives away wins 15, and one that also saves the shoals for last wins 28.
+  weighs what it gives away wins 16, and one that also saves the shoals for last wins 28.
 - All that's on the screen. Page tests play by mouse, touch and keys, and read back the scores, the
   lists, every frame of a replay and samples of the canvases' pixels. Those of the squid's picture
   are the same in two dives that differ only in a sweep, or in where the fish ate from. On seven
@@ -132,6 +140,7 @@ some real ones.
 |-|-|
 | rules/ | The game and its claims, with no vars or views. Begin with sea.stet and dive.stet. spelling.stet, sweep.stet and proofs/ are all proof. |
 | picture/ | The canvas, which draws a `Scene` and knows nothing else of the dive. |
+| rules/choice.stet | Which twins a typed word uses. The squid has its own way, in meal.stet. |
 | rules/journal.stet | A dive and its saved moves, which only change together. |
 | rules/offer.stet | Which saved dives the first screen offers. |
 | session.stet | The dive that's being played, and what the player can do to it. |

@@ -3,7 +3,7 @@ import fields
 import extra/data_table
 import widgets/tabs
 import ./keys
-import ./rules/meal { Meal }
+import ./rules/meal { Meal, words_in }
 import ./rules/menu { Dish }
 import ./session
 
@@ -11,11 +11,10 @@ type Leaf = meals | words
 
 var leaf = Leaf.meals
 
-live dishes = if session.is_my_turn {
-  menu.dishes(session.in_reach, session.sea, session.words)
-} else {
-  []
-}
+live pool = if session.is_my_turn { session.in_reach } else { [] }
+
+// Choosing each word's letters is the slow part, so that waits until the list is shown.
+live word_count = words_in(@pool, session.words).size
 
 pub view Notebook() {
   <div class="notebook">
@@ -29,14 +28,14 @@ pub view Notebook() {
       view label(tab) {
         match tab {
           :meals => "Meals"
-          :words => "Words in reach ({@dishes.size})"
+          :words => "Words in reach ({@word_count})"
         }
       }
     </tabs.Tabs>
     <tabs.Panel id="notebook">
       match @leaf {
         :meals => <Meals/>
-        :words => <Words dishes={@dishes}/>
+        :words => <Words dishes={menu.dishes(@pool, session.sea, session.words)}/>
       }
     </tabs.Panel>
   </div>

@@ -1,11 +1,12 @@
 // The dive that's being played, and what the player can do to it.
 import router
 import storage
+import ./rules/choice { Pick, respell }
 import ./rules/dive { Dive, squid_spot }
 import ./rules/journal { Journal }
 import ./rules/lexicon { longest_word }
 import ./rules/logbook { Logbook }
-import ./rules/meal { Meal }
+import ./rules/meal { Meal, word_of }
 import ./rules/menu
 import ./rules/offer { Offer }
 import ./rules/scatter { SeaNumber, last_sea_number }
@@ -33,7 +34,8 @@ pub live dive = @unanswered else @journal.dive
 pub live sea_number = @journal.logbook.sea
 
 // The letters of the word that's being spelled, in order.
-pub var picked: List<Letter> = []
+var picks: List<Pick> = []
+pub live picked = @picks.map(it => it.letter)
 
 // Where the squid is heading, in the moment before it eats.
 pub var squid_goal: Spot? = none
@@ -56,7 +58,7 @@ pub live can_eat = not @picked.is_empty() and @objection is none
 pub fn swim(to: Spot) {
   if not @is_my_turn { return }
   @journal.swim(to)
-  @picked = @picked.filter(letter => @in_reach.has(letter))
+  @picks = @picks.filter(it => @in_reach.has(it.letter))
 }
 
 pub fn sweep(to: Spot) {
@@ -71,24 +73,29 @@ pub fn sweep(to: Spot) {
 
 pub fn toggle(letter: Letter) {
   if @picked.has(letter) {
-    @picked.retain(other => other != letter)
+    @picks.retain(it => it.letter != letter)
   } else if @is_my_turn and @picked.size < longest_word and @in_reach.has(letter) {
-    @picked.push(letter)
+    @picks.push(Pick { letter, is_tapped: true })
     sound.pick(@picked.size)
   }
 }
 
 pub fn pick(symbol: u8) {
-  if meal.next_letter(symbol, @in_reach, @picked) is some(letter) { toggle(letter) }
+  if not @is_my_turn or @picked.size == longest_word { return }
+  @picks = respell("{word_of(@picked)}{Char(symbol)}", @picks, @in_reach, @sea) else return
+  sound.pick(@picked.size)
 }
 
-pub fn erase() { _ = @picked.pop() }
+pub fn erase() {
+  _ = @picks.pop()
+  @picks = respell(word_of(@picked), @picks, @in_reach, @sea) else panic("its letters are in reach")
+}
 
 pub fn spell(word: Str) {
-  if @is_my_turn { @picked = meal.spell(word, @in_reach) else [] }
+  if @is_my_turn { @picks = respell(word, [], @in_reach, @sea) else [] }
 }
 
-pub fn clear() { @picked.clear() }
+pub fn clear() { @picks.clear() }
 
 pub fn eat() {
   if @can_eat { end_turn(@picked) }
@@ -103,7 +110,7 @@ fn end_turn(letters: [Letter]) {
   between = @journal.end_turn(ids, @words) else panic("the fish's meal was checked already")
   if not between.is_over() { @unanswered = between }
   save()
-  @picked.clear()
+  @picks.clear()
   sound_latest_meal()
 }
 
@@ -157,7 +164,7 @@ pub fn open_another() {
 fn open(take opened: Journal) {
   @screen = if opened.dive.is_over() { :debrief } else { :hunt }
   (@journal, @unanswered) = (opened, none)
-  @picked.clear()
+  @picks.clear()
   @squid_goal = none
 }
 

@@ -60,3 +60,31 @@ test "a gold letter is used, though its plain twin would give away less" {
   press_all(tab, "g e t")
   expect forecast(tab) == "9 new letters (7 gold)." and tab.is_enabled("Eat for 9")
 }
+
+test "a tap in the panel holds too, until a word is chosen from the list" {
+  tab = open_two_as()
+  forecasts = [1, 2].map(twin => {
+    press_all(tab, "escape o k")
+    tab.click(css(".rack button:nth-child({twin})"))
+    press_all(tab, "y t backspace")
+    forecast(tab)
+  })
+
+  expect forecasts == ["9 new letters (8 gold).", "6 new letters (5 gold)."]
+  press_all(tab, "escape o k")
+  press(tab, 842.0, 118.0)
+  tab.click(css("[role=tab]", showing: "Words in reach"))
+  tab.click("OKAY")
+  expect forecast(tab) == "6 new letters (5 gold)."
+}
+
+test "a tap changes only its own letter, though the others would now be chosen differently" {
+  tab = open_pressed(15, 130.0, 510.0)
+  press_all(tab, "l s e t")
+  tab.click("L, gold")
+  tab.click("S, gold")
+  tab.click("A, gold")
+  expect spelled(tab) == "ETA" and forecast(tab) == "8 new letters (7 gold)."
+  press_all(tab, "s backspace")
+  expect spelled(tab) == "ETA" and forecast(tab) == "6 new letters (5 gold)."
+}

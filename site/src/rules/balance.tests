@@ -82,7 +82,7 @@ fn wins(player: Player, rival: Rival) -> Int {
 test "against the giant squid, giving away little pays, and saving the shoals pays more" {
   set_time_limit(60s)
   (greedy, wary, patient) = (wins(:greedy, :giant), wins(:wary, :giant), wins(:patient, :giant))
-  expect (greedy, wary, patient) == (5, 15, 28)
+  expect (greedy, wary, patient) == (5, 16, 28)
 }
 
 test "each rival is harder than the one before" {

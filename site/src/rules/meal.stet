@@ -102,7 +102,7 @@ pub fn spell(word: [u8], pool: [Letter]) -> List<Letter>? {
   letters
 }
 
-pub fn next_letter(symbol: u8, pool: [Letter], used: [Letter]) -> Letter? {
+fn next_letter(symbol: u8, pool: [Letter], used: [Letter]) -> Letter? {
   pool.first_where(letter => letter.symbol == symbol and not used.any(it => it.id == letter.id))
 }
 

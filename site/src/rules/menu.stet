@@ -1,14 +1,15 @@
 // What the fish could eat where it is, and what each meal would give away.
+import ./choice { best_spelling, is_no_worse }
 import ./dive { Dive, fish_reach, is_legal }
 import ./lexicon { Lexicon }
 import ./meal { Meal, due_for, points_of, spell, word_of, words_in }
-import ./sea { Letter, Sea }
-import ./spelling { have_own_ids, is_richest_first, spells }
+import ./sea { Letter, Sea, exposed_among, only_the_risk_counts }
+import ./spelling { is_richest_first, spells }
 
 pub data Dish { word: Text, letters: List<Letter>, points: Int, exposed: Int }
 
-// The rich letters come first, and then those that give away least. So where there are two of a
-// letter, spelling picks the one that the player probably wants.
+// The rich letters come first, and then those that give away least by themselves. The panel lists
+// twins in this order.
 pub fn in_reach(dive: Dive) -> List<Letter> {
   claim every id, letter in dive.sea.letters {
     result.has(letter)
@@ -27,12 +28,10 @@ pub fn dishes(pool: [Letter], sea: Sea, lexicon: Lexicon) -> List<Dish> {
   claim every dish in result { is_served(dish, pool, sea, lexicon) }
 
   // No word is missing, or offered for less than some other choice of its letters would score.
-  claim if have_own_ids(pool) and is_richest_first(pool) {
-    every letters: List<Letter> {
-      if lexicon.has(word_of(letters)) and spells(letters, word_of(letters), pool) {
-        any dish in result {
-          dish.word == word_of(letters) and dish.points >= due_for(letters)
-        }
+  claim every letters: List<Letter> {
+    if lexicon.has(word_of(letters)) and spells(letters, word_of(letters), pool) {
+      any dish in result {
+        dish.word == word_of(letters) and dish.points >= due_for(letters)
       }
     }
   }
@@ -51,37 +50,27 @@ pub fn dishes(pool: [Letter], sea: Sea, lexicon: Lexicon) -> List<Dish> {
 
   var found = List<Dish>()
   words = words_in(pool, lexicon)
+  at_risk = sea.at_risk_from(pool)
   for at, word in words {
     invariant every dish in found { is_served(dish, pool, sea, lexicon) }
-    invariant if have_own_ids(pool) and is_richest_first(pool) {
-      every done in words[..at] {
-        every letters: List<Letter> {
-          if spells(letters, done, pool) {
-            any dish in found { dish.word == done and dish.points >= due_for(letters) }
-          }
-        }
+    invariant every done in words[..at] {
+      any dish in found { dish.word == done }
+    }
+
+    invariant every dish in found {
+      every other: List<Letter> {
+        if spells(other, dish.word, pool) { is_no_worse(dish.letters, other, sea) }
       }
     }
 
-    letters = spell(word, pool) else panic("the pool can't spell one of its own words")
-    prove every other: List<Letter> {
-      if have_own_ids(pool) and is_richest_first(pool) and spells(other, word, pool) {
-        points_of(other) <= points_of(letters)
-      }
-    }
-
-    exposed = sea.exposed_by(letters).size
+    letters = best_spelling(word, [], pool, sea, at_risk)
+      else panic("the pool can't spell one of its own words")
+    proof only_the_risk_counts(sea, pool, letters)
+    exposed = exposed_among(at_risk, letters).size
     found.push(Dish { word, letters, points: points_of(letters), exposed })
   }
 
   found.sorted_by(dish => (-dish.points, dish.exposed))
-}
-
-spec fn is_no_worse(one: [Letter], other: [Letter], sea: Sea) -> Bool {
-  (shown, rival) = (sea.exposed_by(one), sea.exposed_by(other))
-  if due_for(one) != due_for(other) { return due_for(one) > due_for(other) }
-  if shown.size != rival.size { return shown.size < rival.size }
-  shown.count(it => it.worth == 3) <= rival.count(it => it.worth == 3)
 }
 
 spec fn is_served(dish: Dish, pool: [Letter], sea: Sea, lexicon: Lexicon) -> Bool {
@@ -100,5 +89,12 @@ pub proof fn menu_is_fair(dive: Dive, letters: [Letter], lexicon: Lexicon) {
 
 // So `dishes` doesn't panic, given the letters in reach.
 pub proof fn words_in_reach_can_be_spelled(dive: Dive, lexicon: Lexicon) {
-  claim every word in words_in(in_reach(dive), lexicon) { spell(word, in_reach(dive)) is not none }
+  spec pool = in_reach(dive)
+  claim every word in words_in(pool, lexicon) {
+    best_spelling(word, [], pool, dive.sea, dive.sea.at_risk_from(pool)) is not none
+  }
+
+  prove every word in words_in(pool, lexicon) {
+    spell(word, pool) is some(letters) and spells(letters, word, pool)
+  }
 }

@@ -102,10 +102,37 @@ pub fn Sea.exposed_by(self, eaten: [Letter]) -> List<Letter> {
 
   claim @has_once_each(result)
 
-  @letters.filter(letter => {
-    not @fates[letter.id].is_flashed
-      and not eaten.any(it => it.id == letter.id)
-      and eaten.any(it => is_in_flash(letter, it))
+  exposed_among(@at_risk_from(eaten), eaten)
+}
+
+// A meal from the pool can give away only what the pool puts at risk, so no more need be searched.
+pub proof fn only_the_risk_counts(sea: Sea, pool: [Letter], eaten: [Letter]) {
+  require every bite in eaten { pool.has(bite) }
+  claim exposed_among(sea.at_risk_from(pool), eaten) == sea.exposed_by(eaten)
+
+  only_the_risk_counts_among(sea, pool, eaten, sea.letters.size)
+}
+
+proof fn only_the_risk_counts_among(sea: Sea, pool: [Letter], eaten: [Letter], count: Int) {
+  require 0 <= count <= sea.letters.size and (every bite in eaten { pool.has(bite) })
+  claim exposed_among(sea.letters[..count].filter(it => sea.is_at_risk(it, pool)), eaten)
+    == exposed_among(sea.letters[..count].filter(it => sea.is_at_risk(it, eaten)), eaten)
+
+  if count > 0 { only_the_risk_counts_among(sea, pool, eaten, count - 1) }
+}
+
+// The letters that the squid hasn't seen, and that a flash from one of these would reach.
+pub fn Sea.at_risk_from(self, pool: [Letter]) -> List<Letter> {
+  @letters.filter(it => @is_at_risk(it, pool))
+}
+
+fn Sea.is_at_risk(self, letter: Letter, pool: [Letter]) -> Bool {
+  not @fates[letter.id].is_flashed and pool.any(it => is_in_flash(letter, it))
+}
+
+pub fn exposed_among(at_risk: [Letter], eaten: [Letter]) -> List<Letter> {
+  at_risk.filter(letter => {
+    eaten.any(it => is_in_flash(letter, it)) and not eaten.any(it => it.id == letter.id)
   })
 }
 

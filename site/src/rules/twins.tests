@@ -1,4 +1,5 @@
 // A plain model of the choice between twins, which shares no code with the rules.
+import ./choice { respell }
 import ./dive { Dive }
 import ./lexicon { Lexicon }
 import ./menu
@@ -25,9 +26,9 @@ pub fn figures(letters: [Letter], sea: Sea) -> (Int, Int, Int) {
 }
 
 // The fish lights up to 18 letters around one place. It may eat there once, so some are blue.
-pub data Visit { sea: SeaNumber, letter: u8, dish: u8? }
+data Visit { sea: SeaNumber, letter: u8, dish: u8? }
 
-pub fn dive_after(visit: Visit, words: Lexicon) -> Dive {
+fn dive_after(visit: Visit, words: Lexicon) -> Dive {
   var dive = Dive(sea_numbered(visit.sea), :bobtail)
   center = copy dive.sea.letters[visit.letter % dive.sea.letters.size].spot
   for turn in 1..=3 {
@@ -49,14 +50,31 @@ pub fn dive_after(visit: Visit, words: Lexicon) -> Dive {
   dive
 }
 
+// Returns the number of choices that there were.
+fn check_menu(pool: [Letter], sea: Sea, words: Lexicon) -> Int {
+  var count = 0
+  for dish in menu.dishes(pool, sea, words) {
+    choices = all_choices(dish.word, pool)
+    expect choices.has(dish.letters) and dish.exposed == figures(dish.letters, sea).1
+    expect figures(dish.letters, sea) == choices.map(it => figures(it, sea)).min()
+    expect respell(dish.word, [], pool, sea)?.map(it => it.letter) == dish.letters
+    count += choices.size
+  }
+
+  count
+}
+
 test "no word in reach has a better choice of letters than the one that's offered" (visit: Visit) {
   set_time_limit(120s)
   words = lexicon.built_in()
   dive = dive_after(visit, words)
-  pool = menu.in_reach(dive)
-  for dish in menu.dishes(pool, dive.sea, words) {
-    choices = all_choices(dish.word, pool)
-    expect choices.has(dish.letters) and dish.exposed == figures(dish.letters, dive.sea).1
-    expect figures(dish.letters, dive.sea) == choices.map(it => figures(it, dive.sea)).min()
-  }
+  _ = check_menu(menu.in_reach(dive), dive.sea, words)
+}
+
+// Of the fullest circles in all the seas, this has the most choices: ADDEEEEIMORRSSSTTW.
+test "the menu is right where there are four of a letter" {
+  set_time_limit(120s)
+  sea = sea_numbered(29690)
+  pool = sea.letters.filter(it => it.spot.is_within(145, Spot { x: 180, y: 165 }))
+  expect check_menu(pool, sea, lexicon.built_in()) > 31_000
 }

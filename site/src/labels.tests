@@ -1,0 +1,72 @@
+// What can still be read while a meal's label shows.
+import test_tabs { BrowserTab, TestColor, css, wait }
+import ./helpers { open_pressed, press_all, stay_dark }
+import ./rules/spot { Spot }
+
+with test_tabs
+
+const gold = TestColor { r: 255, g: 200, b: 90 }
+
+// The colors along a level line in a picture, for this far on each side of a spot.
+fn colors_through(tab: BrowserTab, canvas: Str, spot: Spot, reach: Int) -> List<TestColor> {
+  box = tab.bounding_box(css(canvas))
+  scale = max(box.width, box.height) / 1080.0
+  (x, y) = if box.height > box.width { (spot.y, spot.x) } else { (spot.x, spot.y) }
+  List.filled_by(reach + 1, step => {
+    tab.color_at(css(canvas), F64(x - reach + 2 * step) * scale, F64(y) * scale)
+  })
+}
+
+// Some of the line is in this ink, and some is dark enough to set it off.
+fn has_writing(line: [TestColor], ink: TestColor) -> Bool {
+  line.any(it => (it.r - ink.r).abs() + (it.g - ink.g).abs() + (it.b - ink.b).abs() < 110)
+    and line.any(it => it.g < 110)
+}
+
+fn can_read(tab: BrowserTab, canvas: Str, spot: Spot, ink: TestColor) -> Bool {
+  has_writing(colors_through(tab, canvas, spot, 14), ink)
+}
+
+// After OKAY, the A is still a secret, and the flash has shown the E.
+const red_a = Spot { x: 842, y: 118 }
+const blue_e = Spot { x: 788, y: 122 }
+
+fn eat_okay(width: Int, height: Int) -> BrowserTab {
+  tab = open_pressed(13, 860.0, 180.0)
+  tab.resize(width, height, pixel_ratio: 2.0)
+  press_all(tab, "o k a y enter")
+  tab
+}
+
+test "the letters beside a meal can be read all the while that its label shows" {
+  set_time_limit(120s)
+  (width, height) = each((1200, 720), (390, 664))
+  tab = eat_okay(width, height)
+  tab.set_frame_rate(5)
+
+  // The E takes a third of a second to appear, and the squid answers after 1.9.
+  wait(400ms)
+  for _ in 0..6 {
+    wait(200ms)
+    expect can_read(tab, "#sea", red_a, gold) and can_read(tab, "#sea", blue_e, gold)
+  }
+}
+
+test "so can they in the replay of that meal, in each picture that has them" {
+  set_time_limit(120s)
+  (width, height) = each((1200, 720), (390, 664))
+  tab = eat_okay(width, height)
+  wait(2s)
+  stay_dark(tab, 7)
+  tab.click("Pause")
+  tab.set_frame_rate(5)
+  tab.type("Moment in the dive", "1")
+  wait(400ms)
+  for _ in 0..8 {
+    wait(200ms)
+    expect can_read(tab, ".fish canvas", red_a, gold)
+      and can_read(tab, ".fish canvas", blue_e, gold)
+    expect can_read(tab, ".squid canvas", blue_e, gold)
+    expect not can_read(tab, ".squid canvas", red_a, gold)
+  }
+}

@@ -1,11 +1,21 @@
 // What can still be read while a meal's label shows.
+import json
 import test_tabs { BrowserTab, TestColor, css, wait }
-import ./helpers { open_pressed, press_all, stay_dark }
+import ./helpers { open_page, open_pressed, press_all, stay_dark }
+import ./rules/account { glimpses }
+import ./rules/journal { Journal }
+import ./rules/lexicon
+import ./rules/replay { Turn, play }
+import ./rules/scatter { SeaNumber }
+import ./rules/sea { Letter, rich_worth }
 import ./rules/spot { Spot }
+import ./rules/squid { Rival }
 
 with test_tabs
 
 const gold = TestColor { r: 255, g: 200, b: 90 }
+const rose = TestColor { r: 255, g: 205, b: 190 }
+const ice = TestColor { r: 208, g: 238, b: 255 }
 
 // The colors along a level line in a picture, for this far on each side of a spot.
 fn colors_through(tab: BrowserTab, canvas: Str, spot: Spot, reach: Int) -> List<TestColor> {
@@ -68,5 +78,35 @@ test "so can they in the replay of that meal, in each picture that has them" {
       and can_read(tab, ".fish canvas", blue_e, gold)
     expect can_read(tab, ".squid canvas", blue_e, gold)
     expect not can_read(tab, ".squid canvas", red_a, gold)
+  }
+}
+
+fn hidden_among(tab: BrowserTab, canvas: Str, known: [Letter], flashed: [Letter]) -> List<Letter> {
+  known.filter(letter => {
+    ink = if letter.worth == rich_worth { gold } else if flashed.has(letter) { ice } else { rose }
+    not can_read(tab, canvas, letter.spot, ink)
+  })
+}
+
+test "no meal of a whole dive hides a known letter, in either picture of the replay" (
+  number: SeaNumber,
+  rival: Rival,
+  turns: [Turn; 8],
+) {
+  set_time_limit(180s)
+  words = lexicon.built_in()
+  var journal = Journal(number, rival)
+  for turn in turns { play(edit journal, turn, words) }
+  tab = open_page("/")
+  tab.resize(1200, 720, pixel_ratio: 2.0)
+  tab.store(:local, "dive", json.encode(journal.logbook))
+  tab.click("Watch your last dive")
+  tab.click("Pause")
+  for at, glimpse in glimpses(journal.logbook) {
+    if at % 3 == 0 { continue }
+    tab.type("Moment in the dive", "{at}")
+    wait(1s)
+    expect hidden_among(tab, ".fish canvas", glimpse.fish_knows, glimpse.squid_knows) == []
+    expect hidden_among(tab, ".squid canvas", glimpse.squid_knows, glimpse.squid_knows) == []
   }
 }

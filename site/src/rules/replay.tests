@@ -34,9 +34,9 @@ test "the frames show what each side knew, and the score, at the time" {
 }
 
 // The fish sweeps around a letter, and eats one of the words there or stays dark.
-data Turn { letter: u8, dish: u8? }
+pub data Turn { letter: u8, dish: u8? }
 
-fn play(edit journal: Journal, turn: Turn, words: Lexicon) {
+pub fn play(edit journal: Journal, turn: Turn, words: Lexicon) {
   center = copy journal.dive.sea.letters[turn.letter % journal.dive.sea.letters.size].spot
   for step in [-60, 60, 0] { journal.sweep(Spot.clamped(center.x + step, center.y)) }
   dishes = menu.dishes(menu.in_reach(journal.dive), journal.dive.sea, words)

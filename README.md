@@ -45,6 +45,10 @@ You have the last bite, so save a gold shoal for it. A replay then shows, side b
 you knew at each moment. The arrow keys, Space and Enter work in place of a pointer, and with Shift
 an arrow takes the smallest step.
 
+A meal's label goes in the nearest water that's clear of the letters in its picture, and moves if you
+light one beneath it. It's smaller where the sea has no room for it. The flash's glare passes behind
+the letters too, so each that's known can be read throughout.
+
 There are three rivals, which differ in how far they reach, and the smallest can't eat six letters.
 The same sea, rival and moves always give the same dive, and a link such as `?sea=1&rival=giant`
 offers it to a friend. The last dive in which you moved is kept in the browser. Each open tab also
@@ -92,6 +96,8 @@ can also see where the dark letters are and which are gold, but the squid can't.
   is where it took its latest step.
 - **The squid's side of the replay holds no secret.** The scene that it's drawn from is the same
   whatever the dark letters are, whatever the lamp has lit, and wherever the fish was when it ate.
+- **A meal's label is placed clear of every letter that its picture shows.** It's placed from that
+  picture's scene alone, so the squid's gives no secret. That it finds room is only tested.
 - **The keys can take the lamp to every spot.** From any other, one of them brings it nearer.
 - **A saved dive comes back as you left it,** with the same meals, lit letters and charges. Only the
   lamp's place may differ, since a swim that lights nothing isn't saved. The moves that were written
@@ -102,7 +108,7 @@ can also see where the dark letters are and which are gold, but the squid can't.
 
 ### Where the proofs stop
 
-- They're about the values in rules/, hindsight.stet and keys.stet. That the page passes the right
+- They're about the values in rules/, hindsight.stet, keys.stet and picture/label.stet. That the page passes the right
   ones in, and draws each canvas, list and figure from the right answer, is only tested.
 - They take the word list, the seas and the distances as given. Tests pin the beam, the flash and
   each reach at its rim, and every letter of a hundred seas.
@@ -128,6 +134,9 @@ That the page ends a turn only with a meal that the rules accept is checked on e
   buttons are in view together. They also check that the forecast's rings are as plain on a lit
   letter as on a dark one, that a tap may roll 10 pixels, and that the sea is at least 190 pixels
   long in windows down to 320 by 200.
+- Each known letter and each label is read back from the pixels, at every meal of four replays.
+  There's room for the longest label even if every letter is known, which was tried once in all
+  99,999 seas, both ways up.
 - The page saves each sweep and meal as it's played, and offers an undamaged dive again, whatever
   another tab has played while this one was open. It takes no move of yours during the squid's turn.
 

@@ -1,13 +1,20 @@
 // What can still be read while a meal's label shows.
 import json
+import random
 import test_tabs { BrowserTab, TestColor, css, wait }
-import ./helpers { open_page, open_pressed, press_all, stay_dark }
+import ./helpers { open_page, open_pressed, press, press_all, stay_dark }
+import ./hindsight
+import ./picture/label { Label }
+import ./picture/scene { Scene }
 import ./rules/account { glimpses }
 import ./rules/journal { Journal }
 import ./rules/lexicon
-import ./rules/replay { Turn, play }
+import ./rules/logbook { Logbook }
+import ./rules/patch { Patch }
+import ./rules/replay { FrameNumber, Turn, play }
 import ./rules/scatter { SeaNumber }
-import ./rules/sea { Letter, rich_worth }
+import ./rules/sea { Hunter, Letter, rich_worth }
+import ./rules/sight
 import ./rules/spot { Spot }
 import ./rules/squid { Rival }
 
@@ -37,6 +44,28 @@ fn can_read(tab: BrowserTab, canvas: Str, spot: Spot, ink: TestColor) -> Bool {
   has_writing(colors_through(tab, canvas, spot, 14), ink)
 }
 
+fn patch_of(scene: Scene, is_upright: Bool = false) -> Patch? {
+  Label.of(try scene.latest_meal, scene.marks, is_upright)?.patch
+}
+
+// Each half of the label has writing in its hunter's color.
+fn shows_label(tab: BrowserTab, canvas: Str, scene: Scene, is_upright: Bool = false) -> Bool {
+  patch = patch_of(scene, is_upright) else return false
+  middle = Spot.clamped((patch.left + patch.right) / 2, (patch.top + patch.bottom) / 2)
+  line = colors_through(tab, canvas, middle, 60)
+  ink = if scene.latest_meal?.hunter == :fish { rose } else { ice }
+  has_writing(line[..30], ink) and has_writing(line[30..], ink)
+}
+
+// The fish's scene after the latest of this many steps of the dive that the tab has saved.
+fn scene_after(tab: BrowserTab, count: Int) -> Scene {
+  logbook = json.decode<Logbook>(tab.stored(:local, "dive") else panic("nothing was saved"))
+  dive = logbook.dive(lexicon.built_in()) else panic("the save doesn't open")
+  step = dive.steps[count - 1]
+  marks = sight.marks(if count == dive.steps.size { dive.sea } else { step.after }, :fish)
+  Scene { marks, rival: dive.rival, squid: step.meal.spot, latest_meal: step.meal }
+}
+
 // After OKAY, the A is still a secret, and the flash has shown the E.
 const red_a = Spot { x: 842, y: 118 }
 const blue_e = Spot { x: 788, y: 122 }
@@ -59,10 +88,11 @@ test "the letters beside a meal can be read all the while that its label shows" 
   for _ in 0..6 {
     wait(200ms)
     expect can_read(tab, "#sea", red_a, gold) and can_read(tab, "#sea", blue_e, gold)
+    expect shows_label(tab, "#sea", scene_after(tab, 1), is_upright: height > width)
   }
 }
 
-test "so can they in the replay of that meal, in each picture that has them" {
+test "the letters beside a meal can be read in its replay, in each picture that has them" {
   set_time_limit(120s)
   (width, height) = each((1200, 720), (390, 664))
   tab = eat_okay(width, height)
@@ -81,6 +111,22 @@ test "so can they in the replay of that meal, in each picture that has them" {
   }
 }
 
+test "the squid's label makes way for a letter that's lit beneath it" {
+  set_time_limit(120s)
+  tab = open_pressed(13, 860.0, 180.0)
+  press_all(tab, "o a k enter")
+  wait(2s)
+  speck = Spot { x: 927, y: 81 }
+  expect patch_of(scene_after(tab, 2)) is some(patch)
+    and speck.is_within(6, patch.nearest_to(speck))
+
+  tab.resize(1200, 720, pixel_ratio: 2.0)
+  tab.set_frame_rate(5)
+  press(tab, 927.0, 81.0)
+  wait(800ms)
+  expect can_read(tab, "#sea", speck, gold) and shows_label(tab, "#sea", scene_after(tab, 2))
+}
+
 fn hidden_among(tab: BrowserTab, canvas: Str, known: [Letter], flashed: [Letter]) -> List<Letter> {
   known.filter(letter => {
     ink = if letter.worth == rich_worth { gold } else if flashed.has(letter) { ice } else { rose }
@@ -88,12 +134,7 @@ fn hidden_among(tab: BrowserTab, canvas: Str, known: [Letter], flashed: [Letter]
   })
 }
 
-test "no meal of a whole dive hides a known letter, in either picture of the replay" (
-  number: SeaNumber,
-  rival: Rival,
-  turns: [Turn; 8],
-) {
-  set_time_limit(180s)
+fn read_back(number: SeaNumber, rival: Rival, turns: [Turn]) {
   words = lexicon.built_in()
   var journal = Journal(number, rival)
   for turn in turns { play(edit journal, turn, words) }
@@ -108,5 +149,26 @@ test "no meal of a whole dive hides a known letter, in either picture of the rep
     wait(1s)
     expect hidden_among(tab, ".fish canvas", glimpse.fish_knows, glimpse.squid_knows) == []
     expect hidden_among(tab, ".squid canvas", glimpse.squid_knows, glimpse.squid_knows) == []
+
+    frame = replay.frame(journal.dive, FrameNumber(at))
+    if frame.meal?.letters == some([]) { continue }
+    for viewer in Hunter.all {
+      expect shows_label(tab, ".{viewer.name} canvas", hindsight.scene_of(frame, viewer, rival))
+    }
   }
+}
+
+// A dive takes half a minute to read back, so one is drawn for each rival.
+test "no meal of a whole dive hides a known letter, in either picture of the replay" {
+  set_time_limit(300s)
+  rival = each(Rival.bobtail, Rival.glass, Rival.giant)
+  var rng = random.new(Int(rival))
+  turns = List.filled_by(8, _ => Turn { letter: u8(rng.below(256)), dish: u8(rng.below(256)) })
+  read_back(SeaNumber(1 + rng.below(99_999)), rival, turns)
+}
+
+test "the label of BIG in sea 1 doesn't hide the O above it" {
+  set_time_limit(120s)
+  dark = List.filled(7, Turn { letter: 0, dish: none })
+  read_back(1, :bobtail, [Turn { letter: 231, dish: 0 }] + dark)
 }

@@ -1,14 +1,16 @@
 // The blue flash: where one would fall, and one that's going off.
 import browser
 import math { tau }
-import vectors { vec2 }
 import ../rules/meal { Meal }
-import ../rules/sea { Letter, flash_radius }
+import ../rules/sea { Hunter, Letter, flash_radius }
+import ../rules/sight { Mark }
+import ../rules/spot { Spot }
 import ./camera { Camera }
+import ./label { Label, letter_room }
 import ./paint { Color, Pen, glow, ring, write }
 
 const flash_seconds = 1.1
-const caption_seconds = 2.2
+const label_seconds = 2.2
 
 // The circles are one shape, so the water is no brighter where they overlap.
 pub fn draw_forecast(pen: Pen, picked: [Letter], camera: Camera) {
@@ -24,10 +26,12 @@ pub fn draw_forecast(pen: Pen, picked: [Letter], camera: Camera) {
 }
 
 // `age` is the number of seconds since the meal.
-pub fn draw(pen: Pen, meal: Meal, age: F64, camera: Camera) {
-  if meal.letters.is_empty() { return }
-  if age < flash_seconds { draw_burst(pen, meal, age / flash_seconds, camera) }
-  if age < caption_seconds { draw_caption(pen, meal, age / caption_seconds, camera) }
+pub fn draw(pen: Pen, meal: Meal, marks: [Mark], age: F64, camera: Camera) {
+  if meal.letters.is_empty() or age >= flash_seconds { return }
+  pen.save()
+  spare_letters(pen, marks, camera)
+  draw_burst(pen, meal, age / flash_seconds, camera)
+  pen.restore()
 }
 
 fn draw_burst(pen: Pen, meal: Meal, progress: F64, camera: Camera) {
@@ -47,17 +51,30 @@ fn draw_burst(pen: Pen, meal: Meal, progress: F64, camera: Camera) {
   }
 }
 
-fn draw_caption(pen: Pen, meal: Meal, progress: F64, camera: Camera) {
-  margin = vec2(130.0, 36.0)
-  at = (camera.place(meal.spot) - vec2(0.0, 40.0 + 36.0 * progress)).max(margin)
-    .min(camera.size() - margin)
+// Leaves a hole at each letter, so that the glare and the eaten letters pass behind it.
+fn spare_letters(pen: Pen, marks: [Mark], camera: Camera) {
+  pen.begin_path()
+  pen.rect(0, 0, camera.size().x + 2.0, camera.size().y + 2.0)
+  for mark in marks.filter(it => it.is_legible()) {
+    at = camera.place(mark.spot)
+    pen.move_to(at.x + letter_room, at.y)
+    pen.arc(at.x, at.y, letter_room, 0, tau)
+  }
+
+  pen.clip(:evenodd)
+}
+
+pub fn draw_label(pen: Pen, label: Label, hunter: Hunter, age: F64, camera: Camera) {
+  if age >= label_seconds { return }
+  progress = age / label_seconds
   opacity = min(progress * 8.0, (1.0 - progress) * 4.0)
-  color = if meal.hunter == :fish { Color.rose } else { Color.ice }
-  caption = "{meal.word()} +{meal.points()}"
-  width = 21.0 * F64(caption.size) + 20.0
+  color = if hunter == :fish { Color.rose } else { Color.ice }
+  corner = camera.place(Spot { x: label.patch.left, y: label.patch.top })
+  size = camera.place(Spot { x: label.patch.right, y: label.patch.bottom }) - corner
   pen.fill_style = Color.ink.at(0.85 * min(opacity, 1.0))
   pen.begin_path()
-  pen.round_rect(at.x - width / 2.0, at.y - 24.0, width, 48, [24.0])
+  pen.round_rect(corner.x, corner.y, size.x, size.y, [size.y / 2.0])
   pen.fill()
-  write(pen, caption, at, 30.0, color.at(opacity))
+  middle = corner + size / 2.0
+  write(pen, label.text, middle, F64(label.font_size), color.at(opacity), max_width: size.x - 12.0)
 }

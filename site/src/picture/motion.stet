@@ -61,7 +61,7 @@ fn Motion.jet_squid(edit self, goal: Point, step: F64) {
 }
 
 fn Motion.brighten(edit self, scene: Scene, step: F64) {
-  lit = scene.marks.filter(mark => mark.look is :red(_) | :blue(_))
+  lit = scene.marks.filter(mark => mark.is_legible())
   @brightness = Map.of(lit, mark => (mark.id, min(@brightness_of(mark.id) + 3.0 * step, 1.0)))
 }
 

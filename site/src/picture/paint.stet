@@ -53,12 +53,12 @@ pub fn glow(pen: Pen, center: Point, radius: F64, color: Color, strength: F64) {
   pen.global_composite_operation = :source_over
 }
 
-pub fn write(pen: Pen, text: Str, center: Point, size: F64, style: Str) {
+pub fn write(pen: Pen, text: Str, center: Point, size: F64, style: Str, max_width: F64? = none) {
   pen.font = "700 {size.to_fixed(0)}px Georgia, 'Liberation Serif', serif"
   pen.text_align = :center
   pen.text_baseline = :alphabetic
   pen.fill_style = style
-  pen.fill_text(text, center.x, center.y + size * 0.34)
+  pen.fill_text(text, center.x, center.y + size * 0.34, max_width: max_width)
 }
 
 fn trace_circle(pen: Pen, center: Point, radius: F64) {

@@ -3,6 +3,7 @@ import browser
 import ./camera { Camera }
 import ./fish
 import ./flash
+import ./label { Label }
 import ./lamp
 import ./letters
 import ./motion { Motion }
@@ -12,7 +13,13 @@ import ./squid
 import ./water
 
 pub view Tank(scene: Scene, ...canvas) {
+  var is_upright = false
   live latest = scene
+
+  // The search for the label's place can rest while the lamp only moves.
+  live marks = scene.marks
+  live meal = scene.latest_meal
+  live label = if @meal is some(meal) { Label.of(meal, @marks, @is_upright) } else { none }
 
   fn animate(element: HTMLCanvasElement) {
     pen = element.get_context("2d") else return
@@ -21,11 +28,12 @@ pub view Tank(scene: Scene, ...canvas) {
     loop {
       now = await Window.next_frame()
       camera = fit(element, pen)
+      @is_upright = camera.is_upright
 
       // A hidden tab gets no frames, so a long gap counts as a short one.
       elapsed = min(now - last_frame, 250.0) / 1000.0
       motion.advance(@latest, camera, elapsed, Window.matches_media("(prefers-reduced-motion)"))
-      draw(pen, @latest, camera, motion)
+      draw(pen, @latest, @label, camera, motion)
       last_frame = now
     }
   }
@@ -49,7 +57,7 @@ fn fit(canvas: HTMLCanvasElement, pen: Pen) -> Camera {
   camera
 }
 
-fn draw(pen: Pen, scene: Scene, camera: Camera, motion: Motion) {
+fn draw(pen: Pen, scene: Scene, label: Label?, camera: Camera, motion: Motion) {
   water.draw(pen, camera.size(), motion.seconds)
   squid.draw(pen, motion.squid, motion.squid_heading, squid.size_of(scene.rival), motion.seconds)
   lamp.draw(pen, scene, motion)
@@ -59,5 +67,9 @@ fn draw(pen: Pen, scene: Scene, camera: Camera, motion: Motion) {
 
   flash.draw_forecast(pen, scene.picked, camera)
   letters.draw(pen, scene, camera, motion)
-  if motion.meal is some(meal) { flash.draw(pen, meal, motion.meal_age, camera) }
+  meal = motion.meal else return
+  flash.draw(pen, meal, scene.marks, motion.meal_age, camera)
+  if label is some(shown) {
+    flash.draw_label(pen, shown, meal.hunter, motion.meal_age, camera)
+  }
 }

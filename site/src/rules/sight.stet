@@ -7,6 +7,8 @@ pub type Look = speck | red(Capital) | blue(Capital) | eaten(by: Hunter)
 
 pub data Mark { id: Int, spot: Spot, is_rich: Bool, look: Look }
 
+pub fn Mark.is_legible(self) -> Bool { @look is :red(_) | :blue(_) }
+
 // The fish can feel where the dark letters are, and which are rich. The squid can't.
 pub fn marks(sea: Sea, viewer: Hunter) -> List<Mark> {
   claim every mark in result { sea.has(mark.id) and is_true_to(sea, viewer, mark) }

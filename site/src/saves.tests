@@ -1,0 +1,44 @@
+// What the first screen says about saved dives.
+import test_tabs { css }
+import ./helpers { open_page, press, stay_dark }
+
+with test_tabs
+
+const warning = "Only one dive is kept. A move in a new one replaces it."
+const apology = "A saved dive couldn't be opened. The game may have changed since."
+
+test "a player who leaves a dive unfinished is warned that a new one replaces it" {
+  set_time_limit(120s)
+  tab = open_page("/?sea=1")
+  expect not tab.is_visible(warning) and not tab.is_visible(apology)
+  tab.click("Dive")
+  stay_dark(tab, 4)
+  tab.click("New dive")
+  expect tab.is_visible("Go back to your dive, on turn 5") and tab.is_visible(warning)
+
+  tab.click("Go back to your dive, on turn 5")
+  stay_dark(tab, 4)
+  tab.click("Dive again")
+  expect tab.is_visible("Watch your last dive") and not tab.is_visible(warning)
+}
+
+// When this was played, the squid went hungry. Today's would eat FLIP.
+const outdated = `{"sea":2,"rival":"bobtail","moves":[{"shine":{"x":450,"y":250}},`
+  + `{"feed":[{"x":450,"y":250},[75,38,84]]},{"answer":[{"x":890,"y":120},[]]}]}`
+
+test "a player is told that a save couldn't be opened, until a move has replaced it" {
+  tab = open_page("/?sea=1")
+  tab.store(:local, "dive", outdated)
+  tab.reload()
+  expect tab.is_visible(apology) and tab.texts(css(".panel button")) == ["Dive"]
+  tab.click("Dive")
+  tab.reload()
+  expect tab.is_visible(apology)
+
+  tab.click("Dive")
+  press(tab, 500.0, 300.0)
+  tab.click("New dive")
+  expect not tab.is_visible(apology)
+  tab.reload()
+  expect not tab.is_visible(apology)
+}

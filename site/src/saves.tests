@@ -1,6 +1,10 @@
 // What the first screen says about saved dives.
+import json
 import test_tabs { css }
 import ./helpers { open_page, press, stay_dark }
+import ./rules/logbook { Logbook, Move }
+import ./rules/scatter { SeaNumber }
+import ./rules/spot { Spot }
 
 with test_tabs
 
@@ -41,4 +45,37 @@ test "a player is told that a save couldn't be opened, until a move has replaced
   expect not tab.is_visible(apology)
   tab.reload()
   expect not tab.is_visible(apology)
+}
+
+type Kept = nothing | unfinished | over | against_the_rules | cut_short | of_another_shape | null
+
+fn text_of(kept: Kept, sea: SeaNumber) -> Text? {
+  turn: List<Move> = [:feed(Spot { x: 540, y: 350 }, []), :answer(Spot { x: 890, y: 120 }, [])]
+  match kept {
+    :nothing => none
+    :unfinished => json.encode(Logbook { sea, rival: :glass, moves: turn })
+    :over =>
+      json.encode(Logbook { sea, rival: :glass, moves: List.filled_by(15, at => turn[at % 2]) })
+    :against_the_rules => outdated
+    :cut_short => outdated.first_bytes(50)
+    :of_another_shape => `{"sea":1,"rival":"kraken","moves":[]}`
+    :null => "null"
+  }
+}
+
+test "whatever the tab and the browser have kept, each save is offered or owned up to" {
+  set_time_limit(180s)
+  tab = open_page("/")
+  for own in Kept.all {
+    for latest in Kept.all {
+      tab.store(:session, "tab-dive", text_of(own, 1))
+      tab.store(:local, "dive", text_of(latest, 2))
+      tab.reload()
+      saves = [own, latest].filter(it => it != :nothing)
+      opening = saves.count(it => it is :unfinished | :over)
+      expect (own, latest, tab.count(css(".panel > button")), tab.is_visible(apology))
+        == (own, latest, opening, opening < saves.size)
+      expect (own, latest, tab.is_visible(warning)) == (own, latest, saves.has(:unfinished))
+    }
+  }
 }

@@ -11,17 +11,8 @@ It's written in Stet, whose pages are experimental. It has only been tried in Ch
 
 ## Open questions for the owner
 
-1. **Should the browser keep more than one dive?** An open tab keeps its own, but only the last dive
-   to have moved outlasts its tab. So one sweep in a new dive, or in an old tab, replaces
-   yesterday's without a warning. The alternatives are to ask first, or to keep a list of unfinished
-   dives.
-2. **Should a saved dive outlast a change to the game?** It's played again through today's rules. A
-   new word can make it vanish without a message, and a wider beam would light other letters in it.
-   The alternative is to save the letters that were lit, and to trust the squid's saved meals.
-3. **Should the word list be a published one?** It lacks everyday words such as PREP, TEMP, WIPER
-   and COLDS, and it has never been checked against a dictionary. Changing it raises question 2.
-4. **Should a reload keep the lamp's place and a half-spelled word?** It keeps neither, which costs
-   no charge or score. The alternative is to save on every move of the pointer.
+1. **Should the word list be a published one?** It lacks everyday words such as PREP, TEMP, WIPER
+   and COLDS, and it has never been checked against a dictionary.
 
 ## How to play
 
@@ -51,8 +42,18 @@ the letters too, so each that's known can be read throughout.
 
 There are three rivals, which differ in how far they reach, and the smallest can't eat six letters.
 The same sea, rival and moves always give the same dive, and a link such as `?sea=1&rival=giant`
-offers it to a friend. The last dive in which you moved is kept in the browser. Each open tab also
-keeps its own, and if the two differ, the first screen offers both.
+offers it to a friend.
+
+**The browser keeps only one dive,** the last in which you moved. A move is a sweep that lights a
+letter, a meal, or staying dark. A move in a new dive replaces the kept one, and the first screen
+warns of that whenever it offers an unfinished dive. Each open tab also keeps its own until it's
+closed, and if the two differ, the first screen offers both. So an old tab can go on with its dive,
+and one move there replaces the browser's newer one, with no warning if that tab is already playing.
+A reload forgets the lamp's place and a half-spelled word.
+
+A saved dive needn't outlast a change to the game. If a save is there but can't be opened, for any
+reason, the first screen says so, and still offers any other that opens. It says so until a move has
+replaced that save. Going back to the browser's dive also replaces the tab's own save.
 
 The brief leaves some things open, and they were decided like this. Both hunters can swim anywhere,
 and "nearby" means within a hunter's reach of where it is. You see blue light as well as red. You
@@ -105,6 +106,8 @@ can also see where the dark letters are and which are gold, but the squid can't.
   same dive or none.
 - **Neither a tab's own dive nor the browser's latest hides the other.** Of those that still open,
   each is offered, as it was left or played further. Telling that it's the same dive is only tested.
+- **A save that doesn't open is reported,** and nothing else is. Telling a save that can't be read
+  from one that isn't there is only tested, and so is the warning.
 
 ### Where the proofs stop
 
@@ -139,6 +142,7 @@ That the page ends a turn only with a meal that the rules accept is checked on e
   99,999 seas, both ways up.
 - The page saves each sweep and meal as it's played, and offers an undamaged dive again, whatever
   another tab has played while this one was open. It takes no move of yours during the squid's turn.
+  The first screen's two notes are checked for 49 pairs of a tab's save and the browser's.
 
 No test listens to the sound. The list of about 12,600 words was written for this game, so it lacks
 some real ones.
@@ -151,7 +155,7 @@ some real ones.
 | picture/ | The canvas, which draws a `Scene` and knows nothing else of the dive. |
 | rules/choice.stet | Which twins a typed word uses. The squid has its own way, in meal.stet. |
 | rules/journal.stet | A dive and its saved moves, which only change together. |
-| rules/offer.stet | Which saved dives the first screen offers. |
+| rules/offer.stet | Which saved dives the first screen offers, and whether one was lost. |
 | session.stet | The dive that's being played, and what the player can do to it. |
 | hindsight.stet | Each side's `Scene` for a frame of the replay. |
 | title.stet, hunt.stet, debrief.stet | The three screens. |

@@ -262,7 +262,7 @@ canvas {
 /* The first screen */
 
 .title .panel { gap: 16px; padding: 20px }
-.title .panel:has(> button + button) { gap: 8px; padding-block: 12px }
+.title .panel:has(> button + button, .save-note) { gap: 8px; padding-block: 12px }
 .lead { font: 1.3rem/1.3 var(--font-heading) }
 
 .primer {
@@ -294,6 +294,14 @@ canvas {
 .rivals label:has(:checked) { border-color: var(--blue); background: #102142 }
 .rivals span { display: grid; line-height: 1.3 }
 .rivals small { color: var(--faint) }
+
+.save-note { color: var(--gold); font-size: 0.85rem; line-height: 1.3 }
+
+/* The rest closes up, so that a note doesn't push a saved dive's button out of the panel. */
+.title:has(.save-note) .lead { font-size: 1.15rem }
+.title:has(.save-note) .primer { gap: 4px }
+.title:has(.save-note) form { gap: 8px }
+.title:has(.save-note) .rivals label { padding-block: 4px }
 
 .launch { display: grid; grid-template-columns: 104px 1fr; align-items: end; gap: 10px }
 .launch :is(input, button) { height: 42px }

@@ -1,7 +1,7 @@
 // What the first screen says about saved dives.
 import json
 import test_tabs { css }
-import ./helpers { open_page, press, stay_dark }
+import ./helpers { open_page, open_phone, press, stay_dark }
 import ./rules/logbook { Logbook, Move }
 import ./rules/scatter { SeaNumber }
 import ./rules/spot { Spot }
@@ -76,6 +76,57 @@ test "whatever the tab and the browser have kept, each save is offered or owned 
       expect (own, latest, tab.count(css(".panel > button")), tab.is_visible(apology))
         == (own, latest, opening, opening < saves.size)
       expect (own, latest, tab.is_visible(warning)) == (own, latest, saves.has(:unfinished))
+
+      // Nothing has been pushed out of the panel.
+      panel = tab.bounding_box(css(".panel"))
+      buttons = tab.bounding_boxes(css(".panel button"))
+      expect buttons.all(it => it.y + it.height <= panel.y + panel.height)
     }
   }
+}
+
+test "on a phone, the warning is in view whenever the Dive button is" {
+  tab = open_phone("/", 390, 664)
+  tab.store(:local, "dive", text_of(:unfinished, 1))
+  tab.reload()
+  var seen = 0
+  for _ in 0..12 {
+    (button, note) = (tab.bounding_box("Dive"), tab.bounding_box(css(".save-note", text: warning)))
+    if button.y < 664.0 {
+      expect note.y >= 0.0 and note.y + note.height <= 664.0
+      seen += 1
+    }
+
+    tab.scroll_by(css(".lead"), 0.0, 25.0)
+  }
+
+  expect 0 < seen < 12
+}
+
+test "an old tab is told of its own save until it has replaced it, whatever another tab plays" {
+  old_tab = open_page("/")
+  old_tab.store(:session, "tab-dive", outdated)
+  old_tab.store(:local, "dive", outdated)
+  old_tab.reload()
+  fresh = open_page("/?sea=1")
+  fresh.click("Dive")
+  stay_dark(fresh, 1)
+  expect old_tab.is_visible(apology) and old_tab.is_visible(warning)
+
+  old_tab.click("Go back to your dive, on turn 2")
+  stay_dark(old_tab, 1)
+  old_tab.reload()
+  expect not old_tab.is_visible(apology) and old_tab.is_visible("Go back to your dive, on turn 3")
+}
+
+test "a move replaces a save that can't even be read, and the first screen knows without a reload" {
+  tab = open_page("/")
+  tab.store(:session, "tab-dive", "")
+  tab.store(:local, "dive", "?")
+  tab.reload()
+  expect tab.is_visible(apology)
+  tab.click("Dive")
+  stay_dark(tab, 1)
+  tab.click("New dive")
+  expect not tab.is_visible(apology) and tab.is_visible(warning)
 }

@@ -8,7 +8,7 @@ import ./rules/lexicon { longest_word }
 import ./rules/logbook { Logbook }
 import ./rules/meal { Meal, word_of }
 import ./rules/menu
-import ./rules/offer { Offer }
+import ./rules/offer { Offer, Save }
 import ./rules/scatter { SeaNumber, last_sea_number }
 import ./rules/sea { Letter }
 import ./rules/spot { Spot }
@@ -145,10 +145,14 @@ task surface {
 pub fn start(number: SeaNumber, rival: Rival) { open(Journal(number, rival)) }
 
 pub fn offer() -> Offer {
-  Offer.of(reopened(@saved_here.value), reopened(@saved.value))
+  own = save_of(@saved_here.value, @saved_here.is_unreadable or @saved_here.found is not none)
+  latest = save_of(@saved.value, @saved.is_unreadable or @saved.found is not none)
+  Offer.from_saves(own, latest, @words)
 }
 
-fn reopened(logbook: Logbook?) -> Journal? { Journal.open(try logbook, @words) }
+fn save_of(logbook: Logbook?, is_there: Bool) -> Save {
+  if logbook is some(read) { :written(read) } else if is_there { :unreadable } else { :missing }
+}
 
 pub fn resume() {
   yours = offer().yours else return

@@ -1,11 +1,14 @@
 // The first screen, where the player picks a sea and a rival.
 import ./overture { last_beat }
 import ./picture/tank { Tank }
+import ./rules/offer { Offer }
 import ./rules/scatter { SeaNumber }
 import ./rules/squid { Rival }
 import ./session
 
 pub view Title() {
+  live offer = session.offer()
+
   <main class="stage title">
     <Overture/>
     <section class="panel" aria-label="Start a dive">
@@ -13,8 +16,8 @@ pub view Title() {
         "You're a dragonfish, with a red lamp that nothing else down here can see."
       </p>
       <Primer/>
-      <Setup/>
-      <Resume/>
+      <Setup offer={@offer}/>
+      <Resume offer={@offer}/>
     </section>
   </main>
 }
@@ -49,7 +52,7 @@ view Primer() {
   </ol>
 }
 
-view Setup() {
+view Setup(offer: Offer) {
   var number: SeaNumber? = session.next_sea
 
   <form on.submit={if @number is some(chosen) { session.start(chosen, session.next_rival) }}>
@@ -68,6 +71,13 @@ view Setup() {
         </label>
       }
     </fieldset>
+    // These go above the button, so that it can't scroll into view without them.
+    if offer.has_unopened {
+      <p class="save-note">"A saved dive couldn't be opened. The game may have changed since."</p>
+    }
+    if offer.has_unfinished() {
+      <p class="save-note">"Only one dive is kept. A move in a new one replaces it."</p>
+    }
     <div class="launch">
       <label>
         <span class="label">"Sea number"</span><input inputmode="numeric" value={edit @number}/>
@@ -77,10 +87,8 @@ view Setup() {
   </form>
 }
 
-view Resume() {
-  live offer = session.offer()
-
-  if @offer.yours?.dive is some(saved) {
+view Resume(offer: Offer) {
+  if offer.yours?.dive is some(saved) {
     <button on.click={session.resume()}>
       if saved.is_over() {
         "Watch your last dive"
@@ -89,7 +97,7 @@ view Resume() {
       }
     </button>
   }
-  if @offer.another?.logbook is some(logbook) {
+  if offer.another?.logbook is some(logbook) {
     <button on.click={session.open_another()}>
       "Open another tab's dive, in sea {logbook.sea}"
     </button>

@@ -82,6 +82,7 @@ test "a saved dive that's been tampered with isn't offered" {
   tab.store(:session, "tab-dive", saved.replace("[17,", "[0,"))
   tab.reload()
   expect not tab.is_visible("Go back to your dive, on turn 2") and tab.is_enabled("Dive")
+  expect tab.is_visible("A saved dive couldn't be opened. The game may have changed since.")
 }
 
 test "two tabs play their own dives, and the one that moved last is saved" {

@@ -9,11 +9,6 @@ that you eat sets off a blue flash, which shows the letters around it to a rival
 
 It's written in Stet, whose pages are experimental. It has only been tried in Chromium.
 
-## Open questions for the owner
-
-1. **Should the word list be a published one?** It lacks everyday words such as PREP, TEMP, WIPER
-   and COLDS, and it has never been checked against a dictionary.
-
 ## How to play
 
 A dive has eight turns, and the higher score wins.
@@ -35,6 +30,9 @@ reach" replaces all that you'd spelled, as if you'd typed it, so it has the list
 You have the last bite, so save a gold shoal for it. A replay then shows, side by side, what each of
 you knew at each moment. The arrow keys, Space and Enter work in place of a pointer, and with Shift
 an arrow takes the smallest step.
+
+Both hunters use the game's own list of about 12,700 words, and not a published one, so it lacks some
+real ones. A word that's added can change what the squid would have eaten, which ends a saved dive.
 
 A meal's label goes in the nearest water that's clear of the letters in its picture, and moves if you
 light one beneath it. It's smaller where the sea has no room for it. The flash's glare passes behind
@@ -144,8 +142,7 @@ That the page ends a turn only with a meal that the rules accept is checked on e
   another tab has played while this one was open. It takes no move of yours during the squid's turn.
   The first screen's two notes are checked for 49 pairs of a tab's save and the browser's.
 
-No test listens to the sound. The list of about 12,600 words was written for this game, so it lacks
-some real ones.
+No test listens to the sound.
 
 ## The code
 

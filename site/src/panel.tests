@@ -1,5 +1,7 @@
 import test_tabs { css, wait }
-import ./helpers { light_shoal, open_dive, point, press, rack, scores, spell_meted, spelled }
+import ./helpers {
+  light_shoal, open_dive, open_pressed, point, press, press_all, rack, scores, spell_meted, spelled,
+}
 
 with test_tabs
 
@@ -56,4 +58,11 @@ test "staying dark shows the squid nothing, and nothing can be done during its t
   wait(2s)
   expect tab.is_visible("The squid went hungry.") and scores(tab) == ["0", "0"]
   expect tab.is_visible("Turn 2 of 8") and rack(tab) == "DEEMNT" and spelled(tab) == ""
+}
+
+test "PESO can be eaten" {
+  tab = open_pressed(1, 890.0, 400.0)
+  press_all(tab, "p e s o")
+  tab.click("Eat for 13")
+  expect scores(tab) == ["13", "0"]
 }

@@ -1,7 +1,7 @@
 // What the first screen says about saved dives.
 import json
-import test_tabs { css }
-import ./helpers { open_page, open_phone, press, stay_dark }
+import test_tabs { css, wait }
+import ./helpers { open_page, open_phone, open_pressed, press, press_all, scores, stay_dark }
 import ./rules/logbook { Logbook, Move }
 import ./rules/scatter { SeaNumber }
 import ./rules/spot { Spot }
@@ -129,4 +129,37 @@ test "a move replaces a save that can't even be read, and the first screen knows
   stay_dark(tab, 1)
   tab.click("New dive")
   expect not tab.is_visible(apology) and tab.is_visible(warning)
+}
+
+// An earlier build wrote this, when the squid knew no TEMP and answered ALE with MET.
+const before_temp = `{"sea":5,"rival":"glass","moves":[{"shine":{"x":1010,"y":230}},`
+  + `{"feed":[{"x":1010,"y":230},[91,29,23]]},{"answer":[{"x":960,"y":204},[21,27,30]]}]}`
+
+test "a dive in which the squid would now eat a new word isn't offered, and the player is told" {
+  tab = open_page("/?sea=5")
+  tab.store(:session, "tab-dive", before_temp)
+  tab.store(:local, "dive", before_temp)
+  tab.reload()
+  expect tab.is_visible(apology) and tab.texts(css(".panel button")) == ["Dive"]
+
+  tab.click("Dive")
+  press(tab, 1010.0, 230.0)
+  press_all(tab, "a l e enter")
+  wait(2s)
+  expect tab.is_visible("The squid ate TEMP for 11.") and scores(tab) == ["7", "11"]
+  tab.reload()
+  expect not tab.is_visible(apology) and tab.is_visible("Go back to your dive, on turn 2")
+}
+
+// Before the game chose letters together, typing OKAY saved just this meal.
+test "a saved meal keeps its own letters, though typing its word would now choose others" {
+  tab = open_pressed(13, 860.0, 180.0)
+  press_all(tab, "o k")
+  press(tab, 842.0, 118.0)
+  press_all(tab, "y enter")
+  wait(2s)
+  left = tab.texts(css(".rack button, .meals li"))
+  tab.reload()
+  tab.click("Go back to your dive, on turn 2")
+  expect tab.texts(css(".rack button, .meals li")) == left
 }

@@ -14,6 +14,16 @@ test "plurals and past tenses are words, and names and nonsense aren't" {
   expect not ["", "AT", "PARIS", "TSRN", "SWAPED", "LANTERN"].any(word => lexicon.has(word))
 }
 
+test "everyday words are in the list" {
+  everyday = """
+    ADORN ADORNS ADS CARB CARBS COLDS DEARS DECAF DETOX EMOJI GEEKY GRAD GRADS GRAYS GREYS INBOX
+    INDIE NOSIER ODOUR ODOURS ONLINE PESO PESOS PREP PREPS PROM PROMS PROMO PROMOS RERAN RUPEE
+    RUPEES TECH TEMP TEMPS WIPER WIPERS
+    """
+  lexicon = built_in()
+  expect everyday.words().list().filter(word => not lexicon.has(word)) == []
+}
+
 fn is_vowel(letter: u8) -> Bool { "AEIOU".bytes.has(letter) }
 
 // TAP doubles its last letter before an ending, and TRY turns it into an I. TAPED is TAPE's.

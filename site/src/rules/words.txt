@@ -1,4 +1,5 @@
-ace act add ado aft age ago aha aid ail aim air ale all alp amp and ant any ape app apt arc are ark
+ace act add ado ads aft age ago aha aid ail aim air
+ale all alp amp and ant any ape app apt arc are ark
 arm art ash ask asp ate auk awe awl axe aye baa bad bag bah ban bar bat bay bed bee beg bet bib bid
 big bin bio bit boa bob bog boo bop bot bow box boy bra bro bud bug bum bun bur bus but buy bye cab
 cad cam can cap car cat caw cay chi cob cod cog con coo cop cot cow cox coy cry cub cud cue cup cur
@@ -34,7 +35,8 @@ blow blue blur boar boas boat bobs bode body bogs boil bold bolt bomb bond bone 
 boos boot bops bore born boss both bots bout bowl bows boys bozo brad brae brag bran bras brat bray
 bred brew brie brig brim brio brow buck buds buff bugs bulb bulk bull bump bums bunk buns bunt buoy
 burg burn burp burr burs bury bush bust busy butt buys buzz byes byte cabs cads cafe cage cake calf
-call calm came camp cams cane cans cant cape caps card care carp cars cart case cash cask cast cats
+call calm came camp cams cane cans cant cape caps
+carb card care carp cars cart case cash cask cast cats
 cave caws cays cede cell cent chai chap char chat chef chew chic chin chip chit chop chow chug chum
 ciao cite city clad clam clan clap claw clay clef clip clod clog clop clot cloy club clue coal coat
 coax cobs cock coda code cods cogs coif coil coin coke cola cold colt coma comb come cone cons cook
@@ -58,7 +60,8 @@ four fowl foxy fray free fret frog from fuel full fume fund furl furs fury fuse 
 gain gait gala gale gall gals game gang gape gaps garb gash gasp gate gave gawk gaze gear geek gels
 gems gene gent germ gets gift gigs gild gill gilt gins gird girl gist give glad glee glen glib glob
 glow glue glum glut gnat gnaw gnus goad goal goat gobs gods goer goes gold golf gone gong good goof
-gore gory gosh gout gown grab gram gray grew grey grid grim grin grip grit grog grow grub gulf gull
+gore gory gosh gout gown grab grad gram gray grew
+grey grid grim grin grip grit grog grow grub gulf gull
 gulp gums guns guru gush gust guts guys gyms hack hags hail hair hale half hall halo halt hams hand
 hang hard hare hark harm harp hart hash hate hath hats haul have hawk haws haze hazy head heal heap
 hear heat heed heel heft heir held hell helm help hemp hems hens herb herd here hero hers hewn hews
@@ -89,10 +92,12 @@ once ones only onto onus onyx oops ooze opal open opts opus oral orbs orca orcs 
 oust outs oval oven over ovum owed owes owls owns oxen pace pack pact pads page paid pail pain pair
 pale pall palm pals pane pang pans pant papa pare park pars part pass past pate path pats pave pawn
 paws pays peak peal pear peas peat peck peed peek peel peep peer pees pegs pelt pens pent peon peps
-perk perm pert pest pets pews phew pica pick pics pied pier pies pigs pike pile pill pine ping pink
+perk perm pert peso pest pets pews phew pica pick
+pics pied pier pies pigs pike pile pill pine ping pink
 pins pint pipe pips pita pith pits pity plan play plea plod plop plot plow ploy plug plum plus pods
 poem poet poke pole poll polo pomp pond pony pool poor pope pops pore pork port pose posh post posy
-pots pour pout pram pray prey prig prim prod prof prop pros prow pubs puce puck puff pull pulp puma
+pots pour pout pram pray prep prey prig prim prod prof
+prom prop pros prow pubs puce puck puff pull pulp puma
 pump punk puns punt puny pupa pups pure purl purr push puts putt pyre quad quay quid quip quit quiz
 race rack racy raft rage rags raid rail rain raja rake ramp rams rang rank rant raps rapt rare rash
 rasp rate rats rave rays raze read real ream reap rear redo reds reed reef reek reel refs rein rely
@@ -112,7 +117,8 @@ spit spot spry spud spun spur stab stag star stat stay stem step stet stew stir 
 stun subs such suck suds sued sues suet suit sulk sumo sums sung sunk suns sups sure surf swab swam
 swan swap swat sway swig swim swum sync tabs tack taco tact tads tags tail take talc tale talk tall
 tame tamp tang tank tans tape taps tare tarn taro tarp tars tart task taut taxi teak teal team tear
-teas teat teed teem teen tees tell tend tens tent term tern test text than that thaw thee them then
+teas teat tech teed teem teen tees tell temp tend tens
+tent term tern test text than that thaw thee them then
 they thin this thou thru thud thug thus tick tics tide tidy tied tier ties tiff tile till tilt time
 tine tins tint tiny tips tire toad toed toes tofu toga togs toil told toll tomb tome toms tone tong
 tons took tool toot tops tore torn tors tort toss tote tots tour tout town tows toys trad tram trap
@@ -130,7 +136,8 @@ yore your yuck yule yurt zany zaps zeal zeds zero zest zinc zing zips zone zoom 
 
 aback abate abbey abets abhor abide abler abode abort about above abuse abuts abuzz abyss ached
 aches acids acing acorn acres acrid acted actor acute adage adapt added adder adept adieu admit
-adobe adopt adore adult aegis aeons affix afire afoot afoul after again agape agate agent agile
+adobe adopt adore adorn adult aegis aeons affix
+afire afoot afoul after again agape agate agent agile
 aging aglow agony agree ahead aided aides ailed aimed aired airer aisle alarm album alder alert
 algae algal alias alibi alien align alike alive allay alley allot allow alloy aloes aloft aloha
 alone along aloof aloud alpha altar alter altos amass amaze amber amble amend amino amiss amity
@@ -160,7 +167,8 @@ brunt brush brute bucks buddy budge buffs buggy bugle build built bulbs bulge bu
 bully bumps bumpy bunch bunks bunny bunts buoys burly burns burnt burps burro burrs burst bused
 buses bushy busts butte butts buyer bylaw bytes byway cabal cabin cable cacao cache cacti caddy
 cadet cadge cadre cafes caged cages cagey cairn caked cakes calls calms calve camel cameo camps
-canal candy caned canes canoe canon canto caper capes carat cards cared carer cares cargo carol
+canal candy caned canes canoe canon canto caper
+capes carat carbs cards cared carer cares cargo carol
 carps carry carte carts carve cased cases casks caste casts catch cater catty cause caved caves
 cawed cease cedar ceded cedes cello cells cents chafe chaff chain chair chalk champ chant chaos
 chaps chard charm chars chart chary chase chasm chats cheap cheat check cheek cheep cheer chefs
@@ -170,7 +178,8 @@ cigar cilia cinch circa cited cites civet civic civil clack claim clamp clams cl
 claps clash clasp class claws clays clean clear cleat clefs cleft clerk click cliff climb clime
 cling clink clips cloak clock clods clogs clone clops close cloth clots cloud clout clove clown
 cloys clubs cluck clued clues clump clung coach coals coast coats cobra cocks cocoa codas coded
-coder codes coils coins colas colic colon color colts comas combo combs comes comet comfy comic
+coder codes coils coins colas colds colic colon
+color colts comas combo combs comes comet comfy comic
 comma conch condo cones conga conic cooed cooks cools coops coots coped copes copse coral cords
 cored corer cores corgi corks corns corny corps costs couch cough could count coupe coups court
 coven cover coves covet cowed cower coyly crabs crack craft crags cramp crams crane crank crash
@@ -180,9 +189,11 @@ crops cross crowd crown crows crude cruel cruet crumb crush crust crypt cubed cu
 cuffs cuing culls cults cumin curbs curds cured cures curio curls curly curry curse curve curvy
 cushy cusps cuter cycle cynic cysts czars daddy daily dairy daisy dales dally dames damns damps
 dance dandy dared dares darns darts dated dater dates datum daubs daunt dawns dazed dazes deals
-dealt deans death debit debts debug debut decal decay decks decor decoy deeds deems defer deice
+dealt deans dears death debit debts debug debut decaf
+decal decay decks decor decoy deeds deems defer deice
 deify deign deism deist deity delay delft delis dells delta delve demon demos demur denim dense
-dents depot depth derby desks deter deuce devil dials diary diced dices dicey diets digit dills
+dents depot depth derby desks deter detox deuce
+devil dials diary diced dices dicey diets digit dills
 dimes dimly dinar dined diner dines dingo dings dingy dinky dints diode direr dirge dirty disco
 discs disks ditch ditto ditty divan divas dived diver dives dizzy docks dodge dodos doers doffs
 dogma doing doled doles dolls dolor dolts domed domes donor donut dooms doors doped dopes dopey
@@ -194,7 +205,8 @@ ducks ducts dudes duels duets dukes dulls dully dummy dumps dumpy dunce dunes du
 dusks dusky dusts dusty duvet dwarf dwell dwelt dyers dying eager eagle earls early earns earth
 eased easel eases eaten eater eaves ebbed ebony eclat edged edges edict edify edits eerie egged
 egret eider eight eject eking eland elate elbow elder elect elegy elfin elide elite elope elude
-elven elves email embed ember emirs emits emote empty enact ended endow enemy enjoy ennui ensue
+elven elves email embed ember emirs emits emoji
+emote empty enact ended endow enemy enjoy ennui ensue
 enter entry envoy epics epoch epoxy equal equip erase erect erode erred error erupt essay ester
 ether ethic ethos etude euros evade evens event every evict evils evoke ewers exact exalt exams
 excel exert exile exist exits expel extol extra exude exult eyrie fable faced faces facet facts
@@ -213,13 +225,16 @@ foxed foxes foyer frail frame frank fraud frays freak freed freer frees fresh fr
 fries frill frisk frizz frock frogs frond front frost froth frown froze fruit fudge fuels fully
 fumed fumes funds fungi funky funny furls furor furry fused fuses fussy fuzzy gable gaily gains
 gaits galas gales galls gamed gamer games gamma gamut gangs gaped gapes garbs gases gasps gassy
-gated gates gaudy gauge gaunt gauze gawks gazed gazes gears gecko geeks geese genes genie genii
+gated gates gaudy gauge gaunt gauze gawks gazed
+gazes gears gecko geeks geeky geese genes genie genii
 genre gents genus germs ghost ghoul giant giddy gifts gilds gills girds girls girly girth given
 giver gives glade gland glare glass glaze gleam glean glees glens glide glint glitz gloat globe
 globs gloom glory gloss glove glows glued glues gluts glyph gnash gnats gnaws gnome goads goals
 goats godly goers going golds golfs goner gongs goods gooey goofs goofy goose gored gores gorge
-gorse gouge gourd gowns grabs grace grade graft grail grain grams grand grant grape graph grasp
-grass grate grave gravy graze great grebe green greet grids grief grill grime grimy grind grins
+gorse gouge gourd gowns grabs grace grade grads
+graft grail grain grams grand grant grape graph grasp
+grass grate grave gravy grays graze great grebe green
+greet greys grids grief grill grime grimy grind grins
 gripe grips grist grits groan groin groom grope gross group grout grove growl grown grows grubs
 gruel gruff grunt guano guard guava guess guest guide guild guile guilt guise gulfs gulls gully
 gulps gummy gurus gusto gusts gusty gutsy habit hacks haiku hails hairs hairy halal halls halos
@@ -232,8 +247,10 @@ hobby hocks hoist holds holed holes holly homed homer homes homey honed hones ho
 hoods hoofs hooks hoops hoots hoped hopes horde horns horse hosed hoses hosts hotel hotly hound
 hours house hovel hover howls huffs huger hulas hulks hulls human humid humor humus hunch hunks
 hunts hurls hurry hurts husks husky hutch hydra hyena hymns hyped hypes icier icily icing icons
-ideal ideas idiom idiot idled idler idles idols idyll igloo image impel imply inane inapt incur
-index inept inert infer ingot inked inlay inlet inner input inset inter intro inure ionic iotas
+ideal ideas idiom idiot idled idler idles idols
+idyll igloo image impel imply inane inapt inbox incur
+index indie inept inert infer ingot inked inlay
+inlet inner input inset inter intro inure ionic iotas
 irate irked irons irony isles islet issue itchy items ivies ivory jacks jades jails jambs jaunt
 jawed jazzy jeans jeeps jeers jelly jerks jerky jests jetty jewel jibed jibes jiffy jilts jived
 jives joins joint joist joked joker jokes jolly jolts joule joust judge juice juicy jumbo jumps
@@ -269,7 +286,8 @@ naval navel naves nears necks needs needy neigh nerds nerdy nerve nervy nests ne
 newts nicer niche nicks niece nifty night nines ninja ninth nippy niter nitre nitro noble nobly
 nodal nodes noise noisy nomad nonce nooks noons noose norms north nosed noses nosey notch noted
 notes nouns novas novel nudge nurse nutty nylon nymph oaken oared oases oasis oaten oaths obese
-obeys oboes occur ocean ocher ochre octal octet odder oddly odors offal offer often ogled ogles
+obeys oboes occur ocean ocher ochre octal octet
+odder oddly odors odour offal offer often ogled ogles
 ogres oiled oiler oinks okapi olden older oldie olive omega omens omits onion onset oozed oozes
 opals opens opera opine opium opted optic orate orbit orcas order organ osier other otter ought
 ounce ousts outdo outed outer outgo outre ovals ovary ovens overt ovine ovoid owing owlet owned
@@ -278,15 +296,18 @@ pains paint pairs paled paler pales palls pally palms palsy panda panel panes pa
 pants papal papas paper pared pares parka parks parry parse parts party pasta paste pasts pasty
 patch pates paths patio patty pause paved paves pawed pawns payee payer peace peach peaks peals
 pearl pears peats peaty pecan pecks pedal peeks peels peeps peers peeve pelts penal pence penne
-penny peons peony peppy perch peril perks perky perms pesky pesto pests petal peter petty phase
+penny peons peony peppy perch peril perks perky
+perms pesky pesos pesto pests petal peter petty phase
 phone phony photo piano picks picky piece piers piety piggy pikes piled piles pills pilot pinch
 pined pines pings pinks pinky pinto pints pious piped piper pipes pique pitas pitch pithy pivot
 pixel pixie pizza place plaid plain plait plane plank plans plant plate plays plaza plead pleas
 pleat plied plies plods plonk plops plots plows ploys pluck plugs plumb plume plump plums plush
 poach podgy poems poesy poets point poise poked poker pokes polar poles polio polka polls polyp
 ponds pools popes poppy porch pored pores porky ports posed poser poses posit posse posts potty
-pouch pound pours pouts power prams prank prate prawn prays preen press preys price prick pride
-pried pries prigs prime print prior prism prize probe prods prone prong proof props prose prosy
+pouch pound pours pouts power prams prank prate
+prawn prays preen preps press preys price prick pride
+pried pries prigs prime print prior prism prize probe
+prods promo proms prone prong proof props prose prosy
 proud prove prowl prows proxy prude prune psalm psych pucks pudgy puffs puffy pulls pulps pulpy
 pulse pumas pumps punch punks punts pupae pupas pupil puppy puree purer purge purls purrs purse
 pushy putts putty pylon pyres quack quads quaff quail quake qualm quark quart quash quasi quays
@@ -296,13 +317,15 @@ rainy raise rajas raked rakes rally ramen ramps ranch range rangy ranks rants ra
 raspy rated rater rates ratio ratty raved raven raves rawer rayon razed razes razor reach react
 reads ready realm reals reams reaps rearm rears rebel rebut recap recur redid reeds reedy reefs
 reeks reels refer refit regal rehab reign reins relax relay relic relit remit remix renal rends
-renew rents repay repel reply rerun resat reset resin resit rests retch retie retro retry reuse
+renew rents repay repel reply reran rerun resat
+reset resin resit rests retch retie retro retry reuse
 revel rheas rhino rhyme rices rider rides ridge rifle rifts right rigid rigor riled riles rills
 rimes rinds rings rinks rinse riots ripen riper risen riser rises risks risky rites ritzy rival
 river rivet roach roads roams roans roars roast robed robes robin robot rocks rocky rodeo rogue
 roils roles rolls romps roofs rooks rooms roomy roost roots roped ropes roses rosin rotor rouge
 rough round rouse route routs roved rover roves rowan rowdy rowed rower royal ruddy ruder ruffs
-rugby ruing ruins ruled ruler rules rumba rumor rumps runes rungs runic runny runts rural ruses
+rugby ruing ruins ruled ruler rules rumba rumor
+rumps runes rungs runic runny runts rupee rural ruses
 rusts rusty saber sable sabre sacks sadly safer safes sagas sages saggy sahib sails saint sakes
 salad sales sally salon salsa salts salty salve salvo samba sands sandy saner sappy saris sassy
 sated sates satin satyr sauce saucy sauna saute saved saver saves savor savoy savvy sawed scabs
@@ -342,7 +365,8 @@ swore sworn swung syncs synod syrup tabby table taboo tacit tacks tacky tacos ta
 taint taken taker takes tales talks talky tally talon tamed tamer tames tamps tango tangs tangy
 tanks taped taper tapes tapir tardy tares tarns taros tarot tarps tarry tarts taser tasks taste
 tasty tater tatty taunt taupe tawny taxed taxes taxis teach teaks teals teams tears teary tease
-teats teddy teems teens teeny teeth telex tells tempo tempt tench tends tenet tenon tenor tense
+teats teddy teems teens teeny teeth telex tells
+tempo temps tempt tench tends tenet tenon tenor tense
 tenth tents tepee tepid terms terns terra terse tests testy texts thank thaws theft their theme
 there these theta thick thief thigh thine thing think thins third thong thorn those three threw
 throb throw thrum thuds thugs thumb thump thyme tiara tibia ticks tidal tided tides tiers tiffs
@@ -369,7 +393,8 @@ waves waxed waxen waxes weals weans wears weary weave wedge weeds weedy weeks we
 weigh weird weirs welds wells welts wends whack whale wharf wheat wheel whelk whelp where whets
 which whiff while whims whine whips whirl whirs whisk whist white whole whoop whorl whose wicks
 widen wider widow width wield wiles wills wilts wimps wince winch winds windy wines wings winks
-wiped wipes wired wires wiser wisps wispy witch witty wives woken woman wombs women wonky woods
+wiped wiper wipes wired wires wiser wisps wispy
+witch witty wives woken woman wombs women wonky woods
 woody wooed wooer wools wooly woozy words wordy works world worms worry worse worst worth would
 wound woven wrack wraps wrath wreak wreck wrens wrest wring wrist write writs wrong wrote wrung
 wryly xenon yacht yanks yards yarns yawed yawns yearn years yeast yells yelps yetis yield yodel
@@ -379,7 +404,8 @@ zippy zonal zoned zones zooms
 abacus abated abates abbeys abhors abided abides abject ablaze ablest aboard abodes aborts abound
 abroad abrupt absent absorb absurd abused abuses accent accept access accord accost accrue accuse
 aching acidic acorns acquit across acting action active actors actual acumen adages adapts adders
-addict adding adepts adhere adieus adjoin adjust admire admits adobes adopts adored adores adrift
+addict adding adepts adhere adieus adjoin adjust
+admire admits adobes adopts adored adores adorns adrift
 adroit adults advent adverb advice advise aerate aerial affair affect affirm afford afield aflame
 afloat afraid afresh agates ageing ageism agency agenda agents aghast agreed agrees aiding ailing
 aiming airbag airers airier airily airing airman airmen airway aisles alarms albeit albino albums
@@ -617,11 +643,14 @@ nation native natter nature naught nausea navels navies nearby neared nearer nea
 nebula nectar needed needle negate neighs nephew nerves nested nestle nether netted nettle neural
 neuron neuter newbie newest nibble nicely nicest nicety niches nicked nickel nieces niggle nights
 nimble nimbly nimbus ninety ninjas ninths nipped nipper nitric nitwit nobler nobles nobody nodded
-noggin noises nomads noodle nooses normal nosing notary notate notice notify noting notion nougat
+noggin noises nomads noodle nooses normal nosier
+nosing notary notate notice notify noting notion nougat
 nought novels novice nozzle nuance nuclei nudged nudges nudity nugget number nursed nurses nutmeg
 nuzzle nylons nymphs oafish obeyed object oblate oblige oblong oboist obsess obtain obtuse occult
-occupy occurs oceans ocelot ochres octane octave octets ocular oddest oddity odious offend offers
-office offset ogling oilcan oilers oilier oiling oldest oldies olives omelet onions onrush onsets
+occupy occurs oceans ocelot ochres octane octave
+octets ocular oddest oddity odious odours offend offers
+office offset ogling oilcan oilers oilier oiling
+oldest oldies olives omelet onions online onrush onsets
 onside onward oodles oozing opaque opened opener openly operas opiate opined opines oppose optics
 opting option oracle orally orange orated orates orator orbits orchid ordain ordeal orders organs
 orient origin oriole ornate ornery orphan osiers osprey ostler others otters ounces ousted ouster
@@ -652,7 +681,8 @@ posits posses possum postal posted poster potash potato potent potion potted pot
 poured pouted powder powers praise prance pranks prated prates prawns prayed prayer preach precis
 preens prefab prefer prefix prepay preset presto pretty preyed priced prices pricks prided prides
 priest primal primed primer primes primly prince prints priors priory prisms prison prized prizes
-probed probes profit prompt prongs pronto proofs propel proper proton proved proven proves prowls
+probed probes profit promos prompt prongs pronto
+proofs propel proper proton proved proven proves prowls
 prudes pruned prunes prying psalms pseudo psyche public pucker puddle pueblo puffed puffer puffin
 pulled pulley pulped pulpit pulsar pulsed pulses pumice pummel pumped pundit punish punned punnet
 punted punter pupils puppet pureed purees purely purest purged purges purify purist purity purled
@@ -687,7 +717,8 @@ romped romper roofed roofer rookie roomed roosts rooted roping rosary rosier ros
 rotate rotors rotted rotten rotter rotund rouble rouges rounds roused rouses routed router routes
 rovers roving rowans rowers rowing royals rubbed rubber rubble rubies rubric ruckus rudder rudely
 rudest rueful ruffle rugged ruined rulers ruling rumbas rumble rumors rumour rumple rumpus runner
-runoff runway rushed rushes russet rusted rustic rustle sabers sables sabres sachet sacked sacred
+runoff runway rupees rushed rushes russet rusted
+rustic rustle sabers sables sabres sachet sacked sacred
 sadden sadder saddle sadism sadist safari safely safest safety sagely sagged sailed sailor saints
 salads salami salary saline saliva sallow salmon salons saloon salsas salted salter salute salved
 salver salves salvos sambas sampan sample sandal sanded sander sanely sanest sanity sapped sarong
@@ -802,7 +833,8 @@ wetted wetter whacks whaler whales wharfs wheats wheels wheeze wheezy whelks whe
 whilst whined whiner whines whinny whirls whisks whisky whiten whiter whites wholes wholly whoops
 whoosh whorls wicked wicker wicket widely widens widest widget widows widths wields wiener wiggle
 wiggly wigwam wilder wildly wilful wilier willed willow wilted wimple winced winces winded winder
-window windup winery winged winger winked winkle winner winnow winter wintry wiping wirier wiring
+window windup winery winged winger winked winkle
+winner winnow winter wintry wipers wiping wirier wiring
 wisdom wisely wisest wished wishes withal wither within wizard wobble wobbly woeful wolves wombat
 wonder wooded wooden woofer wooing woolen woolly worded worked worker worlds wormed worsen worthy
 wounds wraith wrasse wreath wrecks wrench wrests wretch wright wrings wrists writer writes writhe

@@ -1,6 +1,6 @@
 // Which letters a word uses, where there are two of one in reach.
-import test_tabs { BrowserTab, css }
-import ./helpers { open_pressed, press, press_all, spelled }
+import test_tabs { BrowserTab, css, wait }
+import ./helpers { open_pressed, press, press_all, rack, spelled }
 
 with test_tabs
 
@@ -87,4 +87,17 @@ test "a tap changes only its own letter, though the others would now be chosen d
   expect spelled(tab) == "ETA" and forecast(tab) == "8 new letters (7 gold)."
   press_all(tab, "s backspace")
   expect spelled(tab) == "ETA" and forecast(tab) == "6 new letters (5 gold)."
+}
+
+test "no letter can be typed while the squid is looking, and no word has more than six" {
+  tab = open_two_as()
+  tab.click("Stay dark")
+  press_all(tab, "o k backspace")
+  expect spelled(tab) == ""
+  wait(2s)
+  press(tab, 810.0, 160.0)
+  press_all(tab, "o k a y a t")
+  expect rack(tab).contains("E") and spelled(tab) == "OKAYAT"
+  tab.press("e")
+  expect spelled(tab) == "OKAYAT"
 }

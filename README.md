@@ -31,12 +31,13 @@ You have the last bite, so save a gold shoal for it. A replay then shows, side b
 you knew at each moment. The arrow keys, Space and Enter work in place of a pointer, and with Shift
 an arrow takes the smallest step.
 
-Both hunters use the game's own list of about 12,700 words, and not a published one, so it lacks some
-real ones. A word that's added can change what the squid would have eaten, which ends a saved dive.
+Both hunters use the game's own list of about 12,700 words, and not a published one, so it lacks
+some real ones. A word that's added can change what the squid would have eaten, which ends a saved
+dive that has that meal.
 
-A meal's label goes in the nearest water that's clear of the letters in its picture, and moves if you
-light one beneath it. It's smaller where the sea has no room for it. The flash's glare passes behind
-the letters too, so each that's known can be read throughout.
+A meal's label goes in the nearest water that's clear of the letters in its picture, and moves if
+you light one beneath it. It's smaller where the sea has no room for it. The flash's glare passes
+behind the letters too, so each that's known can be read throughout.
 
 There are three rivals, which differ in how far they reach, and the smallest can't eat six letters.
 The same sea, rival and moves always give the same dive, and a link such as `?sea=1&rival=giant`
@@ -84,10 +85,10 @@ can also see where the dark letters are and which are gold, but the squid can't.
   names no letter that it doesn't know. The squid's doesn't even have the dark letters' places.
 - **The words in reach** are just those that the rules would accept where the lamp is. Each is
   offered with its best letters, and a true count of those that it would give away.
-- **When the game chooses your letters, there's no better choice.** It keeps the tapped ones in their
-  places. No other choice in reach that does so scores more, or scores the same and gives away fewer
-  letters, or as many with fewer gold. It finds a choice whenever there is one. That the page asks it
-  at each typed letter and Backspace, and remembers what was tapped, is only tested.
+- **When the game chooses your letters, there's no better choice.** It keeps the tapped ones in
+  their places. No other choice in reach that does so scores more, or scores the same and gives away
+  fewer letters, or as many with fewer gold. It finds a choice whenever there is one. That the page
+  asks it at each typed letter and Backspace, and remembers what was tapped, is only tested.
 - **The replay has the real seas.** A turn's first frame is the sea from which you chose. That's the
   one that the squid left, with only that turn's sweep added. Its second is the one from which the
   squid chose, and its third the one that the squid left. In each, the eaten letters, the blue light
@@ -109,8 +110,9 @@ can also see where the dark letters are and which are gold, but the squid can't.
 
 ### Where the proofs stop
 
-- They're about the values in rules/, hindsight.stet, keys.stet and picture/label.stet. That the page passes the right
-  ones in, and draws each canvas, list and figure from the right answer, is only tested.
+- They're about the values in rules/, hindsight.stet, keys.stet and picture/label.stet. That the
+  page passes the right ones in, and draws each canvas, list and figure from the right answer, is
+  only tested.
 - They take the word list, the seas and the distances as given. Tests pin the beam, the flash and
   each reach at its rim, and every letter of a hundred seas.
 - The proof about a saved dive covers its list of moves, in one build. Storing that as text is only
@@ -142,7 +144,8 @@ That the page ends a turn only with a meal that the rules accept is checked on e
   another tab has played while this one was open. It takes no move of yours during the squid's turn.
   The first screen's two notes are checked for 49 pairs of a tab's save and the browser's.
 
-No test listens to the sound.
+No test listens to the sound, or times a drag. Measured by hand in some of the fullest circles of
+any sea, a move takes about 2 ms, or 20 ms while "Words in reach" is open.
 
 ## The code
 

@@ -17,8 +17,8 @@ A dive has eight turns, and the higher score wins.
 2. **Eat,** or stay dark. Tap or type a word of 3 to 6 lit letters from inside your dotted circle.
    Gold letters score 3 and the rest 1, and a word of 4, 5 or 6 letters earns 1, 2 or 4 more. Dotted
    blue rings show what the flash would give away. "Words in reach" lists your choices, if you ask.
-3. **The squid answers** with the best word that it can reach from any spot in the sea, and goes
-   hungry only if there's none. Its meals flash too.
+3. **The squid answers** with the best word that it can reach from any spot in the sea. If there's
+   none it may search, and if there's still none it goes hungry. Its meals flash too.
 
 Where there are two of a letter in reach, a word that you type uses those that score most. Of those
 choices it takes the one that gives away fewest letters, and then fewest gold ones. Any other tie
@@ -30,6 +30,21 @@ reach" replaces all that you'd spelled, as if you'd typed it, so it has the list
 You have the last bite, so save a gold shoal for it. A replay then shows, side by side, what each of
 you knew at each moment. The arrow keys, Space and Enter work in place of a pointer, and with Shift
 an arrow takes the smallest step.
+
+**A squid with no word searches,** if you stayed dark this turn or it went hungry last turn. It does
+so once a turn at most, at one of 15 posts, whose x is 140, 340, 540, 740 or 940 and whose y is 150,
+350 or 550. It takes the post whose nearest old light is farthest away. The old lights are the places
+of all eaten letters and the posts of earlier searches. A tie goes to the post nearest the squid,
+then the smallest y, then the smallest x. Blue light shows you both every letter within 130 of the
+post for the bobtail, 155 for the glass squid and 180 for the giant, rim included. The squid then
+eats its best word, or goes hungry and stays at the post.
+
+**You're warned of a search** on turns 1 to 7, by a solid blue circle in the sea. While no word is
+ready to eat, it's the search that staying dark would bring, and the panel counts the letters that
+would be new to the squid, whether or not you've lit them. While a word is ready, there's a circle
+only if the squid went hungry last turn. It's where the search would be after that meal, and it's
+there whether or not the squid would find a word. A search makes the squid's turn up to two seconds
+longer, is marked in the list of meals and the replay's turns, and has its own frame in the replay.
 
 Both hunters use the game's own list of about 12,700 words, and not a published one, so it lacks
 some real ones. A word that's added can change what the squid would have eaten, which ends a saved
@@ -50,7 +65,8 @@ closed, and if the two differ, the first screen offers both. So an old tab can g
 and one move there replaces the browser's newer one, with no warning if that tab is already playing.
 A reload forgets the lamp's place and a half-spelled word.
 
-A saved dive needn't outlast a change to the game. If a save is there but can't be opened, for any
+A saved dive needn't outlast a change to the game. One from before the squid could search still
+opens, unless it lacks a search that's now due. If a save is there but can't be opened, for any
 reason, the first screen says so, and still offers any other that opens. It says so until a move has
 replaced that save. Going back to the browser's dive also replaces the tab's own save.
 

@@ -1,4 +1,5 @@
 // The field of letters, and what each kind of light has shown of it.
+import ./search { Search }
 import ./spot { Spot }
 
 pub const flash_radius = 95
@@ -22,14 +23,19 @@ pub fn Fate.is_known_to(self, hunter: Hunter) -> Bool {
   @is_flashed or (hunter == :fish and @is_lamplit)
 }
 
-pub type Sea { pub readonly letters: List<Letter>, pub readonly fates: List<Fate> }
+pub type Sea {
+  pub readonly letters: List<Letter>,
+  pub readonly fates: List<Fate>,
+  pub readonly searches: List<Search>,
+}
   claim @fates.size == @letters.size
   claim every id, letter in @letters { letter.id == id }
-  // Blue light has shown just the letters that are around an eaten one.
+  // Blue light has shown just the letters that are around an eaten one, or inside a search.
   claim every id, fate in @fates {
-    fate.is_flashed == (any other in 0..@letters.size {
-      @fates[other].eater is not none and is_in_flash(@letters[id], @letters[other])
-    })
+    fate.is_flashed
+      == ((any other in 0..@letters.size {
+        @fates[other].eater is not none and is_in_flash(@letters[id], @letters[other])
+      }) or (any search in @searches { search.covers(@letters[id].spot) }))
   }
 
 pub fn is_in_flash(letter: Letter, eaten: Letter) -> Bool {
@@ -46,11 +52,12 @@ pub fn Sea.new(letters: [Letter]) -> Sea {
   Sea {
     letters: List.filled_by(letters.size, id => Letter { ..letters[id], id }),
     fates: List.filled(letters.size, Fate {}),
+    searches: [],
   }
 }
 
 pub spec fn Sea.is_untouched(self) -> Bool {
-  every fate in @fates { fate == Fate {} }
+  @searches.is_empty() and (every fate in @fates { fate == Fate {} })
 }
 
 pub fn Sea.has(self, id: Int) -> Bool { 0 <= id < @letters.size }
@@ -138,7 +145,7 @@ pub fn exposed_among(at_risk: [Letter], eaten: [Letter]) -> List<Letter> {
 
 pub fn Sea.light(edit self, id: Int) {
   require @has(id)
-  claim @letters == old @letters
+  claim @letters == old @letters and @searches == old @searches
   claim every other, fate in old @fates {
     @fates[other] == Fate { ..fate, is_lamplit: fate.is_lamplit or other == id }
   }
@@ -149,7 +156,7 @@ pub fn Sea.light(edit self, id: Int) {
 // Eating sets off the blue flash.
 pub fn Sea.eat(edit self, hunter: Hunter, ids: [Int]) {
   proved require every id in ids { @is_food_for(hunter, id) }
-  claim @letters == old @letters
+  claim @letters == old @letters and @searches == old @searches
   claim every id, fate in old @fates {
     @fates[id].eater == (if ids.has(id) { some(hunter) } else { fate.eater })
       and @fates[id].is_lamplit == fate.is_lamplit
@@ -167,6 +174,38 @@ pub fn Sea.eat(edit self, hunter: Hunter, ids: [Int]) {
       eater: if ids.has(id) { some(hunter) } else { @fates[id].eater },
     }
   })
+}
+
+// The letters that this search would newly show to the squid.
+pub fn Sea.found_by(self, search: Search) -> List<Letter> {
+  claim every id, letter in @letters {
+    result.has(letter) == (not @fates[id].is_flashed and search.covers(letter.spot))
+  }
+
+  claim @has_once_each(result)
+
+  @letters.filter(it => not @fates[it.id].is_flashed and search.covers(it.spot))
+}
+
+pub fn Sea.search(edit self, search: Search) {
+  claim is_searched(old self, search, self)
+
+  @fates = List.filled_by(@letters.size, id => {
+    Fate { ..@fates[id], is_flashed: @fates[id].is_flashed or search.covers(@letters[id].spot) }
+  })
+
+  @searches.push(search)
+}
+
+// Blue light has shown the letters inside the search, if there was one, and that's the only change.
+pub spec fn is_searched(earlier: Sea, search: Search?, later: Sea) -> Bool {
+  made = search else return later == earlier
+  later.letters == earlier.letters
+    and later.searches == earlier.searches + [made]
+    and (every id, fate in earlier.fates {
+      later.fates[id]
+        == Fate { ..fate, is_flashed: fate.is_flashed or made.covers(earlier.letters[id].spot) }
+    })
 }
 
 // Blue light has shown the same things in both seas. They may differ in any other way: in what and

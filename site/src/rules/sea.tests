@@ -33,3 +33,16 @@ test "a flash reaches 95 units, and no further" {
   sea.eat(:fish, [1])
   expect word_of(sea.food_for(:squid)) == "A"
 }
+
+test "a search shows both hunters the letters in its circle, rim included" {
+  var sea = row_of("ABCDE", [69, 70, 200, 330, 331])
+  sea.search(Search { post: Spot { x: 200, y: 100 }, radius: 130 })
+  expect word_of(sea.food_for(:squid)) == "BCD" and word_of(sea.food_for(:fish)) == "BCD"
+}
+
+test "a letter is new to a search if blue light hadn't shown it, even if the lamp had" {
+  var sea = sea_of(["abcde"])
+  for id in [0, 2] { sea.light(id) }
+  sea.eat(:fish, [0])
+  expect word_of(sea.found_by(Search { post: Spot { x: 100, y: 100 }, radius: 150 })) == "CD"
+}

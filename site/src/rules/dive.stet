@@ -2,11 +2,15 @@
 // last.
 import ./lexicon { Lexicon, longest_word, shortest_word }
 import ./meal { Meal, due_for, word_of }
-import ./sea { Fate, Hunter, Letter, Sea }
+import ./sea { Fate, Hunter, Letter, Sea, is_searched }
+import ./search { Search, darkest_post }
 import ./spot { Radius, Spot, sea_height, sea_width }
 import ./squid { Rival }
-import ./step { Step, account_for, earned_in, forecast_comes_true, gives_away, takes_just_its_meal }
-import ./sweep { is_swept, left_for }
+import ./step {
+  Step, account_for, earned_in, forecast_comes_true, gives_away, old_lights, takes_just_its_meal,
+  went_hungry,
+}
+import ./sweep { is_swept, left_for, searches_before }
 
 pub const turn_count = 8
 pub const step_count = 2 * turn_count - 1
@@ -23,6 +27,8 @@ pub type Dive {
   pub readonly lamp: Spot,
   pub readonly charges: Int,
   pub readonly steps: List<Step>,
+  // The search that the squid has just made, until it becomes part of its step.
+  pub readonly search: Search?,
 }
   claim 0 <= @charges <= lamp_charges and @steps.size <= step_count
   // The hunters take turns, and the fish begins.
@@ -44,11 +50,21 @@ pub type Dive {
       }
     }
   }
-  // Nothing changes the sea between the fish's meal and the squid's answer.
+  // Nothing but one search changes the sea between the fish's meal and the squid's answer.
   claim every index in 1..@steps.size {
-    if index % 2 == 1 { @steps[index].before == @steps[index - 1].after }
+    if index % 2 == 1 {
+      is_searched(@steps[index - 1].after, @steps[index].search, @steps[index].before)
+    }
   }
-  claim if @steps.size % 2 == 1 { @sea == @steps[@steps.size - 1].after }
+  claim if @steps.size % 2 == 1 { is_searched(@steps[@steps.size - 1].after, @search, @sea) }
+  // There's no search at any other time.
+  claim @search is none or (@steps.size % 2 == 1 and @steps.size < step_count)
+  claim if @steps.size % 2 == 0 { @sea.searches == searches_before(@steps.size, @steps) }
+  claim every index, step in @steps {
+    if index % 2 == 0 {
+      step.search is none and step.before.searches == searches_before(index, @steps)
+    }
+  }
   // A hunter only ever eats letters that it knew, and they stay its own.
   claim every step in @steps {
     every letter in step.meal.letters {
@@ -91,7 +107,7 @@ pub fn Dive.new(sea: Sea, rival: Rival) -> Dive {
   claim result.steps.is_empty() and result.charges == 6
 
   lamp = Spot { x: sea_width / 2, y: sea_height / 2 }
-  Dive { rival, sea, lamp, charges: lamp_charges, steps: [] }
+  Dive { rival, sea, lamp, charges: lamp_charges, steps: [], search: none }
 }
 
 // The fish has eight steps, and the squid the seven between them.
@@ -138,6 +154,7 @@ pub fn Dive.swim(edit self, to: Spot) {
 pub fn Dive.shine(edit self) {
   // The lamp is secret. It changes nothing that the squid could know.
   claim @sea.letters == old @sea.letters and identical(@steps, old @steps)
+  claim @sea.searches == old @sea.searches and @search == old @search
   claim every id, fate in old @sea.fates {
     @sea.fates[id].is_flashed == fate.is_flashed and @sea.fates[id].eater == fate.eater
   }
@@ -246,7 +263,9 @@ pub spec fn is_legal(dive: Dive, meal: Meal, lexicon: Lexicon) -> Bool {
 // All that a meal does to a dive. The record that the replay shows is the sea itself, and the lamp
 // is recharged only as a new turn begins.
 pub spec fn follows(earlier: Dive, meal: Meal, later: Dive) -> Bool {
-  later.steps == earlier.steps + [Step { meal, before: earlier.sea, after: later.sea }]
+  step = Step { meal, search: earlier.search, before: earlier.sea, after: later.sea }
+  later.steps == earlier.steps + [step]
+    and later.search is none
     and later.charges == (if meal.hunter == :squid { 6 } else { earlier.charges })
     and later.lamp == earlier.lamp
     and later.rival == earlier.rival
@@ -263,6 +282,60 @@ pub fn Dive.feed_fish(edit self, letters: [Letter], lexicon: Lexicon) {
 
   @take_step(Meal { hunter: :fish, spot: @lamp, letters }, lexicon)
   proof forecast_comes_true(@steps[@steps.size - 1])
+}
+
+// A squid that has no word searches, if the fish stayed dark this turn or it went hungry last turn.
+pub fn Dive.due_search(self, lexicon: Lexicon) -> Search? {
+  spec count = @steps.size
+  claim (result is not none)
+    == (@is_turn_of(:squid)
+      and @search is none
+      and @squid_choice(lexicon).letters.is_empty()
+      and (@steps[count - 1].meal.letters.is_empty()
+        or (count > 1 and @steps[count - 2].meal.letters.is_empty())))
+
+  claim if result is some(search) { search == next_search(@steps, [], @rival) }
+
+  if not @may_search() or not @squid_choice(lexicon).letters.is_empty() { return none }
+  next_search(@steps, [], @rival)
+}
+
+fn Dive.may_search(self) -> Bool {
+  @is_turn_of(:squid)
+    and @search is none
+    and (@steps[@steps.size - 1].meal.letters.is_empty() or went_hungry(@steps))
+}
+
+// The search that the squid would make after these steps, once these letters were eaten too.
+pub fn next_search(steps: [Step], eaten: [Letter], rival: Rival) -> Search {
+  lights = old_lights(steps) + eaten.map(it => it.spot)
+  Search { post: darkest_post(lights, squid_spot(steps)), radius: rival.search_radius }
+}
+
+// Returns false, and changes nothing, if no search is due.
+pub fn Dive.let_squid_search(edit self, lexicon: Lexicon) -> Bool {
+  spec due = (old self).due_search(lexicon)
+  claim result == (due is not none)
+  claim if due is some(search) {
+    follows_search(old self, search, self)
+  } else {
+    identical(self, old self)
+  }
+
+  search = @due_search(lexicon) else return false
+  @sea.search(search)
+  @search = search
+  true
+}
+
+// All that a search does to a dive.
+pub spec fn follows_search(earlier: Dive, search: Search, later: Dive) -> Bool {
+  is_searched(earlier.sea, search, later.sea)
+    and later.search == search
+    and later.steps == earlier.steps
+    and later.charges == earlier.charges
+    and later.lamp == earlier.lamp
+    and later.rival == earlier.rival
 }
 
 pub fn Dive.feed_squid(edit self, lexicon: Lexicon) {
@@ -288,7 +361,7 @@ pub fn Dive.squid_choice(self, lexicon: Lexicon) -> Meal {
   // The squid's meal is planned from what blue light has shown it, and from nothing else.
   claim if planned is some(meal) { result == meal }
   claim if planned is none {
-    result.letters.is_empty() and result.spot == squid_spot(@steps)
+    result.letters.is_empty() and result.spot == (@search?.post else squid_spot(@steps))
   }
 
   // No meal that it could have eaten from any spot scores more, so it never starves by choice.
@@ -310,10 +383,10 @@ pub fn Dive.squid_choice(self, lexicon: Lexicon) -> Meal {
   }
 
   squid.plan(@sea.food_for(:squid), @rival, lexicon)
-    else Meal { hunter: :squid, spot: squid_spot(@steps), letters: [] }
+    else Meal { hunter: :squid, spot: @search?.post else squid_spot(@steps), letters: [] }
 }
 
-// A hungry squid stays where it was. It begins in a corner.
+// Where the squid took its latest step. It begins in a corner.
 pub fn squid_spot(steps: [Step]) -> Spot {
   claim result == (steps.last_where(step => step.meal.hunter == :squid)?.meal.spot else squid_start)
 
@@ -337,6 +410,7 @@ fn Dive.take_step(edit self, meal: Meal, lexicon: Lexicon) {
   if @objection(meal, lexicon) is some(refusal) { fail refusal }
   before = copy @sea
   @sea.eat(meal.hunter, meal.letters.map(it => it.id))
-  @steps.push(Step { meal, before, after: @sea })
+  @steps.push(Step { meal, search: @search, before, after: @sea })
+  @search = none
   if meal.hunter == :squid { @charges = lamp_charges }
 }

@@ -100,18 +100,34 @@ test "the fish's eighth step ends the dive, and the squid gets no reply" {
   expect dive.feed_squid(words()) fails Refusal.out_of_turn
 }
 
+// The fish presses at these places and eats a word, or stays dark if that's empty. This returns
+// what the squid then does: where any search is, the letters that are new in it, and the meal.
+fn Dive.play(edit self, word: Str, presses: [(Int, Int)] = []) -> Text {
+  list = lexicon.built_in()
+  for (x, y) in presses {
+    @swim(Spot { x, y })
+    @shine()
+  }
+
+  @feed_fish(spell(word, menu.in_reach(self)) else panic("that word isn't in reach"), list)
+  var deeds = ""
+  if @due_search(list) is some(search) {
+    found = word_of(@sea.found_by(search).sorted_by(it => it.symbol))
+    deeds.add("({search.post.x}, {search.post.y}) {found}, ")
+  }
+
+  _ = @let_squid_search(list)
+  expect not @let_squid_search(list)
+  @feed_squid(list)
+  meal = @steps[@steps.size - 1].meal
+  deeds + (if meal.letters.is_empty() { "hungry" } else { meal.word() })
+}
+
 // The squid's answer in a real sea, once the fish has pressed at these places and eaten a word.
 fn answer_to(word: Str, number: SeaNumber, rival: Rival, presses: [(Int, Int)]) -> Text {
   var dive = Dive(sea_numbered(number), rival)
-  for (x, y) in presses {
-    dive.swim(Spot { x, y })
-    dive.shine()
-  }
-
-  letters = spell(word, menu.in_reach(dive)) else panic("that word isn't in reach")
-  dive.feed_fish(letters, lexicon.built_in())
-  dive.feed_squid(lexicon.built_in())
-  "{dive.steps[1].meal.word()} {dive.score(:fish)}:{dive.score(:squid)}"
+  deeds = dive.play(word, presses: presses)
+  "{deeds} {dive.score(:fish)}:{dive.score(:squid)}"
 }
 
 test "the squid eats a word that it can only reach from between the letters" {
@@ -135,4 +151,47 @@ test "a word in the list that's too short to eat doesn't trip the squid up" {
   dive.eat_word("CAT")
   dive.feed_squid(list)
   expect dive.known(:squid) == "GO" and dive.turn() == 2
+}
+
+test "a squid with no word searches when the fish stays dark, and a bigger one sees more" {
+  expect answer_to("", 1, :bobtail, []) == "(940, 150) ABEESS, BASES 0:7"
+  expect answer_to("", 1, :glass, []) == "(940, 150) ABEENRSSS, BASSES 0:10"
+  expect answer_to("", 1, :giant, []) == "(940, 150) ABEENORSSS, BARONS 0:10"
+}
+
+test "the rivals' searches show 130, 155 and 180 units, and no further" {
+  (rival, radius) = each((Rival.bobtail, 130), (Rival.glass, 155), (Rival.giant, 180))
+  var dive = Dive(
+    Sea([0, 1].map(id => {
+      Letter { id, spot: Spot.clamped(940 - radius - id, 150), symbol: "AB"[id], worth: 1 }
+    })),
+    rival,
+  )
+  expect dive.play("") == "(940, 150) A, hungry"
+}
+
+test "it doesn't search while it has a word, and the lamp makes no difference" {
+  var dive = Dive(sea_numbered(1), :glass)
+  expect dive.play("", presses: each([], [(940, 150)])) == "(940, 150) ABEENRSSS, BASSES"
+  expect dive.play("") == "IRON"
+  expect dive.play("").starts_with("(140, 550) ") and dive.steps[5].meal.word() == "ABATED"
+  for word in ["GINGER", "COPS", "ACE", "PIES"] { expect dive.play("") == word }
+  dive.feed_fish([], words())
+  expect dive.score(:squid) == 78 and not dive.let_squid_search(words())
+}
+
+test "after a meal it searches only if it went hungry last turn, and still has no word" {
+  var dive = Dive(sea_numbered(1), :glass)
+  expect dive.play("IRE", presses: [(220, 260)]) == "hungry"
+  var other = copy dive
+  expect dive.play("POT", presses: [(680, 580)]) == "(940, 150) ABEENRSSS, BASSES"
+  expect other.play("ACE", presses: [(380, 440)]) == "BRIO" and other.score(:squid) == 7
+}
+
+test "a squid that's still hungry stays at its post, and searches far from it next" {
+  var dive = Dive(sea_numbered(539), :bobtail)
+  expect dive.play("") == "(940, 150) BEIM, hungry"
+  expect squid_spot(dive.steps) == Spot { x: 940, y: 150 }
+  expect dive.play("").starts_with("(140, 550) ") and dive.steps[3].meal.word() == "AIDES"
+  expect dive.score(:squid) == 17
 }

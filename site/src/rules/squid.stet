@@ -7,10 +7,10 @@ import ./sea { Letter }
 import ./spelling { have_own_ids, is_richest_first, spells }
 import ./spot { Radius }
 
-pub table Rival | title: Str    | reach: Radius | longest_word: Int {
-  bobtail       | "Bobtail"     | 160           | 5
-  glass         | "Glass squid" | 230           | 6
-  giant         | "Giant squid" | 320           | 6
+pub table Rival | title: Str    | reach: Radius | longest_word: Int | search_radius: Radius {
+  bobtail       | "Bobtail"     | 160           | 5                 | 130
+  glass         | "Glass squid" | 230           | 6                 | 155
+  giant         | "Giant squid" | 320           | 6                 | 180
 }
 
 pub Rival is Json

@@ -1,10 +1,28 @@
 // One hunter's move, with the sea on each side of it.
 import ./meal { Meal, due_for }
 import ./sea { Hunter, Letter, Sea, is_in_flash }
+import ./search { Search }
+import ./spot { Spot }
 
 // A hunter that goes without has a meal of no letters. `before` is the sea as it was when the
-// hunter chose, which for the fish is after its sweep.
-pub data Step { meal: Meal, before: Sea, after: Sea }
+// hunter chose, which for the fish is after its sweep, and for the squid after any search.
+pub data Step { meal: Meal, search: Search?, before: Sea, after: Sea }
+
+// The places of all eaten letters, and the posts of all searches.
+pub fn old_lights(steps: [Step]) -> List<Spot> {
+  claim every spot: Spot {
+    result.has(spot) == (any step in steps {
+      step.search?.post == spot or (any bite in step.meal.letters { bite.spot == spot })
+    })
+  }
+
+  steps.filter_map(it => it.search?.post) + steps.flat_map(it => it.meal.letters).map(it => it.spot)
+}
+
+// Whether the squid went without at its latest step.
+pub fn went_hungry(steps: [Step]) -> Bool {
+  steps.last_where(it => it.meal.hunter == :squid) is some(step) and step.meal.letters.is_empty()
+}
 
 pub spec fn has_id(letters: [Letter], id: Int) -> Bool {
   any letter in letters { letter.id == id }
@@ -14,6 +32,7 @@ pub spec fn has_id(letters: [Letter], id: Int) -> Bool {
 // by the claim on Sea.
 pub spec fn takes_just_its_meal(step: Step) -> Bool {
   step.after.letters == step.before.letters
+    and step.after.searches == step.before.searches
     and (every letter in step.meal.letters {
       step.before.has(letter.id) and step.before.letters[letter.id] == letter
     })

@@ -1,5 +1,6 @@
 // What the lamp may do to a sea, in the words that the claims use. Nothing here runs.
 import ./sea { Fate, Sea }
+import ./search { Search }
 import ./step { Step }
 
 // The lamp has lit `count` letters that were dark, and nothing else has changed.
@@ -18,4 +19,11 @@ pub spec fn left_for(index: Int, steps: [Step], sea: Sea) -> [Fate] {
   require 0 <= index <= steps.size
 
   if index == 0 { sea.fates.map(_ => Fate {}) } else { steps[index - 1].after.fates }
+}
+
+// The searches that had been made by then, which no sweep changes.
+pub spec fn searches_before(index: Int, steps: [Step]) -> [Search] {
+  require 0 <= index <= steps.size
+
+  if index == 0 { [] } else { steps[index - 1].after.searches }
 }

@@ -8,8 +8,8 @@ import ./rules/sea { Letter }
 
 with test_tabs
 
-// The fish eats METED, and the squid LOPING, CARTE and BUTTE. On turn 2 the fish lights a B in the
-// far corner.
+// The fish eats METED, and the squid LOPING, CARTE and BUTTE before it has to search. On turn 2 the
+// fish lights a B in the far corner.
 fn finished_dive() -> BrowserTab {
   tab = open_dive()
   light_shoal(tab)
@@ -30,7 +30,7 @@ fn caption(tab: BrowserTab) -> Text { tab.texts(css(".caption")).join("") }
 test "the replay lists what each side knew at each moment" {
   set_time_limit(120s)
   tab = finished_dive()
-  expect tab.is_visible("The squid wins, 38 to 17")
+  expect tab.is_visible("The squid wins, 92 to 17")
   tab.click("Pause")
   expect caption(tab) == "Turn 1. You swept the lamp."
   expect knowledge(tab) == ["DEEMNT", ""]
@@ -171,7 +171,7 @@ test "the replay plays by itself, stops at each end, and can be played again" {
   set_time_limit(120s)
   tab = open_dive()
   stay_dark(tab, 8)
-  expect tab.is_visible("A tie, at 0 each")
+  expect tab.is_visible("The squid wins, 78 to 0")
   wait(2s)
   expect caption(tab) == "Turn 1. You stayed dark."
   tab.type("Moment in the dive", "21")

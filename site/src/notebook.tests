@@ -1,5 +1,5 @@
 import test_tabs { css, wait }
-import ./helpers { light_shoal, open_dive, spell_meted, spelled, stay_dark }
+import ./helpers { light_shoal, open_dive, open_page, spell_meted, spelled, stay_dark }
 
 with test_tabs
 
@@ -25,5 +25,12 @@ test "each hunter's meals are listed in order" {
   stay_dark(tab, 3)
   expect tab.texts(css(".meals .by-fish"))
     == ["METED +17", "stayed dark", "stayed dark", "stayed dark"]
-  expect tab.texts(css(".meals .by-squid")) == ["LOPING +22", "CARTE +9", "BUTTE +7", "went hungry"]
+  expect tab.texts(css(".meals .by-squid")) == ["LOPING +22", "CARTE +9", "BUTTE +7", "ABATED +22"]
+}
+
+test "a squid that finds no word is listed as hungry" {
+  tab = open_page("/?sea=539&rival=bobtail")
+  tab.click("Dive")
+  stay_dark(tab, 2)
+  expect tab.texts(css(".meals .by-squid")) == ["went hungry", "AIDES +17"]
 }

@@ -47,7 +47,7 @@ test "dragging from a letter moves the lamp, and drops the picks that it leaves 
   expect rack(tab) == "DT" and spelled(tab) == "TD"
 }
 
-test "staying dark shows the squid nothing, and nothing can be done during its turn" {
+test "staying dark leaves the lit letters secret, and nothing can be done in the squid's turn" {
   tab = open_dive()
   light_shoal(tab)
   tab.click("T, gold")
@@ -56,8 +56,9 @@ test "staying dark shows the squid nothing, and nothing can be done during its t
   press(tab, 1001.0, 649.0)
   press(tab, 557.0, 266.0)
   wait(2s)
-  expect tab.is_visible("The squid went hungry.") and scores(tab) == ["0", "0"]
+  expect tab.is_visible("The squid ate BASSES for 10.") and scores(tab) == ["0", "10"]
   expect tab.is_visible("Turn 2 of 8") and rack(tab) == "DEEMNT" and spelled(tab) == ""
+  expect tab.count(css(".rack .flashed")) == 0
 }
 
 test "PESO can be eaten" {

@@ -2,8 +2,9 @@
 import json
 import test_tabs { BrowserTab, css, wait }
 import ./helpers { open_phone, rack, stay_dark, touch }
+import ./rules/journal { Journal }
+import ./rules/lexicon
 import ./rules/logbook { Logbook, Move }
-import ./rules/scatter { sea_numbered }
 import ./rules/spot { Spot }
 
 with test_tabs
@@ -44,14 +45,17 @@ test "an upright phone shows what to do, with the sea, the scores, the letters a
 const crowd = Spot { x: 876, y: 388 }
 
 // A dive on turn 7, in which the fish has lit all of the crowd and eaten nothing. Its lamp is
-// spent, which brings the longest advice.
+// spent, which brings the longest advice. Only the bobtail's searches leave the crowd alone.
 fn crowded_dive() -> Logbook {
-  sea = sea_numbered(48)
-  near = sea.letters.filter(it => it.spot.is_within(145, crowd))
-  turn = near.map(it => Move.shine(it.spot))
-    + [Move.feed(crowd, []), Move.answer(Spot { x: 890, y: 120 }, [])]
-  sweep = sea.letters.map(it => Move.shine(it.spot)) + [Move.shine(crowd)]
-  Logbook { sea: 48, rival: :giant, moves: List.filled(6, turn).flat_map(moves => moves) + sweep }
+  var journal = Journal(48, :bobtail)
+  spots = journal.dive.sea.letters.map(it => it.spot)
+  for _ in 0..6 {
+    for spot in spots.filter(it => it.is_within(145, crowd)) { journal.sweep(spot) }
+    expect journal.end_turn([], lexicon.built_in()) is not none
+  }
+
+  for spot in spots { journal.sweep(spot) }
+  Logbook { ..journal.logbook, moves: journal.logbook.moves + [Move.shine(crowd)] }
 }
 
 test "a small screen of any shape shows all that a turn needs, with the fullest rack" {

@@ -2,9 +2,8 @@
 import json
 import test_tabs { css, wait }
 import ./helpers { open_page, open_phone, open_pressed, press, press_all, scores, stay_dark }
-import ./rules/logbook { Logbook, Move }
+import ./rules/journal { lurked }
 import ./rules/scatter { SeaNumber }
-import ./rules/spot { Spot }
 
 with test_tabs
 
@@ -50,12 +49,10 @@ test "a player is told that a save couldn't be opened, until a move has replaced
 type Kept = nothing | unfinished | over | against_the_rules | cut_short | of_another_shape | null
 
 fn text_of(kept: Kept, sea: SeaNumber) -> Text? {
-  turn: List<Move> = [:feed(Spot { x: 540, y: 350 }, []), :answer(Spot { x: 890, y: 120 }, [])]
   match kept {
     :nothing => none
-    :unfinished => json.encode(Logbook { sea, rival: :glass, moves: turn })
-    :over =>
-      json.encode(Logbook { sea, rival: :glass, moves: List.filled_by(15, at => turn[at % 2]) })
+    :unfinished => json.encode(lurked(sea, :glass, 1))
+    :over => json.encode(lurked(sea, :glass, 8))
     :against_the_rules => outdated
     :cut_short => outdated.first_bytes(50)
     :of_another_shape => `{"sea":1,"rival":"kraken","moves":[]}`
@@ -162,4 +159,30 @@ test "a saved meal keeps its own letters, though typing its word would now choos
   tab.reload()
   tab.click("Go back to your dive, on turn 2")
   expect tab.texts(css(".rack button, .meals li")) == left
+}
+
+// An earlier build wrote these, when the squid never searched.
+const dark_moves = `"moves":[{"feed":[{"x":540,"y":350},[]]},{"answer":[{"x":890,"y":120},[]]}]}`
+
+const after_ire = `{"sea":1,"rival":"glass","moves":[{"shine":{"x":220,"y":260}},`
+  + `{"feed":[{"x":220,"y":260},[41,60,43]]},{"answer":[{"x":890,"y":120},[]]}]}`
+
+test "an older save that lacks a search isn't offered, even if the search would find no word" {
+  tab = open_page("/")
+  start = each(`{"sea":1,"rival":"glass",`, `{"sea":539,"rival":"bobtail",`)
+  tab.store(:local, "dive", start + dark_moves)
+  tab.reload()
+  expect tab.is_visible(apology) and tab.texts(css(".panel button")) == ["Dive"]
+}
+
+test "an older save in which no search was due still opens, and its squid is still hungry" {
+  tab = open_page("/")
+  tab.store(:local, "dive", after_ire)
+  tab.reload()
+  expect not tab.is_visible(apology)
+  tab.click("Go back to your dive, on turn 2")
+  press(tab, 680.0, 580.0)
+  press_all(tab, "p o t enter")
+  wait(4s)
+  expect tab.is_visible("The squid ate BASSES for 10.")
 }

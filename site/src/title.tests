@@ -31,15 +31,15 @@ test "a challenge has the score, and a link to the same sea and rival" {
   expect tab.is_visible("This flash will come too late to help the squid.")
   tab.click("Eat for 17")
   wait(3s)
-  expect tab.is_visible("You win, 17 to 0")
+  expect tab.is_visible("The squid wins, 87 to 17")
   tab.click("Challenge a friend")
   message = tab.copied() else ""
-  expect message.starts_with("I scored 17 to the squid's 0 ")
+  expect message.starts_with("I scored 17 to the squid's 87 ")
   expect message.ends_with("/?sea=1&rival=bobtail")
 
   tab.click("Dive again")
   tab.click("Watch your last dive")
-  expect tab.is_visible("You win, 17 to 0")
+  expect tab.is_visible("The squid wins, 87 to 17")
 }
 
 test "a dive that's begun while the squid is answering the last one isn't touched by it" {
@@ -91,7 +91,7 @@ test "two tabs play their own dives, and the one that moved last is saved" {
   stay_dark(second, 2)
   spell_meted(first)
   first.click("Eat for 17")
-  expect second.is_visible("Turn 3 of 8") and scores(second) == ["0", "0"]
+  expect second.is_visible("Turn 3 of 8") and scores(second) == ["0", "15"]
   second.reload()
   second.click("Open another tab's dive, in sea 1")
   expect scores(second) == ["17", "22"]

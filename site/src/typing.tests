@@ -1,6 +1,6 @@
 // Which letters a word uses, where there are two of one in reach.
 import test_tabs { BrowserTab, css, wait }
-import ./helpers { open_pressed, press, press_all, rack, spelled }
+import ./helpers { light_shoal, open_dive, open_pressed, press, press_all, rack, spelled }
 
 with test_tabs
 
@@ -90,14 +90,15 @@ test "a tap changes only its own letter, though the others would now be chosen d
 }
 
 test "no letter can be typed while the squid is looking, and no word has more than six" {
-  tab = open_two_as()
+  tab = open_dive()
+  light_shoal(tab)
   tab.click("Stay dark")
-  press_all(tab, "o k backspace")
+  press_all(tab, "m e backspace")
   expect spelled(tab) == ""
   wait(2s)
-  press(tab, 810.0, 160.0)
-  press_all(tab, "o k a y a t")
-  expect rack(tab).contains("E") and spelled(tab) == "OKAYAT"
-  tab.press("e")
-  expect spelled(tab) == "OKAYAT"
+  press(tab, 590.0, 230.0)
+  press_all(tab, "d e m e n t")
+  expect rack(tab).contains("P") and spelled(tab) == "DEMENT"
+  tab.press("p")
+  expect spelled(tab) == "DEMENT"
 }

@@ -1,6 +1,6 @@
 import ./rules/helpers { sea_of }
 import ./rules/journal { Journal }
-import ./rules/lexicon
+import ./rules/lexicon { Lexicon }
 import ./rules/replay { FrameNumber }
 import ./rules/scatter { SeaNumber }
 import ./rules/spot { Spot }
@@ -10,6 +10,19 @@ test "the forecast counts the letters that would be shown, and the gold among th
   expect of_exposure([]) == "The flash will show the squid nothing new."
   expect of_exposure(letters[..1]) == "The flash will show the squid 1 new letter."
   expect of_exposure(letters) == "The flash will show the squid 3 new letters (1 gold)."
+}
+
+fn result_of(meal_size: Int) -> Text {
+  words = Lexicon("cat")
+  var dive = Dive(sea_of(["cat"]), :glass)
+  dive.swim(Spot { x: 150, y: 100 })
+  dive.shine()
+  dive.feed_fish(dive.sea.letters[..meal_size].map(it => it), words)
+  of_result(dive)
+}
+
+test "the result says when the fish has won, and when neither has" {
+  expect result_of(3) == "You win, 3 to 0" and result_of(0) == "A tie, at 0 each"
 }
 
 test "the replay tells of a sweep in just the turns that spent a charge" (

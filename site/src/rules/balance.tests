@@ -69,6 +69,7 @@ fn wins(player: Player, rival: Rival) -> Int {
       if dive.is_turn_of(:fish) {
         play_turn(edit dive, player, words)
       } else {
+        _ = dive.let_squid_search(words)
         dive.feed_squid(words)
       }
     }
@@ -82,7 +83,7 @@ fn wins(player: Player, rival: Rival) -> Int {
 test "against the giant squid, giving away little pays, and saving the shoals pays more" {
   set_time_limit(60s)
   (greedy, wary, patient) = (wins(:greedy, :giant), wins(:wary, :giant), wins(:patient, :giant))
-  expect (greedy, wary, patient) == (5, 16, 28)
+  expect (greedy, wary, patient) == (5, 16, 25)
 }
 
 test "each rival is harder than the one before" {

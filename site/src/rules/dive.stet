@@ -339,8 +339,8 @@ pub spec fn follows_search(earlier: Dive, search: Search, later: Dive) -> Bool {
 }
 
 pub fn Dive.feed_squid(edit self, lexicon: Lexicon) {
-  // Its plan is always a legal meal, so on its turn it always answers.
-  claim succeeds == old @is_turn_of(:squid)
+  // Its plan is always a legal meal, so on its turn it always answers, once it owes no search.
+  claim succeeds == (old @is_turn_of(:squid) and (old self).due_search(lexicon) is none)
   claim if succeeds {
     follows(old self, (old self).squid_choice(lexicon), self)
   } else {
@@ -350,7 +350,9 @@ pub fn Dive.feed_squid(edit self, lexicon: Lexicon) {
   claim never panics except ["deep recursion"]
   claim terminates
 
-  @take_step(@squid_choice(lexicon), lexicon)
+  meal = @squid_choice(lexicon)
+  if meal.letters.is_empty() and @may_search() { fail Refusal.out_of_turn }
+  @take_step(meal, lexicon)
 }
 
 pub fn Dive.squid_choice(self, lexicon: Lexicon) -> Meal {

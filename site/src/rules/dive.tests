@@ -27,8 +27,7 @@ test "the lamp lights the nearest letters first, and six at most in a turn" {
   dive.sweep(0, 0)
   expect dive.known(:fish) == "BDEFLH" and dive.known(:squid) == ""
 
-  dive.feed_fish([], words())
-  dive.feed_squid(words())
+  _ = dive.play("")
   expect dive.charges == 6 and dive.turn() == 2
 }
 
@@ -90,7 +89,8 @@ test "the fish's eighth step ends the dive, and the squid gets no reply" {
   var dive = Dive(sea_of(["cat", "DOG"]), :glass)
   for _ in 0..7 {
     dive.feed_fish([], words())
-    dive.feed_squid(words())
+    _ = dive.let_squid_search(Lexicon("eel"))
+    dive.feed_squid(Lexicon("eel"))
   }
 
   expect dive.turn() == 8 and not dive.is_over()
@@ -114,6 +114,7 @@ fn Dive.play(edit self, word: Str, presses: [(Int, Int)] = []) -> Text {
   if @due_search(list) is some(search) {
     found = word_of(@sea.found_by(search).sorted_by(it => it.symbol))
     deeds.add("({search.post.x}, {search.post.y}) {found}, ")
+    expect @feed_squid(list) fails Refusal.out_of_turn
   }
 
   _ = @let_squid_search(list)

@@ -2,7 +2,8 @@
 import ./dive { Dive, follows }
 import ./lexicon { Lexicon }
 import ./logbook {
-  Logbook, Move, after, answered, fed, is_legal_pick, latest_move, meal_of, played, swept, swum,
+  Logbook, Move, after, answered, fed, is_legal_pick, latest_move, meal_of, played, searched, swept,
+  swum,
 }
 import ./scatter { SeaNumber }
 import ./spot { Spot }
@@ -78,8 +79,8 @@ pub fn Journal.sweep(edit self, to: Spot) {
   if @dive.charges < charges { @logbook.moves.push(:shine(to)) }
 }
 
-// The fish eats these letters. The squid's answer is settled at once, so that the two are saved
-// together. This returns the dive as it was between them, or none if the rules refuse the meal.
+// The fish eats these letters. The squid's search and answer are settled at once, so that all are
+// saved together. This returns the dive as the fish left it, or none if the rules refuse the meal.
 pub fn Journal.end_turn(edit self, ids: [Int], lexicon: Lexicon) -> Dive? {
   claim (result is not none) == is_legal_pick(old @dive, ids, lexicon)
   claim if result is none { identical(self, old self) }
@@ -88,7 +89,8 @@ pub fn Journal.end_turn(edit self, ids: [Int], lexicon: Lexicon) -> Dive? {
       and (if between.is_over() {
         @dive == between
       } else {
-        follows(between, between.squid_choice(lexicon), @dive)
+        ready = searched(between, lexicon) else between
+        follows(ready, ready.squid_choice(lexicon), @dive)
       })
   }
 
@@ -101,8 +103,14 @@ pub fn Journal.end_turn(edit self, ids: [Int], lexicon: Lexicon) -> Dive? {
   @dive = between
   if between.is_over() { return between }
 
-  @dive = answered(between, lexicon) else panic("the squid always answers")
-  proof answer_is_written(@logbook, between, @dive, lexicon)
+  if searched(between, lexicon) is some(later) and later.search is some(search) {
+    @logbook.moves.push(:search(search.post))
+    @dive = later
+  }
+
+  spec ready = @dive
+  @dive = answered(@dive, lexicon) else panic("the squid always answers")
+  proof answer_is_written(@logbook, ready, @dive, lexicon)
   @logbook.moves.push(latest_move(@dive))
   between
 }

@@ -1,20 +1,25 @@
 // A dive as it's saved. The moves are played again through the rules, so no saved text can make a
 // dive that breaks them.
 import json { Json }
-import ./dive { Dive, beam_radius, follows, is_legal }
+import ./dive { Dive, beam_radius, follows, follows_search, is_legal }
 import ./lexicon { Lexicon }
 import ./meal { Meal }
 import ./scatter { SeaNumber, sea_numbered }
 import ./spot { Spot }
 import ./squid { Rival }
 
-// The fish shines and feeds, and the squid answers.
-pub type Move = shine(at: Spot) | feed(at: Spot, ids: List<Int>) | answer(at: Spot, ids: List<Int>)
+// The fish shines and feeds, and the squid searches and answers.
+pub type Move =
+  | shine(at: Spot)
+  | feed(at: Spot, ids: List<Int>)
+  | search(at: Spot)
+  | answer(at: Spot, ids: List<Int>)
+
 pub Move is Json
 
 pub fn Move.of_meal(meal: Meal) -> Move {
   claim match result {
-    :shine(_) => false
+    :shine(_) | :search(_) => false
     :feed(at, ids) => meal.hunter == :fish and is_written_as(meal, at, ids)
     :answer(at, ids) => meal.hunter == :squid and is_written_as(meal, at, ids)
   }
@@ -29,15 +34,22 @@ spec fn is_written_as(meal: Meal, at: Spot, ids: [Int]) -> Bool {
     and (every place, letter in meal.letters { ids[place] == letter.id })
 }
 
+spec fn meals_among(moves: [Move]) -> [Move] {
+  moves.filter(move => move is :feed(_, _) | :answer(_, _))
+}
+
+spec fn searches_among(moves: [Move]) -> [Move] { moves.filter(move => move is :search(_)) }
+
 pub data Logbook { sea: SeaNumber, rival: Rival, moves: List<Move> = [] }
 pub Logbook is Json
 
-// This is none if a move breaks the rules, or if today's squid wouldn't have answered as written.
+// This is none if a move breaks the rules, or if today's squid wouldn't have done as written.
 pub fn Logbook.dive(self, lexicon: Lexicon) -> Dive? {
-  // The dive has the meals that were written down, and no others. The squid doesn't owe one, which
-  // it could now choose afresh.
+  // The dive has the meals and searches that were written down, and no others. The squid doesn't
+  // owe one, which it could now choose afresh.
   claim if result is some(dive) {
-    dive.steps.map(step => Move.of_meal(step.meal)) == @moves.filter(move => move is not :shine(_))
+    dive.steps.map(step => Move.of_meal(step.meal)) == meals_among(@moves)
+      and dive.sea.searches.map(it => Move.search(it.post)) == searches_among(@moves)
       and not dive.is_turn_of(:squid)
   }
 
@@ -52,8 +64,8 @@ pub fn Logbook.dive(self, lexicon: Lexicon) -> Dive? {
   var dive = @start()
   for index, move in @moves {
     invariant played(@start(), @moves[..index], lexicon) == some(dive)
-    invariant dive.steps.map(step => Move.of_meal(step.meal))
-      == @moves[..index].filter(it => it is not :shine(_))
+    invariant dive.steps.map(step => Move.of_meal(step.meal)) == meals_among(@moves[..index])
+    invariant dive.sea.searches.map(it => Move.search(it.post)) == searches_among(@moves[..index])
 
     proof stays_refused(@start(), @moves, index + 1, lexicon)
     dive = try after(dive, move, lexicon)
@@ -76,6 +88,10 @@ pub fn after(take dive: Dive, move: Move, lexicon: Lexicon) -> Dive? {
   match move {
     :shine(at) => swept(dive, at)
     :feed(at, ids) => fed(swum(dive, at), ids, lexicon)
+    :search(at) => {
+      later = try searched(dive, lexicon)
+      if later.search?.post == at { later } else { none }
+    }
     :answer(_, _) => {
       later = try answered(dive, lexicon)
       if latest_move(later) == move { later } else { none }
@@ -126,8 +142,17 @@ pub spec fn meal_of(dive: Dive, ids: [Int]) -> Meal {
   Meal { hunter: :fish, spot: dive.lamp, letters: ids.map(id => dive.sea.letters[id]) }
 }
 
+pub fn searched(take dive: Dive, lexicon: Lexicon) -> Dive? {
+  spec due = (old dive).due_search(lexicon)
+  claim (result is not none) == (due is not none)
+  claim if result is some(later) and due is some(search) { follows_search(old dive, search, later) }
+
+  if dive.let_squid_search(lexicon) { dive } else { none }
+}
+
 pub fn answered(take dive: Dive, lexicon: Lexicon) -> Dive? {
-  claim (result is not none) == (old dive).is_turn_of(:squid)
+  claim (result is not none)
+    == ((old dive).is_turn_of(:squid) and (old dive).due_search(lexicon) is none)
   claim if result is some(later) { follows(old dive, (old dive).squid_choice(lexicon), later) }
 
   dive.feed_squid(lexicon) catch _ { return none }

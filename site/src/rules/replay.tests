@@ -22,6 +22,7 @@ test "the frames show what each side knew, and the score, at the time" {
   dive.swim(place(7, 0))
   dive.shine()
   while not dive.is_over() {
+    _ = dive.let_squid_search(words)
     if dive.is_turn_of(:fish) { dive.feed_fish([], words) } else { dive.feed_squid(words) }
   }
 

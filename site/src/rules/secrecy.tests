@@ -1,4 +1,5 @@
 // Random dives in real seas, checked against a plain account that's kept apart from the rules.
+import ./account { best_post, is_shown }
 import ./dive { Dive }
 import ./lexicon { Lexicon }
 import ./menu
@@ -22,13 +23,13 @@ fn play(edit dive: Dive, whim: Whim, words: Lexicon) {
   )
 }
 
-fn apart(a: Spot, b: Spot) -> F64 { F64(a.x - b.x).hypot(F64(a.y - b.y)) }
+fn eaten_in(dive: Dive) -> List<Letter> { dive.steps.flat_map(step => step.meal.letters) }
 
-fn shown_by_flashes(dive: Dive) -> List<Letter> {
-  eaten = dive.steps.flat_map(step => step.meal.letters)
-  dive.sea.letters.filter(letter => {
-    not eaten.has(letter) and eaten.any(it => apart(it.spot, letter.spot) <= 95.0)
-  })
+fn posts_of(dive: Dive) -> List<Spot> { dive.sea.searches.map(it => it.post) }
+
+fn shown_in_blue(dive: Dive) -> List<Letter> {
+  (eaten, posts) = (eaten_in(dive), posts_of(dive))
+  dive.sea.letters.filter(it => not eaten.has(it) and is_shown(it, eaten, posts, dive.rival))
 }
 
 // The sets of letters that are in reach from the sea's spots, leaving out any that's part of
@@ -74,7 +75,7 @@ fn points_for(word: [u8], pool: [Letter]) -> Int {
   points
 }
 
-test "the squid knows just what was near a meal, and eats the best of it" (
+test "the squid searches when it should, knows just what blue light showed, and eats the best" (
   number: SeaNumber,
   rival: Rival,
   whims: [Whim; 4],
@@ -82,13 +83,25 @@ test "the squid knows just what was near a meal, and eats the best of it" (
   set_time_limit(120s)
   words = lexicon.built_in()
   var dive = Dive(sea_numbered(number), rival)
+  var posts = List<Spot>(), squid = Spot { x: 890, y: 120 }, was_hungry = false
   for whim in whims {
+    eaten_before = eaten_in(dive)
     play(edit dive, whim, words)
-    known = shown_by_flashes(dive)
-    expect dive.sea.food_for(:squid) == known
+    expect dive.sea.food_for(:squid) == shown_in_blue(dive)
+    stayed_dark = eaten_in(dive) == eaten_before
+    if (stayed_dark or was_hungry) and best_points(shown_in_blue(dive), rival, words) == 0 {
+      squid = best_post(eaten_in(dive), posts, squid)
+      posts.push(squid)
+    }
+
+    _ = dive.let_squid_search(words)
+    known = shown_in_blue(dive)
+    expect posts_of(dive) == posts and dive.sea.food_for(:squid) == known
     score_before = dive.score(:squid)
     dive.feed_squid(words)
     expect dive.score(:squid) - score_before == best_points(known, rival, words)
+    was_hungry = dive.score(:squid) == score_before
+    if not was_hungry { squid = dive.steps[dive.steps.size - 1].meal.spot }
   }
 }
 
@@ -97,11 +110,12 @@ test "a meal gives away just the letters that were forecast" (number: SeaNumber,
   words = lexicon.built_in()
   var dive = Dive(sea_numbered(number), :glass)
   for whim in whims {
-    known_before = shown_by_flashes(dive)
+    known_before = shown_in_blue(dive)
     play(edit dive, whim, words)
     step = copy dive.steps[dive.steps.size - 1]
-    newly_known = shown_by_flashes(dive).filter(letter => not known_before.has(letter))
+    newly_known = shown_in_blue(dive).filter(letter => not known_before.has(letter))
     expect step.before.exposed_by(step.meal.letters) == newly_known
+    _ = dive.let_squid_search(words)
     dive.feed_squid(words)
   }
 }

@@ -44,6 +44,7 @@ fn dive_after(visit: Visit, words: Lexicon) -> Dive {
       dive.feed_fish([], words)
     }
 
+    _ = dive.let_squid_search(Lexicon(""))
     dive.feed_squid(Lexicon(""))
   }
 

@@ -166,7 +166,7 @@ canvas {
 /* The hunters alternate, so each gets a column. */
 .meals {
   display: grid;
-  grid-template-columns: 1fr 1fr;
+  grid-template-columns: auto auto;
   align-content: start;
   gap: 3px 12px;
   margin: 0;
@@ -176,7 +176,7 @@ canvas {
 
 .meals li { margin: 0; font-weight: 600; letter-spacing: 0.05em }
 .meals .by-squid { text-align: right }
-.meals .muted { font-weight: 400; letter-spacing: 0 }
+.meals :is(.muted, .searched) { font-weight: 400; letter-spacing: 0 }
 
 /* The replay */
 
@@ -257,7 +257,8 @@ canvas {
 
 .turns button:hover { border-color: #46597f }
 .turns button[aria-current] { border-color: var(--text) }
-.turns .muted { font-weight: 400 }
+.turns :is(.muted, .searched) { font-weight: 400 }
+.turns .searched { display: block }
 
 /* The first screen */
 

@@ -1,7 +1,7 @@
 // The result, and the replay of what each side knew.
 import icons { Icon }
 import ./hindsight
-import ./notebook { MealName }
+import ./notebook { StepName }
 import ./picture/tank { Tank }
 import ./rules/dive { Dive, turn_count }
 import ./rules/replay { Frame, FrameNumber, first_frame_of, last_frame }
@@ -110,7 +110,7 @@ view Turns(dive: Dive, current: Int, on.choose: Int) {
           <span class="label">"Turn {turn}"</span>
           for index, step in dive.steps key index {
             if index / 2 + 1 != turn { continue }
-            <span class="by-{step.meal.hunter.name}"><MealName meal={step.meal}/></span>
+            <span class="by-{step.meal.hunter.name}"><StepName step={step}/></span>
           }
         </button>
       </li>

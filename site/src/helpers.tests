@@ -1,5 +1,6 @@
 // Steps that the page tests share. Their coordinates are the sea's, and not the screen's.
-import test_tabs { BrowserTab, css, open_blank_tab, wait }
+import math { tau }
+import test_tabs { BrowserTab, TestColor, css, open_blank_tab, wait }
 
 // Frames are slow to draw without a GPU, so the tests ask for few.
 pub fn open_page(address: Str) -> BrowserTab {
@@ -66,10 +67,13 @@ pub fn spelled(tab: BrowserTab) -> Text { tab.texts(css(".slots span")).join("")
 
 pub fn scores(tab: BrowserTab) -> List<Text> { tab.texts(css(".score b")) }
 
+pub fn prompt(tab: BrowserTab) -> Text { tab.texts(css(".prompt")).join("") }
+
 pub fn stay_dark(tab: BrowserTab, turns: Int) {
   for _ in 0..turns {
     tab.click("Stay dark")
     wait(2500ms)
+    if prompt(tab).starts_with("The squid searched") { wait(1500ms) }
   }
 }
 
@@ -95,4 +99,41 @@ pub fn touch(tab: BrowserTab, places: [(F64, F64)]) {
     tab.finger_down(css("#sea"), across, down)
     tab.finger_up()
   }
+}
+
+// The colors at this many places on a circle in a picture, whichever way up it is.
+fn colors_around(
+  tab: BrowserTab,
+  canvas: Str,
+  x: Int,
+  y: Int,
+  radius: Int,
+  count: Size,
+) -> List<TestColor> {
+  box = tab.bounding_box(css(canvas))
+  scale = max(box.width, box.height) / 1080.0
+  (across, down) = if box.height > box.width { (y, x) } else { (x, y) }
+  List
+    .filled_by(count, step => {
+      angle = tau * F64(step) / F64(count)
+      (
+        scale * (F64(across) + F64(radius) * angle.cos()),
+        scale * (F64(down) + F64(radius) * angle.sin()),
+      )
+    })
+    .filter(((left, top)) => 1.0 < left < box.width - 1.0 and 1.0 < top < box.height - 1.0)
+    .map(((left, top)) => tab.color_at(css(canvas), left, top))
+}
+
+// How much of the rim of a glass squid's search is plainly blue, in percent. A solid ring has gaps
+// only at known letters, and a dotted one is mostly gaps.
+pub fn ring_share(tab: BrowserTab, x: Int, y: Int, canvas: Str = "#sea") -> Int {
+  colors = colors_around(tab, canvas, x, y, 155, 24)
+  100 * colors.count(it => it.b > 190 and it.b > it.r + 70) / colors.size
+}
+
+// The squid's two pale eyes are on opposite sides of its place.
+pub fn has_squid_at(tab: BrowserTab, x: Int, y: Int, canvas: Str = "#sea") -> Bool {
+  pale = colors_around(tab, canvas, x, y, 7, 12).map(it => it.r > 100 and it.b > 150)
+  [0, 1, 2, 3, 4, 5].any(at => pale[at] and pale[at + 6])
 }

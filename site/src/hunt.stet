@@ -27,6 +27,7 @@ live scene = Scene {
   picked: session.picked,
   exposed: session.exposed.map(it => it.id),
   latest_meal: session.dive.steps.last()?.meal,
+  search: session.dive.search,
 }
 
 pub view Hunt() {

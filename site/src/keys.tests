@@ -69,8 +69,11 @@ test "the lamp doesn't shine while the squid is looking, though there's dark wat
   tab = open_dive()
   press_all(tab, "up up")
   tab.click("Stay dark")
-  tab.press("space")
-  wait(2s)
+  for _ in 0..2 {
+    tab.press("space")
+    wait(2s)
+  }
+
   expect tab.is_visible("Turn 2 of 8") and tab.is_visible("6 left") and rack(tab) == ""
   tab.press("space")
   expect rack(tab) == "DELOT"

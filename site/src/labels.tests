@@ -12,7 +12,7 @@ import ./rules/lexicon
 import ./rules/logbook { Logbook }
 import ./rules/patch { Patch }
 import ./rules/replay { FrameNumber, Turn, play }
-import ./rules/scatter { SeaNumber }
+import ./rules/scatter { SeaNumber, sea_numbered }
 import ./rules/sea { Hunter, Letter, rich_worth }
 import ./rules/sight
 import ./rules/spot { Spot }
@@ -132,6 +132,24 @@ fn hidden_among(tab: BrowserTab, canvas: Str, known: [Letter], flashed: [Letter]
     ink = if letter.worth == rich_worth { gold } else if flashed.has(letter) { ice } else { rose }
     not can_read(tab, canvas, letter.spot, ink)
   })
+}
+
+test "every letter that a search shows can be read while its light spreads, and until the meal" {
+  set_time_limit(180s)
+  (width, height) = each((1200, 720), (390, 664))
+  tab = open_pressed(142, 940.0, 150.0)
+  tab.resize(width, height, pixel_ratio: 2.0)
+  shown = sea_numbered(142).letters.filter(it => it.spot.is_within(155, Spot { x: 940, y: 150 }))
+  tab.click("Stay dark")
+  wait(1500ms)
+  tab.set_frame_rate(5)
+
+  // The search begins after 1.9 seconds, and its letters take a third of a second to appear.
+  wait(700ms)
+  for _ in 0..7 {
+    wait(200ms)
+    expect shown.size == 12 and hidden_among(tab, "#sea", shown, shown) == []
+  }
 }
 
 fn read_back(number: SeaNumber, rival: Rival, turns: [Turn]) {

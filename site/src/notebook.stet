@@ -3,8 +3,9 @@ import fields
 import extra/data_table
 import widgets/tabs
 import ./keys
-import ./rules/meal { Meal, words_in }
+import ./rules/meal { words_in }
 import ./rules/menu { Dish }
+import ./rules/step { Step }
 import ./session
 
 type Leaf = meals | words
@@ -49,12 +50,15 @@ view Meals() {
   }
   <ol class="meals">
     for index, step in session.dive.steps key index {
-      <li class="by-{step.meal.hunter.name}"><MealName meal={step.meal}/></li>
+      <li class="by-{step.meal.hunter.name}"><StepName step={step}/></li>
     }
   </ol>
 }
 
-pub view MealName(meal: Meal) {
+pub view StepName(step: Step) {
+  meal = step.meal
+
+  if step.search is not none { <span class="searched">"searched, "</span> }
   if meal.letters.is_empty() {
     <span class="muted">
       if meal.hunter == :fish { "stayed dark" } else { "went hungry" }

@@ -25,12 +25,13 @@ test "each hunter's meals are listed in order" {
   stay_dark(tab, 3)
   expect tab.texts(css(".meals .by-fish"))
     == ["METED +17", "stayed dark", "stayed dark", "stayed dark"]
-  expect tab.texts(css(".meals .by-squid")) == ["LOPING +22", "CARTE +9", "BUTTE +7", "ABATED +22"]
+  expect tab.texts(css(".meals .by-squid"))
+    == ["LOPING +22", "CARTE +9", "BUTTE +7", "searched, ABATED +22"]
 }
 
 test "a squid that finds no word is listed as hungry" {
   tab = open_page("/?sea=539&rival=bobtail")
   tab.click("Dive")
   stay_dark(tab, 2)
-  expect tab.texts(css(".meals .by-squid")) == ["went hungry", "AIDES +17"]
+  expect tab.texts(css(".meals .by-squid")) == ["searched, went hungry", "searched, AIDES +17"]
 }

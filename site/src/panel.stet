@@ -34,7 +34,11 @@ view Score() {
 view Prompt() {
   <p class="prompt" role="status">
     if session.dive.steps.last() is some(step) {
-      <strong class="by-{step.meal.hunter.name}">"{wording.of_meal(step.meal)} "</strong>
+      if session.dive.search is some(search) {
+        <strong class="by-squid">"{wording.of_search(step.after.found_by(search))} "</strong>
+      } else {
+        <strong class="by-{step.meal.hunter.name}">"{wording.of_meal(step.meal)} "</strong>
+      }
     }
     {advice()}
   </p>

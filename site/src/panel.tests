@@ -56,6 +56,9 @@ test "staying dark leaves the lit letters secret, and nothing can be done in the
   press(tab, 1001.0, 649.0)
   press(tab, 557.0, 266.0)
   wait(2s)
+  press(tab, 1001.0, 649.0)
+  press(tab, 557.0, 266.0)
+  wait(2s)
   expect tab.is_visible("The squid ate BASSES for 10.") and scores(tab) == ["0", "10"]
   expect tab.is_visible("Turn 2 of 8") and rack(tab) == "DEEMNT" and spelled(tab) == ""
   expect tab.count(css(".rack .flashed")) == 0

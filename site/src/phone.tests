@@ -1,7 +1,7 @@
 // What a small screen shows without scrolling.
 import json
 import test_tabs { BrowserTab, css, wait }
-import ./helpers { open_phone, rack, stay_dark, touch }
+import ./helpers { open_phone, prompt, rack, stay_dark, touch }
 import ./rules/journal { Journal }
 import ./rules/lexicon
 import ./rules/logbook { Logbook, Move }
@@ -18,8 +18,6 @@ fn out_of_view(tab: BrowserTab, width: Int, height: Int) -> List<Str> {
     })
   })
 }
-
-fn prompt(tab: BrowserTab) -> Text { tab.texts(css(".prompt")).join("") }
 
 test "an upright phone shows what to do, with the sea, the scores, the letters and the buttons" {
   set_time_limit(120s)

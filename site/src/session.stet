@@ -5,7 +5,7 @@ import ./rules/choice { Pick, respell }
 import ./rules/dive { Dive, squid_spot }
 import ./rules/journal { Journal }
 import ./rules/lexicon { longest_word }
-import ./rules/logbook { Logbook }
+import ./rules/logbook { Logbook, searched }
 import ./rules/meal { Meal, word_of }
 import ./rules/menu
 import ./rules/offer { Offer, Save }
@@ -37,7 +37,7 @@ pub live sea_number = @journal.logbook.sea
 var picks: List<Pick> = []
 pub live picked = @picks.map(it => it.letter)
 
-// Where the squid is heading, in the moment before it eats.
+// Where the squid is heading, in the moment before it searches or eats.
 pub var squid_goal: Spot? = none
 
 // Any tab's move replaces the dive that the browser keeps, so each tab keeps its own as well.
@@ -123,11 +123,18 @@ fn sound_latest_meal() {
   if @screen == :hunt and @dive.steps.last() is some(step) { sound.flash(step.meal) }
 }
 
-// The pauses let the player watch the flash, and then the squid's dash toward it.
+// The pauses let the player watch the flash, any search, and then the squid's dash to its meal.
 task answer {
   run while @dive.is_turn_of(:squid)
 
   await sleep(1100ms)
+  if searched(@dive, @words) is some(later) {
+    @squid_goal = later.search?.post
+    await sleep(800ms)
+    @unanswered = later
+    await sleep(1100ms)
+  }
+
   @squid_goal = squid_spot(@journal.dive.steps)
   await sleep(800ms)
   @squid_goal = none

@@ -86,6 +86,7 @@ test "a saved dive that's been tampered with isn't offered" {
 }
 
 test "two tabs play their own dives, and the one that moved last is saved" {
+  set_time_limit(120s)
   (first, second) = (open_dive(), open_dive())
   light_shoal(first)
   stay_dark(second, 2)

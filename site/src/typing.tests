@@ -95,7 +95,7 @@ test "no letter can be typed while the squid is looking, and no word has more th
   tab.click("Stay dark")
   press_all(tab, "m e backspace")
   expect spelled(tab) == ""
-  wait(2s)
+  wait(4s)
   press(tab, 590.0, 230.0)
   press_all(tab, "d e m e n t")
   expect rack(tab).contains("P") and spelled(tab) == "DEMENT"

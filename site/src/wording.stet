@@ -10,11 +10,15 @@ pub fn of_meal(meal: Meal) -> Text {
   if meal.hunter == :fish { "You stayed dark." } else { "The squid went hungry." }
 }
 
-pub fn of_exposure(exposed: [Letter]) -> Text {
-  if exposed.is_empty() { return "The flash will show the squid nothing new." }
-  rich_count = exposed.count(it => it.worth == rich_worth)
+pub fn of_exposure(exposed: [Letter]) -> Text { "The flash will show the squid {of_new(exposed)}." }
+
+pub fn of_search(found: [Letter]) -> Text { "The squid searched and saw {of_new(found)}." }
+
+fn of_new(letters: [Letter]) -> Text {
+  if letters.is_empty() { return "nothing new" }
+  rich_count = letters.count(it => it.worth == rich_worth)
   gold = if rich_count == 0 { "" } else { " ({rich_count} gold)" }
-  "The flash will show the squid {exposed.size.with_noun("new letter", "new letters")}{gold}."
+  "{letters.size.with_noun("new letter", "new letters")}{gold}"
 }
 
 pub fn of_result(dive: Dive) -> Text {

@@ -12,6 +12,11 @@ test "the forecast counts the letters that would be shown, and the gold among th
   expect of_exposure(letters) == "The flash will show the squid 3 new letters (1 gold)."
 }
 
+test "a search's letters are counted in the same words" {
+  expect of_search([]) == "The squid searched and saw nothing new."
+  expect of_search(sea_of(["A"]).letters) == "The squid searched and saw 1 new letter (1 gold)."
+}
+
 fn result_of(meal_size: Int) -> Text {
   words = Lexicon("cat")
   var dive = Dive(sea_of(["cat"]), :glass)

@@ -52,7 +52,7 @@ fn draw_burst(pen: Pen, meal: Meal, progress: F64, camera: Camera) {
 }
 
 // Leaves a hole at each letter, so that the glare and the eaten letters pass behind it.
-fn spare_letters(pen: Pen, marks: [Mark], camera: Camera) {
+pub fn spare_letters(pen: Pen, marks: [Mark], camera: Camera) {
   pen.begin_path()
   pen.rect(0, 0, camera.size().x + 2.0, camera.size().y + 2.0)
   for mark in marks.filter(it => it.is_legible()) {

@@ -2,6 +2,7 @@
 import math { pi }
 import vectors { vec2 }
 import ../rules/meal { Meal }
+import ../rules/search { Search }
 import ./camera { Camera, Point }
 import ./scene { Scene }
 
@@ -25,6 +26,8 @@ pub data Motion {
   brightness: Map<Int, F64> = Map(),
   meal: Meal? = none,
   meal_age: F64 = 0.0,
+  search: Search? = none,
+  search_age: F64 = 0.0,
   has_begun: Bool = false,
 }
 
@@ -37,6 +40,8 @@ pub fn Motion.advance(edit self, scene: Scene, camera: Camera, elapsed: F64, is_
   @brighten(scene, step)
   if @meal != scene.latest_meal { (@meal, @meal_age) = (scene.latest_meal, 0.0) }
   @meal_age += step
+  if @search != scene.search { (@search, @search_age) = (scene.search, 0.0) }
+  @search_age += step
 }
 
 fn Motion.follow_lamp(edit self, goal: Point, width: F64, step: F64) {

@@ -1,6 +1,7 @@
 // All that one picture shows.
 import ../rules/meal { Meal }
 import ../rules/sea { Letter }
+import ../rules/search { Search }
 import ../rules/sight { Mark }
 import ../rules/spot { Spot }
 import ../rules/squid { Rival }
@@ -18,4 +19,6 @@ pub data Scene {
   exposed: List<Int> = [],
   // A flash goes off whenever this changes.
   latest_meal: Meal? = none,
+  // Its light spreads whenever this changes.
+  search: Search? = none,
 }

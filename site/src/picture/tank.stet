@@ -9,6 +9,7 @@ import ./letters
 import ./motion { Motion }
 import ./paint { Pen }
 import ./scene { Scene }
+import ./searchlight
 import ./squid
 import ./water
 
@@ -63,6 +64,10 @@ fn draw(pen: Pen, scene: Scene, label: Label?, camera: Camera, motion: Motion) {
   lamp.draw(pen, scene, motion)
   if scene.lamp is not none {
     fish.draw(pen, motion.snout(), motion.facing, motion.seconds)
+  }
+
+  if motion.search is some(search) {
+    searchlight.draw(pen, search, scene.marks, motion.search_age, camera)
   }
 
   flash.draw_forecast(pen, scene.picked, camera)

@@ -228,7 +228,7 @@ canvas {
 
 .transport { display: flex; flex-wrap: wrap; align-items: center; gap: 8px }
 .transport input { flex: 1; width: auto; min-width: 120px; margin-inline: 8px }
-.caption { width: 21em; margin: 0 }
+.caption { width: 30em; margin: 0 }
 
 .turns {
   display: grid;

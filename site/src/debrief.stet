@@ -4,21 +4,23 @@ import ./hindsight
 import ./notebook { StepName }
 import ./picture/tank { Tank }
 import ./rules/dive { Dive, turn_count }
-import ./rules/replay { Frame, FrameNumber, first_frame_of, last_frame }
+import ./rules/replay { Frame, first_frame_of }
 import ./rules/sea { Hunter, rich_worth }
 import ./wording
 
 pub view Debrief(dive: Dive, children: view()) {
-  var number: FrameNumber = 0
+  var number = 0
   var is_playing = true
-  live frame = replay.frame(dive, @number)
+  live cues = replay.cues(dive)
+  live last_frame = @cues.size - 1
+  live frame = replay.frame(dive, @cues[@number])
 
   task play {
     run while @is_playing
 
-    while @number < last_frame {
+    while @number < @last_frame {
       await sleep(1800ms)
-      @number = min(@number + 1, last_frame)
+      @number = min(@number + 1, @last_frame)
     }
 
     @is_playing = false
@@ -26,11 +28,11 @@ pub view Debrief(dive: Dive, children: view()) {
 
   fn go_to(wanted: Int) {
     @is_playing = false
-    @number = wanted.clamp(0, last_frame)
+    @number = wanted.clamp(0, @last_frame)
   }
 
   fn toggle_play() {
-    if @number == last_frame and not @is_playing { @number = 0 }
+    if @number == @last_frame and not @is_playing { @number = 0 }
     @is_playing = not @is_playing
   }
 
@@ -61,13 +63,13 @@ pub view Debrief(dive: Dive, children: view()) {
         aria-label="Moment in the dive"
         aria-valuetext={wording.of_frame(@frame)}
         min="0"
-        max={last_frame}
-        value={Int(@number)}
+        max={@last_frame}
+        value={@number}
         on.input={go_to(value)}
       />
       <p class="caption">{wording.of_frame(@frame)}</p>
     </div>
-    <Turns dive={dive} current={@frame.turn} on.choose={go_to(first_frame_of(value))}/>
+    <Turns dive={dive} current={@frame.turn} on.choose={go_to(first_frame_of(value, dive))}/>
   </main>
 }
 

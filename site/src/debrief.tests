@@ -1,10 +1,15 @@
 import json
 import test_tabs { BrowserTab, TestColor, css, wait }
-import ./helpers { light_at, light_shoal, open_dive, press, spell_meted, stay_dark }
+import ./helpers {
+  has_squid_at, light_at, light_shoal, open_dive, open_page, press, ring_share, spell_meted,
+  stay_dark,
+}
 import ./rules/account { glimpses }
-import ./rules/logbook { Logbook }
+import ./rules/journal { lurked }
+import ./rules/logbook { Logbook, Move }
 import ./rules/meal { word_of }
 import ./rules/sea { Letter }
+import ./rules/spot { Spot }
 
 with test_tabs
 
@@ -52,7 +57,7 @@ test "the replay lists what each side knew at each moment" {
 
 fn sorted_symbols(letters: [Letter]) -> Text { word_of(letters.sorted_by(it => it.symbol)) }
 
-test "all 23 frames list what a plain account of the saved moves says that each side knew" {
+test "all the frames list what a plain account of the saved moves says that each side knew" {
   set_time_limit(120s)
   tab = open_dive()
   light_shoal(tab)
@@ -66,7 +71,7 @@ test "all 23 frames list what a plain account of the saved moves says that each 
 
   logbook = json.decode<Logbook>(tab.stored(:local, "dive") else panic("nothing was saved"))
   tab.click("Pause")
-  expect glimpses(logbook).size == 23
+  expect glimpses(logbook).size == 23 + 1
   for glimpse in glimpses(logbook) {
     secrets = glimpse.fish_knows.filter(it => not glimpse.squid_knows.has(it))
     expect knowledge(tab)
@@ -174,7 +179,7 @@ test "the replay plays by itself, stops at each end, and can be played again" {
   expect tab.is_visible("The squid wins, 78 to 0")
   wait(2s)
   expect caption(tab) == "Turn 1. You stayed dark."
-  tab.type("Moment in the dive", "21")
+  tab.type("Moment in the dive", "23")
   tab.click("Play")
   wait(4s)
   tab.click("Step forward")
@@ -185,4 +190,62 @@ test "the replay plays by itself, stops at each end, and can be played again" {
 
   tab.click("Same sea again")
   expect tab.is_visible("Turn 1 of 8") and tab.is_visible("6 left")
+}
+
+test "a search has its own frame, with the squid, its circle and its letters in both pictures" {
+  set_time_limit(180s)
+  tab = open_dive()
+  press(tab, 940.0, 150.0)
+  stay_dark(tab, 8)
+  tab.set_reduced_motion(true)
+  tab.resize(1200, 720, pixel_ratio: 2.0)
+  expect tab.is_visible("The squid wins, 78 to 0")
+  for number, counts in [[1, 0], [1, 0], [9, 9], [5, 5]] {
+    tab.type("Moment in the dive", "{number}")
+    wait(1s)
+    expect knowledge(tab).map(it => Int(it.size)) == counts
+    for canvas in [".fish canvas", ".squid canvas"] {
+      expect (ring_share(tab, 940, 150, canvas: canvas) > 70) == (number == 2)
+      expect has_squid_at(tab, 940, 150, canvas: canvas) == (number == 2)
+    }
+  }
+
+  tab.click("Step back")
+  expect caption(tab) == "Turn 1. The squid searched and saw 9 new letters."
+  expect knowledge(tab) == ["ABEENRSSS", "ABEENRSSS"] and tab.texts(css(".mind b")) == ["0", "0"]
+}
+
+// The replay of a dive in sea 1 in which the fish stays dark, after these moves.
+fn lurking_replay(first: List<Move>) -> BrowserTab {
+  logbook = lurked(1, :glass, 8)
+  tab = open_page("/")
+  tab.set_reduced_motion(true)
+  tab.store(:local, "dive", json.encode(Logbook { ..logbook, moves: first + logbook.moves }))
+  tab.click("Watch your last dive")
+  tab
+}
+
+test "the replay's turns mark each search, and their buttons go to their first frames" {
+  set_time_limit(120s)
+  tab = lurking_replay([])
+  expect tab.attribute("Moment in the dive", "max") == "24"
+  expect tab.texts(css(".turns li:has(.searched) .label")) == ["Turn 1", "Turn 3"]
+  tab.click(css(".turns li:nth-child(4) button"))
+  expect tab.value("Moment in the dive") == "11" and caption(tab) == "Turn 4. You lit no letters."
+  tab.type("Moment in the dive", "9")
+  expect caption(tab) == "Turn 3. The squid searched and saw 14 new letters (11 gold)."
+}
+
+test "a sweep where the squid will search changes no frame of its picture" {
+  set_time_limit(300s)
+  sweep: List<Move> = [:shine(Spot { x: 940, y: 150 })]
+  films = [[], sweep].map(first => {
+    tab = lurking_replay(first)
+    expect knowledge(tab)[0].size == first.size
+    film = List.filled_by(25, number => picture(tab, ".squid", number))
+    tab.close()
+    film
+  })
+
+  expect films[0] == films[1] and films[0][1] != films[0][2]
 }

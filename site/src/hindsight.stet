@@ -10,7 +10,8 @@ pub fn scene_of(frame: Frame, viewer: Hunter, rival: Rival) -> Scene {
   claim result.marks == sight.marks(frame.sea, viewer) and result.squid == frame.squid
   claim result.lamp == (if viewer == :fish { some(frame.lamp) } else { none })
 
-  // Both hunters see a meal's flash.
+  // Both hunters see a search, and a meal's flash.
+  claim result.search == frame.search
   claim (result.latest_meal?.letters else []) == (frame.meal?.letters else [])
 
   Scene {
@@ -18,8 +19,9 @@ pub fn scene_of(frame: Frame, viewer: Hunter, rival: Rival) -> Scene {
     rival,
     squid: frame.squid,
     lamp: if viewer == :fish { frame.lamp } else { none },
-    has_charge: frame.meal is none,
+    has_charge: frame.meal is none and frame.search is none,
     latest_meal: if frame.meal is some(meal) { sight.meal_seen_by(viewer, meal) } else { none },
+    search: frame.search,
   }
 }
 
@@ -27,7 +29,7 @@ pub fn scene_of(frame: Frame, viewer: Hunter, rival: Rival) -> Scene {
 // the fish was.
 pub proof fn squid_picture_has_no_secret(one: Frame, other: Frame, rival: Rival) {
   require are_alike_in_blue(one.sea, other.sea) and one.squid == other.squid
-  require flash_alike(one.meal, other.meal)
+  require one.search == other.search and flash_alike(one.meal, other.meal)
   claim scene_of(one, :squid, rival) == scene_of(other, :squid, rival)
 
   sight.squid_marks_only_blue(one.sea, other.sea)

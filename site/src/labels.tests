@@ -11,7 +11,7 @@ import ./rules/journal { Journal }
 import ./rules/lexicon
 import ./rules/logbook { Logbook }
 import ./rules/patch { Patch }
-import ./rules/replay { FrameNumber, Turn, play }
+import ./rules/replay { Turn, frames_of, play }
 import ./rules/scatter { SeaNumber, sea_numbered }
 import ./rules/sea { Hunter, Letter, rich_worth }
 import ./rules/sight
@@ -161,15 +161,16 @@ fn read_back(number: SeaNumber, rival: Rival, turns: [Turn]) {
   tab.store(:local, "dive", json.encode(journal.logbook))
   tab.click("Watch your last dive")
   tab.click("Pause")
+  frames = frames_of(journal.dive)
   for at, glimpse in glimpses(journal.logbook) {
-    if at % 3 == 0 { continue }
+    frame = frames[at]
+    if frame.meal is none and frame.search is none { continue }
     tab.type("Moment in the dive", "{at}")
     wait(1s)
     expect hidden_among(tab, ".fish canvas", glimpse.fish_knows, glimpse.squid_knows) == []
     expect hidden_among(tab, ".squid canvas", glimpse.squid_knows, glimpse.squid_knows) == []
 
-    frame = replay.frame(journal.dive, FrameNumber(at))
-    if frame.meal?.letters == some([]) { continue }
+    if (frame.meal?.letters else []).is_empty() { continue }
     for viewer in Hunter.all {
       expect shows_label(tab, ".{viewer.name} canvas", hindsight.scene_of(frame, viewer, rival))
     }
@@ -177,7 +178,7 @@ fn read_back(number: SeaNumber, rival: Rival, turns: [Turn]) {
 }
 
 // A dive takes half a minute to read back, so one is drawn for each rival.
-test "no meal of a whole dive hides a known letter, in either picture of the replay" {
+test "no meal or search of a dive hides a known letter, in either picture of the replay" {
   set_time_limit(300s)
   rival = each(Rival.bobtail, Rival.glass, Rival.giant)
   var rng = random.new(Int(rival))
@@ -186,7 +187,7 @@ test "no meal of a whole dive hides a known letter, in either picture of the rep
 }
 
 test "the label of BIG in sea 1 doesn't hide the O above it" {
-  set_time_limit(120s)
+  set_time_limit(300s)
   dark = List.filled(7, Turn { letter: 0, dish: none })
   read_back(1, :bobtail, [Turn { letter: 231, dish: 0 }] + dark)
 }

@@ -28,6 +28,7 @@ pub fn of_result(dive: Dive) -> Text {
 }
 
 pub fn of_frame(frame: Frame) -> Text {
+  if frame.search is not none { return "Turn {frame.turn}. {of_search(frame.found)}" }
   sweep = if frame.has_swept { "You swept the lamp." } else { "You lit no letters." }
   "Turn {frame.turn}. {frame.meal.map(of_meal) else sweep}"
 }

@@ -1,7 +1,7 @@
 import ./rules/helpers { sea_of }
 import ./rules/journal { Journal }
 import ./rules/lexicon { Lexicon }
-import ./rules/replay { FrameNumber }
+import ./rules/replay { first_frame_of, frames_of }
 import ./rules/scatter { SeaNumber }
 import ./rules/spot { Spot }
 
@@ -44,7 +44,8 @@ test "the replay tells of a sweep in just the turns that spent a charge" (
     expect journal.end_turn([], words) is not none
   }
 
+  frames = frames_of(journal.dive)
   for index, caption in expected {
-    expect of_frame(replay.frame(journal.dive, FrameNumber(3 * index))) == caption
+    expect of_frame(frames[first_frame_of(index + 1, journal.dive)]) == caption
   }
 }

@@ -42,6 +42,7 @@ pub fn glimpses(logbook: Logbook) -> List<Glimpse> {
       :search(_) => {
         account.squid = best_post(account.eaten, account.posts, account.squid)
         account.posts.push(account.squid)
+        found.push(account.glimpse())
       }
       :answer(at, ids) => {
         if not ids.is_empty() { account.squid = at }

@@ -1,21 +1,48 @@
-// A dive as a row of frames, three to a turn: the sweep, the fish's meal and the squid's.
-import ./dive { Dive, score_in, squid_spot, squid_start, turn_count }
+// A dive as a row of frames. A turn has the sweep, the fish's meal, any search, and the squid's
+// meal.
+import ./dive { Dive, score_in, squid_spot, squid_start }
 import ./meal { Meal }
-import ./sea { Sea, is_in_flash }
+import ./sea { Letter, Sea, is_in_flash, is_searched }
+import ./search { Search }
 import ./spot { Spot }
-import ./step { Step, account_for, earned_in }
+import ./step { Step, account_for, earned_in, gives_away }
 import ./sweep { is_swept, left_for }
 
-// The last turn has no frame for the squid.
-pub const last_frame = 3 * turn_count - 2
+// A frame's place in the dive. It shows a step's meal, or else the sweep or search before that.
+pub data Cue { step: Int, is_meal: Bool }
 
-pub type FrameNumber = Int where 0 <= it <= last_frame
+fn Cue.is_in(self, dive: Dive) -> Bool {
+  0 <= @step < dive.steps.size
+    and (@is_meal or @step % 2 == 0 or dive.steps[@step].search is not none)
+}
 
-// `meal` is none in a sweep's frame, and `has_swept` is whether the lamp lit anything that turn.
+// Every sweep, search and meal has one frame, in the order that they happened.
+pub fn cues(dive: Dive) -> List<Cue> {
+  claim every cue: Cue { result.has(cue) == cue.is_in(dive) }
+  claim every at in 1..result.size {
+    (result[at - 1].step, result[at - 1].is_meal) < (result[at].step, result[at].is_meal)
+  }
+
+  all = List.filled_by(2 * dive.steps.size, at => Cue { step: at / 2, is_meal: at % 2 == 1 })
+  all.filter(it => it.is_in(dive))
+}
+
+pub fn first_frame_of(turn: Int, dive: Dive) -> Int {
+  require dive.is_over() and 1 <= turn <= 8
+  claim cues(dive).get(result) == Cue { step: 2 * (turn - 1), is_meal: false }
+  claim never panics
+
+  cues(dive).find(Cue { step: 2 * (turn - 1), is_meal: false }) else panic("each turn has a sweep")
+}
+
+// A sweep's frame has neither a meal nor a search. `found` is what was new to the search, and
+// `has_swept` is whether the lamp lit anything that turn.
 pub data Frame {
   turn: Int,
   sea: Sea,
   meal: Meal?,
+  search: Search?,
+  found: List<Letter>,
   has_swept: Bool,
   lamp: Spot,
   squid: Spot,
@@ -23,78 +50,97 @@ pub data Frame {
   squid_score: Int,
 }
 
-pub fn first_frame_of(turn: Int) -> Int {
-  claim if turn >= 1 { result / 3 + 1 == turn and result % 3 == 0 }
-
-  3 * (turn - 1)
-}
-
-pub fn frame(dive: Dive, number: FrameNumber) -> Frame {
-  require dive.is_over()
-  spec fish_step = dive.steps[2 * (number / 3)]
-  spec so_far = dive.steps[..number - number / 3]
-  claim result.turn == number / 3 + 1
+pub fn frame(dive: Dive, cue: Cue) -> Frame {
+  require dive.is_over() and cue.is_in(dive)
+  spec taken = dive.steps[cue.step]
+  spec so_far = dive.steps[..cue.step + (if cue.is_meal { 1 } else { 0 })]
+  spec is_sweep = not cue.is_meal and taken.meal.hunter == :fish
+  spec is_search = not cue.is_meal and taken.meal.hunter == :squid
+  claim result.turn == cue.step / 2 + 1
 
   // A turn's first frame is the sea from which the fish chose its meal.
-  claim if number % 3 == 0 { result.sea == fish_step.before and result.meal is none }
+  claim if is_sweep {
+    result.sea == taken.before and result.meal is none and result.search is none
+  }
 
   // That's the sea of the frame before, with up to six more letters lit, and no other change.
-  claim if number % 3 == 0 {
+  claim if is_sweep {
     any count in 0..=6 {
-      is_swept(left_for(so_far.size, dive.steps, dive.sea), result.sea.fates, count)
+      is_swept(left_for(cue.step, dive.steps, dive.sea), result.sea.fates, count)
     }
   }
 
-  claim if number % 3 == 0 {
-    result.has_swept == (result.sea.fates != left_for(so_far.size, dive.steps, dive.sea))
+  claim if is_sweep {
+    result.has_swept == (result.sea.fates != left_for(cue.step, dive.steps, dive.sea))
   }
 
-  // Its second is the sea from which the squid chose its answer.
-  claim if number % 3 == 1 {
-    result.meal == fish_step.meal
-      and result.sea
-        == (if number == last_frame { dive.sea } else { dive.steps[2 * (number / 3) + 1].before })
+  // A search's is the sea from which the squid chose. Only the search has changed the frame before.
+  claim if is_search {
+    result.sea == taken.before and result.meal is none and result.search == taken.search
   }
 
-  claim if number % 3 == 2 {
-    result.meal == dive.steps[2 * (number / 3) + 1].meal
-      and result.sea == dive.steps[2 * (number / 3) + 1].after
+  claim if is_search {
+    is_searched(dive.steps[cue.step - 1].after, result.search, result.sea)
+      and gives_away(dive.steps[cue.step - 1].after, result.sea, result.found)
+      and result.sea.has_once_each(result.found)
   }
 
-  // No frame shows what a later meal took or gave away, or leaves out what an earlier one did.
+  // A meal's is the sea that it left. After the fish's, that's the one that the squid was given.
+  claim if cue.is_meal {
+    result.meal == taken.meal and result.sea == taken.after and result.search is none
+  }
+
+  claim if cue.is_meal and taken.meal.hunter == :fish {
+    if dive.steps.get(cue.step + 1) is some(next) {
+      is_searched(result.sea, next.search, next.before)
+    } else {
+      result.sea == dive.sea
+    }
+  }
+
+  // No frame shows what a later meal or search took or gave away, or leaves out an earlier one's.
   claim result.sea.letters == dive.sea.letters
-  claim lacks_just(so_far, result.sea) and is_flashed_just_by(so_far, result.sea)
+  claim lacks_just(so_far, result.sea)
+  claim is_flashed_just_by(so_far, dive.steps[..cue.step + 1], result.sea)
 
-  // The scores are those of the meals so far, and each hunter is where it took its step.
+  // The scores are those of the meals so far, and each hunter is where it last did something.
   claim result.fish_score == earned_in(so_far, :fish)
   claim result.squid_score == earned_in(so_far, :squid)
-  claim if number == last_frame {
+  claim if so_far.size == dive.steps.size {
     (result.fish_score, result.squid_score) == (dive.score(:fish), dive.score(:squid))
   }
 
-  claim result.lamp == fish_step.meal.spot
-  claim result.squid
-    == (if number < 2 { squid_start } else { dive.steps[2 * ((number + 1) / 3) - 1].meal.spot })
+  claim result.lamp == dive.steps[2 * (cue.step / 2)].meal.spot
+  claim if is_search {
+    result.squid == taken.search?.post
+  } else {
+    result.squid
+      == (if so_far.size < 2 { squid_start } else { so_far[2 * (so_far.size / 2) - 1].meal.spot })
+  }
 
   claim never panics
 
-  (turns_done, meals_done) = (number / 3, number % 3)
-  sweep = dive.steps[2 * turns_done]
-  done = dive.steps[..2 * turns_done + meals_done]
-  step = if meals_done == 0 { sweep } else { done[done.size - 1] }
-  proof meals_add_up(dive, done.size - (if meals_done == 0 { 0 } else { 1 }))
-  proof flashes_follow_meals(done, if meals_done == 0 { step.before } else { step.after })
+  turns_done = cue.step / 2
+  (sweep, step) = (dive.steps[2 * turns_done], dive.steps[cue.step])
+  done = dive.steps[..cue.step + (if cue.is_meal { 1 } else { 0 })]
+  sea = if cue.is_meal { step.after } else { step.before }
+  search = if cue.is_meal { none } else { step.search }
+  proof meals_add_up(dive, cue.step)
+  proof searches_add_up(dive, cue.step)
+  proof flashes_follow(done, dive.steps[..cue.step + 1], sea)
   Frame {
     turn: turns_done + 1,
-    sea: if meals_done == 0 { step.before } else { step.after },
-    meal: if meals_done == 0 { none } else { step.meal },
+    sea,
+    meal: if cue.is_meal { step.meal } else { none },
+    search,
+    found: if search is some(made) { sweep.after.found_by(made) } else { [] },
     has_swept: if turns_done == 0 {
       sweep.before.fates.any(it => it.is_lamplit)
     } else {
       sweep.before.fates != dive.steps[2 * turns_done - 1].after.fates
     },
     lamp: sweep.meal.spot,
-    squid: squid_spot(done),
+    squid: search?.post else squid_spot(done),
     fish_score: score_in(done, :fish),
     squid_score: score_in(done, :squid),
   }
@@ -112,17 +158,32 @@ spec fn lacks_just(steps: [Step], sea: Sea) -> Bool {
     })
 }
 
-spec fn is_flashed_just_by(steps: [Step], sea: Sea) -> Bool {
+// Blue light has shown just what's around the finished steps' meals, or in the begun ones'
+// searches.
+spec fn is_flashed_just_by(finished: [Step], begun: [Step], sea: Sea) -> Bool {
   every id, letter in sea.letters {
-    sea.fates[id].is_flashed == (any step in steps {
+    is_by_a_meal = any step in finished {
       any bite in step.meal.letters { is_in_flash(letter, bite) }
-    })
+    }
+
+    is_in_a_search = any step in begun {
+      step.search is some(search) and search.covers(letter.spot)
+    }
+
+    sea.fates[id].is_flashed == (is_by_a_meal or is_in_a_search)
   }
 }
 
-proof fn flashes_follow_meals(steps: [Step], sea: Sea) {
-  require lacks_just(steps, sea)
-  claim is_flashed_just_by(steps, sea)
+proof fn flashes_follow(finished: [Step], begun: [Step], sea: Sea) {
+  require lacks_just(finished, sea) and sea.searches == begun.filter_map(it => it.search)
+  claim is_flashed_just_by(finished, begun, sea)
+}
+
+proof fn searches_add_up(dive: Dive, index: Int) {
+  require 0 <= index < dive.steps.size
+  claim dive.steps[index].before.searches == dive.steps[..index + 1].filter_map(it => it.search)
+
+  if index > 0 { searches_add_up(dive, index - 1) }
 }
 
 proof fn meals_add_up(dive: Dive, index: Int) {

@@ -1,11 +1,13 @@
 import ./account { Glimpse, glimpses }
 import ./helpers { place, sea_of }
-import ./journal { Journal }
+import ./journal { Journal, lurked }
 import ./lexicon { Lexicon }
 import ./meal { word_of }
 import ./menu
 import ./scatter { SeaNumber }
 import ./squid { Rival }
+
+pub fn frames_of(dive: Dive) -> List<Frame> { cues(dive).map(cue => frame(dive, cue)) }
 
 fn summary(frame: Frame) -> Text {
   known = "{word_of(frame.sea.food_for(:fish))}/{word_of(frame.sea.food_for(:squid))}"
@@ -26,12 +28,22 @@ test "the frames show what each side knew, and the score, at the time" {
     if dive.is_turn_of(:fish) { dive.feed_fish([], words) } else { dive.feed_squid(words) }
   }
 
-  expect summary(frame(dive, 0)) == "1 - CATO/ 0:0"
-  expect summary(frame(dive, 1)) == "1 CAT DOG/DOG 3:0"
-  expect summary(frame(dive, 2)) == "1 DOG EEL/EEL 3:9"
-  expect summary(frame(dive, 3)) == "2 - XEEL/EEL 3:9"
-  expect summary(frame(dive, last_frame)) == "8  XEEL/EEL 3:9"
-  expect frame(dive, 2).lamp == place(1, 0) and frame(dive, 3).lamp == place(7, 0)
+  frames = frames_of(dive)
+  expect summary(frames[0]) == "1 - CATO/ 0:0"
+  expect summary(frames[1]) == "1 CAT DOG/DOG 3:0"
+  expect summary(frames[2]) == "1 DOG EEL/EEL 3:9"
+  expect summary(frames[3]) == "2 - XEEL/EEL 3:9"
+  expect summary(frames[frames.size - 1]) == "8  XEEL/EEL 3:9"
+  expect frames[2].lamp == place(1, 0) and frames[3].lamp == place(7, 0)
+}
+
+test "a search has its own frame, and a turn still begins at its sweep" {
+  dive = lurked(1, :glass, 8).dive(lexicon.built_in()) else panic("the dive doesn't open")
+  frames = frames_of(dive)
+  expect frames.size == 25
+  expect [1, 2, 3, 4, 8].map(turn => first_frame_of(turn, dive)) == [0, 4, 7, 11, 23]
+  expect frames[..4].map(it => it.found.size) == [0, 0, 9, 0]
+  expect frames[9].squid == Spot { x: 140, y: 550 } and frames[9].found.size == 14
 }
 
 // The fish sweeps around a letter, and eats one of the words there or stays dark.
@@ -61,9 +73,10 @@ test "every frame of a whole dive agrees with a plain account of it" (
   for turn in turns { play(edit journal, turn, words) }
 
   expected = glimpses(journal.logbook)
-  expect expected.size == last_frame + 1
+  frames = frames_of(journal.dive)
+  expect frames.size == expected.size == 23 + journal.logbook.moves.count(it => it is :search(_))
   for at, glimpse in expected {
-    shown = frame(journal.dive, FrameNumber(at))
+    shown = frames[at]
     expect glimpse == Glimpse {
       fish_knows: shown.sea.food_for(:fish),
       squid_knows: shown.sea.food_for(:squid),

@@ -346,6 +346,27 @@ dialog.help {
   .turns { grid-template-columns: repeat(auto-fill, minmax(110px, 1fr)) }
 }
 
+/* The replay's seas stand upright too, side by side, and leave room for the controls. */
+@media (orientation: portrait) {
+  .debrief { gap: 8px }
+
+  .minds {
+    grid-template-columns: repeat(2, minmax(0, calc(max(100svh - 336px, 200px) * 700 / 1080)));
+    justify-content: center;
+    gap: 6px;
+  }
+
+  .mind header { display: grid; grid-template-columns: 1fr auto; gap: 0; margin: 0 8px 4px 0 }
+  .mind h3 { grid-column: 1 / -1; font-size: 0.85rem }
+  .mind .count { font-size: 0.78rem }
+  .mind b { font-size: 1.1rem; line-height: 1.2 }
+  .mind canvas { aspect-ratio: 700 / 1080 }
+
+  /* These leave room to grow, so that a button doesn't move from under a finger. */
+  .known { min-height: 86px }
+  .caption { min-height: 2.6em; line-height: 1.3 }
+}
+
 /* What's needed on every turn is drawn smaller, so that it fits on the screen with the sea. */
 @media (orientation: portrait), (max-height: 560px) {
   .panel, .title .panel { gap: 8px; padding: 10px 12px }

@@ -9,9 +9,15 @@ import ./rules/spot { Spot }
 
 with test_tabs
 
-// Those of the things that every turn needs which aren't wholly in the window.
-fn out_of_view(tab: BrowserTab, width: Int, height: Int) -> List<Str> {
-  needed: List<Str> = ["#sea", ".score p", ".prompt", ".rack > *", ".choices button"]
+const for_a_turn: List<Text> = ["#sea", ".score p", ".prompt", ".rack > *", ".choices button"]
+
+// Those of the needed things which aren't wholly in the window.
+fn out_of_view(
+  tab: BrowserTab,
+  width: Int,
+  height: Int,
+  needed: [Text] = for_a_turn,
+) -> List<Text> {
   needed.filter(selector => {
     tab.bounding_boxes(css(selector)).any(box => {
       min(box.x, box.y) < 0.0 or box.x + box.width > F64(width) or box.y + box.height > F64(height)
@@ -108,4 +114,22 @@ test "in a window of any shape, each screen has a sea that's large enough to use
   expect cramped_windows(tab) == []
   stay_dark(tab, 8)
   expect tab.is_visible("What the squid knew") and cramped_windows(tab) == []
+}
+
+test "on an upright screen, every frame has both pictures, the controls and the caption in view" {
+  set_time_limit(180s)
+  (width, height) = each((390, 664), (320, 568), (375, 553), (390, 844), (768, 950))
+  tab = open_phone("/?sea=1", width, height)
+  tab.tap("Dive")
+  stay_dark(tab, 8)
+  for number in 0..25 {
+    tab.type("Moment in the dive", "{number}")
+    expect out_of_view(tab, width, height, needed: [".mind canvas", ".transport > *"]) == []
+
+    // The controls stick to the window's foot, where they could cover a picture.
+    top = tab.bounding_box(css(".transport")).y
+    pictures = tab.bounding_boxes(css(".mind canvas"))
+    expect pictures.size == 2 and pictures.all(it => it.y + it.height <= top)
+    if width == 390 { expect pictures.all(it => it.height >= 275.0) }
+  }
 }

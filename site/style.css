@@ -139,7 +139,7 @@ canvas {
 }
 
 .slots.edible span:not(:empty) { border-color: var(--red) }
-.verdict { min-height: 2.7em; color: var(--faint); font-size: 0.85rem; line-height: 1.35 }
+.verdict { min-height: 4.05em; color: var(--faint); font-size: 0.85rem; line-height: 1.35 }
 .verdict.edible { color: var(--blue) }
 .choices { display: flex; gap: 8px }
 .choices .primary { flex: 1 }
@@ -377,12 +377,13 @@ dialog.help {
   .score .squid { flex-direction: row-reverse }
   .score b { font-size: 1.4rem }
   .score .turn { padding: 0 }
-  .prompt { min-height: 2.6em; font-size: 0.85rem; line-height: 1.3 }
+  .prompt, .verdict { min-height: 2.4em; line-height: 1.2 }
+  .prompt { font-size: 0.85rem }
   .rack { gap: 3px }
-  .mouthful { gap: 4px }
+  .mouthful { gap: 3px }
   .slots button { margin-block: -6px }
   .slots span { height: 32px; font-size: 1.4rem; line-height: 32px }
-  .verdict { min-height: 0; font-size: 0.78rem }
+  .verdict { font-size: 0.78rem }
 }
 
 /* The letters in reach go beside the upright sea, where twenty fit without moving anything else. */
@@ -422,7 +423,7 @@ dialog.help {
 /* A phone on its side has little height to spare. */
 @media (orientation: landscape) and (width > 560px) and (max-height: 560px) {
   .page { gap: 0; padding-block: 0 6px }
-  .hunt .panel { gap: 4px; padding-block: 6px }
+  .hunt .panel { gap: 2px; padding-block: 4px }
 }
 
 @media (orientation: landscape) and (560px < width <= 920px) {

@@ -28,6 +28,7 @@ live scene = Scene {
   exposed: session.exposed.map(it => it.id),
   latest_meal: session.dive.steps.last()?.meal,
   search: session.dive.search,
+  warning: session.warning?.search(),
 }
 
 pub view Hunt() {

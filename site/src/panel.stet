@@ -112,7 +112,12 @@ view Mouthful() {
         <Icon name={icons.x}/>
       </button>
     </div>
-    <p class="verdict" class.edible={session.can_eat} aria-live="polite">{verdict()}</p>
+    <p class="verdict" class.edible={session.can_eat} aria-live="polite">
+      {verdict()}
+      if session.warning is some(warning) {
+        " " <span class="by-squid">{wording.of_warning(warning)}</span>
+      }
+    </p>
     <div class="choices">
       <button
         class="primary"
@@ -140,6 +145,7 @@ view Mouthful() {
 fn verdict() -> Text {
   if session.objection == :not_a_word { return "{word_of(session.picked)} isn't in the word list." }
   if not session.can_eat {
+    if session.warning is not none { return "Pick 3 to 6 letters." }
     return "Pick 3 to 6 letters, or stay dark and skip this meal."
   }
 

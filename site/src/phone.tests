@@ -1,11 +1,12 @@
 // What a small screen shows without scrolling.
 import json
 import test_tabs { BrowserTab, css, wait }
-import ./helpers { open_phone, prompt, rack, stay_dark, touch }
+import ./helpers { open_phone, press_all, prompt, rack, stay_dark, touch }
 import ./rules/journal { Journal }
 import ./rules/lexicon
 import ./rules/logbook { Logbook, Move }
 import ./rules/spot { Spot }
+import ./rules/squid { Rival }
 
 with test_tabs
 
@@ -48,12 +49,12 @@ test "an upright phone shows what to do, with the sea, the scores, the letters a
 // No place in the first 400 seas has more letters in reach than the 18 that are here, in sea 48.
 const crowd = Spot { x: 876, y: 388 }
 
-// A dive on turn 7, in which the fish has lit all of the crowd and eaten nothing. Its lamp is
-// spent, which brings the longest advice. Only the bobtail's searches leave the crowd alone.
-fn crowded_dive() -> Logbook {
-  var journal = Journal(48, :bobtail)
+// A dive in which the fish has lit all of the crowd and eaten nothing. Its lamp is spent, which
+// brings the longest advice. The bobtail leaves the crowd alone, and the glass squid eats one.
+fn crowded_dive(rival: Rival, turn: Int) -> Logbook {
+  var journal = Journal(48, rival)
   spots = journal.dive.sea.letters.map(it => it.spot)
-  for _ in 0..6 {
+  for _ in 1..turn {
     for spot in spots.filter(it => it.is_within(145, crowd)) { journal.sweep(spot) }
     expect journal.end_turn([], lexicon.built_in()) is not none
   }
@@ -67,7 +68,7 @@ test "a small screen of any shape shows all that a turn needs, with the fullest 
   (width, height) =
     each((320, 568), (375, 553), (360, 640), (390, 664), (390, 844), (768, 950), (750, 340))
   tab = open_phone("/", width, height)
-  tab.store(:local, "dive", json.encode(crowded_dive()))
+  tab.store(:local, "dive", json.encode(crowded_dive(:bobtail, 7)))
   tab.tap("Go back to your dive, on turn 7")
   tab.scroll_by(css(".score"), 0.0, -1000.0)
   sea = tab.bounding_box(css("#sea"))
@@ -83,6 +84,36 @@ test "a small screen of any shape shows all that a turn needs, with the fullest 
   // The sea stays put, or a drag would slip as letters came into reach.
   expect tab.bounding_box(css("#sea")) == sea
   expect not tab.overflows_horizontally(css("html"))
+}
+
+test "the longest warnings push nothing out of view, and don't move the sea" {
+  set_time_limit(180s)
+  (width, height) =
+    each((320, 568), (375, 553), (360, 640), (390, 664), (390, 844), (768, 950), (750, 340))
+  tab = open_phone("/?sea=1", width, height)
+  needed = for_a_turn + [".verdict"]
+  tab.store(:local, "dive", json.encode(crowded_dive(:glass, 6)))
+  tab.tap("Go back to your dive, on turn 6")
+  tab.scroll_by(css(".score"), 0.0, -1000.0)
+  sea = tab.bounding_box(css("#sea"))
+  expect rack(tab).size == 17 and out_of_view(tab, width, height, needed: needed) == []
+  press_all(tab, "c o o l c s")
+  expect tab.has_text(css(".verdict"), "COOLCS isn't in the word list. If you stay dark, ")
+  expect tab.has_text(css(".verdict"), " gold).")
+  expect out_of_view(tab, width, height, needed: needed) == []
+  expect tab.bounding_box(css("#sea")) == sea
+
+  tab.tap("New dive")
+  tab.type("Sea number", "1")
+  tab.tap("Dive")
+  tab.scroll_by(css(".score"), 0.0, -1000.0)
+  touch(tab, [(220.0, 260.0)])
+  press_all(tab, "i r e enter")
+  wait(2s)
+  touch(tab, [(380.0, 440.0)])
+  press_all(tab, "a c e")
+  expect tab.has_text(css(".verdict"), "(1 gold). If it finds no word, it will search.")
+  expect out_of_view(tab, width, height, needed: needed) == []
 }
 
 test "the sea is still there in a window of 1280 by 1024 that's zoomed to 400%" {

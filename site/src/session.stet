@@ -13,6 +13,7 @@ import ./rules/scatter { SeaNumber, last_sea_number }
 import ./rules/sea { Letter }
 import ./rules/spot { Spot }
 import ./rules/squid { Rival }
+import ./rules/warning { Warning }
 import ./sound
 
 pub live words = lexicon.built_in()
@@ -46,6 +47,8 @@ live saved_here = storage.slot<Logbook?>("tab-dive", none, area: :session, shows
 
 // What's worked out from the sea alone can rest while the lamp only moves.
 pub live sea = @dive.sea
+live steps = @dive.steps
+live rival = @dive.rival
 pub live is_my_turn = @dive.is_turn_of(:fish)
 pub live in_reach = menu.in_reach(@dive)
 pub live exposed = @sea.exposed_by(@picked)
@@ -54,6 +57,8 @@ pub live objection =
   @dive.objection(Meal { hunter: :fish, spot: @dive.lamp, letters: @picked }, @words)
 
 pub live can_eat = not @picked.is_empty() and @objection is none
+live ready = if @can_eat { @picked } else { [] }
+pub live warning = Warning.of(@sea, @steps, @rival, @ready, @words)
 
 pub fn swim(to: Spot) {
   if not @is_my_turn { return }

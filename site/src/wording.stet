@@ -3,6 +3,7 @@ import ./rules/dive { Dive }
 import ./rules/meal { Meal }
 import ./rules/replay { Frame }
 import ./rules/sea { Hunter, Letter, Sea, rich_worth }
+import ./rules/warning { Warning }
 
 pub fn of_meal(meal: Meal) -> Text {
   who = if meal.hunter == :fish { "You" } else { "The squid" }
@@ -14,11 +15,22 @@ pub fn of_exposure(exposed: [Letter]) -> Text { "The flash will show the squid {
 
 pub fn of_search(found: [Letter]) -> Text { "The squid searched and saw {of_new(found)}." }
 
+pub fn of_warning(warning: Warning) -> Text {
+  match warning {
+    :if_dark(_, count, gold) =>
+      "If you stay dark, the squid will search and see {of_count(count, gold)}."
+    :if_no_word(_) => "If it finds no word, it will search."
+  }
+}
+
 fn of_new(letters: [Letter]) -> Text {
-  if letters.is_empty() { return "nothing new" }
-  rich_count = letters.count(it => it.worth == rich_worth)
+  of_count(letters.size, letters.count(it => it.worth == rich_worth))
+}
+
+fn of_count(count: Int, rich_count: Int) -> Text {
+  if count == 0 { return "nothing new" }
   gold = if rich_count == 0 { "" } else { " ({rich_count} gold)" }
-  "{letters.size.with_noun("new letter", "new letters")}{gold}"
+  "{count.with_noun("new letter", "new letters")}{gold}"
 }
 
 pub fn of_result(dive: Dive) -> Text {

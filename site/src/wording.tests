@@ -3,6 +3,7 @@ import ./rules/journal { Journal }
 import ./rules/lexicon { Lexicon }
 import ./rules/replay { first_frame_of, frames_of }
 import ./rules/scatter { SeaNumber }
+import ./rules/search { Search }
 import ./rules/spot { Spot }
 
 test "the forecast counts the letters that would be shown, and the gold among them" {
@@ -15,6 +16,14 @@ test "the forecast counts the letters that would be shown, and the gold among th
 test "a search's letters are counted in the same words" {
   expect of_search([]) == "The squid searched and saw nothing new."
   expect of_search(sea_of(["A"]).letters) == "The squid searched and saw 1 new letter (1 gold)."
+}
+
+test "so are a warning's" {
+  search = Search { post: Spot { x: 140, y: 150 }, radius: 130 }
+  start = "If you stay dark, the squid will search and see"
+  expect of_warning(:if_dark(search, 0, 0)) == "{start} nothing new."
+  expect of_warning(:if_dark(search, 1, 0)) == "{start} 1 new letter."
+  expect of_warning(:if_dark(search, 9, 4)) == "{start} 9 new letters (4 gold)."
 }
 
 fn result_of(meal_size: Int) -> Text {

@@ -17,6 +17,8 @@ pub data Scene {
   // The word that's being spelled, and the letters that its flash would give away.
   picked: List<Letter> = [],
   exposed: List<Int> = [],
+  // The search that the fish is being warned of.
+  warning: Search? = none,
   // A flash goes off whenever this changes.
   latest_meal: Meal? = none,
   // Its light spreads whenever this changes.

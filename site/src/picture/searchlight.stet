@@ -2,7 +2,7 @@
 import browser
 import ../rules/search { Search }
 import ../rules/sight { Mark }
-import ./camera { Camera }
+import ./camera { Camera, Point }
 import ./flash { spare_letters }
 import ./paint { Color, Pen, disc, glow, ring }
 
@@ -16,6 +16,18 @@ pub fn draw(pen: Pen, search: Search, marks: [Mark], age: F64, camera: Camera) {
   spare_letters(pen, marks, camera)
   disc(pen, post, radius, Color.blue.at(0.16))
   glow(pen, post, radius, :blue, 0.3)
-  ring(pen, post, radius, if camera.is_small() { 6.0 } else { 3.5 }, Color.blue.at(1.0))
+  draw_rim(pen, post, radius, camera)
   pen.restore()
+}
+
+pub fn draw_warning(pen: Pen, search: Search, marks: [Mark], camera: Camera) {
+  pen.save()
+  spare_letters(pen, marks, camera)
+  draw_rim(pen, camera.place(search.post), F64(search.radius), camera)
+  pen.restore()
+}
+
+// It's solid and bold, where the fish's reach and the forecast's rings are dotted.
+fn draw_rim(pen: Pen, post: Point, radius: F64, camera: Camera) {
+  ring(pen, post, radius, if camera.is_small() { 6.0 } else { 3.5 }, Color.blue.at(1.0))
 }

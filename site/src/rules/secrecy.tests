@@ -7,6 +7,7 @@ import ./scatter { SeaNumber, sea_numbered }
 import ./sea { Letter }
 import ./spot { Spot }
 import ./squid { Rival }
+import ./warning { Warning }
 
 data Whim { spot: Spot, dish: u8 }
 
@@ -116,6 +117,40 @@ test "a meal gives away just the letters that were forecast" (number: SeaNumber,
     newly_known = shown_in_blue(dive).filter(letter => not known_before.has(letter))
     expect step.before.exposed_by(step.meal.letters) == newly_known
     _ = dive.let_squid_search(words)
+    dive.feed_squid(words)
+  }
+}
+
+test "each search is the one that was warned of, and shows as many letters as was said" (
+  number: SeaNumber,
+  rival: Rival,
+  whims: [Whim; 4],
+) {
+  set_time_limit(120s)
+  words = lexicon.built_in()
+  var dive = Dive(sea_numbered(number), rival)
+  for whim in whims {
+    play(edit dive, whim, words)
+    last = dive.steps.size - 1
+    step = copy dive.steps[last]
+    warning = Warning.of(step.before, dive.steps[..last], rival, step.meal.letters, words)
+    known = shown_in_blue(dive)
+    if dive.let_squid_search(words) {
+      found = shown_in_blue(dive).filter(it => not known.has(it))
+      search = dive.search else panic("it has just searched")
+      gold = found.count(it => it.worth == 3)
+      is_dark = step.meal.letters.is_empty()
+      expect warning
+        == (if is_dark {
+          Warning.if_dark(search, found.size, gold)
+        } else {
+          Warning.if_no_word(search)
+        })
+    } else {
+      expect warning is none
+        or (warning is some(:if_no_word(_)) and best_points(known, rival, words) > 0)
+    }
+
     dive.feed_squid(words)
   }
 }

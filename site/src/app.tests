@@ -1,5 +1,7 @@
 import test_tabs { css, role, wait }
-import ./helpers { light_shoal, open_dive, open_phone, rack, scores, spelled, stay_dark, touch }
+import ./helpers {
+  light_shoal, open_dive, open_page, open_phone, rack, scores, spelled, stay_dark, touch,
+}
 
 with test_tabs
 
@@ -48,4 +50,11 @@ test "nothing that's pressed at random breaks the page" {
   light_shoal(tab)
   tab.run_random_steps(80)
   expect tab.is_visible(css("h1"))
+}
+
+test "the first screen and the help both explain searching" {
+  tab = open_page("/")
+  expect tab.has_text(css(".primer"), "Lurk, and it searches with its own light.")
+  tab.click("How to play")
+  expect tab.has_text(role(:dialog), "A squid with no word searches, if you stayed dark this turn")
 }

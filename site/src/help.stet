@@ -22,6 +22,10 @@ pub view Help(on.close) {
       "Every meal, yours or the squid's, sets off a blue flash that shows the letters around it to you both. The squid then eats the best word that it can reach from letters with a blue rim. It knows nothing else. Before you eat, dotted blue rings mark what you'd give away."
     </p>
     <p>"You have the last bite, so the squid never gets to use that flash."</p>
+    <h3 class="by-squid">"Don't just lurk"</h3>
+    <p>
+      "A squid with no word searches, if you stayed dark this turn or it went hungry last turn. It swims to the one of 15 posts that's farthest from any eaten letter or earlier search, and its blue light shows you both the letters there. Then it eats, if it can. A bigger squid lights more. A solid blue circle warns you where it would search."
+    </p>
     <h3>"Keys"</h3>
     <shortcuts.Sheet commands={keys.commands}/>
     <button class="primary" on.click={on.close()}>"Back to the water"</button>

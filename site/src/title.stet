@@ -46,7 +46,8 @@ view Primer() {
   <ol class="primer">
     <li><b class="by-fish">"Sweep"</b>" the lamp to read six letters a turn, in secret."</li>
     <li>
-      <b class="by-squid">"Eat"</b>" a word. The blue flash shows the letters around it to a squid."
+      <b class="by-squid">"Eat"</b>
+      " a word. The blue flash shows the letters around it to a squid. Lurk, and it searches with its own light."
     </li>
     <li><b class="gold">"Save"</b>" the gold shoals for last, or the squid will feast on them."</li>
   </ol>

@@ -9,11 +9,12 @@ import ./spot { Spot }
 import ./squid { Rival }
 
 // A wary player counts what a meal gives away against it. A patient one also keeps its lamp to open
-// water until the last two turns.
-type Player = greedy | wary | patient
+// water until the last two turns. A lurking one reads the shoals, and stays dark until the last.
+type Player = greedy | wary | patient | lurking
 
 fn play_turn(edit dive: Dive, player: Player, words: Lexicon) {
   sweep(edit dive, wants_rich: player != :patient or dive.turn() > turn_count - 2)
+  if player == :lurking and dive.turn() < turn_count { return dive.feed_fish([], words) }
   is_wary = player != :greedy and dive.turn() < turn_count
   var offers = List<(Spot, Dish)>()
   for letter in dive.sea.food_for(:fish) {
@@ -89,4 +90,9 @@ test "against the giant squid, giving away little pays, and saving the shoals pa
 test "each rival is harder than the one before" {
   set_time_limit(60s)
   expect wins(:greedy, :bobtail) > wins(:greedy, :glass) > wins(:greedy, :giant)
+}
+
+test "lurking until the last turn doesn't win" {
+  set_time_limit(60s)
+  expect Rival.all.map(rival => wins(:lurking, rival)) == [0, 0, 0]
 }

@@ -2,13 +2,13 @@
 // last.
 import ./lexicon { Lexicon, longest_word, shortest_word }
 import ./meal { Meal, due_for, word_of }
-import ./sea { Fate, Hunter, Letter, Sea, is_searched }
+import ./sea { Fate, Hunter, Letter, Sea, are_alike_in_blue, is_searched, squid_sees_only_blue }
 import ./search { Search, darkest_post }
 import ./spot { Radius, Spot, sea_height, sea_width }
 import ./squid { Rival }
 import ./step {
-  Step, account_for, earned_in, forecast_comes_true, gives_away, old_lights, takes_just_its_meal,
-  went_hungry,
+  Step, account_for, earned_in, forecast_comes_true, gives_away, look_alike, old_lights,
+  takes_just_its_meal, went_hungry,
 }
 import ./sweep { is_swept, left_for, searches_before }
 
@@ -294,7 +294,14 @@ pub fn Dive.due_search(self, lexicon: Lexicon) -> Search? {
       and (@steps[count - 1].meal.letters.is_empty()
         or (count > 1 and @steps[count - 2].meal.letters.is_empty())))
 
-  claim if result is some(search) { search == next_search(@steps, [], @rival) }
+  claim if result is some(search) {
+    search.post == darkest_post(old_lights(@steps), squid_spot(@steps))
+      and search.radius == match @rival {
+        :bobtail => 130
+        :glass => 155
+        :giant => 180
+      }
+  }
 
   if not @may_search() or not @squid_choice(lexicon).letters.is_empty() { return none }
   next_search(@steps, [], @rival)
@@ -310,6 +317,27 @@ fn Dive.may_search(self) -> Bool {
 pub fn next_search(steps: [Step], eaten: [Letter], rival: Rival) -> Search {
   lights = old_lights(steps) + eaten.map(it => it.spot)
   Search { post: darkest_post(lights, squid_spot(steps)), radius: rival.search_radius }
+}
+
+// Whether and where the squid searches doesn't depend on the dark letters, their places or the
+// lamp.
+pub proof fn search_has_no_secret(one: Dive, other: Dive, lexicon: Lexicon) {
+  require are_alike_in_blue(one.sea, other.sea) and look_alike(one.steps, other.steps)
+  require one.rival == other.rival and one.search == other.search
+  claim one.due_search(lexicon) == other.due_search(lexicon)
+
+  squid_sees_only_blue(one.sea, other.sea)
+  history_has_no_secret(one.steps, other.steps)
+}
+
+pub proof fn history_has_no_secret(one: [Step], other: [Step]) {
+  require look_alike(one, other)
+  claim old_lights(one) == old_lights(other) and squid_spot(one) == squid_spot(other)
+  claim went_hungry(one) == went_hungry(other)
+
+  if one.size > 0 {
+    history_has_no_secret(one[..one.size - 1], other[..other.size - 1])
+  }
 }
 
 // Returns false, and changes nothing, if no search is due.

@@ -24,6 +24,12 @@ pub fn cues(dive: Dive) -> List<Cue> {
   }
 
   all = List.filled_by(2 * dive.steps.size, at => Cue { step: at / 2, is_meal: at % 2 == 1 })
+  prove every cue: Cue {
+    if cue.is_in(dive) {
+      all[2 * cue.step + (if cue.is_meal { 1 } else { 0 })] == cue
+    }
+  }
+
   all.filter(it => it.is_in(dive))
 }
 
@@ -125,6 +131,7 @@ pub fn frame(dive: Dive, cue: Cue) -> Frame {
   done = dive.steps[..cue.step + (if cue.is_meal { 1 } else { 0 })]
   sea = if cue.is_meal { step.after } else { step.before }
   search = if cue.is_meal { none } else { step.search }
+  prove done.size <= 15
   proof meals_add_up(dive, cue.step)
   proof searches_add_up(dive, cue.step)
   proof flashes_follow(done, dive.steps[..cue.step + 1], sea)

@@ -24,6 +24,19 @@ pub fn went_hungry(steps: [Step]) -> Bool {
   steps.last_where(it => it.meal.hunter == :squid) is some(step) and step.meal.letters.is_empty()
 }
 
+// The squid saw the same things happen in both. They may differ in their seas, and in where the
+// fish ate from.
+pub spec fn look_alike(one: [Step], other: [Step]) -> Bool {
+  one.size == other.size
+    and (every index, step in one {
+      twin = other[index]
+      step.search == twin.search
+        and step.meal.hunter == twin.meal.hunter
+        and step.meal.letters == twin.meal.letters
+        and (step.meal.hunter == :fish or step.meal.spot == twin.meal.spot)
+    })
+}
+
 pub spec fn has_id(letters: [Letter], id: Int) -> Bool {
   any letter in letters { letter.id == id }
 }

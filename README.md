@@ -1,7 +1,8 @@
 # The Secret Red Light
 
 A word game in dark water. You're a dragonfish, with a red lamp that only you can see by. Each word
-that you eat sets off a blue flash, which shows the letters around it to a rival squid.
+that you eat sets off a blue flash, which shows the letters around it to a rival squid. If you lurk
+instead, it searches with its own light.
 
     stet run --watch    # serves it at http://127.0.0.1:8080
     stet test           # needs Node 22.15 or later, and Chromium
@@ -33,18 +34,22 @@ an arrow takes the smallest step.
 
 **A squid with no word searches,** if you stayed dark this turn or it went hungry last turn. It does
 so once a turn at most, at one of 15 posts, whose x is 140, 340, 540, 740 or 940 and whose y is 150,
-350 or 550. It takes the post whose nearest old light is farthest away. The old lights are the places
-of all eaten letters and the posts of earlier searches. A tie goes to the post nearest the squid,
-then the smallest y, then the smallest x. Blue light shows you both every letter within 130 of the
-post for the bobtail, 155 for the glass squid and 180 for the giant, rim included. The squid then
-eats its best word, or goes hungry and stays at the post.
+350 or 550. It takes the post whose nearest old light is farthest away. The old lights are the
+places of all eaten letters and the posts of earlier searches. A tie goes to the post nearest the
+squid, then the smallest y, then the smallest x. Blue light shows you both every letter within 130
+of the post for the bobtail, 155 for the glass squid and 180 for the giant, rim included. The squid
+then eats its best word, or goes hungry and stays at the post.
 
 **You're warned of a search** on turns 1 to 7, by a solid blue circle in the sea. While no word is
 ready to eat, it's the search that staying dark would bring, and the panel counts the letters that
 would be new to the squid, whether or not you've lit them. While a word is ready, there's a circle
 only if the squid went hungry last turn. It's where the search would be after that meal, and it's
-there whether or not the squid would find a word. A search makes the squid's turn up to two seconds
-longer, is marked in the list of meals and the replay's turns, and has its own frame in the replay.
+there whether or not the squid would find a word. You can still stay dark with a word ready, but to
+see what that would bring, clear the word first.
+
+A search makes the squid's turn 1.9 seconds longer. The page counts what it saw as a warning does,
+gold included. It's marked in the list of meals and the replay's turns, and has its own frame in the
+replay. On an upright screen, the replay's two seas stand side by side above its controls.
 
 Both hunters use the game's own list of about 12,700 words, and not a published one, so it lacks
 some real ones. A word that's added can change what the squid would have eaten, which ends a saved
@@ -81,19 +86,29 @@ can also see where the dark letters are and which are gold, but the squid can't.
 - **No letter is eaten twice,** in one meal or in two, and an eaten letter stays its eater's. A step
   takes just its meal out of the sea, and no letter goes in any other way.
 - **A hunter eats only letters that it knew.** A meal is accepted just when it's that hunter's turn
-  and it's 3 to 6 different letters, known, uneaten and in reach, whose word is in the list. A hunter
-  may also go without. A refused meal changes nothing. The fish has eight steps, and the squid the
-  seven between them.
+  and it's 3 to 6 different letters, known, uneaten and in reach, whose word is in the list. A
+  hunter may also go without, though the squid first has to make any search that's due. A refused
+  meal changes nothing. The fish has eight steps, and the squid the seven between them.
 - **The scores** are the sums of each hunter's own meals, counted as "How to play" says.
-- **Blue light has shown exactly the letters that are around an eaten one.** The forecast names just
-  those that the fish's meal then gives the squid.
+- **Blue light has shown exactly the letters that are around an eaten one, or inside a search.** The
+  forecast names just those that the fish's meal then gives the squid.
 - **The squid plans only with those.** Its meal is the planner's answer to the list of uneaten
   letters that blue light has shown. That list is the same for any two seas of one size that look
   alike in blue, whatever their dark letters are and whatever the lamp has lit.
 - **The squid always answers, with the best word that it can reach.** Its plan is a legal meal, and
   planning ends without a panic. No meal that the rules would accept from it, at any spot in the sea
-  and within its longest word, scores more. So it goes hungry only when there's none. It never eats a
-  word that's too long for it.
+  and within its longest word, scores more. So it goes hungry only when there's none. It never eats
+  a word that's too long for it.
+- **The squid searches just when and where "How to play" says,** with its own radius. A search
+  changes nothing but what blue light has shown, and a squid that's still hungry stays at the post.
+- **Whether and where it searches depends only on what it has seen.** It's the same for any two
+  dives, in seas of one size, that have looked alike in blue. That's whatever and wherever their
+  dark letters are, whatever the lamp has lit, and wherever the fish ate from.
+- **A warning comes true.** If you eat the word that's ready, or stay dark with none ready, there's
+  no search without a warning. After "If you stay dark" there is one, with that circle and those
+  counts. After "If it finds no word" there's one with that circle just when the squid has no word.
+- **A warning doesn't tell you an unread letter.** It's the same whatever those letters are, so long
+  as their places and their gold are the same.
 - **The lamp is secret and limited.** It lights the dark letters in its beam, nearest first, until
   it's spent, and no others. That changes nothing that the squid knows. Each letter costs a charge,
   and the six charges come back only after the squid's move.
@@ -105,20 +120,21 @@ can also see where the dark letters are and which are gold, but the squid can't.
   their places. No other choice in reach that does so scores more, or scores the same and gives away
   fewer letters, or as many with fewer gold. It finds a choice whenever there is one. That the page
   asks it at each typed letter and Backspace, and remembers what was tapped, is only tested.
-- **The replay has the real seas.** A turn's first frame is the sea from which you chose. That's the
-  one that the squid left, with only that turn's sweep added. Its second is the one from which the
-  squid chose, and its third the one that the squid left. In each, the eaten letters, the blue light
-  and the scores are those of the meals so far. The lamp is where you ended that turn, and the squid
-  is where it took its latest step.
+- **The replay has the real seas,** with one frame for each sweep, meal and search, in order. A
+  turn's first is the sea from which you chose. That's the one that the squid left, with only that
+  turn's sweep added. A meal's is the sea that it left. A search's is the one from which the squid
+  chose, and counts just the letters that were new to it. In each, the eaten letters, the blue light
+  and the scores are those of the meals and searches so far. The lamp is where you ended that turn,
+  and the squid is where it last searched or took a step.
 - **The squid's side of the replay holds no secret.** The scene that it's drawn from is the same
   whatever the dark letters are, whatever the lamp has lit, and wherever the fish was when it ate.
 - **A meal's label is placed clear of every letter that its picture shows.** It's placed from that
   picture's scene alone, so the squid's gives no secret. That it finds room is only tested.
 - **The keys can take the lamp to every spot.** From any other, one of them brings it nearer.
-- **A saved dive comes back as you left it,** with the same meals, lit letters and charges. Only the
-  lamp's place may differ, since a swim that lights nothing isn't saved. The moves that were written
-  down always open with the list of words that they were played with. With another, they give that
-  same dive or none.
+- **A saved dive comes back as you left it,** with the same meals, searches, lit letters and
+  charges. Only the lamp's place may differ, since a swim that lights nothing isn't saved. The moves
+  that were written down always open with the list of words that they were played with. With
+  another, they give that same dive or none. Moves that lack a search which is due give none.
 - **Neither a tab's own dive nor the browser's latest hides the other.** Of those that still open,
   each is offered, as it was left or played further. Telling that it's the same dive is only tested.
 - **A save that doesn't open is reported,** and nothing else is. Telling a save that can't be read
@@ -129,11 +145,11 @@ can also see where the dark letters are and which are gold, but the squid can't.
 - They're about the values in rules/, hindsight.stet, keys.stet and picture/label.stet. That the
   page passes the right ones in, and draws each canvas, list and figure from the right answer, is
   only tested.
-- They take the word list, the seas and the distances as given. Tests pin the beam, the flash and
-  each reach at its rim, and every letter of a hundred seas.
+- They take the word list, the seas and the distances as given. Tests pin the beam, the flash, each
+  reach and each search at its rim, and every letter of a hundred seas.
 - The proof about a saved dive covers its list of moves, in one build. Storing that as text is only
   tested, and so is opening a save from an earlier build.
-- They suppose that the browser doesn't run out of memory or stack. The squid's search goes about
+- They suppose that the browser doesn't run out of memory or stack. The squid's planning goes about
   twenty calls deep.
 
 That the page ends a turn only with a meal that the rules accept is checked on every call.
@@ -141,11 +157,12 @@ That the page ends a turn only with a meal that the rules accept is checked on e
 ### Only tested
 
 - Random dives are compared with plain models, which share little with the rules or their claims.
-  One works out every frame of the replay, another the squid's best score, and a third tries every
-  choice of a word's letters.
+  One works out every frame of the replay, another the squid's searches and its best score, and a
+  third tries every choice of a word's letters.
 - How seas are scattered, and that a word gets the same letters from the keys as from the list.
 - Discretion pays. In seas 1 to 30 against the giant squid, a greedy player wins 5 dives, one that
-  weighs what it gives away wins 16, and one that also saves the shoals for last wins 28.
+  weighs what it gives away wins 16, and one that also saves the shoals for last wins 25. One that
+  stays dark until the last turn wins none, against any rival.
 - All that's on the screen. Page tests play by mouse, touch and keys, and read back the scores, the
   lists, every frame of a replay and samples of the canvases' pixels. Those of the squid's picture
   are the same in two dives that differ only in a sweep, or in where the fish ate from. On seven
@@ -153,15 +170,19 @@ That the page ends a turn only with a meal that the rules accept is checked on e
   buttons are in view together. They also check that the forecast's rings are as plain on a lit
   letter as on a dark one, that a tap may roll 10 pixels, and that the sea is at least 190 pixels
   long in windows down to 320 by 200.
-- Each known letter and each label is read back from the pixels, at every meal of four replays.
-  There's room for the longest label even if every letter is known, which was tried once in all
-  99,999 seas, both ways up.
+- A search on the screen: its timing, and the squid and its circle in the pixels. On those seven
+  screens a long warning pushes nothing out of view. On five upright ones, each frame of a replay
+  has both pictures, the controls and the caption in view together.
+- Each known letter and each label is read back from the pixels, at every meal and search of four
+  replays, and each letter during one search as it's played. There's room for the longest label even
+  if every letter is known, which was tried once in all 99,999 seas, both ways up.
 - The page saves each sweep and meal as it's played, and offers an undamaged dive again, whatever
   another tab has played while this one was open. It takes no move of yours during the squid's turn.
   The first screen's two notes are checked for 49 pairs of a tab's save and the browser's.
 
 No test listens to the sound, or times a drag. Measured by hand in some of the fullest circles of
-any sea, a move takes about 2 ms, or 20 ms while "Words in reach" is open.
+any sea, a move takes about 2 ms, or 20 ms while "Words in reach" is open. One that lights a
+letter also works out the warning, which took 3 ms more when the squid knew 26 letters.
 
 ## The code
 
@@ -170,6 +191,7 @@ any sea, a move takes about 2 ms, or 20 ms while "Words in reach" is open.
 | rules/ | The game and its claims, with no vars or views. Begin with sea.stet and dive.stet. spelling.stet, sweep.stet and proofs/ are all proof. |
 | picture/ | The canvas, which draws a `Scene` and knows nothing else of the dive. |
 | rules/choice.stet | Which twins a typed word uses. The squid has its own way, in meal.stet. |
+| rules/search.stet, rules/warning.stet | Which post the squid takes, and what you're told beforehand. Whether it searches is in dive.stet. |
 | rules/journal.stet | A dive and its saved moves, which only change together. |
 | rules/offer.stet | Which saved dives the first screen offers, and whether one was lost. |
 | session.stet | The dive that's being played, and what the player can do to it. |
@@ -178,8 +200,9 @@ any sea, a move takes about 2 ms, or 20 ms while "Words in reach" is open.
 
 A saved dive or a link names its sea by number, so a change to scatter.stet changes those seas. A
 save says where the lamp shone and not what it lit, so a change to the beam changes saved dives too.
-A saved dive is played again through the rules. It isn't offered if it breaks them, or if it lacks an
-answer of the squid's, or has one that a change to the words or the squid has made different.
+A saved dive is played again through the rules. It isn't offered if it breaks them, or if it lacks a
+search or an answer of the squid's, or has one that a change to the words or the squid has made
+different.
 
 The page uses Stet's look, icons, data_table, dialog, tabs, toasts, tooltips and shortcuts. It
 leaves out extra/gestures, since the sea never pans or zooms, and a drag moves the lamp. The meals

@@ -27,7 +27,7 @@ pub fn plan(known: [Letter], rival: Rival, lexicon: Lexicon) -> Meal? {
     }
   }
 
-  // Each split halves a patch, so the search goes only about twenty calls deep.
+  // Each split halves a patch, so planning goes only about twenty calls deep.
   claim never panics except ["deep recursion"]
   claim terminates
 

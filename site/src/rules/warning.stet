@@ -66,6 +66,7 @@ pub proof fn warning_comes_true(dive: Dive, word: [Letter], later: Dive, lexicon
     not word.is_empty() and due == (if has_no_word { some(search) } else { none })
   }
 
+  // The meal adds its letters to the old lights, and staying dark leaves the sea as it was.
   spec count = dive.steps.size
   prove went_hungry(dive.steps) == (count > 0 and later.steps[count - 1].meal.letters.is_empty())
   prove squid_spot(later.steps) == squid_spot(dive.steps)

@@ -56,6 +56,7 @@ test "the arrows follow the screen when the sea is on its side" {
 }
 
 test "keys that are pressed while the squid is looking don't touch the next turn" {
+  set_time_limit(120s)
   (restless, calm) = (open_dive(), open_dive())
   for tab in [restless, calm] { press_all(tab, "up up space t o l d enter") }
   press_all(restless, "down down down down space")

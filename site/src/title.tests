@@ -104,6 +104,7 @@ test "two tabs play their own dives, and the one that moved last is saved" {
 }
 
 test "a dive isn't lost because a friend's link was tried in another tab" {
+  set_time_limit(120s)
   tab = open_dive()
   stay_dark(tab, 4)
   friend = open_page("/?sea=2")

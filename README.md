@@ -28,6 +28,13 @@ letter that you tapped, in the sea or the panel, is never swapped for its twin. 
 its own letter, and moving the circle only drops those that it leaves behind. A word from "Words in
 reach" replaces all that you'd spelled, as if you'd typed it, so it has the list's figures.
 
+**The forecast names the squid's reply** on turns 1 to 7, while a word is ready: "It could then eat
+PERISH for 16." That's the best word that your meal leaves open to this rival, among the letters
+that you've read by red light or blue. It doesn't look ahead to a search. If you've read all that
+the flash would show, it's the very meal that the squid will eat. If the flash would show a dark
+speck, the squid may do better, or find a word where none was named. The reply leaves those out,
+since it would otherwise read them for you without the lamp.
+
 You have the last bite, so save a gold shoal for it. A replay then shows, side by side, what each of
 you knew at each moment. The arrow keys, Space and Enter work in place of a pointer, and with Shift
 an arrow takes the smallest step.
@@ -43,9 +50,9 @@ then eats its best word, or goes hungry and stays at the post.
 **You're warned of a search** on turns 1 to 7, by a solid blue circle in the sea. While no word is
 ready to eat, it's the search that staying dark would bring, and the panel counts the letters that
 would be new to the squid, whether or not you've lit them. While a word is ready, there's a circle
-only if the squid went hungry last turn. It's where the search would be after that meal, and it's
-there whether or not the squid would find a word. You can still stay dark with a word ready, but to
-see what that would bring, clear the word first.
+only if the squid went hungry last turn and no reply is named. It's where the search would be after
+that meal, and it's there whether or not letters that you haven't read would give the squid a word.
+You can still stay dark with a word ready, but to see what that would bring, clear the word first.
 
 A search makes the squid's turn 1.9 seconds longer. The page counts what it saw as a warning does,
 gold included. It's marked in the list of meals and the replay's turns, and has its own frame in the

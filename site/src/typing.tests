@@ -44,13 +44,13 @@ test "a letter that was tapped isn't swapped for its twin" {
 
 test "each typed letter or Backspace chooses all the typed letters afresh" {
   tab = open_pressed(15, 130.0, 510.0)
-  for (keys, x, y, left) in [
-    ("e a t", 193.0, 540.0, "AT"),
-    ("s e t", 77.0, 471.0, "ST"),
-    ("e a t s backspace", 193.0, 540.0, "AT"),
+  for (keys, x, y, left, reply) in [
+    ("e a t", 193.0, 540.0, "AT", ""),
+    ("s e t", 77.0, 471.0, "ST", " It could then eat ALE for 9."),
+    ("e a t s backspace", 193.0, 540.0, "AT", ""),
   ] {
     press_all(tab, "escape {keys}")
-    expect forecast(tab) == "6 new letters (5 gold)." and tab.is_enabled("Eat for 9")
+    expect forecast(tab) == "6 new letters (5 gold).{reply}" and tab.is_enabled("Eat for 9")
     expect left_after_tap(tab, x, y) == left
   }
 }
@@ -58,7 +58,8 @@ test "each typed letter or Backspace chooses all the typed letters afresh" {
 test "a gold letter is used, though its plain twin would give away less" {
   tab = open_pressed(1, 490.0, 280.0)
   press_all(tab, "g e t")
-  expect forecast(tab) == "9 new letters (7 gold)." and tab.is_enabled("Eat for 9")
+  expect forecast(tab) == "9 new letters (7 gold). It could then eat LOT for 7."
+  expect tab.is_enabled("Eat for 9")
 }
 
 test "a tap in the panel holds too, until a word is chosen from the list" {

@@ -20,6 +20,7 @@ pub fn of_warning(warning: Warning) -> Text {
     :if_dark(_, count, gold) =>
       "If you stay dark, the squid will search and see {of_count(count, gold)}."
     :if_no_word(_) => "If it finds no word, it will search."
+    :reply(meal) => "It could then eat {meal.word()} for {meal.points()}."
   }
 }
 

@@ -26,6 +26,11 @@ test "so are a warning's" {
   expect of_warning(:if_dark(search, 9, 4)) == "{start} 9 new letters (4 gold)."
 }
 
+test "a reply has its word and its points" {
+  meal = Meal { hunter: :squid, spot: Spot { x: 150, y: 100 }, letters: sea_of(["cAts"]).letters }
+  expect of_warning(:reply(meal)) == "It could then eat CATS for 7."
+}
+
 fn result_of(meal_size: Int) -> Text {
   words = Lexicon("cat")
   var dive = Dive(sea_of(["cat"]), :glass)

@@ -112,6 +112,15 @@ pub fn Sea.exposed_by(self, eaten: [Letter]) -> List<Letter> {
   exposed_among(@at_risk_from(eaten), eaten)
 }
 
+// The letters that the squid could eat after these were eaten, less any that the fish hasn't read.
+pub fn Sea.left_open_by(self, eaten: [Letter]) -> List<Letter> {
+  @letters.filter(letter => {
+    @is_food_for(:fish, letter.id)
+      and not eaten.any(it => it.id == letter.id)
+      and (@fates[letter.id].is_flashed or eaten.any(it => is_in_flash(letter, it)))
+  })
+}
+
 // A meal from the pool can give away only what the pool puts at risk, so no more need be searched.
 pub proof fn only_the_risk_counts(sea: Sea, pool: [Letter], eaten: [Letter]) {
   require every bite in eaten { pool.has(bite) }

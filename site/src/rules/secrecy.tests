@@ -148,9 +148,39 @@ test "each search is the one that was warned of, and shows as many letters as wa
         })
     } else {
       expect warning is none
-        or (warning is some(:if_no_word(_)) and best_points(known, rival, words) > 0)
+        or (warning is some(:if_no_word(_) | :reply(_)) and best_points(known, rival, words) > 0)
     }
 
+    dive.feed_squid(words)
+  }
+}
+
+test "a reply is the best word that's left among the letters that the fish has read" (
+  number: SeaNumber,
+  rival: Rival,
+  whims: [Whim; 4],
+) {
+  set_time_limit(120s)
+  words = lexicon.built_in()
+  var dive = Dive(sea_numbered(number), rival)
+  for whim in whims {
+    known_before = shown_in_blue(dive)
+    play(edit dive, whim, words)
+    last = dive.steps.size - 1
+    step = copy dive.steps[last]
+    known = shown_in_blue(dive)
+    read_ones = known.filter(it => known_before.has(it) or step.before.fates[it.id].is_lamplit)
+    best = if step.meal.letters.is_empty() { 0 } else { best_points(read_ones, rival, words) }
+    warning = Warning.of(step.before, dive.steps[..last], rival, step.meal.letters, words)
+    if warning is some(:reply(meal)) {
+      expect meal.points() == best and meal.letters.all(it => read_ones.has(it))
+      expect dive.objection(meal, words) is none
+      if read_ones == known { expect meal == dive.squid_choice(words) }
+    } else {
+      expect best == 0
+    }
+
+    _ = dive.let_squid_search(words)
     dive.feed_squid(words)
   }
 }

@@ -1,4 +1,4 @@
-// What the fish is told of the squid's next search.
+// What the fish is told of the squid's next move.
 import ./dive {
   Dive, follows, history_has_no_secret, is_legal, next_search, squid_spot, step_count,
 }
@@ -10,11 +10,15 @@ import ./squid { Rival }
 import ./step { Step, look_alike, old_lights, takes_just_its_meal, went_hungry }
 
 // The counts are of the letters that would be new to the squid, and of the gold among them.
-pub type Warning = if_dark(search: Search, count: Int, gold: Int) | if_no_word(search: Search)
+pub type Warning =
+  | if_dark(search: Search, count: Int, gold: Int)
+  | if_no_word(search: Search)
+  | reply(meal: Meal)
 
-pub fn Warning.search(self) -> Search {
+pub fn Warning.search(self) -> Search? {
   match self {
     :if_dark(search, _, _) | :if_no_word(search) => search
+    :reply(_) => none
   }
 }
 
@@ -33,8 +37,9 @@ pub fn Warning.of(
   if steps.size % 2 == 1 or steps.size >= step_count - 1 { return none }
   search = next_search(steps, word, rival)
 
-  // To say whether the squid would find a word after a flash would tell of unread letters.
+  // To say what the squid would make of all that a flash shows would tell of unread letters.
   if not word.is_empty() {
+    if squid.plan(sea.left_open_by(word), rival, lexicon) is some(meal) { return :reply(meal) }
     return if went_hungry(steps) { :if_no_word(search) } else { none }
   }
 

@@ -69,6 +69,8 @@ pub fn scores(tab: BrowserTab) -> List<Text> { tab.texts(css(".score b")) }
 
 pub fn prompt(tab: BrowserTab) -> Text { tab.texts(css(".prompt")).join("") }
 
+pub fn verdict(tab: BrowserTab) -> Text { tab.texts(css(".verdict")).join("") }
+
 pub fn stay_dark(tab: BrowserTab, turns: Int) {
   for _ in 0..turns {
     tab.click("Stay dark")
@@ -125,11 +127,18 @@ fn colors_around(
     .map(((left, top)) => tab.color_at(css(canvas), left, top))
 }
 
-// How much of the rim of a glass squid's search is plainly blue, in percent. A solid ring has gaps
-// only at known letters, and a dotted one is mostly gaps.
-pub fn ring_share(tab: BrowserTab, x: Int, y: Int, canvas: Str = "#sea") -> Int {
-  colors = colors_around(tab, canvas, x, y, 155, 24)
+// How much of the rim of a search is plainly blue, in percent. A solid ring has gaps only at known
+// letters, and a dotted one is mostly gaps. The usual radius is the glass squid's.
+pub fn ring_share(tab: BrowserTab, x: Int, y: Int, canvas: Str = "#sea", radius: Int = 155) -> Int {
+  colors = colors_around(tab, canvas, x, y, radius, 24)
   100 * colors.count(it => it.b > 190 and it.b > it.r + 70) / colors.size
+}
+
+// Which of the four corner posts have a solid circle around them.
+pub fn circles(tab: BrowserTab, radius: Int = 155) -> List<(Int, Int)> {
+  wait(1500ms)
+  corners = [(140, 150), (940, 150), (140, 550), (940, 550)]
+  corners.filter(((x, y)) => ring_share(tab, x, y, radius: radius) > 70)
 }
 
 // The squid's two pale eyes are on opposite sides of its place.

@@ -1,22 +1,14 @@
 // What the panel and the sea say of a search before it comes.
 import test_tabs { BrowserTab, css, wait }
 import ./helpers {
-  open_dive, open_page, open_pressed, press, press_all, prompt, ring_share, stay_dark,
+  circles, open_dive, open_page, open_pressed, press, press_all, prompt, stay_dark, verdict,
 }
 
 with test_tabs
 
 const no_warning = "Pick 3 to 6 letters, or stay dark and skip this meal."
 
-fn verdict(tab: BrowserTab) -> Text { tab.texts(css(".verdict")).join("") }
-
 fn warning(count: Str) -> Text { "If you stay dark, the squid will search and see {count}." }
-
-// Which of the four corner posts have a solid circle around them.
-fn circles(tab: BrowserTab) -> List<(Int, Int)> {
-  wait(1500ms)
-  [(140, 150), (940, 150), (140, 550), (940, 550)].filter(((x, y)) => ring_share(tab, x, y) > 70)
-}
 
 test "a player who has no word ready is warned of just the searches that staying dark brings" {
   set_time_limit(180s)
@@ -84,7 +76,7 @@ test "once the squid is hungry, a ready word's circle is where the search would 
   expect tab.texts(css(".meals .by-squid")) == ["went hungry", "searched, BASSES +10"]
 }
 
-test "the warning is the same when the flash will give the squid a word" {
+test "the warning is the same when unread letters will give the squid a word" {
   set_time_limit(120s)
   tab = after_ire()
   press(tab, 380.0, 440.0)

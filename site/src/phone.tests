@@ -1,7 +1,7 @@
 // What a small screen shows without scrolling.
 import json
 import test_tabs { BrowserTab, css, wait }
-import ./helpers { open_phone, press_all, prompt, rack, stay_dark, touch }
+import ./helpers { open_phone, press_all, prompt, rack, stay_dark, touch, verdict }
 import ./rules/journal { Journal }
 import ./rules/lexicon
 import ./rules/logbook { Logbook, Move }
@@ -44,6 +44,19 @@ test "an upright phone shows what to do, with the sea, the scores, the letters a
   wait(2s)
   expect prompt(tab).starts_with("The squid ate LOPING for 22.")
   expect out_of_view(tab, 390, 664) == []
+}
+
+test "an upright phone shows the squid's reply, with the sea, the scores and the buttons" {
+  set_time_limit(120s)
+  tab = open_phone("/?sea=62", 390, 664)
+  tab.tap("Dive")
+  stay_dark(tab, 1)
+  tab.scroll_by(css(".score"), 0.0, -1000.0)
+  touch(tab, [(760.0, 320.0), (890.0, 380.0)])
+  press_all(tab, "t o n")
+  expect verdict(tab)
+    == "The flash will show the squid 2 new letters (2 gold). It could then eat PERISH for 16."
+  expect out_of_view(tab, 390, 664, needed: for_a_turn + [".verdict", "h1"]) == []
 }
 
 // No place in the first 400 seas has more letters in reach than the 18 that are here, in sea 48.
@@ -100,6 +113,10 @@ test "the longest warnings push nothing out of view, and don't move the sea" {
   press_all(tab, "c o o l c s")
   expect tab.has_text(css(".verdict"), "COOLCS isn't in the word list. If you stay dark, ")
   expect tab.has_text(css(".verdict"), " gold).")
+  expect out_of_view(tab, width, height, needed: needed) == []
+  expect tab.bounding_box(css("#sea")) == sea
+  press_all(tab, "escape l o b")
+  expect verdict(tab).ends_with("12 new letters (10 gold). It could then eat ACCESS for 22.")
   expect out_of_view(tab, width, height, needed: needed) == []
   expect tab.bounding_box(css("#sea")) == sea
 

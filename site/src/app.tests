@@ -58,3 +58,9 @@ test "the first screen and the help both explain searching" {
   tab.click("How to play")
   expect tab.has_text(role(:dialog), "A squid with no word searches, if you stayed dark this turn")
 }
+
+test "the help explains the reply, and what it leaves out" {
+  tab = open_dive()
+  tab.click("How to play")
+  expect tab.has_text(role(:dialog), "the squid's best reply among the letters that you've read")
+}

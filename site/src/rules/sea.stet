@@ -114,11 +114,22 @@ pub fn Sea.exposed_by(self, eaten: [Letter]) -> List<Letter> {
 
 // The letters that the squid could eat after these were eaten, less any that the fish hasn't read.
 pub fn Sea.left_open_by(self, eaten: [Letter]) -> List<Letter> {
-  @letters.filter(letter => {
-    @is_food_for(:fish, letter.id)
-      and not eaten.any(it => it.id == letter.id)
-      and (@fates[letter.id].is_flashed or eaten.any(it => is_in_flash(letter, it)))
-  })
+  claim every id, letter in @letters {
+    result.has(letter)
+      == (@is_food_for(:fish, id)
+        and (every bite in eaten { bite.id != id })
+        and (@fates[id].is_flashed or (any bite in eaten { is_in_flash(letter, bite) })))
+  }
+
+  claim @has_once_each(result)
+
+  @letters.filter(it => @is_left_open(it, eaten))
+}
+
+pub fn Sea.is_left_open(self, letter: Letter, eaten: [Letter]) -> Bool {
+  @is_food_for(:fish, letter.id)
+    and not eaten.any(it => it.id == letter.id)
+    and (@fates[letter.id].is_flashed or eaten.any(it => is_in_flash(letter, it)))
 }
 
 // A meal from the pool can give away only what the pool puts at risk, so no more need be searched.

@@ -7,7 +7,9 @@ import ./meal { Meal }
 import ./sea { Letter, Sea, rich_worth, squid_sees_only_blue }
 import ./search { Search }
 import ./squid { Rival }
-import ./step { Step, look_alike, old_lights, takes_just_its_meal, went_hungry }
+import ./step {
+  Step, forecast_comes_true, has_id, look_alike, old_lights, takes_just_its_meal, went_hungry,
+}
 
 // The counts are of the letters that would be new to the squid, and of the gold among them.
 pub type Warning =
@@ -33,6 +35,9 @@ pub fn Warning.of(
 ) -> Warning? {
   // There's none during the squid's turn, or on the last turn.
   claim if steps.size is not 0 | 2 | 4 | 6 | 8 | 10 | 12 { result is none }
+
+  // There's a reply only to a word.
+  claim if word.is_empty() { result is not some(:reply(_)) }
 
   if steps.size % 2 == 1 or steps.size >= step_count - 1 { return none }
   search = next_search(steps, word, rival)
@@ -84,6 +89,111 @@ pub proof fn warning_comes_true(dive: Dive, word: [Letter], later: Dive, lexicon
   }
 }
 
+// The fish eats the word that's ready, and the squid has a turn to come.
+pub proof fn reply_is_real(dive: Dive, word: [Letter], later: Dive, lexicon: Lexicon) {
+  spec meal = Meal { hunter: :fish, spot: dive.lamp, letters: word }
+
+  require is_legal(dive, meal, lexicon) and follows(dive, meal, later)
+  require not word.is_empty() and dive.turn() <= 7
+
+  spec reply = reply_in(Warning.of(dive.sea, dive.steps, dive.rival, word, lexicon))
+  spec eaten = later.squid_choice(lexicon)
+
+  // The squid could really eat it next. It has no letter of the word, and none that's unread.
+  claim if reply is some(named) {
+    is_open_to_squid(named, later, lexicon)
+      and is_read(named.letters, dive.sea)
+      and (every letter in named.letters { not has_id(word, letter.id) })
+      and named.points() <= eaten.points()
+      and later.due_search(lexicon) is none
+  }
+
+  // No meal of letters that the fish has read scores more, so one is named whenever there is one.
+  claim every other: Meal {
+    if is_open_to_squid(other, later, lexicon) and is_read(other.letters, dive.sea) {
+      reply is some(named) and other.points() <= named.points()
+    }
+  }
+
+  // If the fish has read all that the flash shows, it's the squid's own choice, even in a tie.
+  claim if is_read(dive.sea.exposed_by(word), dive.sea) {
+    reply == (if eaten.letters.is_empty() { none } else { some(eaten) })
+  }
+
+  spec left = dive.sea.left_open_by(word)
+  leaves_open(later.steps[dive.steps.size])
+  prove reply == squid.plan(left, dive.rival, lexicon)
+  prove every other: Meal {
+    if other.hunter == :squid {
+      squid.could_eat(other, left, dive.rival, lexicon)
+        == (is_open_to_squid(other, later, lexicon) and is_read(other.letters, dive.sea))
+    }
+  } by {
+    planner_agrees(other, left, dive.sea, later, lexicon)
+  }
+}
+
+proof fn leaves_open(step: Step) {
+  require takes_just_its_meal(step)
+
+  spec left = step.before.left_open_by(step.meal.letters)
+  claim every id, letter in step.before.letters {
+    left.has(letter)
+      == (step.after.is_food_for(:squid, id) and step.before.fates[id].is_known_to(:fish))
+  }
+
+  claim if is_read(step.before.exposed_by(step.meal.letters), step.before) {
+    left == step.after.food_for(:squid)
+  }
+
+  forecast_comes_true(step)
+  if is_read(step.before.exposed_by(step.meal.letters), step.before) {
+    leaves_all_open(step, step.before.letters.size)
+  }
+}
+
+// The lists have the same order too, which is what settles a tie.
+proof fn leaves_all_open(step: Step, count: Int) {
+  require step.after.letters == step.before.letters and 0 <= count <= step.before.letters.size
+  require every id, letter in step.before.letters {
+    step.before.is_left_open(letter, step.meal.letters) == step.after.is_food_for(:squid, id)
+  }
+
+  claim step.before.letters[..count].filter(it => step.before.is_left_open(it, step.meal.letters))
+    == step.after.letters[..count].filter(it => step.after.is_food_for(:squid, it.id))
+
+  if count > 0 { leaves_all_open(step, count - 1) }
+}
+
+proof fn planner_agrees(meal: Meal, left: [Letter], earlier: Sea, dive: Dive, lexicon: Lexicon) {
+  require dive.is_turn_of(:squid) and dive.sea.letters == earlier.letters
+  require earlier.has_once_each(left)
+  require every id, letter in earlier.letters {
+    left.has(letter) == (dive.sea.is_food_for(:squid, id) and earlier.fates[id].is_known_to(:fish))
+  }
+
+  claim if meal.hunter == :squid {
+    squid.could_eat(meal, left, dive.rival, lexicon)
+      == (is_open_to_squid(meal, dive, lexicon) and is_read(meal.letters, earlier))
+  }
+}
+
+spec fn reply_in(warning: Warning?) -> Meal? {
+  if warning is some(:reply(meal)) { meal } else { none }
+}
+
+spec fn is_open_to_squid(meal: Meal, dive: Dive, lexicon: Lexicon) -> Bool {
+  meal.hunter == :squid
+    and is_legal(dive, meal, lexicon)
+    and 3 <= meal.letters.size <= dive.rival.longest_word
+}
+
+spec fn is_read(letters: [Letter], sea: Sea) -> Bool {
+  every letter in letters {
+    sea.has(letter.id) and sea.fates[letter.id].is_known_to(:fish)
+  }
+}
+
 // The two seas differ only in the symbols of letters that the fish hasn't read.
 spec fn are_alike_to_fish(one: Sea, other: Sea) -> Bool {
   one.fates == other.fates
@@ -104,6 +214,8 @@ pub proof fn warning_has_no_secret(one: Dive, other: Dive, word: [Letter], lexic
 
   squid_sees_only_blue(one.sea, other.sea)
   history_has_no_secret(one.steps, other.steps)
+  reply_has_no_secret(one.sea, other.sea, word, one.sea.letters.size)
+  prove one.sea.left_open_by(word) == other.sea.left_open_by(word)
   if next_search(one.steps, word, one.rival) returns search
       and next_search(other.steps, word, other.rival) returns twin {
     prove search == twin
@@ -126,4 +238,12 @@ proof fn counts_have_no_secret(one: Sea, other: Sea, search: Search, count: Int)
   claim ones.count(it => it.worth == rich_worth) == others.count(it => it.worth == rich_worth)
 
   if count > 0 { counts_have_no_secret(one, other, search, count - 1) }
+}
+
+proof fn reply_has_no_secret(one: Sea, other: Sea, word: [Letter], count: Int) {
+  require are_alike_to_fish(one, other) and 0 <= count <= one.letters.size
+  claim one.letters[..count].filter(it => one.is_left_open(it, word))
+    == other.letters[..count].filter(it => other.is_left_open(it, word))
+
+  if count > 0 { reply_has_no_secret(one, other, word, count - 1) }
 }

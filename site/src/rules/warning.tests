@@ -19,7 +19,7 @@ test "a squid that never finds a word brings a warning on the fish's first seven
 }
 
 // The reply to eating the first three letters, with the lamp shone from this far down their column.
-fn reply_in(rows: [Str], lamp_rows: [Int], words: Str) -> Text? {
+fn reply_to(rows: [Str], lamp_rows: [Int], words: Str) -> Text? {
   var dive = Dive(sea_of(rows), :glass)
   for row in lamp_rows {
     dive.swim(Spot { ..place(1, 0), y: 60 + 50 * row })
@@ -31,14 +31,14 @@ fn reply_in(rows: [Str], lamp_rows: [Int], words: Str) -> Text? {
 }
 
 test "a reply is made of letters that the flash shows, and has none of the meal's" {
-  expect reply_in(["CAT", "dog"], [0, 2], "cat cot dog") == "DOG 3"
-  expect reply_in(["CAT", "dog"], [0, 2], "cat cot") is none
-  expect reply_in(["CAT", "...", "dog"], [0, 3], "cat dog") is none
+  expect reply_to(["CAT", "dog"], [0, 2], "cat cot dog") == "DOG 3"
+  expect reply_to(["CAT", "dog"], [0, 2], "cat cot") is none
+  expect reply_to(["CAT", "...", "dog"], [0, 3], "cat dog") is none
 }
 
 test "a reply has no letter that the fish hasn't read" {
-  expect reply_in(["CAT", "dog"], [0], "cat dog") is none
+  expect reply_to(["CAT", "dog"], [0], "cat dog") is none
 
   // The lamp is spent before it reaches the S.
-  expect reply_in(["CAT", "dogS"], [0, 2], "cat dog dogs") == "DOG 3"
+  expect reply_to(["CAT", "dogS"], [0, 2], "cat dog dogs") == "DOG 3"
 }

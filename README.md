@@ -114,8 +114,12 @@ can also see where the dark letters are and which are gold, but the squid can't.
 - **A warning comes true.** If you eat the word that's ready, or stay dark with none ready, there's
   no search without a warning. After "If you stay dark" there is one, with that circle and those
   counts. After "If it finds no word" there's one with that circle just when the squid has no word.
-- **A warning doesn't tell you an unread letter.** It's the same whatever those letters are, so long
-  as their places and their gold are the same.
+- **A named reply is a meal that the squid could really eat next,** with no search first. It has no
+  letter of your meal, and the squid's own choice scores at least as much. No meal of letters that
+  you've read scores more, and one is named whenever there is one. If you've read all that the flash
+  shows, it's the squid's own choice, even in a tie. There's none on turn 8, or without a word.
+- **A warning doesn't tell you an unread letter,** and nor does a reply or the lack of one. Each is
+  the same whatever those letters are, so long as their places and their gold are the same.
 - **The lamp is secret and limited.** It lights the dark letters in its beam, nearest first, until
   it's spent, and no others. That changes nothing that the squid knows. Each letter costs a charge,
   and the six charges come back only after the squid's move.
@@ -164,8 +168,8 @@ That the page ends a turn only with a meal that the rules accept is checked on e
 ### Only tested
 
 - Random dives are compared with plain models, which share little with the rules or their claims.
-  One works out every frame of the replay, another the squid's searches and its best score, and a
-  third tries every choice of a word's letters.
+  One works out every frame of the replay, another the squid's searches, its best score and each
+  reply's, and a third tries every choice of a word's letters.
 - How seas are scattered, and that a word gets the same letters from the keys as from the list.
 - Discretion pays. In seas 1 to 30 against the giant squid, a greedy player wins 5 dives, one that
   weighs what it gives away wins 16, and one that also saves the shoals for last wins 25. One that
@@ -178,8 +182,9 @@ That the page ends a turn only with a meal that the rules accept is checked on e
   letter as on a dark one, that a tap may roll 10 pixels, and that the sea is at least 190 pixels
   long in windows down to 320 by 200.
 - A search on the screen: its timing, and the squid and its circle in the pixels. On those seven
-  screens a long warning pushes nothing out of view. On five upright ones, each frame of a replay
-  has both pictures, the controls and the caption in view together.
+  screens a long warning or reply pushes nothing out of view. On five upright ones, each frame of a
+  replay has both pictures, the controls and the caption in view together.
+- That the reply follows the word as it's spelled, and that trying words changes no dive or save.
 - Each known letter and each label is read back from the pixels, at every meal and search of four
   replays, and each letter during one search as it's played. There's room for the longest label even
   if every letter is known, which was tried once in all 99,999 seas, both ways up.
@@ -189,7 +194,8 @@ That the page ends a turn only with a meal that the rules accept is checked on e
 
 No test listens to the sound, or times a drag. Measured by hand in some of the fullest circles of
 any sea, a move takes about 2 ms, or 20 ms while "Words in reach" is open. One that lights a
-letter also works out the warning, which took 3 ms more when the squid knew 26 letters.
+letter also works out the warning or the reply, which took about 3 ms more when the squid knew 26 to
+33 letters. So does a change to the word that's ready. No other move works them out again.
 
 ## The code
 
@@ -198,7 +204,7 @@ letter also works out the warning, which took 3 ms more when the squid knew 26 l
 | rules/ | The game and its claims, with no vars or views. Begin with sea.stet and dive.stet. spelling.stet, sweep.stet and proofs/ are all proof. |
 | picture/ | The canvas, which draws a `Scene` and knows nothing else of the dive. |
 | rules/choice.stet | Which twins a typed word uses. The squid has its own way, in meal.stet. |
-| rules/search.stet, rules/warning.stet | Which post the squid takes, and what you're told beforehand. Whether it searches is in dive.stet. |
+| rules/search.stet, rules/warning.stet | Which post the squid takes, and what you're told of its search or its reply. Whether it searches is in dive.stet. |
 | rules/journal.stet | A dive and its saved moves, which only change together. |
 | rules/offer.stet | Which saved dives the first screen offers, and whether one was lost. |
 | session.stet | The dive that's being played, and what the player can do to it. |

@@ -62,8 +62,8 @@ Both hunters use the game's own list of about 12,700 words, and not a published 
 some real ones. A word that's added can change what the squid would have eaten, which ends a saved
 dive that has that meal.
 
-A meal's label goes in the nearest water that's clear of the letters in its picture, and moves if
-you light one beneath it. It's smaller where the sea has no room for it. The flash's glare passes
+A meal's label goes in the nearest water that's clear of the known letters in its picture, and moves
+if you light one beneath it. It's smaller where the sea has no room for it. The flash's glare passes
 behind the letters too, so each that's known can be read throughout.
 
 There are three rivals, which differ in how far they reach, and the smallest can't eat six letters.
@@ -90,76 +90,94 @@ can also see where the dark letters are and which are gold, but the squid can't.
 
 ### Proved
 
-- **No letter is eaten twice,** in one meal or in two, and an eaten letter stays its eater's. A step
-  takes just its meal out of the sea, and no letter goes in any other way.
-- **A hunter eats only letters that it knew.** A meal is accepted just when it's that hunter's turn
-  and it's 3 to 6 different letters, known, uneaten and in reach, whose word is in the list. A
-  hunter may also go without, though the squid first has to make any search that's due. A refused
-  meal changes nothing. The fish has eight steps, and the squid the seven between them.
-- **The scores** are the sums of each hunter's own meals, counted as "How to play" says.
-- **Blue light has shown exactly the letters that are around an eaten one, or inside a search.** The
-  forecast names just those that the fish's meal then gives the squid.
-- **The squid plans only with those.** Its meal is the planner's answer to the list of uneaten
-  letters that blue light has shown. That list is the same for any two seas of one size that look
-  alike in blue, whatever their dark letters are and whatever the lamp has lit.
-- **The squid always answers, with the best word that it can reach.** Its plan is a legal meal, and
-  planning ends without a panic. No meal that the rules would accept from it, at any spot in the sea
-  and within its longest word, scores more. So it goes hungry only when there's none. It never eats
-  a word that's too long for it.
-- **The squid searches just when and where "How to play" says,** with its own radius. A search
-  changes nothing but what blue light has shown, and a squid that's still hungry stays at the post.
-- **Whether and where it searches depends only on what it has seen.** It's the same for any two
-  dives, in seas of one size, that have looked alike in blue. That's whatever and wherever their
-  dark letters are, whatever the lamp has lit, and wherever the fish ate from.
-- **A warning comes true.** If you eat the word that's ready, or stay dark with none ready, there's
-  no search without a warning. After "If you stay dark" there is one, with that circle and those
-  counts. After "If it finds no word" there's one with that circle just when the squid has no word.
-- **A named reply is a meal that the squid could really eat next,** with no search first. It has no
-  letter of your meal, and the squid's own choice scores at least as much. No meal of letters that
-  you've read scores more, and one is named whenever there is one. If you've read all that the flash
-  shows, it's the squid's own choice, even in a tie. There's none on turn 8, or without a word.
-- **A warning doesn't tell you an unread letter,** and nor does a reply or the lack of one. Each is
-  the same whatever those letters are, so long as their places and their gold are the same.
+A letter is *known* to the squid once blue light has shown it, and to you once either light has.
+Until you know it, it's *dark*.
+
+#### Meals
+
+- **No letter is eaten twice,** in one meal or in two. It stays with the hunter that ate it, and no
+  letter leaves the sea in any other way.
+- **A hunter eats only letters that it knows.** A meal is accepted just when it's that hunter's turn
+  and it's a word in the list, made of 3 to 6 letters that are known, uneaten and in reach. A
+  refused meal changes nothing. A hunter may also go without.
+- **You have eight turns,** and the squid has the seven between them.
+- **Each score** is the sum of that hunter's own meals, counted as "How to play" says.
+- **"Words in reach"** has just the words that you could eat where the lamp is. Each has its best
+  choice of letters, and a true count of the letters that it would give away.
+- **When the game chooses between twin letters, there's no better choice.** No other choice in reach
+  scores more, or scores the same and gives away fewer letters, or as many with fewer gold. Letters
+  that you tapped keep their places, and if the word can be spelled with them, the game spells it.
+
+#### Light
+
 - **The lamp is secret and limited.** It lights the dark letters in its beam, nearest first, until
-  it's spent, and no others. That changes nothing that the squid knows. Each letter costs a charge,
-  and the six charges come back only after the squid's move.
-- **Each hunter's list of known letters is exact,** and has no letter twice. So is its view, which
-  names no letter that it doesn't know. The squid's doesn't even have the dark letters' places.
-- **The words in reach** are just those that the rules would accept where the lamp is. Each is
-  offered with its best letters, and a true count of those that it would give away.
-- **When the game chooses your letters, there's no better choice.** It keeps the tapped ones in
-  their places. No other choice in reach that does so scores more, or scores the same and gives away
-  fewer letters, or as many with fewer gold. It finds a choice whenever there is one. That the page
-  asks it at each typed letter and Backspace, and remembers what was tapped, is only tested.
-- **The replay has the real seas,** with one frame for each sweep, meal and search, in order. A
-  turn's first is the sea from which you chose. That's the one that the squid left, with only that
-  turn's sweep added. A meal's is the sea that it left. A search's is the one from which the squid
-  chose, and counts just the letters that were new to it. In each, the eaten letters, the blue light
-  and the scores are those of the meals and searches so far. The lamp is where you ended that turn,
-  and the squid is where it last searched or took a step.
-- **The squid's side of the replay holds no secret.** The scene that it's drawn from is the same
-  whatever the dark letters are, whatever the lamp has lit, and wherever the fish was when it ate.
-- **A meal's label is placed clear of every letter that its picture shows.** It's placed from that
-  picture's scene alone, so the squid's gives no secret. That it finds room is only tested.
-- **The keys can take the lamp to every spot.** From any other, one of them brings it nearer.
-- **A saved dive comes back as you left it,** with the same meals, searches, lit letters and
-  charges. Only the lamp's place may differ, since a swim that lights nothing isn't saved. The moves
-  that were written down always open with the list of words that they were played with. With
-  another, they give that same dive or none. Moves that lack a search which is due give none.
-- **Neither a tab's own dive nor the browser's latest hides the other.** Of those that still open,
-  each is offered, as it was left or played further. Telling that it's the same dive is only tested.
-- **A save that doesn't open is reported,** and nothing else is. Telling a save that can't be read
-  from one that isn't there is only tested, and so is the warning.
+  it has lit six that turn, and it lights no others. That changes nothing that the squid knows.
+- **Blue light shows exactly the letters that are around an eaten one, or inside a search.**
+- **A hunter's list of letters has just the uneaten ones that it knows,** once each. Its picture
+  names no letter that it doesn't know, and the squid's doesn't even show where those are.
+- **The keys can take the lamp to every spot** in the sea.
+
+#### The squid
+
+- **It plans only with letters that blue light has shown it.** Neither your lamp nor the letters
+  that it hasn't seen make any difference to its meal.
+- **It always answers, with the best word that it can reach.** Its meal is legal, and is never too
+  long for it. No other such meal, from any spot in the sea, scores more. So it goes hungry only
+  when there's none.
+- **It searches just when and where "How to play" says,** and as widely. A search changes nothing
+  but what blue light has shown, and a squid that's still hungry stays at the post.
+- **Whether and where it searches depends only on what it has seen.** Your lamp, the place that you
+  ate from, and the letters that it hasn't seen make no difference.
+
+#### What you're told before you move
+
+- **The forecast** marks exactly the letters that your meal then gives away.
+- **A warning of a search comes true.** After "If you stay dark", staying dark brings that search,
+  with that circle and those counts. After "If it finds no word", eating brings the search in that
+  circle just when the squid has no word. No search comes without a warning, unless you stay dark
+  while a word is ready.
+- **A named reply is a meal that the squid could really eat next,** with no search first and no
+  letter of your word. It's the squid's best among the letters that you know, and on turns 1 to 7
+  one is named whenever those letters give it a meal.
+- **The squid never scores less than the reply, but it may score more,** or eat when none was named.
+  Unless it searches, that happens only if your flash shows it a dark letter. If the flash shows
+  none, a named reply is the very meal that it eats, even in a tie.
+- **Neither a warning nor a reply tells you what a dark letter is,** and nor does the lack of one.
+  Only a dark letter's place, and whether it's gold, can make any difference to them.
+
+#### The replay and the labels
+
+- **The replay shows what really happened,** with one frame for each sweep, meal and search, in
+  order. A sweep's frame is the sea from which you then chose your meal. A meal's or a search's is
+  the sea just after it, and a search counts only the letters that were new to the squid.
+- **No frame is ahead or behind.** Its eaten letters, blue light and scores are those of the dive so
+  far. The lamp is where you ended that turn, and the squid is where it last ate or searched.
+- **The squid's picture in the replay holds no secret.** It doesn't depend on the letters that the
+  squid hadn't seen, on what your lamp had lit, or on the place that you ate from.
+- **A meal's label covers no letter that can be read** in its picture, though it may cover dark
+  ones. That there's room for it is only tested.
+
+#### Saved dives
+
+- **A saved dive comes back as you left it,** with the same meals, searches and lit letters, and as
+  much left in the lamp. The lamp's place may differ. If the word list has changed since, you get
+  that same dive or none. A save that lacks a search which is due doesn't open.
+- **The first screen offers both this tab's dive and the browser's latest,** if they still open. If
+  another tab has played this one's dive further, it may offer that in its place. Telling whether
+  they're the same dive is only tested.
+- **A save is reported just when it doesn't open.** Telling a save that can't be read from one that
+  isn't there is only tested.
 
 ### Where the proofs stop
 
-- They're about the values in rules/, hindsight.stet, keys.stet and picture/label.stet. That the
-  page passes the right ones in, and draws each canvas, list and figure from the right answer, is
-  only tested.
-- They take the word list, the seas and the distances as given. Tests pin the beam, the flash, each
-  reach and each search at its rim, and every letter of a hundred seas.
-- The proof about a saved dive covers its list of moves, in one build. Storing that as text is only
-  tested, and so is opening a save from an earlier build.
+- They cover the rules, and not the page around them. That the page gives the rules the right taps,
+  keys and pictures, and draws each canvas, list and message from the right answer, is only tested.
+  The proved code is in rules/, hindsight.stet, keys.stet and picture/label.stet.
+- They take the word list, the seas, the distances and each rival's longest word as given. Tests
+  check the beam, the flash, each reach and each search at its rim, and every letter of a hundred
+  seas.
+- They cover a saved dive's list of moves, in one version of the game. Storing that as text is only
+  tested, and so is opening a save from an earlier version.
 - They suppose that the browser doesn't run out of memory or stack. The squid's planning goes about
   twenty calls deep.
 

@@ -3,14 +3,15 @@ import router
 import storage
 import ./rules/choice { Pick, respell }
 import ./rules/dive { Dive, squid_spot }
+import ./rules/draft { Draft }
 import ./rules/journal { Journal }
 import ./rules/lexicon { longest_word }
 import ./rules/logbook { Logbook, searched }
-import ./rules/meal { Meal, word_of }
+import ./rules/meal { Meal }
 import ./rules/menu
 import ./rules/offer { Offer, Save }
 import ./rules/scatter { SeaNumber, last_sea_number }
-import ./rules/sea { Letter }
+import ./rules/sea { Capital, Letter }
 import ./rules/spot { Spot }
 import ./rules/squid { Rival }
 import ./rules/warning { Warning }
@@ -34,9 +35,8 @@ var unanswered: Dive? = none
 pub live dive = @unanswered else @journal.dive
 pub live sea_number = @journal.logbook.sea
 
-// The letters of the word that's being spelled, in order.
-var picks: List<Pick> = []
-pub live picked = @picks.map(it => it.letter)
+var draft = Draft([])
+pub live picked = @draft.picks.map(it => it.letter)
 
 // Where the squid is heading, in the moment before it searches or eats.
 pub var squid_goal: Spot? = none
@@ -63,7 +63,7 @@ pub live warning = Warning.of(@sea, @steps, @rival, @ready, @words)
 pub fn swim(to: Spot) {
   if not @is_my_turn { return }
   @journal.swim(to)
-  @picks = @picks.filter(it => @in_reach.has(it.letter))
+  @draft = Draft(@draft.picks.filter(it => @in_reach.has(it.letter)))
 }
 
 pub fn sweep(to: Spot) {
@@ -78,29 +78,27 @@ pub fn sweep(to: Spot) {
 
 pub fn toggle(letter: Letter) {
   if @picked.has(letter) {
-    @picks.retain(it => it.letter != letter)
+    @draft = Draft(@draft.picks.filter(it => it.letter != letter))
   } else if @is_my_turn and @picked.size < longest_word and @in_reach.has(letter) {
-    @picks.push(Pick { letter, is_tapped: true })
+    @draft = Draft(@draft.picks + [Pick { letter, is_tapped: true }])
     sound.pick(@picked.size)
   }
 }
 
-pub fn pick(symbol: u8) {
-  if not @is_my_turn or @picked.size == longest_word { return }
-  @picks = respell("{word_of(@picked)}{Char(symbol)}", @picks, @in_reach, @sea) else return
-  sound.pick(@picked.size)
+pub fn pick(symbol: Capital) {
+  if not @is_my_turn { return }
+  count = @picked.size
+  @draft.add(symbol, @in_reach, @sea)
+  if @picked.size > count { sound.pick(@picked.size) }
 }
 
-pub fn erase() {
-  _ = @picks.pop()
-  @picks = respell(word_of(@picked), @picks, @in_reach, @sea) else panic("its letters are in reach")
-}
+pub fn erase() { @draft.erase(@in_reach, @sea) }
 
 pub fn spell(word: Str) {
-  if @is_my_turn { @picks = respell(word, [], @in_reach, @sea) else [] }
+  if @is_my_turn { @draft = Draft(respell(word, [], @in_reach, @sea) else []) }
 }
 
-pub fn clear() { @picks.clear() }
+pub fn clear() { @draft = Draft([]) }
 
 pub fn eat() {
   if @can_eat { end_turn(@picked) }
@@ -115,7 +113,7 @@ fn end_turn(letters: [Letter]) {
   between = @journal.end_turn(ids, @words) else panic("the fish's meal was checked already")
   if not between.is_over() { @unanswered = between }
   save()
-  @picks.clear()
+  clear()
   sound_latest_meal()
 }
 
@@ -180,7 +178,7 @@ pub fn open_another() {
 fn open(take opened: Journal) {
   @screen = if opened.dive.is_over() { :debrief } else { :hunt }
   (@journal, @unanswered) = (opened, none)
-  @picks.clear()
+  clear()
   @squid_goal = none
 }
 

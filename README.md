@@ -28,6 +28,12 @@ letter that you tapped, in the sea or the panel, is never swapped for its twin. 
 its own letter, and moving the circle only drops those that it leaves behind. A word from "Words in
 reach" replaces all that you'd spelled, as if you'd typed it, so it has the list's figures.
 
+**A typed letter with no lit match left in reach is missing.** It takes its slot, crossed out in a
+dashed box, and no word is ready while it's there. The panel names the first: "There's no lit A in
+reach.", or "There's no other lit O in reach." if the word has used that letter up. Backspace erases
+it like any letter. Clearing the word, choosing a listed one, tapping a letter, shining the lamp or
+moving the circle drops all missing letters. A seventh letter is ignored.
+
 **The forecast names the squid's reply** on turns 1 to 7, while a word is ready: "It could then eat
 PERISH for 16." That's the best word that your meal leaves open to this rival, among the letters
 that you've read by red light or blue. It doesn't look ahead to a search. If you've read all that
@@ -60,7 +66,7 @@ replay. On an upright screen, the replay's two seas stand side by side above its
 
 Both hunters use the game's own list of about 12,700 words, and not a published one, so it lacks
 some real ones. A word that's added can change what the squid would have eaten, which ends a saved
-dive that has that meal.
+dive that has that meal. No sea has a J, Q, V, X or Z, so nobody can eat a word with one of those.
 
 A meal's label goes in the nearest water that's clear of the known letters in its picture, and moves
 if you light one beneath it. It's smaller where the sea has no room for it. The flash's glare passes
@@ -107,6 +113,11 @@ Until you know it, it's *dark*.
 - **When the game chooses between twin letters, there's no better choice.** No other choice in reach
   scores more, or scores the same and gives away fewer letters, or as many with fewer gold. Letters
   that you tapped keep their places, and if the word can be spelled with them, the game spells it.
+- **No typed letter vanishes.** Each takes a slot until all six are full, and is marked as missing
+  just when the word already has every match among the lit letters in reach. Backspace takes away
+  only the last slot.
+- **The letters that are offered for eating read just as the slots do,** and there are none while a
+  letter is missing. What drops the missing letters is only tested.
 
 #### Light
 
@@ -181,7 +192,8 @@ Until you know it, it's *dark*.
 - They suppose that the browser doesn't run out of memory or stack. The squid's planning goes about
   twenty calls deep.
 
-That the page ends a turn only with a meal that the rules accept is checked on every call.
+That the page ends a turn only with a meal that the rules accept is checked on every call. So is
+that a word's unmarked letters can all be found in reach.
 
 ### Only tested
 
@@ -222,6 +234,7 @@ letter also works out the warning or the reply, which took about 3 ms more when 
 | rules/ | The game and its claims, with no vars or views. Begin with sea.stet and dive.stet. spelling.stet, sweep.stet and proofs/ are all proof. |
 | picture/ | The canvas, which draws a `Scene` and knows nothing else of the dive. |
 | rules/choice.stet | Which twins a typed word uses. The squid has its own way, in meal.stet. |
+| rules/draft.stet | The word that's being spelled, with any letters that are missing. |
 | rules/search.stet, rules/warning.stet | Which post the squid takes, and what you're told of its search or its reply. Whether it searches is in dive.stet. |
 | rules/journal.stet | A dive and its saved moves, which only change together. |
 | rules/offer.stet | Which saved dives the first screen offers, and whether one was lost. |

@@ -138,6 +138,15 @@ canvas {
   text-align: center;
 }
 
+.slots .missing {
+  border: 0;
+  border-radius: 6px;
+  outline: 2px dashed;
+  outline-offset: -2px;
+  background: linear-gradient(to top right, transparent 48%, var(--red) 49% 51%, transparent 52%);
+  color: var(--faint);
+}
+
 .slots.edible span:not(:empty) { border-color: var(--red) }
 .verdict { min-height: 4.05em; color: var(--faint); font-size: 0.85rem; line-height: 1.35 }
 .verdict.edible { color: var(--blue) }

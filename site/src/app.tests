@@ -64,3 +64,13 @@ test "the help explains the reply, and what it leaves out" {
   tab.click("How to play")
   expect tab.has_text(role(:dialog), "the squid's best reply among the letters that you've read")
 }
+
+test "the help explains a missing letter, and names those that no sea has" {
+  tab = open_dive()
+  tab.click("How to play")
+  expect tab.has_text(
+    role(:dialog),
+    "A typed letter with no lit match left in reach is crossed out",
+  )
+  expect tab.has_text(role(:dialog), "No sea has a J, Q, V, X or Z.")
+}

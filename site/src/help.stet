@@ -17,6 +17,9 @@ pub view Help(on.close) {
     <p>
       "Tap or type a word of 3 to 6 lit letters from inside your dotted circle. Gold letters score 3 and the rest 1. A word of 4, 5 or 6 letters earns 1, 2 or 4 more. Each letter can be eaten only once."
     </p>
+    <p>
+      "A typed letter with no lit match left in reach is crossed out, and no word is ready while it's there. No sea has a J, Q, V, X or Z."
+    </p>
     <h3 class="by-squid">"Beware the flash"</h3>
     <p>
       "Every meal, yours or the squid's, sets off a blue flash that shows the letters around it to you both. The squid then eats the best word that it can reach from letters with a blue rim. It knows nothing else. Before you eat, dotted blue rings mark what you'd give away."

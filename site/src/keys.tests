@@ -11,7 +11,7 @@ test "a turn can be played with the keyboard alone" {
   tab.press("space")
   expect rack(tab) == "DELOT" and tab.is_visible("1 left")
 
-  press_all(tab, "t o o x l e backspace d")
+  press_all(tab, "t o o x backspace backspace l e backspace d")
   expect spelled(tab) == "TOLD"
   press_all(tab, "enter enter")
   expect scores(tab) == ["13", "0"]

@@ -1,6 +1,6 @@
 // A typed letter that has no lit match left in reach.
-import test_tabs { BrowserTab, css }
-import ./helpers { open_pressed, press_all, scores, spelled, verdict }
+import test_tabs { BrowserTab, css, wait }
+import ./helpers { open_pressed, press, press_all, scores, spelled, verdict }
 
 with test_tabs
 
@@ -21,4 +21,57 @@ test "GOAT and Enter eat nothing where there's no lit A" {
     == "The flash will show the squid 8 new letters (6 gold). It could then eat LET for 7."
   tab.press("enter")
   expect scores(tab) == ["9", "0"]
+}
+
+test "the panel names the first missing letter, and says when the word has used it up" {
+  tab = open_shoal()
+  press_all(tab, "t o o l")
+  expect spelled(tab) == "TOOL" and tab.name_of(css(".slots :nth-child(3)")) == "O, missing"
+  expect marked(tab) == "O" and verdict(tab).starts_with("There's no other lit O in reach. ")
+  press_all(tab, "escape z e a l")
+  expect marked(tab) == "ZA" and verdict(tab).starts_with("There's no lit Z in reach. ")
+  press_all(tab, "escape g l o a t left")
+  expect spelled(tab) == "GLOT" and verdict(tab).starts_with("GLOT isn't in the word list. ")
+}
+
+test "missing letters count toward the six, and can be cleared when they're all there is" {
+  tab = open_shoal()
+  press_all(tab, "z z z z z z g z")
+  expect spelled(tab) == "ZZZZZZ" and marked(tab) == "ZZZZZZ"
+  tab.click("Clear the word")
+  expect spelled(tab) == "" and tab.is_disabled("Clear the word")
+}
+
+test "a tap, the lamp, a move, a listed word or the turn's end drops all missing letters" {
+  set_time_limit(120s)
+  tab = open_shoal()
+  tab.click(css("[role=tab]", showing: "Words in reach"))
+  for (deed, left) in [
+    ("tap a tile", "GOTL"),
+    ("put back a tile", "GT"),
+    ("tap in the sea", "GO"),
+    ("space", "GOT"),
+    ("shift+up", "GOT"),
+    ("press the water", "GOT"),
+    ("choose", "LOG"),
+    ("stay dark", ""),
+  ] {
+    press_all(tab, "escape z g o a t z")
+    expect marked(tab) == "ZAZ"
+    match deed {
+      "tap a tile" => tab.click("L, gold")
+      "put back a tile" => tab.click("O, gold")
+      "tap in the sea" => press(tab, 557.0, 266.0)
+      "press the water" => press(tab, 470.0, 300.0)
+      "choose" => tab.click("LOG")
+      "stay dark" => tab.click("Stay dark")
+      else => tab.press(deed)
+    }
+
+    expect spelled(tab) == left and marked(tab) == ""
+  }
+
+  tab.press("z")
+  wait(4s)
+  expect tab.is_visible("Turn 2 of 8") and spelled(tab) == ""
 }

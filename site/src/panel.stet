@@ -95,15 +95,23 @@ fn description(letter: Letter) -> Text {
 view Mouthful() {
   <div class="mouthful">
     <div class="slots" class.edible={session.can_eat}>
-      for slot in 0..longest_word {
-        <span>
-          if session.picked.get(slot) is some(letter) { "{Char(letter.symbol)}" }
-        </span>
+      for at in 0..longest_word {
+        match session.draft.slots.get(at) {
+          none => <span></span>
+          some(slot) if slot.is_missing => <span
+            class="missing"
+            role="img"
+            aria-label="{Char(slot.symbol)}, missing"
+          >
+            "{Char(slot.symbol)}"
+          </span>
+          some(slot) => <span>"{Char(slot.symbol)}"</span>
+        }
       }
       <button
         class="ghost icon"
         aria-label="Clear the word"
-        disabled={session.picked.is_empty()}
+        disabled={session.draft.slots.is_empty()}
         on.click={
           session.clear()
           keys.focus_sea()
@@ -143,6 +151,10 @@ view Mouthful() {
 }
 
 fn verdict() -> Text {
+  if session.draft.first_missing() is some(symbol) {
+    return wording.of_missing(symbol, session.picked)
+  }
+
   if session.objection == :not_a_word { return "{word_of(session.picked)} isn't in the word list." }
   if not session.can_eat {
     if session.warning is not none { return "Pick 3 to 6 letters." }

@@ -35,8 +35,10 @@ var unanswered: Dive? = none
 pub live dive = @unanswered else @journal.dive
 pub live sea_number = @journal.logbook.sea
 
-var draft = Draft([])
+// To make it anew from its picks is to drop its missing letters.
+pub var draft = Draft([])
 pub live picked = @draft.picks.map(it => it.letter)
+live mouthful = @draft.mouthful()
 
 // Where the squid is heading, in the moment before it searches or eats.
 pub var squid_goal: Spot? = none
@@ -54,10 +56,10 @@ pub live in_reach = menu.in_reach(@dive)
 pub live exposed = @sea.exposed_by(@picked)
 
 pub live objection =
-  @dive.objection(Meal { hunter: :fish, spot: @dive.lamp, letters: @picked }, @words)
+  @dive.objection(Meal { hunter: :fish, spot: @dive.lamp, letters: @mouthful }, @words)
 
-pub live can_eat = not @picked.is_empty() and @objection is none
-live ready = if @can_eat { @picked } else { [] }
+pub live can_eat = not @mouthful.is_empty() and @objection is none
+live ready = if @can_eat { @mouthful } else { [] }
 pub live warning = Warning.of(@sea, @steps, @rival, @ready, @words)
 
 pub fn swim(to: Spot) {
@@ -101,7 +103,7 @@ pub fn spell(word: Str) {
 pub fn clear() { @draft = Draft([]) }
 
 pub fn eat() {
-  if @can_eat { end_turn(@picked) }
+  if @can_eat { end_turn(@mouthful) }
 }
 
 pub fn skip() {

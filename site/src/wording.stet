@@ -2,13 +2,19 @@
 import ./rules/dive { Dive }
 import ./rules/meal { Meal }
 import ./rules/replay { Frame }
-import ./rules/sea { Hunter, Letter, Sea, rich_worth }
+import ./rules/sea { Capital, Hunter, Letter, Sea, rich_worth }
 import ./rules/warning { Warning }
 
 pub fn of_meal(meal: Meal) -> Text {
   who = if meal.hunter == :fish { "You" } else { "The squid" }
   if not meal.letters.is_empty() { return "{who} ate {meal.word()} for {meal.points()}." }
   if meal.hunter == :fish { "You stayed dark." } else { "The squid went hungry." }
+}
+
+// `picked` has the letters that the word has used up.
+pub fn of_missing(symbol: Capital, picked: [Letter]) -> Text {
+  other = if picked.any(it => it.symbol == symbol) { "other " } else { "" }
+  "There's no {other}lit {Char(symbol)} in reach."
 }
 
 pub fn of_exposure(exposed: [Letter]) -> Text { "The flash will show the squid {of_new(exposed)}." }

@@ -3,12 +3,39 @@ import ./choice { Pick, respell }
 import ./lexicon { longest_word }
 import ./sea { Capital, Letter, Sea }
 
-pub type Draft { pub readonly picks: List<Pick> }
+// A typed letter is missing if it has no lit match left in reach.
+pub data Slot { symbol: Capital, is_missing: Bool }
 
-pub fn Draft.new(picks: [Pick]) -> Draft { Draft { picks } }
+// `picks` has the sea's letter for each slot that isn't missing one.
+pub type Draft { pub readonly slots: List<Slot>, pub readonly picks: List<Pick> }
+  claim @picks.map(it => u8(it.letter.symbol)) == matched(@slots)
+
+fn matched(slots: [Slot]) -> List<u8> {
+  slots.filter(it => not it.is_missing).map(it => u8(it.symbol))
+}
+
+pub fn Draft.new(picks: [Pick]) -> Draft {
+  claim result.picks == picks and result.first_missing() is none
+
+  Draft { slots: picks.map(it => Slot { symbol: it.letter.symbol, is_missing: false }), picks }
+}
 
 // What the player sees in the slots.
-pub fn Draft.symbols(self) -> List<u8> { @picks.map(it => u8(it.letter.symbol)) }
+spec fn Draft.symbols(self) -> [u8] { @slots.map(it => u8(it.symbol)) }
+
+pub fn Draft.first_missing(self) -> Capital? { @slots.first_where(it => it.is_missing)?.symbol }
+
+// The letters that Enter would eat, if they're a word.
+pub fn Draft.mouthful(self) -> List<Letter> {
+  // They never read as anything but the slots do.
+  claim if @slots.any(it => it.is_missing) {
+    result.is_empty()
+  } else {
+    result.map(it => u8(it.symbol)) == @symbols()
+  }
+
+  if @first_missing() is none { @picks.map(it => it.letter) } else { [] }
+}
 
 // `pool` has the lit letters in reach.
 pub fn Draft.add(edit self, symbol: Capital, pool: [Letter], sea: Sea) {
@@ -16,14 +43,28 @@ pub fn Draft.add(edit self, symbol: Capital, pool: [Letter], sea: Sea) {
   spec before = old @symbols()
   claim @symbols() == (if before.size < 6 { before + [u8(symbol)] } else { before })
 
-  if @picks.size >= longest_word { return }
-  @picks = respell(@symbols() + [u8(symbol)], @picks, pool, sea) else return
+  // It's marked just when the word already has each match in the pool, so no dark letter counts.
+  spec used = old @picks.map(it => it.letter)
+  spec has_match = any letter in pool { letter.symbol == symbol and not used.has(letter) }
+  claim if before.size < 6 {
+    @slots == old @slots + [Slot { symbol, is_missing: not has_match }]
+  }
+
+  if @slots.size >= longest_word { return }
+  letters = @picks.map(it => it.letter)
+  is_missing = pool.filter(it => it.symbol == symbol).all(it => letters.has(it))
+  self = respelled(@slots + [Slot { symbol, is_missing }], @picks, pool, sea)
 }
 
 pub fn Draft.erase(edit self, pool: [Letter], sea: Sea) {
-  spec before = old @symbols()
-  claim @symbols() == before[..max(before.size - 1, 0)]
+  claim @slots == (old @slots)[..max(old @slots.size - 1, 0)]
 
-  _ = @picks.pop()
-  @picks = respell(@symbols(), @picks, pool, sea) else panic("its letters are in reach")
+  if not @slots.is_empty() {
+    self = respelled(@slots[..@slots.size - 1], @picks, pool, sea)
+  }
+}
+
+fn respelled(slots: [Slot], picks: [Pick], pool: [Letter], sea: Sea) -> Draft {
+  chosen = respell(matched(slots), picks, pool, sea) else panic("its letters are in reach")
+  Draft { slots, picks: chosen }
 }

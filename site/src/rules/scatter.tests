@@ -32,3 +32,8 @@ test "every letter is where it was, in a hundred seas from across the whole rang
 
   expect fingerprint == 230372183
 }
+
+test "no sea has a J, Q, V, X or Z, and any other letter can be drawn" {
+  bags = vowels + consonants
+  expect "ABCDEFGHIJKLMNOPQRSTUVWXYZ".bytes.filter(it => not bags.bytes.has(it)) == "JQVXZ".bytes
+}

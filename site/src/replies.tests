@@ -1,7 +1,8 @@
 // What the panel says of the squid's reply to the word that's ready.
 import test_tabs { BrowserTab, css, wait }
 import ./helpers {
-  circles, open_dive, open_page, open_pressed, point, press, press_all, prompt, stay_dark, verdict,
+  circles, light_shoal, open_dive, open_page, open_pressed, point, press, press_all, prompt,
+  stay_dark, verdict,
 }
 
 with test_tabs
@@ -131,12 +132,22 @@ test "there's no reply on the last turn" {
   expect verdict(tab) == "This flash will come too late to help the squid."
 }
 
-test "the reply leaves out letters that the player hasn't read, though the squid may eat them" {
+test "the reply leaves out letters that the player hasn't read, and the panel says so" {
   tab = open_pressed(1, 490.0, 280.0)
   press_all(tab, "g e t")
-  expect verdict(tab) == with_reply("9 new letters (7 gold)", "LOT for 7")
+  expect verdict(tab)
+    == with_reply("9 new letters (7 gold)", "LOT for 7") + " Unread letters may give it more."
   eat(tab)
   expect prompt(tab).starts_with("The squid ate DOLMEN for 22.")
+}
+
+test "a word with no reply doesn't look safe if its flash would show unread letters" {
+  tab = open_dive()
+  light_shoal(tab)
+  press_all(tab, "m e t e d")
+  expect verdict(tab) == forecast("8 new letters (7 gold)") + " Unread letters may give it a word."
+  eat(tab)
+  expect prompt(tab).starts_with("The squid ate LOPING for 22.")
 }
 
 test "trying words changes neither the save nor the dive" {

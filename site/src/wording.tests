@@ -1,10 +1,12 @@
 import ./rules/helpers { sea_of }
 import ./rules/journal { Journal }
 import ./rules/lexicon { Lexicon }
+import ./rules/menu
 import ./rules/replay { first_frame_of, frames_of }
 import ./rules/scatter { SeaNumber }
 import ./rules/search { Search }
 import ./rules/spot { Spot }
+import ./rules/squid { Rival }
 
 test "the forecast counts the letters that would be shown, and the gold among them" {
   letters = sea_of(["aBc"]).letters
@@ -29,6 +31,41 @@ test "so are a warning's" {
 test "a reply has its word and its points" {
   meal = Meal { hunter: :squid, spot: Spot { x: 150, y: 100 }, letters: sea_of(["cAts"]).letters }
   expect of_warning(:reply(meal)) == "It could then eat CATS for 7."
+}
+
+// The fish lights the letters around one place, over several turns, and tries a few words there.
+test "a forecast that doesn't speak of unread letters is the whole story" (
+  number: SeaNumber,
+  rival: Rival,
+  letter: u8,
+) {
+  set_time_limit(120s)
+  words = lexicon.built_in()
+  var journal = Journal(number, rival)
+  center = copy journal.dive.sea.letters[letter % journal.dive.sea.letters.size].spot
+  for _ in 1..=4 {
+    for (right, down) in [(0, 0), (-90, 0), (90, 0), (0, -90), (0, 90), (0, 0)] {
+      journal.sweep(Spot.clamped(center.x + right, center.y + down))
+    }
+
+    dive = copy journal.dive
+    dishes = menu.dishes(menu.in_reach(dive), dive.sea, words)
+    for dish in dishes[max(dishes.size - 3, 0)..] {
+      told = Warning.of(dive.sea, dive.steps, rival, dish.letters, words).map(of_warning) else ""
+      var later = copy dive
+      later.feed_fish(dish.letters, words)
+      meal = later.squid_choice(words)
+      if told.contains("Unread letters") {
+        expect later.sea.food_for(:squid).any(it => not dive.sea.is_food_for(:fish, it.id))
+      } else if meal.letters.is_empty() {
+        expect told == "" or told == "If it finds no word, it will search."
+      } else {
+        expect told == "It could then eat {meal.word()} for {meal.points()}."
+      }
+    }
+
+    expect journal.end_turn([], words) is not none
+  }
 }
 
 fn result_of(meal_size: Int) -> Text {

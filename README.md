@@ -36,10 +36,11 @@ moving the circle drops all missing letters. A seventh letter is ignored.
 
 **The forecast names the squid's reply** on turns 1 to 7, while a word is ready: "It could then eat
 PERISH for 16." That's the best word that your meal leaves open to this rival, among the letters
-that you've read by red light or blue. It doesn't look ahead to a search. If you've read all that
-the flash would show, it's the very meal that the squid will eat. If the flash would show a dark
-speck, the squid may do better, or find a word where none was named. The reply leaves those out,
-since it would otherwise read them for you without the lamp.
+that you've read by red light or blue. It doesn't look ahead to a search. It leaves out dark
+specks, since it would otherwise read them for you without the lamp. So whenever the flash would
+show the squid one, the panel adds "Unread letters may give it more." after a reply, or "Unread
+letters may give it a word." if none is named. That goes before any warning of a search. With no
+such sentence, a named reply is the very meal that the squid will eat.
 
 You have the last bite, so save a gold shoal for it. A replay then shows, side by side, what each of
 you knew at each moment. The arrow keys, Space and Enter work in place of a pointer, and with Shift
@@ -151,10 +152,12 @@ Until you know it, it's *dark*.
   letter of your word. It's the squid's best among the letters that you know, and on turns 1 to 7
   one is named whenever those letters give it a meal.
 - **The squid never scores less than the reply, but it may score more,** or eat when none was named.
-  Unless it searches, that happens only if your flash shows it a dark letter. If the flash shows
-  none, a named reply is the very meal that it eats, even in a tie.
-- **Neither a warning nor a reply tells you what a dark letter is,** and nor does the lack of one.
-  Only a dark letter's place, and whether it's gold, can make any difference to them.
+- **You're told of unread letters just when your flash would show the squid one,** on turns 1 to 7.
+  If you aren't, a named reply is the very meal that it eats, even in a tie, and if none is named it
+  eats nothing without searching.
+- **No warning, reply or sentence about unread letters tells you what a dark letter is,** and nor
+  does the lack of one. Only a dark letter's place, and whether it's gold, can make any difference
+  to them.
 
 #### The replay and the labels
 

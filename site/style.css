@@ -424,6 +424,11 @@ dialog.help {
   .tile { width: 30px; height: 30px }
 }
 
+/* The longest forecast only just fits in two lines here, so it may need a third. */
+@media (width < 390px) {
+  .hunt { --controls-height: 245px }
+}
+
 /* Each of the two messages may need another line. */
 @media (max-width: 370px) {
   .hunt { --controls-height: 264px }

@@ -63,6 +63,7 @@ test "the help explains the reply, and what it leaves out" {
   tab = open_dive()
   tab.click("How to play")
   expect tab.has_text(role(:dialog), "the squid's best reply among the letters that you've read")
+  expect tab.has_text(role(:dialog), "unread letters may give it more, or a word")
 }
 
 test "the help explains a missing letter, and names those that no sea has" {

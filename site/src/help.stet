@@ -25,7 +25,7 @@ pub view Help(on.close) {
       "Every meal, yours or the squid's, sets off a blue flash that shows the letters around it to you both. The squid then eats the best word that it can reach from letters with a blue rim. It knows nothing else. Before you eat, dotted blue rings mark what you'd give away."
     </p>
     <p>
-      "While a word is ready, the panel names the squid's best reply among the letters that you've read. If your flash would show it a dark speck, it may do better."
+      "While a word is ready, the panel names the squid's best reply among the letters that you've read. If your flash would show it a dark speck, the panel adds that unread letters may give it more, or a word. If it doesn't add that, a named reply is just what the squid will eat, and with none named it eats nothing without searching."
     </p>
     <p>"You have the last bite, so the squid never gets to use that flash."</p>
     <h3 class="by-squid">"Don't just lurk"</h3>

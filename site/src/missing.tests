@@ -18,7 +18,7 @@ test "GOAT and Enter eat nothing where there's no lit A" {
     == "There's no lit A in reach. If you stay dark, the squid will search and see 9 new letters."
   press_all(tab, "backspace backspace t")
   expect verdict(tab)
-    == "The flash will show the squid 8 new letters (6 gold). It could then eat LET for 7."
+    == "The flash will show the squid 8 new letters (6 gold). It could then eat LET for 7. Unread letters may give it more."
   tab.press("enter")
   expect scores(tab) == ["9", "0"]
 }

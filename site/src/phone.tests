@@ -116,7 +116,9 @@ test "the longest warnings push nothing out of view, and don't move the sea" {
   expect out_of_view(tab, width, height, needed: needed) == []
   expect tab.bounding_box(css("#sea")) == sea
   press_all(tab, "escape l o b")
-  expect verdict(tab).ends_with("12 new letters (10 gold). It could then eat ACCESS for 22.")
+  expect verdict(tab).ends_with(
+    "12 new letters (10 gold). It could then eat ACCESS for 22. Unread letters may give it more."
+  )
   expect out_of_view(tab, width, height, needed: needed) == []
   expect tab.bounding_box(css("#sea")) == sea
 
@@ -129,7 +131,8 @@ test "the longest warnings push nothing out of view, and don't move the sea" {
   wait(2s)
   touch(tab, [(380.0, 440.0)])
   press_all(tab, "a c e")
-  expect tab.has_text(css(".verdict"), "(1 gold). If it finds no word, it will search.")
+  expect verdict(tab)
+    .ends_with("(1 gold). Unread letters may give it a word. If it finds no word, it will search.")
   expect out_of_view(tab, width, height, needed: needed) == []
 }
 

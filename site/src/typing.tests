@@ -4,6 +4,8 @@ import ./helpers { light_shoal, open_dive, open_pressed, press, press_all, rack,
 
 with test_tabs
 
+const unread = "Unread letters may give it a word."
+
 fn forecast(tab: BrowserTab) -> Text {
   tab.texts(css(".verdict")).join("").replace("The flash will show the squid ", "")
 }
@@ -20,7 +22,7 @@ fn open_two_as() -> BrowserTab { open_pressed(13, 860.0, 180.0) }
 test "a typed word uses the twin that gives away least" {
   tab = open_two_as()
   press_all(tab, "o k a y")
-  expect forecast(tab) == "6 new letters (5 gold)." and tab.is_enabled("Eat for 13")
+  expect forecast(tab) == "6 new letters (5 gold). {unread}" and tab.is_enabled("Eat for 13")
   expect left_after_tap(tab, 846.0, 245.0) == "OKY"
 }
 
@@ -30,7 +32,7 @@ test "the words in reach have the figures of the best twins, and choosing one us
   rows = tab.texts(css("tbody tr"))
   for row in ["OKAY 13 6", "OAK 9 6", "OAT 9 7", "TOY 9 7", "YAK 9 7"] { expect rows.has(row) }
   tab.click("OAK")
-  expect forecast(tab) == "6 new letters (5 gold)."
+  expect forecast(tab) == "6 new letters (5 gold). {unread}"
 }
 
 test "a letter that was tapped isn't swapped for its twin" {
@@ -38,19 +40,19 @@ test "a letter that was tapped isn't swapped for its twin" {
   press_all(tab, "o k")
   press(tab, 842.0, 118.0)
   tab.press("y")
-  expect spelled(tab) == "OKAY" and forecast(tab) == "9 new letters (8 gold)."
+  expect spelled(tab) == "OKAY" and forecast(tab) == "9 new letters (8 gold). {unread}"
   expect left_after_tap(tab, 842.0, 118.0) == "OKY"
 }
 
 test "each typed letter or Backspace chooses all the typed letters afresh" {
   tab = open_pressed(15, 130.0, 510.0)
   for (keys, x, y, left, reply) in [
-    ("e a t", 193.0, 540.0, "AT", ""),
-    ("s e t", 77.0, 471.0, "ST", " It could then eat ALE for 9."),
-    ("e a t s backspace", 193.0, 540.0, "AT", ""),
+    ("e a t", 193.0, 540.0, "AT", unread),
+    ("s e t", 77.0, 471.0, "ST", "It could then eat ALE for 9. Unread letters may give it more."),
+    ("e a t s backspace", 193.0, 540.0, "AT", unread),
   ] {
     press_all(tab, "escape {keys}")
-    expect forecast(tab) == "6 new letters (5 gold).{reply}" and tab.is_enabled("Eat for 9")
+    expect forecast(tab) == "6 new letters (5 gold). {reply}" and tab.is_enabled("Eat for 9")
     expect left_after_tap(tab, x, y) == left
   }
 }
@@ -58,7 +60,8 @@ test "each typed letter or Backspace chooses all the typed letters afresh" {
 test "a gold letter is used, though its plain twin would give away less" {
   tab = open_pressed(1, 490.0, 280.0)
   press_all(tab, "g e t")
-  expect forecast(tab) == "9 new letters (7 gold). It could then eat LOT for 7."
+  expect forecast(tab)
+    == "9 new letters (7 gold). It could then eat LOT for 7. Unread letters may give it more."
   expect tab.is_enabled("Eat for 9")
 }
 
@@ -71,12 +74,12 @@ test "a tap in the panel holds too, until a word is chosen from the list" {
     forecast(tab)
   })
 
-  expect forecasts == ["9 new letters (8 gold).", "6 new letters (5 gold)."]
+  expect forecasts == ["9 new letters (8 gold). {unread}", "6 new letters (5 gold). {unread}"]
   press_all(tab, "escape o k")
   press(tab, 842.0, 118.0)
   tab.click(css("[role=tab]", showing: "Words in reach"))
   tab.click("OKAY")
-  expect forecast(tab) == "6 new letters (5 gold)."
+  expect forecast(tab) == "6 new letters (5 gold). {unread}"
 }
 
 test "a tap changes only its own letter, though the others would now be chosen differently" {
@@ -85,9 +88,9 @@ test "a tap changes only its own letter, though the others would now be chosen d
   tab.click("L, gold")
   tab.click("S, gold")
   tab.click("A, gold")
-  expect spelled(tab) == "ETA" and forecast(tab) == "8 new letters (7 gold)."
+  expect spelled(tab) == "ETA" and forecast(tab) == "8 new letters (7 gold). {unread}"
   press_all(tab, "s backspace")
-  expect spelled(tab) == "ETA" and forecast(tab) == "6 new letters (5 gold)."
+  expect spelled(tab) == "ETA" and forecast(tab) == "6 new letters (5 gold). {unread}"
 }
 
 test "no letter can be typed while the squid is looking, and no word has more than six" {

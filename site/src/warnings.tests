@@ -52,7 +52,9 @@ fn after_ire() -> BrowserTab {
   press_all(tab, "e r i")
   expect verdict(tab) == "ERI isn't in the word list. " + warning("9 new letters")
   press_all(tab, "escape i r e")
-  expect verdict(tab) == "The flash will show the squid 2 new letters." and circles(tab) == []
+  expect verdict(tab)
+      == "The flash will show the squid 2 new letters. Unread letters may give it a word."
+    and circles(tab) == []
   tab.press("enter")
   wait(2s)
   expect prompt(tab).starts_with("The squid went hungry.")
@@ -66,7 +68,7 @@ test "once the squid is hungry, a ready word's circle is where the search would 
   press(tab, 680.0, 580.0)
   press_all(tab, "p o t")
   expect verdict(tab)
-    == "The flash will show the squid 1 new letter. If it finds no word, it will search."
+    == "The flash will show the squid 1 new letter. Unread letters may give it a word. If it finds no word, it will search."
   expect circles(tab) == [(940, 150)]
   tab.press("enter")
   expect verdict(tab) == no_warning
@@ -82,7 +84,7 @@ test "the warning is the same when unread letters will give the squid a word" {
   press(tab, 380.0, 440.0)
   press_all(tab, "a c e")
   expect verdict(tab)
-    == "The flash will show the squid 2 new letters (1 gold). If it finds no word, it will search."
+    == "The flash will show the squid 2 new letters (1 gold). Unread letters may give it a word. If it finds no word, it will search."
   expect circles(tab) == [(940, 150)]
   tab.press("enter")
   wait(2s)

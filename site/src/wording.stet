@@ -21,12 +21,20 @@ pub fn of_exposure(exposed: [Letter]) -> Text { "The flash will show the squid {
 
 pub fn of_search(found: [Letter]) -> Text { "The squid searched and saw {of_new(found)}." }
 
+const may_find_word = "Unread letters may give it a word."
+const may_search = "If it finds no word, it will search."
+
 pub fn of_warning(warning: Warning) -> Text {
   match warning {
     :if_dark(_, count, gold) =>
       "If you stay dark, the squid will search and see {of_count(count, gold)}."
-    :if_no_word(_) => "If it finds no word, it will search."
-    :reply(meal) => "It could then eat {meal.word()} for {meal.points()}."
+    :if_no_word(_, false) => may_search
+    :if_no_word(_, true) => "{may_find_word} {may_search}"
+    :reply(meal, shows_unread) => {
+      more = if shows_unread { " Unread letters may give it more." } else { "" }
+      "It could then eat {meal.word()} for {meal.points()}.{more}"
+    }
+    :unread => may_find_word
   }
 }
 

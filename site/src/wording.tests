@@ -30,7 +30,9 @@ test "so are a warning's" {
 
 test "a reply has its word and its points" {
   meal = Meal { hunter: :squid, spot: Spot { x: 150, y: 100 }, letters: sea_of(["cAts"]).letters }
-  expect of_warning(:reply(meal)) == "It could then eat CATS for 7."
+  expect of_warning(:reply(meal, false)) == "It could then eat CATS for 7."
+  expect of_warning(:reply(meal, true))
+    == "It could then eat CATS for 7. Unread letters may give it more."
 }
 
 // The fish lights the letters around one place, over several turns, and tries a few words there.

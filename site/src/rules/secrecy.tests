@@ -135,6 +135,7 @@ test "each search is the one that was warned of, and shows as many letters as wa
     step = copy dive.steps[last]
     warning = Warning.of(step.before, dive.steps[..last], rival, step.meal.letters, words)
     known = shown_in_blue(dive)
+    shows_unread = known.any(it => not step.before.is_food_for(:fish, it.id))
     if dive.let_squid_search(words) {
       found = shown_in_blue(dive).filter(it => not known.has(it))
       search = dive.search else panic("it has just searched")
@@ -144,11 +145,12 @@ test "each search is the one that was warned of, and shows as many letters as wa
         == (if is_dark {
           Warning.if_dark(search, found.size, gold)
         } else {
-          Warning.if_no_word(search)
+          Warning.if_no_word(search, shows_unread)
         })
     } else {
-      expect warning is none
-        or (warning is some(:if_no_word(_) | :reply(_)) and best_points(known, rival, words) > 0)
+      expect warning == (if shows_unread { some(Warning.unread) } else { none })
+        or (warning is some(:if_no_word(_, _) | :reply(_, _))
+          and best_points(known, rival, words) > 0)
     }
 
     dive.feed_squid(words)
@@ -172,7 +174,8 @@ test "a reply is the best word that's left among the letters that the fish has r
     read_ones = known.filter(it => known_before.has(it) or step.before.fates[it.id].is_lamplit)
     best = if step.meal.letters.is_empty() { 0 } else { best_points(read_ones, rival, words) }
     warning = Warning.of(step.before, dive.steps[..last], rival, step.meal.letters, words)
-    if warning is some(:reply(meal)) {
+    if warning is some(:reply(meal, shows_unread)) {
+      expect shows_unread == (read_ones != known)
       expect meal.points() == best and meal.letters.all(it => read_ones.has(it))
       expect dive.objection(meal, words) is none
       if read_ones == known { expect meal == dive.squid_choice(words) }

@@ -12,15 +12,18 @@ import ./step {
 }
 
 // The counts are of the letters that would be new to the squid, and of the gold among them.
+// `shows_unread` is whether the flash would show it a letter that the fish hasn't read, and
+// `unread` says so when there's nothing else to tell.
 pub type Warning =
   | if_dark(search: Search, count: Int, gold: Int)
-  | if_no_word(search: Search)
-  | reply(meal: Meal)
+  | if_no_word(search: Search, shows_unread: Bool)
+  | reply(meal: Meal, shows_unread: Bool)
+  | unread
 
 pub fn Warning.search(self) -> Search? {
   match self {
-    :if_dark(search, _, _) | :if_no_word(search) => search
-    :reply(_) => none
+    :if_dark(search, _, _) | :if_no_word(search, _) => search
+    :reply(_, _) | :unread => none
   }
 }
 
@@ -36,21 +39,30 @@ pub fn Warning.of(
   // There's none during the squid's turn, or on the last turn.
   claim if steps.size is not 0 | 2 | 4 | 6 | 8 | 10 | 12 { result is none }
 
-  // There's a reply only to a word.
-  claim if word.is_empty() { result is not some(:reply(_)) }
+  // Only a word brings a reply, or a sentence about unread letters.
+  claim if word.is_empty() { result is none | some(:if_dark(_, _, _)) }
 
   if steps.size % 2 == 1 or steps.size >= step_count - 1 { return none }
   search = next_search(steps, word, rival)
 
   // To say what the squid would make of all that a flash shows would tell of unread letters.
   if not word.is_empty() {
-    if squid.plan(sea.left_open_by(word), rival, lexicon) is some(meal) { return :reply(meal) }
-    return if went_hungry(steps) { :if_no_word(search) } else { none }
+    shows_unread = exposes_unread(sea, word)
+    if squid.plan(sea.left_open_by(word), rival, lexicon) is some(meal) {
+      return :reply(meal, shows_unread)
+    }
+
+    if went_hungry(steps) { return :if_no_word(search, shows_unread) }
+    return if shows_unread { :unread } else { none }
   }
 
   if squid.plan(sea.food_for(:squid), rival, lexicon) is not none { return none }
   found = sea.found_by(search)
   :if_dark(search, found.size, found.count(it => it.worth == rich_worth))
+}
+
+fn exposes_unread(sea: Sea, word: [Letter]) -> Bool {
+  sea.exposed_by(word).any(it => not sea.fates[it.id].is_known_to(:fish))
 }
 
 // The fish eats the word that's ready, or stays dark if there's none. The search that's then due is
@@ -62,7 +74,7 @@ pub proof fn warning_comes_true(dive: Dive, word: [Letter], later: Dive, lexicon
 
   spec warning = Warning.of(dive.sea, dive.steps, dive.rival, word, lexicon)
   spec due = later.due_search(lexicon)
-  claim if warning is none { due is none }
+  claim if warning is none | some(:unread) { due is none }
   claim if warning is some(:if_dark(search, count, gold)) {
     found = later.sea.found_by(search)
     word.is_empty()
@@ -71,7 +83,7 @@ pub proof fn warning_comes_true(dive: Dive, word: [Letter], later: Dive, lexicon
       and gold == found.count(it => it.worth == 3)
   }
 
-  claim if warning is some(:if_no_word(search)) {
+  claim if warning is some(:if_no_word(search, _)) {
     has_no_word = later.squid_choice(lexicon).letters.is_empty()
     not word.is_empty() and due == (if has_no_word { some(search) } else { none })
   }
@@ -96,7 +108,8 @@ pub proof fn reply_is_real(dive: Dive, word: [Letter], later: Dive, lexicon: Lex
   require is_legal(dive, meal, lexicon) and follows(dive, meal, later)
   require not word.is_empty() and dive.turn() <= 7
 
-  spec reply = reply_in(Warning.of(dive.sea, dive.steps, dive.rival, word, lexicon))
+  spec warning = Warning.of(dive.sea, dive.steps, dive.rival, word, lexicon)
+  spec reply = reply_in(warning)
   spec eaten = later.squid_choice(lexicon)
 
   // The squid could really eat it next. It has no letter of the word, and none that's unread.
@@ -115,8 +128,11 @@ pub proof fn reply_is_real(dive: Dive, word: [Letter], later: Dive, lexicon: Lex
     }
   }
 
-  // If the fish has read all that the flash shows, it's the squid's own choice, even in a tie.
-  claim if is_read(dive.sea.exposed_by(word), dive.sea) {
+  // The fish is told of unread letters just when the flash shows the squid one.
+  claim tells_of_unread(warning) == not is_read(dive.sea.exposed_by(word), dive.sea)
+
+  // If it isn't, the reply is the squid's own choice, even in a tie.
+  claim if not tells_of_unread(warning) {
     reply == (if eaten.letters.is_empty() { none } else { some(eaten) })
   }
 
@@ -179,7 +195,11 @@ proof fn planner_agrees(meal: Meal, left: [Letter], earlier: Sea, dive: Dive, le
 }
 
 spec fn reply_in(warning: Warning?) -> Meal? {
-  if warning is some(:reply(meal)) { meal } else { none }
+  if warning is some(:reply(meal, _)) { meal } else { none }
+}
+
+spec fn tells_of_unread(warning: Warning?) -> Bool {
+  warning is some(:reply(_, true) | :if_no_word(_, true) | :unread)
 }
 
 spec fn is_open_to_squid(meal: Meal, dive: Dive, lexicon: Lexicon) -> Bool {
@@ -216,6 +236,7 @@ pub proof fn warning_has_no_secret(one: Dive, other: Dive, word: [Letter], lexic
   history_has_no_secret(one.steps, other.steps)
   reply_has_no_secret(one.sea, other.sea, word, one.sea.letters.size)
   prove one.sea.left_open_by(word) == other.sea.left_open_by(word)
+  unread_has_no_secret(one.sea, other.sea, word)
   if next_search(one.steps, word, one.rival) returns search
       and next_search(other.steps, word, other.rival) returns twin {
     prove search == twin
@@ -246,4 +267,13 @@ proof fn reply_has_no_secret(one: Sea, other: Sea, word: [Letter], count: Int) {
     == other.letters[..count].filter(it => other.is_left_open(it, word))
 
   if count > 0 { reply_has_no_secret(one, other, word, count - 1) }
+}
+
+proof fn unread_has_no_secret(one: Sea, other: Sea, word: [Letter]) {
+  require are_alike_to_fish(one, other)
+  claim exposes_unread(one, word) == exposes_unread(other, word)
+
+  prove every id, letter in one.letters {
+    one.exposed_by(word).has(letter) == other.exposed_by(word).has(other.letters[id])
+  }
 }

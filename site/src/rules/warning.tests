@@ -26,7 +26,7 @@ fn reply_to(rows: [Str], lamp_rows: [Int], words: Str) -> Text? {
     dive.shine()
   }
 
-  some(:reply(meal)) = warning_in(dive, dive.sea.letters[..3], Lexicon(words)) else return none
+  some(:reply(meal, _)) = warning_in(dive, dive.sea.letters[..3], Lexicon(words)) else return none
   "{meal.word()} {meal.points()}"
 }
 

@@ -18,8 +18,8 @@ pub fn open_dive() -> BrowserTab {
 }
 
 pub fn point(tab: BrowserTab, x: F64, y: F64) {
-  scale = tab.bounding_box(css("#sea")).width / 1080.0
-  tab.point_at(css("#sea"), x * scale, y * scale)
+  (across, down) = pixel_of(tab, x, y)
+  tab.point_at(css("#sea"), across, down)
 }
 
 pub fn press(tab: BrowserTab, x: F64, y: F64) {

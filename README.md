@@ -27,6 +27,8 @@ always goes the same way. Each typed letter or Backspace chooses all the typed l
 letter that you tapped, in the sea or the panel, is never swapped for its twin. A tap changes only
 its own letter, and moving the circle only drops those that it leaves behind. A word from "Words in
 reach" replaces all that you'd spelled, as if you'd typed it, so it has the list's figures.
+Choosing one scrolls nothing and moves no row or button, and nor does a click on a tile or on "Clear
+the word". After any of those by mouse, Enter eats.
 
 **A typed letter with no lit match left in reach is missing.** It takes its slot, crossed out in a
 dashed box, and no word is ready while it's there. The panel names the first: "There's no lit A in
@@ -217,7 +219,8 @@ that a word's unmarked letters can all be found in reach.
 - A search on the screen: its timing, and the squid and its circle in the pixels. On those seven
   screens a long warning or reply pushes nothing out of view. On five upright ones, each frame of a
   replay has both pictures, the controls and the caption in view together.
-- That the reply follows the word as it's spelled, and that trying words changes no dive or save.
+- That the reply follows the word as it's spelled, and that trying words changes no dive or save,
+  and moves nothing in ten windows.
 - Each known letter and each label is read back from the pixels, at every meal and search of four
   replays, and each letter during one search as it's played. There's room for the longest label even
   if every letter is known, which was tried once in all 99,999 seas, both ways up.

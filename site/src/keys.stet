@@ -1,4 +1,5 @@
 // Playing by the keyboard.
+import browser
 import page
 import widgets/shortcuts { Command }
 import ./rules/spot { Spot }
@@ -72,9 +73,13 @@ pub fn type_letter(event: KeyEvent) {
   focus_sea()
 }
 
+// This also scrolls to the sea.
 pub fn focus_sea() { Window.focus("sea") }
+
+// While words are being tried, a scroll would put some other control under the next click.
+pub fn focus_sea_in_place() { document.element("canvas#sea").focus(prevent_scroll: true) }
 
 // After a mouse has pressed a button, Enter should eat, and not press that button again.
 pub fn leave_button(event: PointerEvent) {
-  if event.click_count > 0 and not event.touch { focus_sea() }
+  if event.click_count > 0 and not event.touch { focus_sea_in_place() }
 }

@@ -114,18 +114,13 @@ view Mouthful() {
         disabled={session.draft.slots.is_empty()}
         on.click={
           session.clear()
-          keys.focus_sea()
+          keys.focus_sea_in_place()
         }
       >
         <Icon name={icons.x}/>
       </button>
     </div>
-    <p class="verdict" class.edible={session.can_eat} aria-live="polite">
-      {verdict()}
-      if session.warning is some(warning) {
-        " " <span class="by-squid">{wording.of_warning(warning)}</span>
-      }
-    </p>
+    <Verdict/>
     <div class="choices">
       <button
         class="primary"
@@ -148,6 +143,24 @@ view Mouthful() {
       </button>
     </div>
   </div>
+}
+
+// The style sheet keeps room for the longest forecasts, so that a new word moves nothing below.
+view Verdict() {
+  <p
+    class="verdict"
+    class.edible={session.can_eat}
+    aria-live="polite"
+    data-longest-reply={wording.longest_reply}
+    data-longest-warning={wording.longest_warning}
+  >
+    <span>
+      {verdict()}
+      if session.warning is some(warning) {
+        " " <span class="by-squid">{wording.of_warning(warning)}</span>
+      }
+    </span>
+  </p>
 }
 
 fn verdict() -> Text {

@@ -17,7 +17,9 @@ pub fn of_missing(symbol: Capital, picked: [Letter]) -> Text {
   "There's no {other}lit {Char(symbol)} in reach."
 }
 
-pub fn of_exposure(exposed: [Letter]) -> Text { "The flash will show the squid {of_new(exposed)}." }
+pub fn of_exposure(exposed: [Letter]) -> Text { of_flash(of_new(exposed)) }
+
+fn of_flash(shown: Str) -> Text { "The flash will show the squid {shown}." }
 
 pub fn of_search(found: [Letter]) -> Text { "The squid searched and saw {of_new(found)}." }
 
@@ -30,13 +32,19 @@ pub fn of_warning(warning: Warning) -> Text {
       "If you stay dark, the squid will search and see {of_count(count, gold)}."
     :if_no_word(_, false) => may_search
     :if_no_word(_, true) => "{may_find_word} {may_search}"
-    :reply(meal, shows_unread) => {
-      more = if shows_unread { " Unread letters may give it more." } else { "" }
-      "It could then eat {meal.word()} for {meal.points()}.{more}"
-    }
+    :reply(meal, shows_unread) => of_reply(meal.word(), meal.points(), shows_unread)
     :unread => may_find_word
   }
 }
+
+fn of_reply(word: Str, points: Int, shows_unread: Bool) -> Text {
+  more = if shows_unread { " Unread letters may give it more." } else { "" }
+  "It could then eat {word} for {points}.{more}"
+}
+
+// No message about a word takes more lines than one of these does.
+pub const longest_reply: Text = "{of_flash(of_count(88, 88))} {of_reply("WWWWWW", 88, true)}"
+pub const longest_warning: Text = "{of_flash(of_count(88, 88))} {may_find_word} {may_search}"
 
 fn of_new(letters: [Letter]) -> Text {
   of_count(letters.size, letters.count(it => it.worth == rich_worth))

@@ -79,6 +79,9 @@ There are three rivals, which differ in how far they reach, and the smallest can
 The same sea, rival and moves always give the same dive, and a link such as `?sea=1&rival=giant`
 offers it to a friend.
 
+**A double click or tap on a button that changes the screen does only what a single one does.** For
+0.7 seconds, the new screen takes no press within 40 pixels of that one.
+
 **The browser keeps only one dive,** the last in which you moved. A move is a sweep that lights a
 letter, a meal, or staying dark. A move in a new dive replaces the kept one, and the first screen
 warns of that whenever it offers an unfinished dive. Each open tab also keeps its own until it's
@@ -224,6 +227,7 @@ that a word's unmarked letters can all be found in reach.
 - Each known letter and each label is read back from the pixels, at every meal and search of four
   replays, and each letter during one search as it's played. There's room for the longest label even
   if every letter is known, which was tried once in all 99,999 seas, both ways up.
+- That a double click or tap does what a single one does, on each button that opens a dive.
 - The page saves each sweep and meal as it's played, and offers an undamaged dive again, whatever
   another tab has played while this one was open. It takes no move of yours during the squid's turn.
   The first screen's two notes are checked for 49 pairs of a tab's save and the browser's.
@@ -245,6 +249,7 @@ letter also works out the warning or the reply, which took about 3 ms more when 
 | rules/journal.stet | A dive and its saved moves, which only change together. |
 | rules/offer.stet | Which saved dives the first screen offers, and whether one was lost. |
 | session.stet | The dive that's being played, and what the player can do to it. |
+| shield.stet | What takes the second half of a double click, once the first has changed the screen. |
 | hindsight.stet | Each side's `Scene` for a frame of the replay. |
 | title.stet, hunt.stet, debrief.stet | The three screens. |
 

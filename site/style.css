@@ -35,6 +35,9 @@ body { background: var(--abyss); color: var(--text) }
 .bar h1 { margin: 0 auto 0 0; font-size: 1.35rem; font-weight: 400; letter-spacing: 0.02em }
 .bar h1 em { color: var(--red); text-shadow: 0 0 18px #ff3e38aa }
 
+/* It's wide enough for a finger's second tap, which may miss the first one's place. */
+.shield { position: fixed; z-index: 10; width: 80px; height: 80px; margin: -40px; touch-action: none }
+
 /* The sea, with a panel beside it */
 
 main { container-type: size }

@@ -7,17 +7,23 @@ import ./help { Help }
 import ./hunt { Hunt }
 import ./keys
 import ./session
+import ./shield { Shield }
 import ./sound
 import ./title { Title }
 
 view Page() {
-  <div class="page dark" on.keydown={if session.screen == :hunt { keys.type_letter(event) }}>
+  <div
+    class="page dark"
+    on.keydown={if session.screen == :hunt { keys.type_letter(event) }}
+    on.pointerup={shield.note_release(event.client_x, event.client_y)}
+  >
     <Bar/>
     match session.screen {
       :title => <Title/>
       :hunt => <Hunt/>
       :debrief => <Debrief dive={session.dive}><Encore/></Debrief>
     }
+    <Shield/>
     <toasts.ToastList/>
     <tooltips.Tooltips/>
   </div>

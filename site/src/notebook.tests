@@ -1,5 +1,7 @@
-import test_tabs { css, wait }
-import ./helpers { light_shoal, open_dive, open_page, spell_meted, spelled, stay_dark }
+import test_tabs { BrowserTab, css, wait }
+import ./helpers {
+  light_shoal, open_dive, open_page, open_phone, press, spell_meted, spelled, stay_dark, touch,
+}
 
 with test_tabs
 
@@ -34,4 +36,36 @@ test "a squid that finds no word is listed as hungry" {
   tab.click("Dive")
   stay_dark(tab, 2)
   expect tab.texts(css(".meals .by-squid")) == ["searched, went hungry", "searched, AIDES +17"]
+}
+
+// Scrolls to the list, and gives the rows that are wholly in it and in the window.
+fn whole_rows(tab: BrowserTab, height: Int) -> List<Text> {
+  tab.click(css("[role=tab]", showing: "Words in reach"))
+  tab.scroll_by(css(".choices"), 0.0, 2000.0)
+  list = tab.bounding_box(css("[role=tabpanel]"))
+  boxes = tab.bounding_boxes(css("tbody tr"))
+  count = boxes.count(it => {
+    it.x + it.width <= list.x + list.width
+      and it.y + it.height <= min(list.y + list.height, F64(height))
+  })
+
+  expect not tab.overflows_horizontally(css("html, [role=tabpanel], .data-table, th span, td"))
+  tab.texts(css("tbody tr"))[..count]
+}
+
+test "a small laptop shows three whole words at once" {
+  tab = open_page("/?sea=140")
+  tab.resize(1366, 625)
+  tab.click("Dive")
+  press(tab, 840.0, 200.0)
+  rows = whole_rows(tab, 625)
+  expect rows.size >= 3 and rows[0] == "BONES 17 11"
+}
+
+test "the smallest phone cuts off no figure" {
+  tab = open_phone("/?sea=1", 320, 568)
+  tab.tap("Dive")
+  touch(tab, [(490.0, 280.0)])
+  rows = whole_rows(tab, 568)
+  expect rows.size >= 3 and rows[0] == "OGLE 13 7"
 }

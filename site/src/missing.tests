@@ -4,7 +4,7 @@ import ./helpers { open_pressed, press, press_all, scores, spelled, verdict }
 
 with test_tabs
 
-// This lights E, E, G, L, O and T. There's a dark A in the circle.
+// This lights E, G, L, O, T and T. There's a dark A in the circle.
 fn open_shoal() -> BrowserTab { open_pressed(1, 490.0, 280.0) }
 
 fn marked(tab: BrowserTab) -> Text { tab.texts(css(".slots .missing")).join("") }

@@ -5,7 +5,7 @@ that you eat sets off a blue flash, which shows the letters around it to a rival
 instead, it searches with its own light.
 
     stet run --watch    # serves it at http://127.0.0.1:8080
-    stet test           # needs Node 22.15 or later, and Chromium
+    stet test --scripts # needs Node 22.15 or later, and Chromium
     stet release        # writes the site to site/dist
 
 It's written in Stet, whose pages are experimental. It has only been tried in Chromium.
@@ -219,6 +219,8 @@ that a word's unmarked letters can all be found in reach.
   buttons are in view together. They also check that the forecast's rings are as plain on a lit
   letter as on a dark one, that a tap may roll 10 pixels, and that the sea is at least 190 pixels
   long in windows down to 320 by 200.
+- In 36 windows from 320 by 568 up, with either kind of scroll bar, "Words in reach" shows its three
+  headings and at least three rows whole, and nothing scrolls sideways. That's test/word-list.mjs.
 - A search on the screen: its timing, and the squid and its circle in the pixels. On those seven
   screens a long warning or reply pushes nothing out of view. On five upright ones, each frame of a
   replay has both pictures, the controls and the caption in view together.

@@ -163,7 +163,7 @@ canvas {
   flex: 1;
   display: grid;
   grid-template-rows: auto minmax(0, 1fr);
-  min-height: 150px;
+  min-height: 11.5rem;
   font-size: 0.88rem;
 }
 
@@ -174,8 +174,14 @@ canvas {
   overflow-y: auto;
 }
 
-.notebook [role="tabpanel"] > div { max-height: 100%; --row-background: var(--panel) }
-.notebook :is(th, td) { padding-block: 4px; height: auto }
+/* The table keeps inside its box, and its columns close up where that's narrow. */
+.notebook .data-table { max-height: 100%; margin: 0; padding: 0; --row-background: var(--panel) }
+.notebook .data-table table { table-layout: auto; min-width: 0 }
+.notebook .table-sort { margin: 0; padding: 0 }
+.notebook :is(th, td) { padding: 4px 2px; height: auto }
+
+/* A scroll bar that takes up no room would lie over the last digit. */
+.notebook :is(th, td):last-child { padding-right: 10px }
 .notebook .row-link { font-weight: 600; letter-spacing: 0.05em }
 
 /* The hunters alternate, so each gets a column. */

@@ -3,7 +3,8 @@
 // since its browser hides them.
 import { spawn } from "node:child_process";
 import { once } from "node:events";
-import { existsSync, mkdtempSync, readFileSync, rmSync } from "node:fs";
+import { existsSync, mkdtempSync, readFileSync } from "node:fs";
+import { rm } from "node:fs/promises";
 import { createServer } from "node:http";
 import { tmpdir } from "node:os";
 import { extname, join } from "node:path";
@@ -110,6 +111,8 @@ try {
   }
 } finally {
   server.close();
-  if (browser.kill()) await once(browser, "exit");
-  rmSync(profile, { recursive: true, force: true, maxRetries: 10 });
+
+  // A browser that's killed leaves helpers behind, which go on writing to its profile.
+  await Promise.all([once(browser, "close"), send("Browser.close")]);
+  await rm(profile, { recursive: true, force: true, maxRetries: 10 });
 }

@@ -75,7 +75,7 @@ view Words(dishes: List<Dish>) {
   live rows =
     dishes.map(dish => Row { word: dish.word, points: dish.points, exposed: dish.exposed })
   live columns = [
-    data_table.column("word", "Word", width: 80),
+    data_table.column("word", "Word", width: 104),
     data_table.column("points", "Points", width: 88, numeric: true),
     data_table.column("exposed", "Gives away", width: 112, numeric: true),
   ]

@@ -1,6 +1,7 @@
 import test_tabs { css, role, wait }
 import ./helpers {
-  light_shoal, open_dive, open_page, open_phone, rack, scores, spelled, stay_dark, touch,
+  light_shoal, meted_places, open_dive, open_page, open_phone, rack, scores, shoal_places, spelled,
+  stay_dark, touch,
 }
 
 with test_tabs
@@ -32,7 +33,7 @@ test "on a phone, the sea lies on its side, and a dive can be played by touch" {
   tab.tap("Dive")
 
   // Two touches sweep the shoal, and three more spell MET.
-  touch(tab, [(530.0, 200.0), (570.0, 240.0), (474.0, 175.0), (512.0, 221.0), (557.0, 266.0)])
+  touch(tab, shoal_places + meted_places[..3])
   expect rack(tab) == "DEEMNT" and spelled(tab) == "MET"
   button = tab.bounding_box("Eat for 9")
   expect button.y + button.height <= 800.0 and not tab.overflows_horizontally(css("html"))

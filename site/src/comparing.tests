@@ -1,6 +1,6 @@
 // Trying words moves nothing, so the next click lands where it was aimed.
 import test_tabs { BoundingBox, BrowserTab, css, wait }
-import ./helpers { open_page, open_pressed, press, press_all, scores, verdict }
+import ./helpers { open_page, open_pressed, press_at, press_keys, scores, verdict }
 
 with test_tabs
 
@@ -14,7 +14,7 @@ test "comparing listed words in an upright window moves nothing and eats nothing
   tab = open_page("/?sea=1")
   tab.resize(width, height)
   tab.click("Dive")
-  press(tab, 490.0, 280.0)
+  press_at(tab, 490.0, 280.0)
   tab.click(css("[role=tab]", showing: "Words in reach"))
   tab.scroll_by(css(".score"), 0.0, 2000.0)
   tab.hover("LOT")
@@ -42,9 +42,9 @@ fn click_in_place(tab: BrowserTab, target: Str) {
 test "in a window of any shape, no click that changes the word moves anything" {
   set_time_limit(180s)
   tab = open_pressed(1, 220.0, 260.0)
-  press_all(tab, "i r e enter")
+  press_keys(tab, "i r e enter")
   wait(2s)
-  press(tab, 380.0, 440.0)
+  press_at(tab, 380.0, 440.0)
   tab.click(css("[role=tab]", showing: "Words in reach"))
   words = tab.texts(css("tbody button"))
   expect words.has("ACE")

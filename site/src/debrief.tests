@@ -1,8 +1,8 @@
 import json
 import test_tabs { BrowserTab, TestColor, css, wait }
 import ./helpers {
-  has_squid_at, light_at, light_shoal, open_dive, open_page, press, ring_share, spell_meted,
-  stay_dark,
+  eat_meted, has_squid_at, light_at, light_shoal, open_dive, open_page, press_at, ring_share,
+  spell_meted, stay_dark,
 }
 import ./rules/account { glimpses }
 import ./rules/journal { lurked }
@@ -13,16 +13,18 @@ import ./rules/spot { Spot }
 
 with test_tabs
 
-// The fish eats METED, and the squid LOPING, CARTE and BUTTE before it has to search. On turn 2 the
-// fish lights a B in the far corner.
+// The fish eats METED, sweeps this place on turn 2, and stays dark to the end.
+fn finish_with_sweep(tab: BrowserTab, x: F64, y: F64) {
+  eat_meted(tab)
+  wait(2s)
+  press_at(tab, x, y)
+  stay_dark(tab, 7)
+}
+
+// The squid eats LOPING, CARTE and BUTTE before it has to search. The sweep lights a B.
 fn finished_dive() -> BrowserTab {
   tab = open_dive()
-  light_shoal(tab)
-  spell_meted(tab)
-  tab.click("Eat for 17")
-  wait(2s)
-  press(tab, 1040.0, 680.0)
-  stay_dark(tab, 7)
+  finish_with_sweep(tab, 1040.0, 680.0)
   tab
 }
 
@@ -60,12 +62,10 @@ fn sorted_symbols(letters: [Letter]) -> Text { word_of(letters.sorted_by(it => i
 test "all the frames list what a plain account of the saved moves says that each side knew" {
   set_time_limit(120s)
   tab = open_dive()
-  light_shoal(tab)
-  spell_meted(tab)
-  tab.click("Eat for 17")
+  eat_meted(tab)
   wait(2s)
   for turn in 2..=8 {
-    press(tab, 140.0 * F64(turn) - 100.0, 600.0)
+    press_at(tab, 140.0 * F64(turn) - 100.0, 600.0)
     stay_dark(tab, 1)
   }
 
@@ -123,16 +123,10 @@ fn picture(tab: BrowserTab, side: Str, number: Int) -> List<TestColor> {
   })
 }
 
-// In both of these dives the fish eats METED, and then sweeps one place and stays dark.
 fn dive_that_sweeps(x: F64, y: F64) -> BrowserTab {
   tab = open_dive()
   tab.set_reduced_motion(true)
-  light_shoal(tab)
-  spell_meted(tab)
-  tab.click("Eat for 17")
-  wait(2s)
-  press(tab, x, y)
-  stay_dark(tab, 7)
+  finish_with_sweep(tab, x, y)
   tab
 }
 
@@ -150,7 +144,7 @@ test "the squid's picture is the same wherever the lamp has been" {
 fn replay_of_meal_from(x: F64, y: F64) -> BrowserTab {
   tab = open_dive()
   light_shoal(tab)
-  press(tab, x, y)
+  press_at(tab, x, y)
   spell_meted(tab)
   tab.click("Eat for 17")
   wait(2s)
@@ -195,7 +189,7 @@ test "the replay plays by itself, stops at each end, and can be played again" {
 test "a search has its own frame, with the squid, its circle and its letters in both pictures" {
   set_time_limit(180s)
   tab = open_dive()
-  press(tab, 940.0, 150.0)
+  press_at(tab, 940.0, 150.0)
   stay_dark(tab, 8)
   tab.set_reduced_motion(true)
   tab.resize(1200, 720, pixel_ratio: 2.0)

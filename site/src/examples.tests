@@ -1,6 +1,8 @@
 // Worked examples of play from the first screen on, each in a window of 1280 by 720.
 import test_tabs { BrowserTab, css, wait }
-import ./helpers { open_page, press, press_all, prompt, rack, scores, spelled, stay_dark, verdict }
+import ./helpers {
+  open_page, press_at, press_keys, prompt, rack, scores, spelled, stay_dark, verdict,
+}
 
 with test_tabs
 
@@ -14,9 +16,9 @@ fn dive_at(address: Str) -> BrowserTab {
 // README.md walks a newcomer through this turn.
 test "the first turn in sea 1 goes as the README says" {
   tab = dive_at("/?sea=1")
-  press_all(tab, "up up space")
+  press_keys(tab, "up up space")
   expect rack(tab) == "DELOT"
-  press_all(tab, "t o l d")
+  press_keys(tab, "t o l d")
   expect verdict(tab)
     == "The flash will show the squid 6 new letters (4 gold). Unread letters may give it a word."
   tab.press("enter")
@@ -37,8 +39,8 @@ test "a whole dive against the bobtail is won by two points, and can be played a
     (1000.0, 260.0, "a r c e d"),
     (660.0, 140.0, "h e a p"),
   ] {
-    press(tab, x, y)
-    press_all(tab, "{keys} enter")
+    press_at(tab, x, y)
+    press_keys(tab, "{keys} enter")
     wait(4s)
   }
 
@@ -52,32 +54,32 @@ test "a whole dive against the bobtail is won by two points, and can be played a
 
 test "a tapped letter outlasts a missing one that's typed and erased after it" {
   tab = dive_at("/?sea=13")
-  press(tab, 860.0, 180.0)
-  press_all(tab, "o k")
-  press(tab, 842.0, 118.0)
-  press_all(tab, "z y")
+  press_at(tab, 860.0, 180.0)
+  press_keys(tab, "o k")
+  press_at(tab, 842.0, 118.0)
+  press_keys(tab, "z y")
   expect spelled(tab) == "OKAZY" and tab.texts(css(".slots .missing")) == ["Z"]
-  press_all(tab, "backspace backspace y")
+  press_keys(tab, "backspace backspace y")
   expect verdict(tab)
     == "The flash will show the squid 9 new letters (8 gold). Unread letters may give it a word."
 }
 
 test "a press on a lit letter that's out of reach moves the circle, and a second picks it" {
   tab = dive_at("/?sea=1")
-  press(tab, 490.0, 280.0)
-  press_all(tab, "g e t")
-  press(tab, 800.0, 500.0)
+  press_at(tab, 490.0, 280.0)
+  press_keys(tab, "g e t")
+  press_at(tab, 800.0, 500.0)
   expect spelled(tab) == "" and tab.is_visible("Words in reach (0)")
-  press(tab, 439.0, 242.0)
+  press_at(tab, 439.0, 242.0)
   expect spelled(tab) == "" and tab.is_visible("Words in reach (13)")
-  press(tab, 439.0, 242.0)
+  press_at(tab, 439.0, 242.0)
   expect spelled(tab) == "G"
 }
 
 test "Enter on a tile that has the focus picks its letter, and eats nothing" {
   tab = dive_at("/?sea=1")
-  press(tab, 490.0, 280.0)
-  press_all(tab, "t o t")
+  press_at(tab, 490.0, 280.0)
+  press_keys(tab, "t o t")
   expect tab.is_enabled("Eat for 7")
   tab.focus(css(".rack button", text: "E"))
   tab.press("enter")
@@ -88,8 +90,8 @@ test "a right click lights nothing, capitals can be typed, and a digit is ignore
   tab = dive_at("/?sea=1")
   tab.right_click(css("#sea"))
   expect rack(tab) == "" and tab.is_visible("6 left")
-  press(tab, 490.0, 280.0)
-  press_all(tab, "shift+g shift+e 1 shift+t")
+  press_at(tab, 490.0, 280.0)
+  press_keys(tab, "shift+g shift+e 1 shift+t")
   expect spelled(tab) == "GET" and tab.is_enabled("Eat for 9")
 }
 
@@ -97,10 +99,10 @@ test "on the last turn, nothing is said of the squid while no word is ready" {
   set_time_limit(120s)
   tab = dive_at("/?sea=1")
   stay_dark(tab, 7)
-  press(tab, 220.0, 260.0)
-  press_all(tab, "i r z")
+  press_at(tab, 220.0, 260.0)
+  press_keys(tab, "i r z")
   expect verdict(tab) == "There's no lit Z in reach."
-  press_all(tab, "backspace backspace")
+  press_keys(tab, "backspace backspace")
   expect verdict(tab) == "Pick 3 to 6 letters, or stay dark and skip this meal."
 }
 

@@ -17,18 +17,18 @@ pub fn open_dive() -> BrowserTab {
   tab
 }
 
-pub fn point(tab: BrowserTab, x: F64, y: F64) {
+pub fn point_at(tab: BrowserTab, x: F64, y: F64) {
   (across, down) = pixel_of(tab, x, y)
   tab.point_at(css("#sea"), across, down)
 }
 
-pub fn press(tab: BrowserTab, x: F64, y: F64) {
-  point(tab, x, y)
+pub fn press_at(tab: BrowserTab, x: F64, y: F64) {
+  point_at(tab, x, y)
   tab.pointer_down()
   tab.pointer_up()
 }
 
-pub fn press_all(tab: BrowserTab, keys: Str) {
+pub fn press_keys(tab: BrowserTab, keys: Str) {
   for key in keys.words() { tab.press(key) }
 }
 
@@ -36,7 +36,7 @@ pub fn press_all(tab: BrowserTab, keys: Str) {
 pub fn open_pressed(sea: Int, x: F64, y: F64) -> BrowserTab {
   tab = open_page("/?sea={sea}")
   tab.click("Dive")
-  press(tab, x, y)
+  press_at(tab, x, y)
   tab
 }
 
@@ -49,16 +49,26 @@ pub fn light_at(tab: BrowserTab, canvas: Str, x: F64, y: F64) -> Light {
   if color.r > color.b + 5 { :red } else if color.b > 44 { :blue } else { :dark }
 }
 
-// In sea 1, this lights D, E, E, M, N and T in the middle shoal, and spends the whole lamp.
+// In sea 1, sweeps here light D, E, E, M, N and T in the middle shoal, and spend the whole lamp.
+pub const shoal_places: List<(F64, F64)> = [(530.0, 200.0), (570.0, 240.0)]
+
+pub const meted_places: List<(F64, F64)> = [
+  (474.0, 175.0), (512.0, 221.0), (557.0, 266.0), (556.0, 197.0), (604.0, 287.0),
+]
+
 pub fn light_shoal(tab: BrowserTab) {
-  press(tab, 530.0, 200.0)
-  press(tab, 570.0, 240.0)
+  for (x, y) in shoal_places { press_at(tab, x, y) }
 }
 
 pub fn spell_meted(tab: BrowserTab) {
-  for (x, y) in [(474.0, 175.0), (512.0, 221.0), (557.0, 266.0), (556.0, 197.0), (604.0, 287.0)] {
-    press(tab, x, y)
-  }
+  for (x, y) in meted_places { press_at(tab, x, y) }
+}
+
+// A whole first turn in sea 1. The squid will answer with LOPING.
+pub fn eat_meted(tab: BrowserTab) {
+  light_shoal(tab)
+  spell_meted(tab)
+  tab.click("Eat for 17")
 }
 
 pub fn rack(tab: BrowserTab) -> Text { tab.texts(css(".rack button")).join("") }
@@ -70,6 +80,9 @@ pub fn scores(tab: BrowserTab) -> List<Text> { tab.texts(css(".score b")) }
 pub fn prompt(tab: BrowserTab) -> Text { tab.texts(css(".prompt")).join("") }
 
 pub fn verdict(tab: BrowserTab) -> Text { tab.texts(css(".verdict")).join("") }
+
+// The first sentence of the verdict on a word that's ready.
+pub fn flash_shows(count: Str) -> Text { "The flash will show the squid {count}." }
 
 pub fn stay_dark(tab: BrowserTab, turns: Int) {
   for _ in 0..turns {

@@ -1,7 +1,7 @@
 import test_tabs { BrowserTab, TestColor, css, wait }
 import ./helpers {
-  light_at, light_shoal, open_dive, open_phone, pixel_of, point, press, rack, spell_meted, spelled,
-  stay_dark, touch,
+  eat_meted, light_at, light_shoal, meted_places, open_dive, open_phone, pixel_of, point_at,
+  press_at, press_keys, rack, shoal_places, spell_meted, spelled, stay_dark, touch,
 }
 
 with test_tabs
@@ -10,16 +10,16 @@ with test_tabs
 // 551).
 test "dragging the lamp lights the letters that it passes, and they stay lit" {
   tab = open_dive()
-  point(tab, 1040.0, 680.0)
+  point_at(tab, 1040.0, 680.0)
   expect tab.is_visible("6 left")
   tab.pointer_down()
   expect tab.is_visible("5 left")
-  point(tab, 900.0, 680.0)
+  point_at(tab, 900.0, 680.0)
   tab.pointer_up()
-  point(tab, 1028.0, 551.0)
+  point_at(tab, 1028.0, 551.0)
   expect tab.is_visible("4 left")
 
-  press(tab, 30.0, 30.0)
+  press_at(tab, 30.0, 30.0)
   wait(1500ms)
   expect light_at(tab, "#sea", 1001.0, 649.0) == :red
   expect light_at(tab, "#sea", 901.0, 653.0) == :red
@@ -31,16 +31,16 @@ test "a sweep that's interrupted stops spending the lamp" {
   tab.finger_down(css("#sea"), 800.0, 525.0)
   expect tab.is_visible("5 left")
   tab.cancel_touch()
-  point(tab, 900.0, 680.0)
+  point_at(tab, 900.0, 680.0)
   expect tab.is_visible("5 left")
 }
 
 test "a press that slips a little still picks its letter, and spends no charge" {
   tab = open_dive()
-  press(tab, 1040.0, 680.0)
-  point(tab, 1001.0, 649.0)
+  press_at(tab, 1040.0, 680.0)
+  point_at(tab, 1001.0, 649.0)
   tab.pointer_down()
-  point(tab, 992.0, 649.0)
+  point_at(tab, 992.0, 649.0)
   tab.pointer_up()
   expect spelled(tab) == "B" and tab.is_visible("5 left")
 }
@@ -100,9 +100,7 @@ test "with two fingers down, only the later one moves the lamp" {
 
 test "the water turns blue where the flash falls, and nowhere else" {
   tab = open_dive()
-  light_shoal(tab)
-  spell_meted(tab)
-  tab.click("Eat for 17")
+  eat_meted(tab)
   wait(6s)
 
   // The fish's flash shows the R, and the squid's shows the A. The K is far from both.
@@ -156,7 +154,7 @@ test "on a phone, the rings are as plain on lit letters as on dark specks" {
   tab = open_phone("/?sea=1", 390, 664)
   tab.set_reduced_motion(true)
   tab.tap("Dive")
-  touch(tab, [(530.0, 200.0), (570.0, 240.0), (474.0, 175.0), (512.0, 221.0), (557.0, 266.0)])
+  touch(tab, shoal_places + meted_places[..3])
   wait(1s)
   specks = [(495.0, 270.0), (439.0, 242.0), (524.0, 322.0), (636.0, 237.0)].map(
     ((x, y)) => ring_strength(tab, x, y)
@@ -174,9 +172,9 @@ test "lighting a letter never dims its ring, on a screen of any size" {
   tab = open_phone("/?sea=1", width, height)
   tab.set_reduced_motion(true)
   tab.tap("Dive")
-  touch(tab, [(530.0, 200.0), (570.0, 240.0)])
+  touch(tab, shoal_places)
   stay_dark(tab, 1)
-  for key in ["m", "e", "t", "e", "d"] { tab.press(key) }
+  press_keys(tab, "m e t e d")
   wait(1s)
 
   // These are a gold P and a lean R.
@@ -184,7 +182,7 @@ test "lighting a letter never dims its ring, on a screen of any size" {
   dark = places.map(((x, y)) => ring_strength(tab, x, y))
   touch(tab, places + [(590.0, 230.0)])
   tab.press("escape")
-  for key in ["m", "e", "t", "e", "d"] { tab.press(key) }
+  press_keys(tab, "m e t e d")
   wait(1s)
   expect rack(tab).contains("PR") and spelled(tab) == "METED"
   for index, (x, y) in places {
@@ -195,8 +193,8 @@ test "lighting a letter never dims its ring, on a screen of any size" {
 test "each letter is drawn as itself, so an I has a stem where an O has a hole" {
   tab = open_dive()
   tab.set_reduced_motion(true)
-  press(tab, 246.0, 165.0)
-  press(tab, 900.0, 600.0)
+  press_at(tab, 246.0, 165.0)
+  press_at(tab, 900.0, 600.0)
   wait(1s)
   expect colors_across(tab, 257.0, 204.0).any(color => color.g > 150)
   expect not colors_across(tab, 236.0, 127.0)[2..5].any(color => color.g > 150)

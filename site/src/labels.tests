@@ -2,7 +2,7 @@
 import json
 import random
 import test_tabs { BrowserTab, TestColor, css, wait }
-import ./helpers { open_page, open_pressed, press, press_all, stay_dark }
+import ./helpers { open_page, open_pressed, press_at, press_keys, stay_dark }
 import ./hindsight
 import ./picture/label { Label }
 import ./picture/scene { Scene }
@@ -73,7 +73,7 @@ const blue_e = Spot { x: 788, y: 122 }
 fn eat_okay(width: Int, height: Int) -> BrowserTab {
   tab = open_pressed(13, 860.0, 180.0)
   tab.resize(width, height, pixel_ratio: 2.0)
-  press_all(tab, "o k a y enter")
+  press_keys(tab, "o k a y enter")
   tab
 }
 
@@ -114,7 +114,7 @@ test "the letters beside a meal can be read in its replay, in each picture that 
 test "the squid's label makes way for a letter that's lit beneath it" {
   set_time_limit(120s)
   tab = open_pressed(13, 860.0, 180.0)
-  press_all(tab, "o a k enter")
+  press_keys(tab, "o a k enter")
   wait(2s)
   speck = Spot { x: 927, y: 81 }
   expect patch_of(scene_after(tab, 2)) is some(patch)
@@ -122,7 +122,7 @@ test "the squid's label makes way for a letter that's lit beneath it" {
 
   tab.resize(1200, 720, pixel_ratio: 2.0)
   tab.set_frame_rate(5)
-  press(tab, 927.0, 81.0)
+  press_at(tab, 927.0, 81.0)
   wait(800ms)
   expect can_read(tab, "#sea", speck, gold) and shows_label(tab, "#sea", scene_after(tab, 2))
 }

@@ -1,6 +1,6 @@
 import test_tabs { BrowserTab, css, wait }
 import ./helpers {
-  light_shoal, open_dive, open_page, open_phone, press, spell_meted, spelled, stay_dark, touch,
+  eat_meted, light_shoal, open_dive, open_page, open_phone, press_at, spelled, stay_dark, touch,
 }
 
 with test_tabs
@@ -20,9 +20,7 @@ test "the words in reach are listed only when asked for, and one can be picked" 
 
 test "each hunter's meals are listed in order" {
   tab = open_dive()
-  light_shoal(tab)
-  spell_meted(tab)
-  tab.click("Eat for 17")
+  eat_meted(tab)
   wait(2s)
   stay_dark(tab, 3)
   expect tab.texts(css(".meals .by-fish"))
@@ -57,7 +55,7 @@ test "a small laptop shows three whole words at once" {
   tab = open_page("/?sea=140")
   tab.resize(1366, 625)
   tab.click("Dive")
-  press(tab, 840.0, 200.0)
+  press_at(tab, 840.0, 200.0)
   rows = whole_rows(tab, 625)
   expect rows.size >= 3 and rows[0] == "BONES 17 11"
 }

@@ -1,6 +1,7 @@
 import test_tabs { css, wait }
 import ./helpers {
-  light_shoal, open_dive, open_pressed, point, press, press_all, rack, scores, spell_meted, spelled,
+  light_shoal, open_dive, open_pressed, point_at, press_at, press_keys, rack, scores, spell_meted,
+  spelled,
 }
 
 with test_tabs
@@ -40,9 +41,9 @@ test "dragging from a letter moves the lamp, and drops the picks that it leaves 
   tab = open_dive()
   light_shoal(tab)
   spell_meted(tab)
-  point(tab, 557.0, 266.0)
+  point_at(tab, 557.0, 266.0)
   tab.pointer_down()
-  point(tab, 610.0, 345.0)
+  point_at(tab, 610.0, 345.0)
   tab.pointer_up()
   expect rack(tab) == "DT" and spelled(tab) == "TD"
 }
@@ -53,11 +54,11 @@ test "staying dark leaves the lit letters secret, and nothing can be done in the
   tab.click("T, gold")
   tab.click("Stay dark")
   expect tab.is_disabled("Stay dark") and spelled(tab) == ""
-  press(tab, 1001.0, 649.0)
-  press(tab, 557.0, 266.0)
+  press_at(tab, 1001.0, 649.0)
+  press_at(tab, 557.0, 266.0)
   wait(2s)
-  press(tab, 1001.0, 649.0)
-  press(tab, 557.0, 266.0)
+  press_at(tab, 1001.0, 649.0)
+  press_at(tab, 557.0, 266.0)
   wait(2s)
   expect tab.is_visible("The squid ate BASSES for 10.") and scores(tab) == ["0", "10"]
   expect tab.is_visible("Turn 2 of 8") and rack(tab) == "DEEMNT" and spelled(tab) == ""
@@ -66,7 +67,7 @@ test "staying dark leaves the lit letters secret, and nothing can be done in the
 
 test "PESO can be eaten" {
   tab = open_pressed(1, 890.0, 400.0)
-  press_all(tab, "p e s o")
+  press_keys(tab, "p e s o")
   tab.click("Eat for 13")
   expect scores(tab) == ["13", "0"]
 }

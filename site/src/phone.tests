@@ -1,7 +1,7 @@
 // What a small screen shows without scrolling.
 import json
 import test_tabs { BrowserTab, css, wait }
-import ./helpers { open_phone, press_all, prompt, rack, stay_dark, touch, verdict }
+import ./helpers { open_phone, press_keys, prompt, rack, shoal_places, stay_dark, touch, verdict }
 import ./rules/journal { Journal }
 import ./rules/lexicon
 import ./rules/logbook { Logbook, Move }
@@ -33,13 +33,13 @@ test "an upright phone shows what to do, with the sea, the scores, the letters a
   expect prompt(tab) == "Drag the lamp over dark specks to read them."
   expect out_of_view(tab, 390, 664) == []
 
-  touch(tab, [(530.0, 200.0), (570.0, 240.0)])
+  touch(tab, shoal_places)
   stay_dark(tab, 1)
   touch(tab, [(510.0, 300.0), (560.0, 140.0), (660.0, 205.0), (580.0, 232.0)])
   expect rack(tab).size == 12
   expect out_of_view(tab, 390, 664) == []
 
-  for key in ["m", "e", "t", "e", "d"] { tab.press(key) }
+  press_keys(tab, "m e t e d")
   tab.tap("Eat for 17")
   wait(2s)
   expect prompt(tab).starts_with("The squid ate LOPING for 22.")
@@ -53,7 +53,7 @@ test "an upright phone shows the squid's reply, with the sea, the scores and the
   stay_dark(tab, 1)
   tab.scroll_by(css(".score"), 0.0, -1000.0)
   touch(tab, [(760.0, 320.0), (890.0, 380.0)])
-  press_all(tab, "t o n")
+  press_keys(tab, "t o n")
   expect verdict(tab)
     == "The flash will show the squid 2 new letters (2 gold). It could then eat PERISH for 16."
   expect out_of_view(tab, 390, 664, needed: for_a_turn + [".verdict", "h1"]) == []
@@ -110,12 +110,12 @@ test "the longest warnings push nothing out of view, and don't move the sea" {
   tab.scroll_by(css(".score"), 0.0, -1000.0)
   sea = tab.bounding_box(css("#sea"))
   expect rack(tab).size == 17 and out_of_view(tab, width, height, needed: needed) == []
-  press_all(tab, "c o o l c s")
+  press_keys(tab, "c o o l c s")
   expect tab.has_text(css(".verdict"), "COOLCS isn't in the word list. If you stay dark, ")
   expect tab.has_text(css(".verdict"), " gold).")
   expect out_of_view(tab, width, height, needed: needed) == []
   expect tab.bounding_box(css("#sea")) == sea
-  press_all(tab, "escape l o b")
+  press_keys(tab, "escape l o b")
   expect verdict(tab).ends_with(
     "12 new letters (10 gold). It could then eat ACCESS for 22. Unread letters may give it more."
   )
@@ -127,10 +127,10 @@ test "the longest warnings push nothing out of view, and don't move the sea" {
   tab.tap("Dive")
   tab.scroll_by(css(".score"), 0.0, -1000.0)
   touch(tab, [(220.0, 260.0)])
-  press_all(tab, "i r e enter")
+  press_keys(tab, "i r e enter")
   wait(2s)
   touch(tab, [(380.0, 440.0)])
-  press_all(tab, "a c e")
+  press_keys(tab, "a c e")
   expect verdict(tab)
     .ends_with("(1 gold). Unread letters may give it a word. If it finds no word, it will search.")
   expect out_of_view(tab, width, height, needed: needed) == []
@@ -140,7 +140,7 @@ test "the sea is still there in a window of 1280 by 1024 that's zoomed to 400%" 
   tab = open_phone("/?sea=1", 320, 256)
   tab.click("Dive")
   expect tab.bounding_boxes(css(".water")).all(box => box.width >= 180.0)
-  touch(tab, [(530.0, 200.0), (570.0, 240.0)])
+  touch(tab, shoal_places)
   expect rack(tab) == "DEEMNT"
 }
 

@@ -1,7 +1,7 @@
 // What the first screen says about saved dives.
 import json
 import test_tabs { css, wait }
-import ./helpers { open_page, open_phone, open_pressed, press, press_all, scores, stay_dark }
+import ./helpers { open_page, open_phone, open_pressed, press_at, press_keys, scores, stay_dark }
 import ./rules/journal { lurked }
 import ./rules/scatter { SeaNumber }
 
@@ -39,7 +39,7 @@ test "a player is told that a save couldn't be opened, until a move has replaced
   expect tab.is_visible(apology)
 
   tab.click("Dive")
-  press(tab, 500.0, 300.0)
+  press_at(tab, 500.0, 300.0)
   tab.click("New dive")
   expect not tab.is_visible(apology)
   tab.reload()
@@ -140,8 +140,8 @@ test "a dive in which the squid would now eat a new word isn't offered, and the 
   expect tab.is_visible(apology) and tab.texts(css(".panel button")) == ["Dive"]
 
   tab.click("Dive")
-  press(tab, 1010.0, 230.0)
-  press_all(tab, "a l e enter")
+  press_at(tab, 1010.0, 230.0)
+  press_keys(tab, "a l e enter")
   wait(2s)
   expect tab.is_visible("The squid ate TEMP for 11.") and scores(tab) == ["7", "11"]
   tab.reload()
@@ -151,9 +151,9 @@ test "a dive in which the squid would now eat a new word isn't offered, and the 
 // Before the game chose letters together, typing OKAY saved just this meal.
 test "a saved meal keeps its own letters, though typing its word would now choose others" {
   tab = open_pressed(13, 860.0, 180.0)
-  press_all(tab, "o k")
-  press(tab, 842.0, 118.0)
-  press_all(tab, "y enter")
+  press_keys(tab, "o k")
+  press_at(tab, 842.0, 118.0)
+  press_keys(tab, "y enter")
   wait(2s)
   left = tab.texts(css(".rack button, .meals li"))
   tab.reload()
@@ -181,8 +181,8 @@ test "an older save in which no search was due still opens, and its squid is sti
   tab.reload()
   expect not tab.is_visible(apology)
   tab.click("Go back to your dive, on turn 2")
-  press(tab, 680.0, 580.0)
-  press_all(tab, "p o t enter")
+  press_at(tab, 680.0, 580.0)
+  press_keys(tab, "p o t enter")
   wait(4s)
   expect tab.is_visible("The squid ate BASSES for 10.")
 }

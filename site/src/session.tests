@@ -1,6 +1,6 @@
 // Which dives the first screen offers, when several tabs have been playing.
 import test_tabs { BrowserTab, css }
-import ./helpers { open_dive, open_page, press, stay_dark }
+import ./helpers { open_dive, open_page, press_at, stay_dark }
 
 with test_tabs
 
@@ -33,7 +33,7 @@ test "whatever another tab plays, each goes back to its own dive" {
     go_back(tab)
   }
 
-  press(other, 500.0, 300.0)
+  press_at(other, 500.0, 300.0)
   expect standing(tab) == ["Sea 1", "Turn 3 of 8", "6 left"]
   for player in [tab, other] {
     left = standing(player)

@@ -1,7 +1,7 @@
 // The second press of a double click, which lands on the screen that the first one opened.
 import json
 import test_tabs { BrowserTab, css, wait }
-import ./helpers { open_page, open_phone, press, rack, stay_dark }
+import ./helpers { open_page, open_phone, press_at, rack, stay_dark }
 import ./rules/journal { lurked }
 
 with test_tabs
@@ -35,7 +35,7 @@ test "a double click or tap on Same sea again makes no move, and a later press s
   wait(1s)
   double_press(tab, "Same sea again", is_touch)
   wait(1s)
-  press(tab, 490.0, 280.0)
+  press_at(tab, 490.0, 280.0)
   expect rack(tab).size == 6 and tab.is_visible("0 left")
 }
 

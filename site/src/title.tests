@@ -1,5 +1,8 @@
 import test_tabs { css, wait }
-import ./helpers { light_shoal, open_dive, open_page, press, rack, scores, spell_meted, stay_dark }
+import ./helpers {
+  eat_meted, light_shoal, open_dive, open_page, press_at, press_keys, rack, scores, spell_meted,
+  stay_dark,
+}
 
 with test_tabs
 
@@ -44,9 +47,7 @@ test "a challenge has the score, and a link to the same sea and rival" {
 
 test "a dive that's begun while the squid is answering the last one isn't touched by it" {
   tab = open_dive()
-  light_shoal(tab)
-  spell_meted(tab)
-  tab.click("Eat for 17")
+  eat_meted(tab)
   wait(1200ms)
   tab.click("New dive")
   tab.click("Dive")
@@ -57,14 +58,12 @@ test "a dive that's begun while the squid is answering the last one isn't touche
 
 test "a dive survives a reload, even during the squid's turn or halfway through a sweep" {
   tab = open_dive()
-  light_shoal(tab)
-  spell_meted(tab)
-  tab.click("Eat for 17")
+  eat_meted(tab)
   tab.reload()
   tab.click("Go back to your dive, on turn 2")
   expect scores(tab) == ["17", "22"]
 
-  press(tab, 1040.0, 680.0)
+  press_at(tab, 1040.0, 680.0)
   tab.reload()
   tab.click("Go back to your dive, on turn 2")
   expect tab.is_visible("5 left") and rack(tab) == "B" and tab.is_visible("Sea 1")
@@ -72,9 +71,7 @@ test "a dive survives a reload, even during the squid's turn or halfway through 
 
 test "a saved dive that's been tampered with isn't offered" {
   tab = open_dive()
-  light_shoal(tab)
-  spell_meted(tab)
-  tab.click("Eat for 17")
+  eat_meted(tab)
   saved = tab.stored(:local, "dive") else panic("nothing was saved")
   tab.click("New dive")
   expect tab.is_visible("Go back to your dive, on turn 2")
@@ -109,7 +106,7 @@ test "a dive isn't lost because a friend's link was tried in another tab" {
   stay_dark(tab, 4)
   friend = open_page("/?sea=2")
   friend.click("Dive")
-  press(friend, 500.0, 300.0)
+  press_at(friend, 500.0, 300.0)
   tab.reload()
   tab.click("Go back to your dive, on turn 5")
   expect tab.is_visible("Sea 1") and tab.is_visible("Turn 5 of 8")
@@ -128,8 +125,8 @@ test "a dive can be played in a browser that won't save it" {
 test "the squid's best word is eaten on the page, and is still there after a reload" {
   tab = open_page("/?sea=2&rival=bobtail")
   tab.click("Dive")
-  press(tab, 450.0, 250.0)
-  for key in ["e", "a", "t", "enter"] { tab.press(key) }
+  press_at(tab, 450.0, 250.0)
+  press_keys(tab, "e a t enter")
   wait(2s)
   expect tab.is_visible("The squid ate FLIP for 5.") and scores(tab) == ["3", "5"]
   tab.reload()

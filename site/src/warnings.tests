@@ -1,7 +1,7 @@
 // What the panel and the sea say of a search before it comes.
 import test_tabs { BrowserTab, css, wait }
 import ./helpers {
-  circles, open_dive, open_page, open_pressed, press, press_all, prompt, stay_dark, verdict,
+  circles, open_dive, open_page, open_pressed, press_at, press_keys, prompt, stay_dark, verdict,
 }
 
 with test_tabs
@@ -15,7 +15,7 @@ test "a player who has no word ready is warned of just the searches that staying
   tab = open_dive()
   expect verdict(tab) == "Pick 3 to 6 letters. " + warning("9 new letters")
   expect circles(tab) == [(940, 150)]
-  press(tab, 940.0, 150.0)
+  press_at(tab, 940.0, 150.0)
   expect tab.is_visible("5 left") and tab.is_visible(warning("9 new letters"))
 
   stay_dark(tab, 1)
@@ -49,9 +49,9 @@ test "each rival's warning has its own count, and a letter on the rim is among t
 // The squid goes hungry after IRE, without a search.
 fn after_ire() -> BrowserTab {
   tab = open_pressed(1, 220.0, 260.0)
-  press_all(tab, "e r i")
+  press_keys(tab, "e r i")
   expect verdict(tab) == "ERI isn't in the word list. " + warning("9 new letters")
-  press_all(tab, "escape i r e")
+  press_keys(tab, "escape i r e")
   expect verdict(tab)
       == "The flash will show the squid 2 new letters. Unread letters may give it a word."
     and circles(tab) == []
@@ -65,8 +65,8 @@ fn after_ire() -> BrowserTab {
 test "once the squid is hungry, a ready word's circle is where the search would be after it" {
   set_time_limit(120s)
   tab = after_ire()
-  press(tab, 680.0, 580.0)
-  press_all(tab, "p o t")
+  press_at(tab, 680.0, 580.0)
+  press_keys(tab, "p o t")
   expect verdict(tab)
     == "The flash will show the squid 1 new letter. Unread letters may give it a word. If it finds no word, it will search."
   expect circles(tab) == [(940, 150)]
@@ -81,8 +81,8 @@ test "once the squid is hungry, a ready word's circle is where the search would 
 test "the warning is the same when unread letters will give the squid a word" {
   set_time_limit(120s)
   tab = after_ire()
-  press(tab, 380.0, 440.0)
-  press_all(tab, "a c e")
+  press_at(tab, 380.0, 440.0)
+  press_keys(tab, "a c e")
   expect verdict(tab)
     == "The flash will show the squid 2 new letters (1 gold). Unread letters may give it a word. If it finds no word, it will search."
   expect circles(tab) == [(940, 150)]

@@ -1,9 +1,7 @@
 import json
 import test_tabs { BrowserTab, TestColor, css, wait }
-import ./helpers {
-  eat_meted, has_squid_at, light_at, light_shoal, open_dive, open_page, press_at, ring_share,
-  spell_meted, stay_dark,
-}
+import ./helpers { eat_meted, light_shoal, open_dive, open_page, press_at, spell_meted, stay_dark }
+import ./pixels { has_squid_at, light_at, ring_share }
 import ./rules/account { glimpses }
 import ./rules/journal { lurked }
 import ./rules/logbook { Logbook, Move }

@@ -1,8 +1,9 @@
-import test_tabs { BrowserTab, TestColor, css, wait }
+import test_tabs { BrowserTab, css, wait }
 import ./helpers {
-  eat_meted, light_at, light_shoal, meted_places, open_dive, open_phone, pixel_of, point_at,
-  press_at, press_keys, rack, shoal_places, spell_meted, spelled, stay_dark, touch,
+  eat_meted, light_shoal, meted_places, open_dive, open_phone, point_at, press_at, press_keys, rack,
+  shoal_places, spell_meted, spelled, stay_dark, touch,
 }
+import ./pixels { colors_across, light_at, pixel_of }
 
 with test_tabs
 
@@ -109,14 +110,9 @@ test "the water turns blue where the flash falls, and nowhere else" {
   expect light_at(tab, "#sea", 547.0, 624.0) == :dark
 }
 
-// The colors along a short line across the sea. It's wide enough to allow for a letter's bobbing.
-fn colors_across(tab: BrowserTab, x: F64, y: F64) -> List<TestColor> {
-  scale = tab.bounding_box(css("#sea")).width / 1080.0
-  List.filled_by(7, step => tab.color_at(css("#sea"), (x + F64(step) - 3.0) * scale, y * scale))
-}
-
+// A short line is read in place of a point, to allow for a letter's bobbing.
 fn has_blue_dots(tab: BrowserTab, x: F64, y: F64) -> Bool {
-  around = [-3.0, 0.0, 3.0].flat_map(down => colors_across(tab, x - 20.0, y + down))
+  around = [-3.0, 0.0, 3.0].flat_map(down => colors_across(tab, "#sea", x - 20.0, y + down, 3))
   around.any(color => color.b > 150 and color.r < 110)
 }
 
@@ -196,6 +192,6 @@ test "each letter is drawn as itself, so an I has a stem where an O has a hole" 
   press_at(tab, 246.0, 165.0)
   press_at(tab, 900.0, 600.0)
   wait(1s)
-  expect colors_across(tab, 257.0, 204.0).any(color => color.g > 150)
-  expect not colors_across(tab, 236.0, 127.0)[2..5].any(color => color.g > 150)
+  expect colors_across(tab, "#sea", 257.0, 204.0, 3).any(color => color.g > 150)
+  expect not colors_across(tab, "#sea", 236.0, 127.0, 1).any(color => color.g > 150)
 }

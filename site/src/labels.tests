@@ -6,6 +6,7 @@ import ./helpers { open_page, open_pressed, press_at, press_keys, stay_dark }
 import ./hindsight
 import ./picture/label { Label }
 import ./picture/scene { Scene }
+import ./pixels { colors_across }
 import ./rules/account { glimpses }
 import ./rules/journal { Journal }
 import ./rules/lexicon
@@ -24,16 +25,6 @@ const gold = TestColor { r: 255, g: 200, b: 90 }
 const rose = TestColor { r: 255, g: 205, b: 190 }
 const ice = TestColor { r: 208, g: 238, b: 255 }
 
-// The colors along a level line in a picture, for this far on each side of a spot.
-fn colors_through(tab: BrowserTab, canvas: Str, spot: Spot, reach: Int) -> List<TestColor> {
-  box = tab.bounding_box(css(canvas))
-  scale = max(box.width, box.height) / 1080.0
-  (x, y) = if box.height > box.width { (spot.y, spot.x) } else { (spot.x, spot.y) }
-  List.filled_by(reach + 1, step => {
-    tab.color_at(css(canvas), F64(x - reach + 2 * step) * scale, F64(y) * scale)
-  })
-}
-
 // Some of the line is in this ink, and some is dark enough to set it off.
 fn has_writing(line: [TestColor], ink: TestColor) -> Bool {
   line.any(it => (it.r - ink.r).abs() + (it.g - ink.g).abs() + (it.b - ink.b).abs() < 110)
@@ -41,7 +32,7 @@ fn has_writing(line: [TestColor], ink: TestColor) -> Bool {
 }
 
 fn can_read(tab: BrowserTab, canvas: Str, spot: Spot, ink: TestColor) -> Bool {
-  has_writing(colors_through(tab, canvas, spot, 14), ink)
+  has_writing(colors_across(tab, canvas, F64(spot.x), F64(spot.y), 14, stride: 2), ink)
 }
 
 fn patch_of(scene: Scene, is_upright: Bool = false) -> Patch? {
@@ -52,7 +43,7 @@ fn patch_of(scene: Scene, is_upright: Bool = false) -> Patch? {
 fn shows_label(tab: BrowserTab, canvas: Str, scene: Scene, is_upright: Bool = false) -> Bool {
   patch = patch_of(scene, is_upright) else return false
   middle = Spot.clamped((patch.left + patch.right) / 2, (patch.top + patch.bottom) / 2)
-  line = colors_through(tab, canvas, middle, 60)
+  line = colors_across(tab, canvas, F64(middle.x), F64(middle.y), 60, stride: 2)
   ink = if scene.latest_meal?.hunter == :fish { rose } else { ice }
   has_writing(line[..30], ink) and has_writing(line[30..], ink)
 }

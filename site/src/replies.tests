@@ -1,9 +1,10 @@
 // What the panel says of the squid's reply to the word that's ready.
 import test_tabs { BrowserTab, css, wait }
 import ./helpers {
-  circles, flash_shows, light_shoal, open_dive, open_page, open_pressed, point_at, press_at,
-  press_keys, prompt, stay_dark, verdict,
+  flash_shows, light_shoal, open_dive, open_page, open_pressed, point_at, press_at, press_keys,
+  prompt, stay_dark, verdict,
 }
+import ./pixels { circles }
 
 with test_tabs
 

@@ -1,6 +1,7 @@
 // The squid's search, as it's watched.
 import test_tabs { BrowserTab, css, wait }
-import ./helpers { has_squid_at, open_dive, open_page, prompt, ring_share, scores, stay_dark }
+import ./helpers { open_dive, open_page, prompt, scores, stay_dark }
+import ./pixels { has_squid_at, ring_share }
 
 with test_tabs
 

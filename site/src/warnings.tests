@@ -1,8 +1,9 @@
 // What the panel and the sea say of a search before it comes.
 import test_tabs { BrowserTab, css, wait }
 import ./helpers {
-  circles, open_dive, open_page, open_pressed, press_at, press_keys, prompt, stay_dark, verdict,
+  open_dive, open_page, open_pressed, press_at, press_keys, prompt, stay_dark, verdict,
 }
+import ./pixels { circles }
 
 with test_tabs
 

@@ -8,6 +8,7 @@ import ./rules/logbook { Logbook, Move }
 import ./rules/meal { word_of }
 import ./rules/sea { Letter }
 import ./rules/spot { Spot }
+import ./rules/turns { Turn }
 
 with test_tabs
 

@@ -3,6 +3,7 @@ import test_tabs { BrowserTab, css, wait }
 import ./helpers {
   open_page, press_at, press_keys, prompt, rack, scores, spelled, stay_dark, verdict,
 }
+import ./rules/turns { Turn }
 
 with test_tabs
 

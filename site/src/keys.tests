@@ -1,5 +1,6 @@
 import test_tabs { wait }
 import ./helpers { light_shoal, open_dive, press_keys, rack, scores, spelled }
+import ./rules/turns { Turn }
 
 with test_tabs
 

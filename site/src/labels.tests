@@ -8,16 +8,16 @@ import ./picture/label { Label }
 import ./picture/scene { Scene }
 import ./pixels { colors_across }
 import ./rules/account { glimpses }
-import ./rules/journal { Journal }
 import ./rules/lexicon
 import ./rules/logbook { Logbook }
 import ./rules/patch { Patch }
-import ./rules/replay { Turn, frames_of, play }
+import ./rules/replay { frames_of }
 import ./rules/scatter { SeaNumber, sea_numbered }
 import ./rules/sea { Hunter, Letter, rich_worth }
 import ./rules/sight
 import ./rules/spot { Spot }
 import ./rules/squid { Rival }
+import ./rules/turns { Turn, play_dive }
 
 with test_tabs
 
@@ -144,9 +144,7 @@ test "every letter that a search shows can be read while its light spreads, and 
 }
 
 fn read_back(number: SeaNumber, rival: Rival, turns: [Turn]) {
-  words = lexicon.built_in()
-  var journal = Journal(number, rival)
-  for turn in turns { play(edit journal, turn, words) }
+  journal = play_dive(number, rival, turns)
   tab = open_page("/")
   tab.resize(1200, 720, pixel_ratio: 2.0)
   tab.store(:local, "dive", json.encode(journal.logbook))

@@ -1,6 +1,7 @@
 // A typed letter that has no lit match left in reach.
 import test_tabs { BrowserTab, css, wait }
 import ./helpers { open_pressed, press_at, press_keys, scores, spelled, verdict }
+import ./rules/turns { Turn }
 
 with test_tabs
 

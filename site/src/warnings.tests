@@ -4,6 +4,7 @@ import ./helpers {
   open_dive, open_page, open_pressed, press_at, press_keys, prompt, stay_dark, verdict,
 }
 import ./pixels { circles }
+import ./rules/turns { Turn }
 
 with test_tabs
 

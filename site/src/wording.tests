@@ -7,6 +7,7 @@ import ./rules/scatter { SeaNumber }
 import ./rules/search { Search }
 import ./rules/spot { Spot }
 import ./rules/squid { Rival }
+import ./rules/turns { Turn, cross_around, spot_of_letter }
 
 test "the forecast counts the letters that would be shown, and the gold among them" {
   letters = sea_of(["aBc"]).letters
@@ -44,12 +45,9 @@ test "a forecast that doesn't speak of unread letters is the whole story" (
   set_time_limit(120s)
   words = lexicon.built_in()
   var journal = Journal(number, rival)
-  center = copy journal.dive.sea.letters[letter % journal.dive.sea.letters.size].spot
+  center = spot_of_letter(letter, journal.dive.sea)
   for _ in 1..=4 {
-    for (right, down) in [(0, 0), (-90, 0), (90, 0), (0, -90), (0, 90), (0, 0)] {
-      journal.sweep(Spot.clamped(center.x + right, center.y + down))
-    }
-
+    for spot in [center] + cross_around(center, 90) { journal.sweep(spot) }
     dive = copy journal.dive
     dishes = menu.dishes(menu.in_reach(dive), dive.sea, words)
     for dish in dishes[max(dishes.size - 3, 0)..] {

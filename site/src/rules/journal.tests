@@ -1,19 +1,16 @@
 import json
 import ./meal { word_of }
-import ./menu
+import ./turns { dish_in_reach, sweep_across }
 
-// A dish is picked from the words in reach, and with none of those the fish stays dark.
+// The parts of a turn, in any order. A gulp is of any three letters, and is mostly refused.
 type Deed = swim(Spot) | sweep(Spot) | eat(dish: u8) | gulp(ids: [u8; 3])
 
 fn carry_out(edit journal: Journal, deed: Deed, words: Lexicon) {
   match deed {
     :swim(to) => journal.swim(to)
-    :sweep(to) => for step in [-60, 60, 0] { journal.sweep(Spot.clamped(to.x + step, to.y)) }
-    :eat(dish) => {
-      dishes = menu.dishes(menu.in_reach(journal.dive), journal.dive.sea, words)
-      letters = if dishes.is_empty() { [] } else { dishes[dish % dishes.size].letters }
-      _ = journal.end_turn(letters.map(it => it.id), words)
-    }
+    :sweep(to) => sweep_across(edit journal, to)
+    :eat(dish) =>
+      _ = journal.end_turn(dish_in_reach(journal.dive, dish, words).map(it => it.id), words)
     :gulp(ids) => _ = journal.end_turn(ids.map(id => Int(id)), words)
   }
 }

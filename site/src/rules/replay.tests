@@ -1,11 +1,11 @@
 import ./account { Glimpse, glimpses }
 import ./helpers { place, sea_of }
-import ./journal { Journal, lurked }
+import ./journal { lurked }
 import ./lexicon { Lexicon }
 import ./meal { word_of }
-import ./menu
 import ./scatter { SeaNumber }
 import ./squid { Rival }
+import ./turns { Turn, play_dive }
 
 pub fn frames_of(dive: Dive) -> List<Frame> { cues(dive).map(cue => frame(dive, cue)) }
 
@@ -46,32 +46,13 @@ test "a search has its own frame, and a turn still begins at its sweep" {
   expect frames[9].squid == Spot { x: 140, y: 550 } and frames[9].found.size == 14
 }
 
-// The fish sweeps around a letter, and eats one of the words there or stays dark.
-pub data Turn { letter: u8, dish: u8? }
-
-pub fn play(edit journal: Journal, turn: Turn, words: Lexicon) {
-  center = copy journal.dive.sea.letters[turn.letter % journal.dive.sea.letters.size].spot
-  for step in [-60, 60, 0] { journal.sweep(Spot.clamped(center.x + step, center.y)) }
-  dishes = menu.dishes(menu.in_reach(journal.dive), journal.dive.sea, words)
-  letters = if turn.dish is some(dish) and not dishes.is_empty() {
-    dishes[dish % dishes.size].letters
-  } else {
-    []
-  }
-
-  expect journal.end_turn(letters.map(it => it.id), words) is not none
-}
-
 test "every frame of a whole dive agrees with a plain account of it" (
   number: SeaNumber,
   rival: Rival,
   turns: [Turn; 8],
 ) {
   set_time_limit(120s)
-  words = lexicon.built_in()
-  var journal = Journal(number, rival)
-  for turn in turns { play(edit journal, turn, words) }
-
+  journal = play_dive(number, rival, turns)
   expected = glimpses(journal.logbook)
   frames = frames_of(journal.dive)
   expect frames.size == expected.size == 23 + journal.logbook.moves.count(it => it is :search(_))

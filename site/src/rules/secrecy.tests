@@ -1,28 +1,14 @@
 // Random dives in real seas, checked against a plain account that's kept apart from the rules.
 import ./account { best_post, is_shown }
 import ./dive { Dive }
+import ./journal { Journal }
 import ./lexicon { Lexicon }
-import ./menu
-import ./scatter { SeaNumber, sea_numbered }
+import ./scatter { SeaNumber }
 import ./sea { Letter }
 import ./spot { Spot }
 import ./squid { Rival }
+import ./turns { play_turn }
 import ./warning { Warning }
-
-data Whim { spot: Spot, dish: u8 }
-
-fn play(edit dive: Dive, whim: Whim, words: Lexicon) {
-  for step in [-60, 60, 0] {
-    dive.swim(Spot.clamped(whim.spot.x + step, whim.spot.y))
-    dive.shine()
-  }
-
-  dishes = menu.dishes(menu.in_reach(dive), dive.sea, words)
-  dive.feed_fish(
-    if dishes.is_empty() { [] } else { dishes[whim.dish % dishes.size].letters },
-    words,
-  )
-}
 
 fn eaten_in(dive: Dive) -> List<Letter> { dive.steps.flat_map(step => step.meal.letters) }
 
@@ -79,15 +65,15 @@ fn points_for(word: [u8], pool: [Letter]) -> Int {
 test "the squid searches when it should, knows just what blue light showed, and eats the best" (
   number: SeaNumber,
   rival: Rival,
-  whims: [Whim; 4],
+  turns: [(Spot, u8); 4],
 ) {
   set_time_limit(120s)
   words = lexicon.built_in()
-  var dive = Dive(sea_numbered(number), rival)
+  var journal = Journal(number, rival)
   var posts = List<Spot>(), squid = Spot { x: 890, y: 120 }, was_hungry = false
-  for whim in whims {
-    eaten_before = eaten_in(dive)
-    play(edit dive, whim, words)
+  for (center, dish) in turns {
+    eaten_before = eaten_in(journal.dive)
+    var dive = play_turn(edit journal, center, dish, words)
     expect dive.sea.food_for(:squid) == shown_in_blue(dive)
     stayed_dark = eaten_in(dive) == eaten_before
     if (stayed_dark or was_hungry) and best_points(shown_in_blue(dive), rival, words) == 0 {
@@ -106,31 +92,32 @@ test "the squid searches when it should, knows just what blue light showed, and 
   }
 }
 
-test "a meal gives away just the letters that were forecast" (number: SeaNumber, whims: [Whim; 4]) {
+test "a meal gives away just the letters that were forecast" (
+  number: SeaNumber,
+  turns: [(Spot, u8); 4],
+) {
   set_time_limit(120s)
   words = lexicon.built_in()
-  var dive = Dive(sea_numbered(number), :glass)
-  for whim in whims {
-    known_before = shown_in_blue(dive)
-    play(edit dive, whim, words)
+  var journal = Journal(number, :glass)
+  for (center, dish) in turns {
+    known_before = shown_in_blue(journal.dive)
+    dive = play_turn(edit journal, center, dish, words)
     step = copy dive.steps[dive.steps.size - 1]
     newly_known = shown_in_blue(dive).filter(letter => not known_before.has(letter))
     expect step.before.exposed_by(step.meal.letters) == newly_known
-    _ = dive.let_squid_search(words)
-    dive.feed_squid(words)
   }
 }
 
 test "each search is the one that was warned of, and shows as many letters as was said" (
   number: SeaNumber,
   rival: Rival,
-  whims: [Whim; 4],
+  turns: [(Spot, u8); 4],
 ) {
   set_time_limit(120s)
   words = lexicon.built_in()
-  var dive = Dive(sea_numbered(number), rival)
-  for whim in whims {
-    play(edit dive, whim, words)
+  var journal = Journal(number, rival)
+  for (center, dish) in turns {
+    var dive = play_turn(edit journal, center, dish, words)
     last = dive.steps.size - 1
     step = copy dive.steps[last]
     warning = Warning.of(step.before, dive.steps[..last], rival, step.meal.letters, words)
@@ -152,22 +139,20 @@ test "each search is the one that was warned of, and shows as many letters as wa
         or (warning is some(:if_no_word(_, _) | :reply(_, _))
           and best_points(known, rival, words) > 0)
     }
-
-    dive.feed_squid(words)
   }
 }
 
 test "a reply is the best word that's left among the letters that the fish has read" (
   number: SeaNumber,
   rival: Rival,
-  whims: [Whim; 4],
+  turns: [(Spot, u8); 4],
 ) {
   set_time_limit(120s)
   words = lexicon.built_in()
-  var dive = Dive(sea_numbered(number), rival)
-  for whim in whims {
-    known_before = shown_in_blue(dive)
-    play(edit dive, whim, words)
+  var journal = Journal(number, rival)
+  for (center, dish) in turns {
+    known_before = shown_in_blue(journal.dive)
+    dive = play_turn(edit journal, center, dish, words)
     last = dive.steps.size - 1
     step = copy dive.steps[last]
     known = shown_in_blue(dive)
@@ -182,8 +167,5 @@ test "a reply is the best word that's left among the letters that the fish has r
     } else {
       expect best == 0
     }
-
-    _ = dive.let_squid_search(words)
-    dive.feed_squid(words)
   }
 }

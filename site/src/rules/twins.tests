@@ -2,10 +2,12 @@
 import ./choice { respell }
 import ./dive { Dive }
 import ./lexicon { Lexicon }
+import ./logbook { swept }
 import ./menu
 import ./scatter { SeaNumber, sea_numbered }
 import ./sea { Letter, Sea }
 import ./spot { Spot }
+import ./turns { cross_around, dish_in_reach, spot_of_letter }
 
 pub fn all_choices(word: [u8], pool: [Letter]) -> List<List<Letter>> {
   if word.is_empty() { return [[]] }
@@ -28,22 +30,13 @@ pub fn figures(letters: [Letter], sea: Sea) -> (Int, Int, Int) {
 // The fish lights up to 18 letters around one place. It may eat there once, so some are blue.
 data Visit { sea: SeaNumber, letter: u8, dish: u8? }
 
-fn dive_after(visit: Visit, words: Lexicon) -> Dive {
+// The squid is given no words, so it leaves all of them for the fish.
+fn crowded_dive(visit: Visit, words: Lexicon) -> Dive {
   var dive = Dive(sea_numbered(visit.sea), :bobtail)
-  center = copy dive.sea.letters[visit.letter % dive.sea.letters.size].spot
-  for turn in 1..=3 {
-    for (right, down) in [(-70, 0), (70, 0), (0, -70), (0, 70), (0, 0)] {
-      dive.swim(Spot.clamped(center.x + right, center.y + down))
-      dive.shine()
-    }
-
-    dishes = menu.dishes(menu.in_reach(dive), dive.sea, words)
-    if turn == 1 and visit.dish is some(dish) and not dishes.is_empty() {
-      dive.feed_fish(dishes[dish % dishes.size].letters, words)
-    } else {
-      dive.feed_fish([], words)
-    }
-
+  center = spot_of_letter(visit.letter, dive.sea)
+  for dish in [visit.dish, none, none] {
+    for spot in cross_around(center, 70) { dive = swept(dive, spot) }
+    dive.feed_fish(dish_in_reach(dive, dish, words), words)
     _ = dive.let_squid_search(Lexicon(""))
     dive.feed_squid(Lexicon(""))
   }
@@ -68,7 +61,7 @@ fn check_menu(pool: [Letter], sea: Sea, words: Lexicon) -> Int {
 test "no word in reach has a better choice of letters than the one that's offered" (visit: Visit) {
   set_time_limit(120s)
   words = lexicon.built_in()
-  dive = dive_after(visit, words)
+  dive = crowded_dive(visit, words)
   _ = check_menu(menu.in_reach(dive), dive.sea, words)
 }
 

@@ -8,8 +8,9 @@ import ./spelling { is_richest_first, spells }
 
 pub data Dish { word: Text, letters: List<Letter>, points: Int, exposed: Int }
 
-// The rich letters come first, and then those that give away least by themselves. The panel lists
-// twins in this order.
+// The rich letters come first, then those that give away least by themselves, and then the sea's
+// own order. This order settles a tie between twins, since `best_spelling` takes the earliest, so a
+// change to it changes which letters are eaten. The panel lists twins in the same order.
 pub fn in_reach(dive: Dive) -> List<Letter> {
   claim every id, letter in dive.sea.letters {
     result.has(letter)

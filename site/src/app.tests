@@ -3,7 +3,6 @@ import ./helpers {
   light_shoal, meted_places, open_dive, open_page, open_phone, rack, scores, shoal_places, spelled,
   stay_dark, touch,
 }
-import ./rules/turns { Turn }
 
 with test_tabs
 

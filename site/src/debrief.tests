@@ -3,12 +3,11 @@ import test_tabs { BrowserTab, TestColor, css, wait }
 import ./helpers { eat_meted, light_shoal, open_dive, open_page, press_at, spell_meted, stay_dark }
 import ./pixels { has_squid_at, light_at, ring_share }
 import ./rules/account { glimpses }
-import ./rules/journal { lurked }
 import ./rules/logbook { Logbook, Move }
 import ./rules/meal { word_of }
+import ./rules/samples { lurked }
 import ./rules/sea { Letter }
 import ./rules/spot { Spot }
-import ./rules/turns { Turn }
 
 with test_tabs
 

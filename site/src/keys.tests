@@ -1,6 +1,5 @@
 import test_tabs { wait }
 import ./helpers { light_shoal, open_dive, press_keys, rack, scores, spelled }
-import ./rules/turns { Turn }
 
 with test_tabs
 

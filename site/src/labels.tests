@@ -11,7 +11,7 @@ import ./rules/account { glimpses }
 import ./rules/lexicon
 import ./rules/logbook { Logbook }
 import ./rules/patch { Patch }
-import ./rules/replay { frames_of }
+import ./rules/samples { frames_of }
 import ./rules/scatter { SeaNumber, sea_numbered }
 import ./rules/sea { Hunter, Letter, rich_worth }
 import ./rules/sight

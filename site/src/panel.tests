@@ -3,7 +3,6 @@ import ./helpers {
   light_shoal, open_dive, open_pressed, point_at, press_at, press_keys, rack, scores, spell_meted,
   spelled,
 }
-import ./rules/turns { Turn }
 
 with test_tabs
 

@@ -2,7 +2,7 @@
 import json
 import test_tabs { css, wait }
 import ./helpers { open_page, open_phone, open_pressed, press_at, press_keys, scores, stay_dark }
-import ./rules/journal { lurked }
+import ./rules/samples { lurked }
 import ./rules/scatter { SeaNumber }
 
 with test_tabs

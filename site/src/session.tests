@@ -1,7 +1,6 @@
 // Which dives the first screen offers, when several tabs have been playing.
 import test_tabs { BrowserTab, css }
 import ./helpers { open_dive, open_page, press_at, stay_dark }
-import ./rules/turns { Turn }
 
 with test_tabs
 

@@ -2,7 +2,7 @@
 import json
 import test_tabs { BrowserTab, css, wait }
 import ./helpers { open_page, open_phone, press_at, rack, stay_dark }
-import ./rules/journal { lurked }
+import ./rules/samples { lurked }
 
 with test_tabs
 

@@ -3,7 +3,6 @@ import ./helpers {
   eat_meted, light_shoal, open_dive, open_page, press_at, press_keys, rack, scores, spell_meted,
   stay_dark,
 }
-import ./rules/turns { Turn }
 
 with test_tabs
 

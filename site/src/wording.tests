@@ -1,8 +1,8 @@
-import ./rules/helpers { sea_of }
 import ./rules/journal { Journal }
 import ./rules/lexicon { Lexicon }
 import ./rules/menu
-import ./rules/replay { first_frame_of, frames_of }
+import ./rules/replay { first_frame_of }
+import ./rules/samples { frames_of, sea_of }
 import ./rules/scatter { SeaNumber }
 import ./rules/search { Search }
 import ./rules/spot { Spot }

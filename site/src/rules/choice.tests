@@ -1,4 +1,4 @@
-import ./helpers { sea_of }
+import ./samples { sea_of }
 import ./twins { all_choices, figures }
 
 fn ids_for(word: Str, rows: [Str], pool_size: Int) -> List<Int>? {

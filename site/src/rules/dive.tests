@@ -1,6 +1,6 @@
-import ./helpers { place, row_of, sea_of }
 import ./meal { spell }
 import ./menu
+import ./samples { place, row_of, sea_of }
 import ./scatter { SeaNumber, sea_numbered }
 
 fn words() -> Lexicon { Lexicon("cat act dog god eel tot") }

@@ -1,4 +1,4 @@
-import ./helpers { sea_of }
+import ./samples { sea_of }
 
 type Stroke = key(u8) | backspace | tap(u8)
 

@@ -15,14 +15,6 @@ fn carry_out(edit journal: Journal, deed: Deed, words: Lexicon) {
   }
 }
 
-// The moves of a dive in which the fish has only stayed dark.
-pub fn lurked(number: SeaNumber, rival: Rival, turns: Int) -> Logbook {
-  words = lexicon.built_in()
-  var journal = Journal(number, rival)
-  for _ in 0..turns { expect journal.end_turn([], words) is not none }
-  journal.logbook
-}
-
 fn opened_from(text: Str, words: Lexicon) -> Journal {
   logbook = json.try_decode<Logbook>(text) else panic("the logbook can't be read")
   Journal.open(logbook, words) else panic("the dive isn't offered")

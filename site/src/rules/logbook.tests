@@ -1,4 +1,4 @@
-import ./journal { lurked }
+import ./samples { lurked }
 
 fn scores_after(moves: List<Move>, words: Lexicon = lexicon.built_in()) -> (Int, Int)? {
   dive = try Logbook { sea: 1, rival: :glass, moves }.dive(words)

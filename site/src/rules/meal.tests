@@ -1,4 +1,4 @@
-import ./helpers { sea_of }
+import ./samples { sea_of }
 
 test "a word scores its letters, and a bonus for its length" {
   letters = sea_of(["stAble"]).letters

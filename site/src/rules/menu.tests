@@ -1,4 +1,4 @@
-import ./helpers { place, sea_of }
+import ./samples { place, sea_of }
 
 fn lit_at(rows: [Str], columns: [Int]) -> Dive {
   var dive = Dive(sea_of(rows), :glass)

@@ -1,13 +1,10 @@
 import ./account { Glimpse, glimpses }
-import ./helpers { place, sea_of }
-import ./journal { lurked }
 import ./lexicon { Lexicon }
 import ./meal { word_of }
+import ./samples { frames_of, lurked, place, sea_of }
 import ./scatter { SeaNumber }
 import ./squid { Rival }
 import ./turns { Turn, play_dive }
-
-pub fn frames_of(dive: Dive) -> List<Frame> { cues(dive).map(cue => frame(dive, cue)) }
 
 fn summary(frame: Frame) -> Text {
   known = "{word_of(frame.sea.food_for(:fish))}/{word_of(frame.sea.food_for(:squid))}"

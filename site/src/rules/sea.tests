@@ -1,5 +1,5 @@
-import ./helpers { row_of, sea_of }
 import ./meal { word_of }
+import ./samples { row_of, sea_of }
 
 test "the lamp shows a letter to the fish alone" {
   var sea = sea_of(["abc"])

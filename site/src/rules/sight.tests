@@ -1,4 +1,4 @@
-import ./helpers { sea_of }
+import ./samples { sea_of }
 
 test "the fish sees specks and both lights, and the squid sees only blue" {
   var sea = sea_of(["aBcD"])

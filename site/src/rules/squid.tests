@@ -1,4 +1,4 @@
-import ./helpers { row_of, sea_of }
+import ./samples { row_of, sea_of }
 import ./spot { Spot }
 
 fn choice(rows: [Str], rival: Rival, words: Str) -> Text? {

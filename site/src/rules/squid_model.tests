@@ -1,4 +1,5 @@
-// Random dives in real seas, checked against a plain account that's kept apart from the rules.
+// A plain model of what the squid knows, where it searches and how much it can score. It's kept
+// apart from the rules, so that one slip can't change both.
 import ./account { best_post, is_shown }
 import ./dive { Dive }
 import ./journal { Journal }
@@ -8,13 +9,12 @@ import ./sea { Letter }
 import ./spot { Spot }
 import ./squid { Rival }
 import ./turns { play_turn }
-import ./warning { Warning }
 
 fn eaten_in(dive: Dive) -> List<Letter> { dive.steps.flat_map(step => step.meal.letters) }
 
 fn posts_of(dive: Dive) -> List<Spot> { dive.sea.searches.map(it => it.post) }
 
-fn shown_in_blue(dive: Dive) -> List<Letter> {
+pub fn shown_in_blue(dive: Dive) -> List<Letter> {
   (eaten, posts) = (eaten_in(dive), posts_of(dive))
   dive.sea.letters.filter(it => not eaten.has(it) and is_shown(it, eaten, posts, dive.rival))
 }
@@ -41,7 +41,7 @@ fn pools_of(known: [Letter], reach: Int) -> List<List<Letter>> {
 fn is_part_of(part: [Letter], whole: [Letter]) -> Bool { part.all(letter => whole.has(letter)) }
 
 // The squid's best score, found by trying each word that it could spell from each spot in the sea.
-fn best_points(known: [Letter], rival: Rival, words: Lexicon) -> Int {
+pub fn best_points(known: [Letter], rival: Rival, words: Lexicon) -> Int {
   var best = 0
   for pool in pools_of(known, rival.reach) {
     for word in words.spelled_from(pool.map(it => u8(it.symbol))) {
@@ -89,83 +89,5 @@ test "the squid searches when it should, knows just what blue light showed, and 
     expect dive.score(:squid) - score_before == best_points(known, rival, words)
     was_hungry = dive.score(:squid) == score_before
     if not was_hungry { squid = dive.steps[dive.steps.size - 1].meal.spot }
-  }
-}
-
-test "a meal gives away just the letters that were forecast" (
-  number: SeaNumber,
-  turns: [(Spot, u8); 4],
-) {
-  set_time_limit(120s)
-  words = lexicon.built_in()
-  var journal = Journal(number, :glass)
-  for (center, dish) in turns {
-    known_before = shown_in_blue(journal.dive)
-    dive = play_turn(edit journal, center, dish, words)
-    step = copy dive.steps[dive.steps.size - 1]
-    newly_known = shown_in_blue(dive).filter(letter => not known_before.has(letter))
-    expect step.before.exposed_by(step.meal.letters) == newly_known
-  }
-}
-
-test "each search is the one that was warned of, and shows as many letters as was said" (
-  number: SeaNumber,
-  rival: Rival,
-  turns: [(Spot, u8); 4],
-) {
-  set_time_limit(120s)
-  words = lexicon.built_in()
-  var journal = Journal(number, rival)
-  for (center, dish) in turns {
-    var dive = play_turn(edit journal, center, dish, words)
-    last = dive.steps.size - 1
-    step = copy dive.steps[last]
-    warning = Warning.of(step.before, dive.steps[..last], rival, step.meal.letters, words)
-    known = shown_in_blue(dive)
-    shows_unread = known.any(it => not step.before.is_food_for(:fish, it.id))
-    if dive.let_squid_search(words) {
-      found = shown_in_blue(dive).filter(it => not known.has(it))
-      search = dive.search else panic("it has just searched")
-      gold = found.count(it => it.worth == 3)
-      is_dark = step.meal.letters.is_empty()
-      expect warning
-        == (if is_dark {
-          Warning.if_dark(search, found.size, gold)
-        } else {
-          Warning.if_no_word(search, shows_unread)
-        })
-    } else {
-      expect warning == (if shows_unread { some(Warning.unread) } else { none })
-        or (warning is some(:if_no_word(_, _) | :reply(_, _))
-          and best_points(known, rival, words) > 0)
-    }
-  }
-}
-
-test "a reply is the best word that's left among the letters that the fish has read" (
-  number: SeaNumber,
-  rival: Rival,
-  turns: [(Spot, u8); 4],
-) {
-  set_time_limit(120s)
-  words = lexicon.built_in()
-  var journal = Journal(number, rival)
-  for (center, dish) in turns {
-    known_before = shown_in_blue(journal.dive)
-    dive = play_turn(edit journal, center, dish, words)
-    last = dive.steps.size - 1
-    step = copy dive.steps[last]
-    known = shown_in_blue(dive)
-    read_ones = known.filter(it => known_before.has(it) or step.before.fates[it.id].is_lamplit)
-    best = if step.meal.letters.is_empty() { 0 } else { best_points(read_ones, rival, words) }
-    warning = Warning.of(step.before, dive.steps[..last], rival, step.meal.letters, words)
-    if warning is some(:reply(meal, shows_unread)) {
-      expect shows_unread == (read_ones != known)
-      expect meal.points() == best and meal.letters.all(it => read_ones.has(it))
-      expect dive.objection(meal, words) is none
-      if read_ones == known { expect meal == dive.squid_choice(words) }
-    } else {
-      expect best == 0
-    }
   }
 }

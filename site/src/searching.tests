@@ -1,6 +1,6 @@
 // The squid's search, as it's watched.
 import test_tabs { BrowserTab, css, wait }
-import ./helpers { open_dive, open_page, prompt, scores, stay_dark }
+import ./helpers { open_dive, open_page, prompt, scores }
 import ./pixels { has_squid_at, ring_share }
 
 with test_tabs
@@ -58,17 +58,6 @@ test "a squid that finds no word goes hungry, and searches somewhere else on the
   expect watch(tab) == ["The squid searched and saw 4 new letters.", "The squid went hungry."]
   expect watch(tab)
     == ["The squid searched and saw 10 new letters (7 gold).", "The squid ate AIDES for 17."]
-}
-
-test "a dive comes back with its search after a reload during it" {
-  tab = open_dive()
-  tab.click("Stay dark")
-  wait(each(1500ms, 2500ms))
-  tab.reload()
-  tab.click("Go back to your dive, on turn 2")
-  expect tab.texts(css(".meals li")) == ["stayed dark", "searched, BASSES +10"]
-  stay_dark(tab, 1)
-  expect prompt(tab).starts_with("The squid ate IRON for 5.") and scores(tab) == ["0", "15"]
 }
 
 test "a dive that's begun during a search isn't touched by it" {

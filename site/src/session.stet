@@ -1,20 +1,19 @@
 // The dive that's being played, and what the player can do to it.
-import router
-import storage
+import ./next_dive
 import ./rules/choice { Pick, respell }
 import ./rules/dive { Dive, squid_spot }
 import ./rules/draft { Draft }
 import ./rules/journal { Journal }
 import ./rules/lexicon { longest_word }
-import ./rules/logbook { Logbook, searched }
+import ./rules/logbook { searched }
 import ./rules/meal { Meal }
 import ./rules/menu
-import ./rules/offer { Offer, Save }
-import ./rules/scatter { SeaNumber, last_sea_number }
+import ./rules/scatter { SeaNumber }
 import ./rules/sea { Capital, Letter }
 import ./rules/spot { Spot }
 import ./rules/squid { Rival }
 import ./rules/warning { Warning }
+import ./saves
 import ./sound
 
 pub live words = lexicon.built_in()
@@ -22,10 +21,6 @@ pub live words = lexicon.built_in()
 pub type Screen = title | hunt | debrief
 
 pub var screen = Screen.title
-
-// What the first screen offers. A friend's link can name both.
-pub var next_sea = linked_sea() else random_sea()
-pub var next_rival = Rival.from_name(router.query("rival") else "") else Rival.glass
 
 var journal = Journal(1, :glass)
 
@@ -42,10 +37,6 @@ live mouthful = @draft.mouthful()
 
 // Where the squid is heading, in the moment before it searches or eats.
 pub var squid_goal: Spot? = none
-
-// Any tab's move replaces the dive that the browser keeps, so each tab keeps its own as well.
-live saved = storage.slot<Logbook?>("dive", none)
-live saved_here = storage.slot<Logbook?>("tab-dive", none, area: :session, shows_notice: false)
 
 // What's worked out from the sea alone can rest while the lamp only moves.
 pub live sea = @dive.sea
@@ -74,7 +65,7 @@ pub fn sweep(to: Spot) {
   charges = @dive.charges
   @journal.sweep(to)
   if @dive.charges == charges { return }
-  save()
+  saves.keep(@journal.logbook)
   sound.lamp(@dive.charges)
 }
 
@@ -114,14 +105,9 @@ fn end_turn(letters: [Letter]) {
   ids = letters.map(it => it.id)
   between = @journal.end_turn(ids, @words) else panic("the fish's meal was checked already")
   if not between.is_over() { @unanswered = between }
-  save()
+  saves.keep(@journal.logbook)
   clear()
   sound_latest_meal()
-}
-
-fn save() {
-  @saved_here.set(@journal.logbook)
-  @saved.set(@journal.logbook)
 }
 
 fn sound_latest_meal() {
@@ -156,25 +142,15 @@ task surface {
 
 pub fn start(number: SeaNumber, rival: Rival) { open(Journal(number, rival)) }
 
-pub fn offer() -> Offer {
-  own = save_of(@saved_here.value, @saved_here.is_unreadable or @saved_here.found is not none)
-  latest = save_of(@saved.value, @saved.is_unreadable or @saved.found is not none)
-  Offer.from_saves(own, latest, @words)
-}
-
-fn save_of(logbook: Logbook?, is_there: Bool) -> Save {
-  if logbook is some(read) { :written(read) } else if is_there { :unreadable } else { :missing }
-}
-
 pub fn resume() {
-  yours = offer().yours else return
-  @saved_here.set(yours.logbook)
+  yours = saves.offer(@words).yours else return
+  saves.keep_in_tab(yours.logbook)
   open(yours)
 }
 
 // This tab's own dive is kept until a move is made in the other.
 pub fn open_another() {
-  if offer().another is some(another) { open(another) }
+  if saves.offer(@words).another is some(another) { open(another) }
 }
 
 fn open(take opened: Journal) {
@@ -184,13 +160,7 @@ fn open(take opened: Journal) {
   @squid_goal = none
 }
 
-pub fn choose(rival: Rival) { @next_rival = rival }
-
 pub fn show_title() {
-  @next_sea = random_sea()
+  next_dive.choose_random_sea()
   @screen = :title
 }
-
-fn linked_sea() -> SeaNumber? { SeaNumber.of(try (try router.query("sea")).to_int()) }
-
-fn random_sea() -> SeaNumber { 1 + Random.below(last_sea_number) }

@@ -1,13 +1,15 @@
 // The first screen, where the player picks a sea and a rival.
+import ./next_dive
 import ./overture { last_beat }
 import ./picture/tank { Tank }
 import ./rules/offer { Offer }
 import ./rules/scatter { SeaNumber }
 import ./rules/squid { Rival }
+import ./saves
 import ./session
 
 pub view Title() {
-  live offer = session.offer()
+  live offer = saves.offer(session.words)
 
   <main class="stage title">
     <Overture/>
@@ -35,7 +37,7 @@ view Overture() {
 
   <div class="water">
     <Tank
-      scene={overture.scene_at(@beat, @sea, session.next_rival)}
+      scene={overture.scene_at(@beat, @sea, next_dive.rival)}
       role="img"
       aria-label="A dragonfish's lamp picks out the words The Secret Red Light in dark water."
     />
@@ -54,9 +56,9 @@ view Primer() {
 }
 
 view Setup(offer: Offer) {
-  var number: SeaNumber? = session.next_sea
+  var number: SeaNumber? = next_dive.sea
 
-  <form on.submit={if @number is some(chosen) { session.start(chosen, session.next_rival) }}>
+  <form on.submit={if @number is some(chosen) { session.start(chosen, next_dive.rival) }}>
     <fieldset class="rivals">
       <legend class="label">"Your rival"</legend>
       for rival in Rival.all {
@@ -65,8 +67,8 @@ view Setup(offer: Offer) {
             type="radio"
             name="rival"
             aria-label={rival.title}
-            checked={rival == session.next_rival}
-            on.change={session.choose(rival)}
+            checked={rival == next_dive.rival}
+            on.change={next_dive.choose_rival(rival)}
           />
           <span><b>{rival.title}</b><small>{temperament(rival)}</small></span>
         </label>

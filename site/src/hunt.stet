@@ -1,5 +1,6 @@
 // The screen on which a dive is played.
 import ./keys
+import ./pacing
 import ./panel { Panel }
 import ./picture/camera { Camera }
 import ./picture/scene { Scene }
@@ -20,7 +21,7 @@ live marks = sight.marks(session.sea, :fish)
 live scene = Scene {
   marks: @marks,
   rival: session.dive.rival,
-  squid: session.squid_goal else squid_spot(session.dive.steps),
+  squid: pacing.squid_goal else squid_spot(session.dive.steps),
   lamp: session.dive.lamp,
   has_charge: session.is_my_turn and session.dive.charges > 0,
   shows_reach: session.is_my_turn,

@@ -1,11 +1,10 @@
 // The dive that's being played, and what the player can do to it.
 import ./next_dive
+import ./pacing
 import ./rules/choice { Pick, respell }
-import ./rules/dive { Dive, squid_spot }
 import ./rules/draft { Draft }
 import ./rules/journal { Journal }
 import ./rules/lexicon { longest_word }
-import ./rules/logbook { searched }
 import ./rules/meal { Meal }
 import ./rules/menu
 import ./rules/scatter { SeaNumber }
@@ -22,21 +21,16 @@ pub type Screen = title | hunt | debrief
 
 pub var screen = Screen.title
 
-var journal = Journal(1, :glass)
+pub var journal = Journal(1, :glass)
 
-// The journal has the squid's answer at once. Until that's been shown, this is the dive without it.
-var unanswered: Dive? = none
-
-pub live dive = @unanswered else @journal.dive
+// The dive as it's shown, which is behind the journal's during the squid's turn.
+pub live dive = pacing.unanswered else @journal.dive
 pub live sea_number = @journal.logbook.sea
 
 // To make it anew from its picks is to drop its missing letters.
 pub var draft = Draft([])
 pub live picked = @draft.picks.map(it => it.letter)
 live mouthful = @draft.mouthful()
-
-// Where the squid is heading, in the moment before it searches or eats.
-pub var squid_goal: Spot? = none
 
 // What's worked out from the sea alone can rest while the lamp only moves.
 pub live sea = @dive.sea
@@ -104,33 +98,14 @@ pub fn skip() {
 fn end_turn(letters: [Letter]) {
   ids = letters.map(it => it.id)
   between = @journal.end_turn(ids, @words) else panic("the fish's meal was checked already")
-  if not between.is_over() { @unanswered = between }
+  if not between.is_over() { pacing.hold_answer(between) }
   saves.keep(@journal.logbook)
   clear()
   sound_latest_meal()
 }
 
-fn sound_latest_meal() {
+pub fn sound_latest_meal() {
   if @screen == :hunt and @dive.steps.last() is some(step) { sound.flash(step.meal) }
-}
-
-// The pauses let the player watch the flash, any search, and then the squid's dash to its meal.
-task answer {
-  run while @dive.is_turn_of(:squid)
-
-  await sleep(1100ms)
-  if searched(@dive, @words) is some(later) {
-    @squid_goal = later.search?.post
-    await sleep(800ms)
-    @unanswered = later
-    await sleep(1100ms)
-  }
-
-  @squid_goal = squid_spot(@journal.dive.steps)
-  await sleep(800ms)
-  @squid_goal = none
-  @unanswered = none
-  sound_latest_meal()
 }
 
 task surface {
@@ -155,9 +130,9 @@ pub fn open_another() {
 
 fn open(take opened: Journal) {
   @screen = if opened.dive.is_over() { :debrief } else { :hunt }
-  (@journal, @unanswered) = (opened, none)
+  @journal = opened
+  pacing.stop()
   clear()
-  @squid_goal = none
 }
 
 pub fn show_title() {

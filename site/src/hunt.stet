@@ -10,6 +10,7 @@ import ./rules/sea { Letter }
 import ./rules/sight
 import ./rules/spot { Spot }
 import ./session
+import ./spelling
 
 // How far from a letter a press may land, and how far it may then slip, and still pick the letter.
 // The slip is in pixels, since a finger rolls just as far however small the sea is drawn.
@@ -25,11 +26,11 @@ live scene = Scene {
   lamp: session.dive.lamp,
   has_charge: session.is_my_turn and session.dive.charges > 0,
   shows_reach: session.is_my_turn,
-  picked: session.picked,
-  exposed: session.exposed.map(it => it.id),
+  picked: spelling.picked,
+  exposed: spelling.exposed.map(it => it.id),
   latest_meal: session.dive.steps.last()?.meal,
   search: session.dive.search,
-  warning: session.warning?.search(),
+  warning: spelling.warning?.search(),
 }
 
 pub view Hunt() {
@@ -65,7 +66,7 @@ view Water() {
   fn release(event: PointerEvent) {
     held = @gesture else return
     if held.pointer != event.id { return }
-    if held.tapped is some(letter) { session.toggle(letter) }
+    if held.tapped is some(letter) { spelling.tap(letter) }
     @gesture = none
   }
 

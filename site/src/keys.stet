@@ -4,6 +4,7 @@ import page
 import widgets/shortcuts { Command }
 import ./rules/spot { Spot }
 import ./session
+import ./spelling
 
 const stride = 35
 
@@ -34,8 +35,8 @@ pub fn command(event: KeyEvent) {
     :swim(right, down) => swim(right, down)
     :shine => session.sweep(session.dive.lamp)
     :eat => session.eat()
-    :erase => session.erase()
-    :clear => session.clear()
+    :erase => spelling.erase()
+    :clear => spelling.clear()
   }
 }
 
@@ -69,7 +70,7 @@ pub fn type_letter(event: KeyEvent) {
   symbol = event.key.upper_ascii()[0]
   if symbol is not 'A'..='Z' { return }
   event.prevent_default()
-  session.pick(symbol)
+  spelling.type_letter(symbol)
   focus_sea()
 }
 

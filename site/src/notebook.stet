@@ -7,6 +7,7 @@ import ./rules/meal { words_in }
 import ./rules/menu { Dish }
 import ./rules/step { Step }
 import ./session
+import ./spelling
 
 type Leaf = meals | words
 
@@ -92,7 +93,7 @@ view Words(dishes: List<Dish>) {
         "word" => <button
           class="plain row-link"
           on.click={
-            session.spell(row.word)
+            spelling.choose_listed(row.word)
             keys.leave_button(event)
           }
         >

@@ -7,6 +7,7 @@ import ./rules/lexicon { longest_word }
 import ./rules/meal { points_of, word_of }
 import ./rules/sea { Letter, rich_worth }
 import ./session
+import ./spelling
 import ./wording
 
 pub view Panel() {
@@ -72,10 +73,10 @@ view Rack() {
         class.rich={letter.worth == rich_worth}
         class.flashed={session.sea.fates[letter.id].is_flashed}
         aria-label={description(letter)}
-        aria-pressed={session.picked.has(letter)}
+        aria-pressed={spelling.picked.has(letter)}
         disabled={not session.is_my_turn}
         on.click={
-          session.toggle(letter)
+          spelling.tap(letter)
           keys.leave_button(event)
         }
       >
@@ -94,9 +95,9 @@ fn description(letter: Letter) -> Text {
 
 view Mouthful() {
   <div class="mouthful">
-    <div class="slots" class.edible={session.can_eat}>
+    <div class="slots" class.edible={spelling.is_ready}>
       for at in 0..longest_word {
-        match session.draft.slots.get(at) {
+        match spelling.draft.slots.get(at) {
           none => <span></span>
           some(slot) if slot.is_missing => <span
             class="missing"
@@ -111,9 +112,9 @@ view Mouthful() {
       <button
         class="ghost icon"
         aria-label="Clear the word"
-        disabled={session.draft.slots.is_empty()}
+        disabled={spelling.draft.slots.is_empty()}
         on.click={
-          session.clear()
+          spelling.clear()
           keys.focus_sea_in_place()
         }
       >
@@ -124,18 +125,18 @@ view Mouthful() {
     <div class="choices">
       <button
         class="primary"
-        disabled={not session.can_eat}
+        disabled={not spelling.is_ready}
         on.click={
           session.eat()
           keys.focus_sea()
         }
       >
-        if session.can_eat { "Eat for {points_of(session.picked)}" } else { "Eat" }
+        if spelling.is_ready { "Eat for {points_of(spelling.ready)}" } else { "Eat" }
       </button>
       <button
         disabled={not session.is_my_turn}
         on.click={
-          session.skip()
+          session.stay_dark()
           keys.focus_sea()
         }
       >
@@ -149,14 +150,14 @@ view Mouthful() {
 view Verdict() {
   <p
     class="verdict"
-    class.edible={session.can_eat}
+    class.edible={spelling.is_ready}
     aria-live="polite"
     data-longest-reply={wording.longest_reply}
     data-longest-warning={wording.longest_warning}
   >
     <span>
       {verdict()}
-      if session.warning is some(warning) {
+      if spelling.warning is some(warning) {
         " " <span class="by-squid">{wording.of_warning(warning)}</span>
       }
     </span>
@@ -164,16 +165,19 @@ view Verdict() {
 }
 
 fn verdict() -> Text {
-  if session.draft.first_missing() is some(symbol) {
-    return wording.of_missing(symbol, session.picked)
+  if spelling.draft.first_missing() is some(symbol) {
+    return wording.of_missing(symbol, spelling.picked)
   }
 
-  if session.objection == :not_a_word { return "{word_of(session.picked)} isn't in the word list." }
-  if not session.can_eat {
-    if session.warning is not none { return "Pick 3 to 6 letters." }
+  if spelling.objection == :not_a_word {
+    return "{word_of(spelling.picked)} isn't in the word list."
+  }
+
+  if not spelling.is_ready {
+    if spelling.warning is not none { return "Pick 3 to 6 letters." }
     return "Pick 3 to 6 letters, or stay dark and skip this meal."
   }
 
   if session.dive.turn() == turn_count { return "This flash will come too late to help the squid." }
-  wording.of_exposure(session.exposed)
+  wording.of_exposure(spelling.exposed)
 }

@@ -1,19 +1,16 @@
-// The dive that's being played, and what the player can do to it.
+// The dive that's being played, the player's moves in it, and which screen is up.
 import ./next_dive
 import ./pacing
-import ./rules/choice { Pick, respell }
-import ./rules/draft { Draft }
 import ./rules/journal { Journal }
-import ./rules/lexicon { longest_word }
-import ./rules/meal { Meal }
+import ./rules/lexicon
 import ./rules/menu
 import ./rules/scatter { SeaNumber }
-import ./rules/sea { Capital, Letter }
+import ./rules/sea { Letter }
 import ./rules/spot { Spot }
 import ./rules/squid { Rival }
-import ./rules/warning { Warning }
 import ./saves
 import ./sound
+import ./spelling
 
 pub live words = lexicon.built_in()
 
@@ -27,30 +24,18 @@ pub var journal = Journal(1, :glass)
 pub live dive = pacing.unanswered else @journal.dive
 pub live sea_number = @journal.logbook.sea
 
-// To make it anew from its picks is to drop its missing letters.
-pub var draft = Draft([])
-pub live picked = @draft.picks.map(it => it.letter)
-live mouthful = @draft.mouthful()
-
 // What's worked out from the sea alone can rest while the lamp only moves.
 pub live sea = @dive.sea
-live steps = @dive.steps
-live rival = @dive.rival
+pub live steps = @dive.steps
+pub live rival = @dive.rival
 pub live is_my_turn = @dive.is_turn_of(:fish)
 pub live in_reach = menu.in_reach(@dive)
-pub live exposed = @sea.exposed_by(@picked)
 
-pub live objection =
-  @dive.objection(Meal { hunter: :fish, spot: @dive.lamp, letters: @mouthful }, @words)
-
-pub live can_eat = not @mouthful.is_empty() and @objection is none
-live ready = if @can_eat { @mouthful } else { [] }
-pub live warning = Warning.of(@sea, @steps, @rival, @ready, @words)
-
+// This drops the word's missing letters even if the lamp stays where it is, and so does a sweep.
 pub fn swim(to: Spot) {
   if not @is_my_turn { return }
   @journal.swim(to)
-  @draft = Draft(@draft.picks.filter(it => @in_reach.has(it.letter)))
+  spelling.keep_in_reach()
 }
 
 pub fn sweep(to: Spot) {
@@ -63,35 +48,11 @@ pub fn sweep(to: Spot) {
   sound.lamp(@dive.charges)
 }
 
-pub fn toggle(letter: Letter) {
-  if @picked.has(letter) {
-    @draft = Draft(@draft.picks.filter(it => it.letter != letter))
-  } else if @is_my_turn and @picked.size < longest_word and @in_reach.has(letter) {
-    @draft = Draft(@draft.picks + [Pick { letter, is_tapped: true }])
-    sound.pick(@picked.size)
-  }
-}
-
-pub fn pick(symbol: Capital) {
-  if not @is_my_turn { return }
-  count = @picked.size
-  @draft.add(symbol, @in_reach, @sea)
-  if @picked.size > count { sound.pick(@picked.size) }
-}
-
-pub fn erase() { @draft.erase(@in_reach, @sea) }
-
-pub fn spell(word: Str) {
-  if @is_my_turn { @draft = Draft(respell(word, [], @in_reach, @sea) else []) }
-}
-
-pub fn clear() { @draft = Draft([]) }
-
 pub fn eat() {
-  if @can_eat { end_turn(@mouthful) }
+  if spelling.is_ready { end_turn(spelling.ready) }
 }
 
-pub fn skip() {
+pub fn stay_dark() {
   if @is_my_turn { end_turn([]) }
 }
 
@@ -100,7 +61,7 @@ fn end_turn(letters: [Letter]) {
   between = @journal.end_turn(ids, @words) else panic("the fish's meal was checked already")
   if not between.is_over() { pacing.hold_answer(between) }
   saves.keep(@journal.logbook)
-  clear()
+  spelling.clear()
   sound_latest_meal()
 }
 
@@ -132,7 +93,7 @@ fn open(take opened: Journal) {
   @screen = if opened.dive.is_over() { :debrief } else { :hunt }
   @journal = opened
   pacing.stop()
-  clear()
+  spelling.clear()
 }
 
 pub fn show_title() {

@@ -14,7 +14,9 @@ fn matched(slots: [Slot]) -> List<u8> {
   slots.filter(it => not it.is_missing).map(it => u8(it.symbol))
 }
 
-pub fn Draft.new(picks: [Pick]) -> Draft {
+pub fn Draft.new() -> Draft { Draft.without_missing([]) }
+
+pub fn Draft.without_missing(picks: [Pick]) -> Draft {
   claim result.picks == picks and result.first_missing() is none
 
   Draft { slots: picks.map(it => Slot { symbol: it.letter.symbol, is_missing: false }), picks }
@@ -25,7 +27,10 @@ spec fn Draft.symbols(self) -> [u8] { @slots.map(it => u8(it.symbol)) }
 
 pub fn Draft.first_missing(self) -> Capital? { @slots.first_where(it => it.is_missing)?.symbol }
 
-// The letters that Enter would eat, if they're a word.
+// The sea's letters that are in the slots, passing over any slot that's missing one.
+pub fn Draft.letters(self) -> List<Letter> { @picks.map(it => it.letter) }
+
+// The letters that Enter would eat, if they're a word. There are none while one is missing.
 pub fn Draft.mouthful(self) -> List<Letter> {
   // They never read as anything but the slots do.
   claim if @slots.any(it => it.is_missing) {
@@ -34,7 +39,7 @@ pub fn Draft.mouthful(self) -> List<Letter> {
     result.map(it => u8(it.symbol)) == @symbols()
   }
 
-  if @first_missing() is none { @picks.map(it => it.letter) } else { [] }
+  if @first_missing() is none { @letters() } else { [] }
 }
 
 // `pool` has the lit letters in reach.
@@ -51,7 +56,7 @@ pub fn Draft.add(edit self, symbol: Capital, pool: [Letter], sea: Sea) {
   }
 
   if @slots.size >= longest_word { return }
-  letters = @picks.map(it => it.letter)
+  letters = @letters()
   is_missing = pool.filter(it => it.symbol == symbol).all(it => letters.has(it))
   self = respelled(@slots + [Slot { symbol, is_missing }], @picks, pool, sea)
 }
@@ -62,6 +67,28 @@ pub fn Draft.erase(edit self, pool: [Letter], sea: Sea) {
   if not @slots.is_empty() {
     self = respelled(@slots[..@slots.size - 1], @picks, pool, sea)
   }
+}
+
+// Only typing and erasing leave a missing letter in its slot. The next three drop them all.
+pub fn Draft.tap(edit self, letter: Letter) {
+  claim @first_missing() is none
+  claim @picks == old @picks + [Pick { letter, is_tapped: true }]
+
+  self = Draft.without_missing(@picks + [Pick { letter, is_tapped: true }])
+}
+
+pub fn Draft.put_back(edit self, letter: Letter) {
+  claim @first_missing() is none
+  claim @picks == (old @picks).filter(it => it.letter != letter)
+
+  self = Draft.without_missing(@picks.filter(it => it.letter != letter))
+}
+
+pub fn Draft.keep_within(edit self, pool: [Letter]) {
+  claim @first_missing() is none
+  claim @picks == (old @picks).filter(it => pool.has(it.letter))
+
+  self = Draft.without_missing(@picks.filter(it => pool.has(it.letter)))
 }
 
 fn respelled(slots: [Slot], picks: [Pick], pool: [Letter], sea: Sea) -> Draft {

@@ -8,7 +8,7 @@ test "the slots hold what was typed, and a letter is missing once the pool has r
 ) {
   sea = sea_of(["eEt", "Tea"])
   pool = sea.letters[..5]
-  var draft = Draft([]), typed = List<u8>()
+  var draft = Draft(), typed = List<u8>()
   for stroke in strokes {
     match stroke {
       :backspace => {
@@ -18,7 +18,7 @@ test "the slots hold what was typed, and a letter is missing once the pool has r
       :tap(which) => {
         letter = pool[which % pool.size]
         if draft.picks.any(it => it.letter == letter) { continue }
-        draft = Draft(draft.picks + [Pick { letter, is_tapped: true }])
+        draft.tap(letter)
         typed = draft.picks.map(it => u8(it.letter.symbol))
       }
       :key(which) => {

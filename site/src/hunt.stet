@@ -30,7 +30,7 @@ live scene = Scene {
   exposed: spelling.exposed.map(it => it.id),
   latest_meal: session.dive.steps.last()?.meal,
   search: session.dive.search,
-  warning: spelling.warning?.search(),
+  search_warning: spelling.forecast.search(),
 }
 
 pub view Hunt() {

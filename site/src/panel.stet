@@ -157,8 +157,8 @@ view Verdict() {
   >
     <span>
       {verdict()}
-      if spelling.warning is some(warning) {
-        " " <span class="by-squid">{wording.of_warning(warning)}</span>
+      if wording.of_forecast(spelling.forecast) is some(sentences) {
+        " " <span class="by-squid">{sentences}</span>
       }
     </span>
   </p>
@@ -174,7 +174,7 @@ fn verdict() -> Text {
   }
 
   if not spelling.is_ready {
-    if spelling.warning is not none { return "Pick 3 to 6 letters." }
+    if spelling.forecast.threat is not none { return "Pick 3 to 6 letters." }
     return "Pick 3 to 6 letters, or stay dark and skip this meal."
   }
 

@@ -1,10 +1,10 @@
 // The word that the player is spelling, and what eating it would bring.
 import ./rules/choice { respell }
 import ./rules/draft { Draft }
+import ./rules/forecast { Forecast }
 import ./rules/lexicon { longest_word }
 import ./rules/meal { Meal }
 import ./rules/sea { Capital, Letter }
-import ./rules/warning { Warning }
 import ./session
 import ./sound
 
@@ -24,7 +24,7 @@ pub live objection = session.dive.objection(
 
 // Neither of these reads the lamp, so they can rest while it only moves.
 pub live exposed = session.sea.exposed_by(@picked)
-pub live warning = Warning.of(session.sea, session.steps, session.rival, @ready, session.words)
+pub live forecast = Forecast.of(session.sea, session.steps, session.rival, @ready, session.words)
 
 // A tap on a letter of the word puts it back.
 pub fn tap(letter: Letter) {

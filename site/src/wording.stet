@@ -1,9 +1,9 @@
 // The sentences that describe a dive.
 import ./rules/dive { Dive }
+import ./rules/forecast { Forecast }
 import ./rules/meal { Meal }
 import ./rules/replay { Frame }
 import ./rules/sea { Capital, Hunter, Letter, Sea, rich_worth }
-import ./rules/warning { Warning }
 
 pub fn of_meal(meal: Meal) -> Text {
   who = if meal.hunter == :fish { "You" } else { "The squid" }
@@ -26,14 +26,18 @@ pub fn of_search(found: [Letter]) -> Text { "The squid searched and saw {of_new(
 const may_find_word = "Unread letters may give it a word."
 const may_search = "If it finds no word, it will search."
 
-pub fn of_warning(warning: Warning) -> Text {
-  match warning {
-    :if_dark(_, count, gold) =>
+pub fn of_forecast(forecast: Forecast) -> Text? {
+  Forecast { threat, shows_unread } = forecast
+  match threat {
+    some(:search_if_dark(_, count, gold)) =>
       "If you stay dark, the squid will search and see {of_count(count, gold)}."
-    :if_no_word(_, false) => may_search
-    :if_no_word(_, true) => "{may_find_word} {may_search}"
-    :reply(meal, shows_unread) => of_reply(meal.word(), meal.points(), shows_unread)
-    :unread => may_find_word
+    some(:search_if_no_word(_)) => if shows_unread {
+      "{may_find_word} {may_search}"
+    } else {
+      may_search
+    }
+    some(:reply(meal)) => of_reply(meal.word(), meal.points(), shows_unread)
+    none => if shows_unread { may_find_word } else { none }
   }
 }
 

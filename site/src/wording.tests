@@ -24,15 +24,16 @@ test "a search's letters are counted in the same words" {
 test "so are a warning's" {
   search = Search { post: Spot { x: 140, y: 150 }, radius: 130 }
   start = "If you stay dark, the squid will search and see"
-  expect of_warning(:if_dark(search, 0, 0)) == "{start} nothing new."
-  expect of_warning(:if_dark(search, 1, 0)) == "{start} 1 new letter."
-  expect of_warning(:if_dark(search, 9, 4)) == "{start} 9 new letters (4 gold)."
+  expect of_forecast(Forecast { threat: :search_if_dark(search, 0, 0) }) == "{start} nothing new."
+  expect of_forecast(Forecast { threat: :search_if_dark(search, 1, 0) }) == "{start} 1 new letter."
+  expect of_forecast(Forecast { threat: :search_if_dark(search, 9, 4) })
+    == "{start} 9 new letters (4 gold)."
 }
 
 test "a reply has its word and its points" {
   meal = Meal { hunter: :squid, spot: Spot { x: 150, y: 100 }, letters: sea_of(["cAts"]).letters }
-  expect of_warning(:reply(meal, false)) == "It could then eat CATS for 7."
-  expect of_warning(:reply(meal, true))
+  expect of_forecast(Forecast { threat: :reply(meal) }) == "It could then eat CATS for 7."
+  expect of_forecast(Forecast { threat: :reply(meal), shows_unread: true })
     == "It could then eat CATS for 7. Unread letters may give it more."
 }
 
@@ -51,7 +52,7 @@ test "a forecast that doesn't speak of unread letters is the whole story" (
     dive = copy journal.dive
     dishes = menu.dishes(menu.in_reach(dive), dive.sea, words)
     for dish in dishes[max(dishes.size - 3, 0)..] {
-      told = Warning.of(dive.sea, dive.steps, rival, dish.letters, words).map(of_warning) else ""
+      told = of_forecast(Forecast.of(dive.sea, dive.steps, rival, dish.letters, words)) else ""
       var later = copy dive
       later.feed_fish(dish.letters, words)
       meal = later.squid_choice(words)

@@ -23,13 +23,13 @@ pub fn draw(pen: Pen, scene: Scene, camera: Camera, motion: Motion) {
       :eaten(hunter) => ring(pen, at, 4.0, 1.2, Color.of_hunter(hunter).at(0.3))
     }
 
-    if scene.exposed.has(mark.id) { draw_warning(pen, at, camera) }
+    if scene.exposed.has(mark.id) { draw_exposed_ring(pen, at, camera) }
   }
 }
 
 // The dots lie on a dark band, so they look the same in red light as in open water. In a small
 // picture they're bolder, and further out to clear its larger glyphs.
-fn draw_warning(pen: Pen, at: Point, camera: Camera) {
+fn draw_exposed_ring(pen: Pen, at: Point, camera: Camera) {
   (radius, width) = if camera.is_small() { (23.0, 4.0) } else { (letter_radius, 2.0) }
   ring(pen, at, radius, width + 2.0, Color.ink.at(0.8))
   dashed_ring(pen, at, radius, width, Color.blue.at(1.0))

@@ -18,7 +18,7 @@ pub data Scene {
   picked: List<Letter> = [],
   exposed: List<Int> = [],
   // The search that the fish is being warned of.
-  warning: Search? = none,
+  search_warning: Search? = none,
   // A flash goes off whenever this changes.
   latest_meal: Meal? = none,
   // Its light spreads whenever this changes.

@@ -70,7 +70,10 @@ fn draw(pen: Pen, scene: Scene, label: Label?, camera: Camera, motion: Motion) {
     searchlight.draw(pen, search, scene.marks, motion.search_age, camera)
   }
 
-  if scene.warning is some(search) { searchlight.draw_warning(pen, search, scene.marks, camera) }
+  if scene.search_warning is some(search) {
+    searchlight.draw_warning(pen, search, scene.marks, camera)
+  }
+
   flash.draw_forecast(pen, scene.picked, camera)
   letters.draw(pen, scene, camera, motion)
   meal = motion.meal else return

@@ -5,8 +5,8 @@ import ./spot { Spot }
 import ./squid_model { best_points, shown_in_blue }
 import ./turns { play_turn }
 
-fn warning_in(dive: Dive, word: [Letter], words: Lexicon) -> Warning? {
-  Warning.of(dive.sea, dive.steps, dive.rival, word, words)
+fn forecast_in(dive: Dive, word: [Letter], words: Lexicon) -> Forecast {
+  Forecast.of(dive.sea, dive.steps, dive.rival, word, words)
 }
 
 test "a squid that never finds a word brings a warning on the fish's first seven turns alone" {
@@ -14,12 +14,12 @@ test "a squid that never finds a word brings a warning on the fish's first seven
   var dive = Dive(sea_of(["xyz"]), :glass)
   while not dive.is_over() {
     is_warned = dive.is_turn_of(:fish) and dive.turn() <= 7
-    expect (warning_in(dive, [], words) is not none) == is_warned
+    expect (forecast_in(dive, [], words) != Forecast {}) == is_warned
     _ = dive.let_squid_search(words)
     if dive.is_turn_of(:fish) { dive.feed_fish([], words) } else { dive.feed_squid(words) }
   }
 
-  expect dive.sea.searches.size == 7 and warning_in(dive, [], words) is none
+  expect dive.sea.searches.size == 7 and forecast_in(dive, [], words) == Forecast {}
 }
 
 // The reply to eating the first three letters, with the lamp shone from this far down their column.
@@ -30,7 +30,8 @@ fn reply_to(rows: [Str], lamp_rows: [Int], words: Str) -> Text? {
     dive.shine()
   }
 
-  some(:reply(meal, _)) = warning_in(dive, dive.sea.letters[..3], Lexicon(words)) else return none
+  told = forecast_in(dive, dive.sea.letters[..3], Lexicon(words))
+  some(:reply(meal)) = told.threat else return none
   "{meal.word()} {meal.points()}"
 }
 
@@ -76,7 +77,7 @@ test "each search is the one that was warned of, and shows as many letters as wa
     var dive = play_turn(edit journal, center, dish, words)
     last = dive.steps.size - 1
     step = copy dive.steps[last]
-    warning = Warning.of(step.before, dive.steps[..last], rival, step.meal.letters, words)
+    told = Forecast.of(step.before, dive.steps[..last], rival, step.meal.letters, words)
     known = shown_in_blue(dive)
     shows_unread = known.any(it => not step.before.is_food_for(:fish, it.id))
     if dive.let_squid_search(words) {
@@ -84,15 +85,15 @@ test "each search is the one that was warned of, and shows as many letters as wa
       search = dive.search else panic("it has just searched")
       gold = found.count(it => it.worth == 3)
       is_dark = step.meal.letters.is_empty()
-      expect warning
+      expect told
         == (if is_dark {
-          Warning.if_dark(search, found.size, gold)
+          Forecast { threat: :search_if_dark(search, found.size, gold) }
         } else {
-          Warning.if_no_word(search, shows_unread)
+          Forecast { threat: :search_if_no_word(search), shows_unread }
         })
     } else {
-      expect warning == (if shows_unread { some(Warning.unread) } else { none })
-        or (warning is some(:if_no_word(_, _) | :reply(_, _))
+      expect told == Forecast { shows_unread }
+        or (told.threat is some(:search_if_no_word(_) | :reply(_))
           and best_points(known, rival, words) > 0)
     }
   }
@@ -114,9 +115,9 @@ test "a reply is the best word that's left among the letters that the fish has r
     known = shown_in_blue(dive)
     read_ones = known.filter(it => known_before.has(it) or step.before.fates[it.id].is_lamplit)
     best = if step.meal.letters.is_empty() { 0 } else { best_points(read_ones, rival, words) }
-    warning = Warning.of(step.before, dive.steps[..last], rival, step.meal.letters, words)
-    if warning is some(:reply(meal, shows_unread)) {
-      expect shows_unread == (read_ones != known)
+    told = Forecast.of(step.before, dive.steps[..last], rival, step.meal.letters, words)
+    if told.threat is some(:reply(meal)) {
+      expect told.shows_unread == (read_ones != known)
       expect meal.points() == best and meal.letters.all(it => read_ones.has(it))
       expect dive.objection(meal, words) is none
       if read_ones == known { expect meal == dive.squid_choice(words) }

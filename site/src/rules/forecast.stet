@@ -11,54 +11,65 @@ import ./step {
   Step, forecast_comes_true, has_id, look_alike, old_lights, takes_just_its_meal, went_hungry,
 }
 
-// The counts are of the letters that would be new to the squid, and of the gold among them.
-// `shows_unread` is whether the flash would show it a letter that the fish hasn't read, and
-// `unread` says so when there's nothing else to tell.
-pub type Warning =
-  | if_dark(search: Search, count: Int, gold: Int)
-  | if_no_word(search: Search, shows_unread: Bool)
-  | reply(meal: Meal, shows_unread: Bool)
-  | unread
+// `shows_unread` is whether the word's flash would show the squid a letter that the fish hasn't
+// read. If it would, the squid may do better than the threat says.
+pub data Forecast { threat: Threat? = none, shows_unread: Bool = false }
 
-pub fn Warning.search(self) -> Search? {
-  match self {
-    :if_dark(search, _, _) | :if_no_word(search, _) => search
-    :reply(_, _) | :unread => none
+// The counts are of the letters that would be new to the squid, and of the gold among them.
+pub type Threat =
+  | search_if_dark(search: Search, count: Int, gold: Int)
+  | search_if_no_word(search: Search)
+  | reply(meal: Meal)
+
+// The search that the fish is warned of.
+pub fn Forecast.search(self) -> Search? {
+  match try @threat {
+    :search_if_dark(search, _, _) | :search_if_no_word(search) => search
+    :reply(_) => none
   }
 }
 
 // `word` is the one that's ready to eat, and is empty if there's none. This is given a dive's parts
 // and not its lamp, so it needn't be asked again while that only moves.
-pub fn Warning.of(
+pub fn Forecast.of(
   sea: Sea,
   steps: [Step],
   rival: Rival,
   word: [Letter],
   lexicon: Lexicon,
-) -> Warning? {
-  // There's none during the squid's turn, or on the last turn.
-  claim if steps.size is not 0 | 2 | 4 | 6 | 8 | 10 | 12 { result is none }
+) -> Forecast {
+  // Nothing is said during the squid's turn, or on the last turn.
+  claim if steps.size is not 0 | 2 | 4 | 6 | 8 | 10 | 12 {
+    result.threat is none and not result.shows_unread
+  }
 
   // Only a word brings a reply, or a sentence about unread letters.
-  claim if word.is_empty() { result is none | some(:if_dark(_, _, _)) }
+  claim if word.is_empty() {
+    result.threat is none | some(:search_if_dark(_, _, _)) and not result.shows_unread
+  }
 
-  if steps.size % 2 == 1 or steps.size >= step_count - 1 { return none }
+  if steps.size % 2 == 1 or steps.size >= step_count - 1 { return Forecast {} }
   search = next_search(steps, word, rival)
 
   // To say what the squid would make of all that a flash shows would tell of unread letters.
   if not word.is_empty() {
     shows_unread = exposes_unread(sea, word)
     if squid.plan(sea.left_open_by(word), rival, lexicon) is some(meal) {
-      return :reply(meal, shows_unread)
+      return Forecast { threat: :reply(meal), shows_unread }
     }
 
-    if went_hungry(steps) { return :if_no_word(search, shows_unread) }
-    return if shows_unread { :unread } else { none }
+    if went_hungry(steps) {
+      return Forecast { threat: :search_if_no_word(search), shows_unread }
+    }
+
+    return Forecast { shows_unread }
   }
 
-  if squid.plan(sea.food_for(:squid), rival, lexicon) is not none { return none }
+  if squid.plan(sea.food_for(:squid), rival, lexicon) is not none { return Forecast {} }
   found = sea.found_by(search)
-  :if_dark(search, found.size, found.count(it => it.worth == rich_worth))
+  Forecast {
+    threat: :search_if_dark(search, found.size, found.count(it => it.worth == rich_worth)),
+  }
 }
 
 fn exposes_unread(sea: Sea, word: [Letter]) -> Bool {
@@ -72,10 +83,10 @@ pub proof fn warning_comes_true(dive: Dive, word: [Letter], later: Dive, lexicon
 
   require is_legal(dive, meal, lexicon) and follows(dive, meal, later)
 
-  spec warning = Warning.of(dive.sea, dive.steps, dive.rival, word, lexicon)
+  spec threat = Forecast.of(dive.sea, dive.steps, dive.rival, word, lexicon).threat
   spec due = later.due_search(lexicon)
-  claim if warning is none | some(:unread) { due is none }
-  claim if warning is some(:if_dark(search, count, gold)) {
+  claim if threat is none { due is none }
+  claim if threat is some(:search_if_dark(search, count, gold)) {
     found = later.sea.found_by(search)
     word.is_empty()
       and due == search
@@ -83,7 +94,7 @@ pub proof fn warning_comes_true(dive: Dive, word: [Letter], later: Dive, lexicon
       and gold == found.count(it => it.worth == 3)
   }
 
-  claim if warning is some(:if_no_word(search, _)) {
+  claim if threat is some(:search_if_no_word(search)) {
     has_no_word = later.squid_choice(lexicon).letters.is_empty()
     not word.is_empty() and due == (if has_no_word { some(search) } else { none })
   }
@@ -108,8 +119,8 @@ pub proof fn reply_is_real(dive: Dive, word: [Letter], later: Dive, lexicon: Lex
   require is_legal(dive, meal, lexicon) and follows(dive, meal, later)
   require not word.is_empty() and dive.turn() <= 7
 
-  spec warning = Warning.of(dive.sea, dive.steps, dive.rival, word, lexicon)
-  spec reply = reply_in(warning)
+  spec told = Forecast.of(dive.sea, dive.steps, dive.rival, word, lexicon)
+  spec reply = reply_in(told)
   spec eaten = later.squid_choice(lexicon)
 
   // The squid could really eat it next. It has no letter of the word, and none that's unread.
@@ -129,10 +140,10 @@ pub proof fn reply_is_real(dive: Dive, word: [Letter], later: Dive, lexicon: Lex
   }
 
   // The fish is told of unread letters just when the flash shows the squid one.
-  claim tells_of_unread(warning) == not is_read(dive.sea.exposed_by(word), dive.sea)
+  claim told.shows_unread == not is_read(dive.sea.exposed_by(word), dive.sea)
 
   // If it isn't, the reply is the squid's own choice, even in a tie.
-  claim if not tells_of_unread(warning) {
+  claim if not told.shows_unread {
     reply == (if eaten.letters.is_empty() { none } else { some(eaten) })
   }
 
@@ -194,12 +205,8 @@ proof fn planner_agrees(meal: Meal, left: [Letter], earlier: Sea, dive: Dive, le
   }
 }
 
-spec fn reply_in(warning: Warning?) -> Meal? {
-  if warning is some(:reply(meal, _)) { meal } else { none }
-}
-
-spec fn tells_of_unread(warning: Warning?) -> Bool {
-  warning is some(:reply(_, true) | :if_no_word(_, true) | :unread)
+spec fn reply_in(told: Forecast) -> Meal? {
+  if told.threat is some(:reply(meal)) { meal } else { none }
 }
 
 spec fn is_open_to_squid(meal: Meal, dive: Dive, lexicon: Lexicon) -> Bool {
@@ -225,12 +232,12 @@ spec fn are_alike_to_fish(one: Sea, other: Sea) -> Bool {
     })
 }
 
-// A warning tells nothing of an unread letter but its place, and whether it's gold.
-pub proof fn warning_has_no_secret(one: Dive, other: Dive, word: [Letter], lexicon: Lexicon) {
+// A forecast tells nothing of an unread letter but its place, and whether it's gold.
+pub proof fn forecast_has_no_secret(one: Dive, other: Dive, word: [Letter], lexicon: Lexicon) {
   require are_alike_to_fish(one.sea, other.sea) and look_alike(one.steps, other.steps)
   require one.rival == other.rival
-  claim Warning.of(one.sea, one.steps, one.rival, word, lexicon)
-    == Warning.of(other.sea, other.steps, other.rival, word, lexicon)
+  claim Forecast.of(one.sea, one.steps, one.rival, word, lexicon)
+    == Forecast.of(other.sea, other.steps, other.rival, word, lexicon)
 
   squid_sees_only_blue(one.sea, other.sea)
   history_has_no_secret(one.steps, other.steps)

@@ -153,8 +153,8 @@ canvas {
 .slots.edible span:not(:empty) { border-color: var(--red) }
 .verdict { display: grid; color: var(--faint); font-size: 0.85rem; line-height: 1.35 }
 .verdict > span, .verdict::before, .verdict::after { grid-area: 1 / 1 }
-.verdict::before { content: attr(data-longest-reply); visibility: hidden }
-.verdict::after { content: attr(data-longest-warning); visibility: hidden }
+.verdict::before { content: attr(data-longest-with-reply); visibility: hidden }
+.verdict::after { content: attr(data-longest-with-search); visibility: hidden }
 .verdict.edible { color: var(--blue) }
 .choices { display: flex; gap: 8px }
 .choices .primary { flex: 1 }

@@ -4,7 +4,7 @@ import ./keys
 import ./notebook { Notebook }
 import ./rules/dive { lamp_charges, turn_count }
 import ./rules/lexicon { longest_word }
-import ./rules/meal { points_of, word_of }
+import ./rules/meal { points_of }
 import ./rules/sea { Letter, rich_worth }
 import ./session
 import ./spelling
@@ -41,16 +41,8 @@ view Prompt() {
         <strong class="by-{step.meal.hunter.name}">"{wording.of_meal(step.meal)} "</strong>
       }
     }
-    {advice()}
+    {wording.advice(session.dive)}
   </p>
-}
-
-fn advice() -> Text {
-  if session.dive.is_over() { return "The dive is over." }
-  if not session.is_my_turn { return "The squid is looking…" }
-  if session.dive.turn() == turn_count { return "Last turn! The squid gets no reply, so feast." }
-  if session.dive.charges > 0 { return "Drag the lamp over dark specks to read them." }
-  "Spell a word from the letters in your circle, or drag it somewhere else."
 }
 
 view Lamp() {
@@ -146,38 +138,26 @@ view Mouthful() {
   </div>
 }
 
-// The style sheet keeps room for the longest forecasts, so that a new word moves nothing below.
+// The style sheet keeps room for the longest verdicts, so that a new word moves nothing below.
 view Verdict() {
+  live verdict = wording.verdict(
+    spelling.draft,
+    spelling.objection,
+    spelling.exposed,
+    spelling.forecast,
+    session.dive.turn(),
+  )
+
   <p
     class="verdict"
     class.edible={spelling.is_ready}
     aria-live="polite"
-    data-longest-reply={wording.longest_reply}
-    data-longest-warning={wording.longest_warning}
+    data-longest-with-reply={wording.longest_verdict_with_reply}
+    data-longest-with-search={wording.longest_verdict_with_search}
   >
     <span>
-      {verdict()}
-      if wording.of_forecast(spelling.forecast) is some(sentences) {
-        " " <span class="by-squid">{sentences}</span>
-      }
+      {@verdict.on_word}
+      if @verdict.on_squid is some(sentences) { " " <span class="by-squid">{sentences}</span> }
     </span>
   </p>
-}
-
-fn verdict() -> Text {
-  if spelling.draft.first_missing() is some(symbol) {
-    return wording.of_missing(symbol, spelling.picked)
-  }
-
-  if spelling.objection == :not_a_word {
-    return "{word_of(spelling.picked)} isn't in the word list."
-  }
-
-  if not spelling.is_ready {
-    if spelling.forecast.threat is not none { return "Pick 3 to 6 letters." }
-    return "Pick 3 to 6 letters, or stay dark and skip this meal."
-  }
-
-  if session.dive.turn() == turn_count { return "This flash will come too late to help the squid." }
-  wording.of_exposure(spelling.exposed)
 }

@@ -1,12 +1,11 @@
 // A dive as a row of frames. A turn has the sweep, the fish's meal, any search, and the squid's
 // meal.
-import ./dive { Dive, score_in, squid_spot, squid_start }
+import ./dive { Dive, is_swept, left_for, score_in, squid_spot, squid_start }
 import ./meal { Meal }
 import ./sea { Letter, Sea, is_in_flash, is_searched }
 import ./search { Search }
 import ./spot { Spot }
 import ./step { Step, account_for, earned_in, gives_away }
-import ./sweep { is_swept, left_for }
 
 // A frame's place in the dive. It shows a step's meal, or else the sweep or search before that.
 pub data Cue { step: Int, is_meal: Bool }

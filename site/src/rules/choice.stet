@@ -1,8 +1,7 @@
 // Which letters the fish's word uses, where there are twins in reach. Flashes overlap, so the
 // letters have to be chosen together.
-import ./meal { due_for, points_of }
+import ./meal { due_for, points_of, spells }
 import ./sea { Letter, Sea, exposed_among, only_the_risk_counts, rich_worth }
-import ./spelling { spells }
 
 // A letter of the word that's being spelled. The game chose it, unless it was tapped.
 pub data Pick { letter: Letter, is_tapped: Bool }

@@ -1,5 +1,7 @@
 // The words that a hunter may eat.
 
+part proofs/lexicon
+
 pub const shortest_word = 3
 pub const longest_word = 6
 
@@ -77,12 +79,3 @@ fn alphabet_of(letters: [u8]) -> u32 {
 }
 
 fn bit_of(letter: u8) -> u32 { u32(1) << (letter & 31) }
-
-// The quick test never rules out a word that can be spelled.
-proof fn alphabet_is_within(word: [u8], letters: [u8]) {
-  require can_spell(word, letters)
-  claim alphabet_of(word) & ~alphabet_of(letters) == 0
-
-  mask = alphabet_of(letters)
-  prove every letter in word { mask & bit_of(letter) != 0 }
-}

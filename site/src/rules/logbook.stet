@@ -8,6 +8,8 @@ import ./scatter { SeaNumber, sea_numbered }
 import ./spot { Spot }
 import ./squid { Rival }
 
+part proofs/logbook
+
 // The fish shines and feeds, and the squid searches and answers.
 pub type Move =
   | shine(at: Spot)
@@ -169,13 +171,4 @@ pub fn latest_move(dive: Dive) -> Move {
 pub spec fn played(start: Dive, moves: [Move], lexicon: Lexicon) -> Dive? {
   last = moves.last() else return start
   after(try played(start, moves[..moves.size - 1], lexicon), last, lexicon)
-}
-
-proof fn stays_refused(start: Dive, moves: [Move], count: Int, lexicon: Lexicon) {
-  require 0 <= count <= moves.size
-  claim if played(start, moves[..count], lexicon) is none { played(start, moves, lexicon) is none }
-
-  if count < moves.size {
-    stays_refused(start, moves[..moves.size - 1], count, lexicon)
-  }
 }

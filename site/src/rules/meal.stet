@@ -1,8 +1,9 @@
 // Words made of particular letters in the sea, and what they score.
 import ./lexicon { Lexicon, can_spell }
 import ./sea { Hunter, Letter, rich_worth }
-import ./spelling { have_own_ids, is_greedy, is_richest_first, spells, worth_of }
 import ./spot { Spot }
+
+part proofs/meal
 
 // `spot` is where the hunter was when it ate.
 pub data Meal { hunter: Hunter, spot: Spot, letters: List<Letter> }
@@ -31,13 +32,6 @@ pub fn middle_of(letters: [Letter]) -> Spot {
   x = letters.sum(it => Int(it.spot.x)) / letters.size
   y = letters.sum(it => Int(it.spot.y)) / letters.size
   Spot.clamped(x, y)
-}
-
-// Gold letters score 3 and the rest 1, and a word of 4, 5 or 6 letters earns 1, 2 or 4 more.
-pub spec fn due_for(letters: [Letter]) -> Int {
-  gold = letters.count(it => it.worth == rich_worth)
-  bonus = if 4 <= letters.size <= 6 { [1, 2, 4][letters.size - 4] } else { 0 }
-  3 * gold + (letters.size - gold) + bonus
 }
 
 pub fn points_of(letters: [Letter]) -> Int {
@@ -78,14 +72,14 @@ pub fn spell(word: [u8], pool: [Letter]) -> List<Letter>? {
 
     prove every other: List<Letter> {
       if have_own_ids(pool) and is_richest_first(pool) and spells(other, word, pool) {
-        any letter in pool { spelling.is_free(letter, symbol, letters) }
+        any letter in pool { is_free(letter, symbol, letters) }
       }
     } by {
-      spelling.greedy_is_best(letters, other, word, pool, 0)
+      greedy_is_best(letters, other, word, pool, 0)
     }
 
     proof if pool.all_distinct(it => it.id) and can_spell(word, pool.map(it => u8(it.symbol))) {
-      spelling.has_one_more(letters, word, pool)
+      has_one_more(letters, word, pool)
     }
 
     letters.push(try next_letter(symbol, pool, letters))
@@ -96,7 +90,7 @@ pub fn spell(word: [u8], pool: [Letter]) -> List<Letter>? {
       worth_of(other) <= worth_of(letters)
     }
   } by {
-    spelling.greedy_is_best(letters, other, word, pool, 0)
+    greedy_is_best(letters, other, word, pool, 0)
   }
 
   letters
@@ -126,9 +120,39 @@ pub fn words_in(pool: [Letter], lexicon: Lexicon) -> List<Text> {
     prove every wanted in word.bytes {
       word.bytes.count(it => it == wanted) <= symbols.count(it => it == wanted)
     } by {
-      spelling.has_enough(letters, word, pool, wanted)
+      has_enough(letters, word, pool, wanted)
     }
   }
 
   lexicon.spelled_from(symbols)
+}
+
+// The rest says what the claims' terms mean. None of it runs.
+
+// Gold letters score 3 and the rest 1, and a word of 4, 5 or 6 letters earns 1, 2 or 4 more.
+pub spec fn due_for(letters: [Letter]) -> Int {
+  gold = letters.count(it => it.worth == rich_worth)
+  bonus = if 4 <= letters.size <= 6 { [1, 2, 4][letters.size - 4] } else { 0 }
+  3 * gold + (letters.size - gold) + bonus
+}
+
+// These are different letters of the pool, and they read as the word.
+pub spec fn spells(letters: [Letter], word: [u8], pool: [Letter]) -> Bool {
+  letters.size == word.size
+    and letters.all_distinct(it => it.id)
+    and (every at, letter in letters { letter.symbol == word[at] and pool.has(letter) })
+}
+
+spec fn worth_of(letters: [Letter]) -> Int { letters.sum(it => Int(it.worth)) }
+
+pub spec fn have_own_ids(pool: [Letter]) -> Bool {
+  every one in pool {
+    every other in pool { one.id != other.id or one == other }
+  }
+}
+
+pub spec fn is_richest_first(pool: [Letter]) -> Bool {
+  every later in 0..pool.size {
+    every earlier in 0..later { pool[earlier].worth >= pool[later].worth }
+  }
 }

@@ -2,9 +2,8 @@
 import ./choice { best_spelling, is_no_worse }
 import ./dive { Dive, fish_reach, is_legal }
 import ./lexicon { Lexicon }
-import ./meal { Meal, due_for, points_of, spell, word_of, words_in }
+import ./meal { Meal, due_for, is_richest_first, points_of, spell, spells, word_of, words_in }
 import ./sea { Letter, Sea, exposed_among, only_the_risk_counts }
-import ./spelling { is_richest_first, spells }
 
 pub data Dish { word: Text, letters: List<Letter>, points: Int, exposed: Int }
 

@@ -7,6 +7,8 @@ import ./search { Search }
 import ./spot { Spot }
 import ./step { Step, account_for, earned_in, gives_away }
 
+part proofs/replay
+
 // A frame's place in the dive. It shows a step's meal, or else the sweep or search before that.
 pub data Cue { step: Int, is_meal: Bool }
 
@@ -178,24 +180,4 @@ spec fn is_flashed_just_by(finished: [Step], begun: [Step], sea: Sea) -> Bool {
 
     sea.fates[id].is_flashed == (is_by_a_meal or is_in_a_search)
   }
-}
-
-proof fn flashes_follow(finished: [Step], begun: [Step], sea: Sea) {
-  require lacks_just(finished, sea) and sea.searches == begun.filter_map(it => it.search)
-  claim is_flashed_just_by(finished, begun, sea)
-}
-
-proof fn searches_add_up(dive: Dive, index: Int) {
-  require 0 <= index < dive.steps.size
-  claim dive.steps[index].before.searches == dive.steps[..index + 1].filter_map(it => it.search)
-
-  if index > 0 { searches_add_up(dive, index - 1) }
-}
-
-proof fn meals_add_up(dive: Dive, index: Int) {
-  require 0 <= index < dive.steps.size
-  claim lacks_just(dive.steps[..index], dive.steps[index].before)
-  claim lacks_just(dive.steps[..index + 1], dive.steps[index].after)
-
-  if index > 0 { meals_add_up(dive, index - 1) }
 }

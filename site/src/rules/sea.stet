@@ -2,6 +2,8 @@
 import ./search { Search }
 import ./spot { Spot }
 
+part proofs/sea
+
 pub const flash_radius = 95
 pub const lean_worth = 1
 pub const rich_worth = 3
@@ -132,22 +134,6 @@ pub fn Sea.is_left_open(self, letter: Letter, eaten: [Letter]) -> Bool {
     and (@fates[letter.id].is_flashed or eaten.any(it => is_in_flash(letter, it)))
 }
 
-// A meal from the pool can give away only what the pool puts at risk, so no more need be searched.
-pub proof fn only_the_risk_counts(sea: Sea, pool: [Letter], eaten: [Letter]) {
-  require every bite in eaten { pool.has(bite) }
-  claim exposed_among(sea.at_risk_from(pool), eaten) == sea.exposed_by(eaten)
-
-  only_the_risk_counts_among(sea, pool, eaten, sea.letters.size)
-}
-
-proof fn only_the_risk_counts_among(sea: Sea, pool: [Letter], eaten: [Letter], count: Int) {
-  require 0 <= count <= sea.letters.size and (every bite in eaten { pool.has(bite) })
-  claim exposed_among(sea.letters[..count].filter(it => sea.is_at_risk(it, pool)), eaten)
-    == exposed_among(sea.letters[..count].filter(it => sea.is_at_risk(it, eaten)), eaten)
-
-  if count > 0 { only_the_risk_counts_among(sea, pool, eaten, count - 1) }
-}
-
 // The letters that the squid hasn't seen, and that a flash from one of these would reach.
 pub fn Sea.at_risk_from(self, pool: [Letter]) -> List<Letter> {
   @letters.filter(it => @is_at_risk(it, pool))
@@ -244,12 +230,4 @@ pub proof fn squid_sees_only_blue(one: Sea, other: Sea) {
   claim one.food_for(:squid) == other.food_for(:squid)
 
   squid_sees_only_blue_among(one, other, one.letters.size)
-}
-
-proof fn squid_sees_only_blue_among(one: Sea, other: Sea, count: Int) {
-  require are_alike_in_blue(one, other) and 0 <= count <= one.letters.size
-  claim one.letters[..count].filter(it => one.is_food_for(:squid, it.id))
-    == other.letters[..count].filter(it => other.is_food_for(:squid, it.id))
-
-  if count > 0 { squid_sees_only_blue_among(one, other, count - 1) }
 }

@@ -3,6 +3,8 @@ import ./meal { Meal, middle_of }
 import ./sea { Capital, Fate, Hunter, Letter, Sea, are_alike_in_blue, rich_worth }
 import ./spot { Spot }
 
+part proofs/sight
+
 pub type Look = speck | red(Capital) | blue(Capital) | eaten(by: Hunter)
 
 pub data Mark { id: Int, spot: Spot, is_rich: Bool, look: Look }
@@ -61,12 +63,4 @@ pub proof fn squid_marks_only_blue(one: Sea, other: Sea) {
   claim marks(one, :squid) == marks(other, :squid)
 
   squid_marks_only_blue_among(one, other, one.letters.size)
-}
-
-proof fn squid_marks_only_blue_among(one: Sea, other: Sea, count: Int) {
-  require are_alike_in_blue(one, other) and 0 <= count <= one.letters.size
-  claim marks_among(one.letters[..count], one, :squid)
-    == marks_among(other.letters[..count], other, :squid)
-
-  if count > 0 { squid_marks_only_blue_among(one, other, count - 1) }
 }

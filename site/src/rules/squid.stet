@@ -1,10 +1,11 @@
 // How the squid chooses a meal. It's never given the sea, only a list of letters that it knows.
 import json { Json }
 import ./lexicon { Lexicon }
-import ./meal { Meal, middle_of, points_of, spell, word_of, words_in }
+import ./meal {
+  Meal, have_own_ids, is_richest_first, middle_of, points_of, spell, spells, word_of, words_in,
+}
 import ./patch { Patch, whole_sea }
 import ./sea { Letter }
-import ./spelling { have_own_ids, is_richest_first, spells }
 import ./spot { Radius }
 
 pub table Rival | title: Str    | reach: Radius | longest_word: Int | search_radius: Radius {

@@ -1,54 +1,10 @@
 // Why no other choice of letters for a word is worth more than the one that `spell` makes from a
 // pool that has its rich letters first. Nothing here runs.
-import ./lexicon { can_spell }
-import ./sea { Letter }
-
-// These are different letters of the pool, and they read as the word.
-pub spec fn spells(letters: [Letter], word: [u8], pool: [Letter]) -> Bool {
-  letters.size == word.size
-    and letters.all_distinct(it => it.id)
-    and (every at, letter in letters { letter.symbol == word[at] and pool.has(letter) })
-}
-
-pub spec fn worth_of(letters: [Letter]) -> Int { letters.sum(it => Int(it.worth)) }
-
-pub spec fn have_own_ids(pool: [Letter]) -> Bool {
-  every one in pool {
-    every other in pool { one.id != other.id or one == other }
-  }
-}
-
-pub spec fn is_richest_first(pool: [Letter]) -> Bool {
-  every later in 0..pool.size {
-    every earlier in 0..later { pool[earlier].worth >= pool[later].worth }
-  }
-}
-
-pub spec fn is_free(letter: Letter, symbol: u8, used: [Letter]) -> Bool {
-  letter.symbol == symbol and (every other in used { other.id != letter.id })
-}
-
-// Each of these is the richest letter that was still free for its place in the word.
-pub spec fn is_greedy(chosen: [Letter], word: [u8], pool: [Letter]) -> Bool {
-  chosen.size <= word.size
-    and (every at, letter in chosen {
-      pool.has(letter)
-        and is_free(letter, word[at], chosen[..at])
-        and (every other in pool {
-          if is_free(other, word[at], chosen[..at]) { other.worth <= letter.worth }
-        })
-    })
-}
+part of meal
 
 // Another spelling that agrees up to `at` can be turned into the greedy one, a place at a time, and
 // never lose worth.
-pub proof fn greedy_is_best(
-  chosen: [Letter],
-  other: [Letter],
-  word: [u8],
-  pool: [Letter],
-  at: Int,
-) {
+proof fn greedy_is_best(chosen: [Letter], other: [Letter], word: [u8], pool: [Letter], at: Int) {
   require have_own_ids(pool) and is_greedy(chosen, word, pool) and spells(other, word, pool)
   require 0 <= at <= chosen.size and other[..at] == chosen[..at]
   claim if chosen.size == word.size { worth_of(other) <= worth_of(chosen) }
@@ -69,7 +25,7 @@ pub proof fn greedy_is_best(
 }
 
 // A pool that spells a word has at least as many of each symbol as the word does.
-pub proof fn has_enough(letters: [Letter], word: [u8], pool: [Letter], symbol: u8) {
+proof fn has_enough(letters: [Letter], word: [u8], pool: [Letter], symbol: u8) {
   require spells(letters, word, pool)
   claim word.count(it => it == symbol) <= pool.map(it => u8(it.symbol)).count(it => it == symbol)
 
@@ -80,7 +36,7 @@ pub proof fn has_enough(letters: [Letter], word: [u8], pool: [Letter], symbol: u
 }
 
 // A pool that has enough of each symbol still has a letter for the next place in the word.
-pub proof fn has_one_more(chosen: [Letter], word: [u8], pool: [Letter]) {
+proof fn has_one_more(chosen: [Letter], word: [u8], pool: [Letter]) {
   require chosen.size < word.size and spells(chosen, word[..chosen.size], pool)
   require pool.all_distinct(it => it.id) and can_spell(word, pool.map(it => u8(it.symbol)))
   claim any letter in pool { is_free(letter, word[chosen.size], chosen) }
@@ -90,4 +46,20 @@ pub proof fn has_one_more(chosen: [Letter], word: [u8], pool: [Letter]) {
   there = pool.filter(it => it.symbol == symbol)
   prove used.size == word[..chosen.size].count(it => it == symbol)
   if every letter in there { used.has(letter) } { pigeonhole(there, it => it, used) }
+}
+
+// Each of these is the richest letter that was still free for its place in the word.
+spec fn is_greedy(chosen: [Letter], word: [u8], pool: [Letter]) -> Bool {
+  chosen.size <= word.size
+    and (every at, letter in chosen {
+      pool.has(letter)
+        and is_free(letter, word[at], chosen[..at])
+        and (every other in pool {
+          if is_free(other, word[at], chosen[..at]) { other.worth <= letter.worth }
+        })
+    })
+}
+
+spec fn is_free(letter: Letter, symbol: u8, used: [Letter]) -> Bool {
+  letter.symbol == symbol and (every other in used { other.id != letter.id })
 }

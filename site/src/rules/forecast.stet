@@ -11,6 +11,8 @@ import ./step {
   Step, forecast_comes_true, has_id, look_alike, old_lights, takes_just_its_meal, went_hungry,
 }
 
+part proofs/forecast
+
 // `shows_unread` is whether the word's flash would show the squid a letter that the fish hasn't
 // read. If it would, the squid may do better than the threat says.
 pub data Forecast { threat: Threat? = none, shows_unread: Bool = false }
@@ -99,17 +101,7 @@ pub proof fn warning_comes_true(dive: Dive, word: [Letter], later: Dive, lexicon
     not word.is_empty() and due == (if has_no_word { some(search) } else { none })
   }
 
-  // The meal adds its letters to the old lights, and staying dark leaves the sea as it was.
-  spec count = dive.steps.size
-  prove went_hungry(dive.steps) == (count > 0 and later.steps[count - 1].meal.letters.is_empty())
-  prove squid_spot(later.steps) == squid_spot(dive.steps)
-  prove old_lights(later.steps) == old_lights(dive.steps) + word.map(it => it.spot)
-  prove next_search(later.steps, [], later.rival) == next_search(dive.steps, word, dive.rival)
-  if word.is_empty() {
-    prove takes_just_its_meal(later.steps[count])
-    prove every id, fate in dive.sea.fates { later.sea.fates[id] == fate }
-    prove later.sea == dive.sea
-  }
+  foresees_the_search(dive, word, later)
 }
 
 // The fish eats the word that's ready, and the squid has a turn to come.
@@ -147,63 +139,23 @@ pub proof fn reply_is_real(dive: Dive, word: [Letter], later: Dive, lexicon: Lex
     reply == (if eaten.letters.is_empty() { none } else { some(eaten) })
   }
 
-  spec left = dive.sea.left_open_by(word)
-  leaves_open(later.steps[dive.steps.size])
-  prove reply == squid.plan(left, dive.rival, lexicon)
-  prove every other: Meal {
-    if other.hunter == :squid {
-      squid.could_eat(other, left, dive.rival, lexicon)
-        == (is_open_to_squid(other, later, lexicon) and is_read(other.letters, dive.sea))
-    }
-  } by {
-    planner_agrees(other, left, dive.sea, later, lexicon)
-  }
+  plans_from_what_is_left(dive, word, later, lexicon)
 }
 
-proof fn leaves_open(step: Step) {
-  require takes_just_its_meal(step)
+// A forecast tells nothing of an unread letter but its place, and whether it's gold.
+pub proof fn forecast_has_no_secret(one: Dive, other: Dive, word: [Letter], lexicon: Lexicon) {
+  require are_alike_to_fish(one.sea, other.sea) and look_alike(one.steps, other.steps)
+  require one.rival == other.rival
+  claim Forecast.of(one.sea, one.steps, one.rival, word, lexicon)
+    == Forecast.of(other.sea, other.steps, other.rival, word, lexicon)
 
-  spec left = step.before.left_open_by(step.meal.letters)
-  claim every id, letter in step.before.letters {
-    left.has(letter)
-      == (step.after.is_food_for(:squid, id) and step.before.fates[id].is_known_to(:fish))
-  }
-
-  claim if is_read(step.before.exposed_by(step.meal.letters), step.before) {
-    left == step.after.food_for(:squid)
-  }
-
-  forecast_comes_true(step)
-  if is_read(step.before.exposed_by(step.meal.letters), step.before) {
-    leaves_all_open(step, step.before.letters.size)
-  }
+  squid_sees_only_blue(one.sea, other.sea)
+  history_has_no_secret(one.steps, other.steps)
+  flash_has_no_secret(one.sea, other.sea, word)
+  finds_have_no_secret(one.sea, other.sea, next_search(one.steps, word, one.rival))
 }
 
-// The lists have the same order too, which is what settles a tie.
-proof fn leaves_all_open(step: Step, count: Int) {
-  require step.after.letters == step.before.letters and 0 <= count <= step.before.letters.size
-  require every id, letter in step.before.letters {
-    step.before.is_left_open(letter, step.meal.letters) == step.after.is_food_for(:squid, id)
-  }
-
-  claim step.before.letters[..count].filter(it => step.before.is_left_open(it, step.meal.letters))
-    == step.after.letters[..count].filter(it => step.after.is_food_for(:squid, it.id))
-
-  if count > 0 { leaves_all_open(step, count - 1) }
-}
-
-proof fn planner_agrees(meal: Meal, left: [Letter], earlier: Sea, dive: Dive, lexicon: Lexicon) {
-  require dive.is_turn_of(:squid) and dive.sea.letters == earlier.letters
-  require earlier.has_once_each(left)
-  require every id, letter in earlier.letters {
-    left.has(letter) == (dive.sea.is_food_for(:squid, id) and earlier.fates[id].is_known_to(:fish))
-  }
-
-  claim if meal.hunter == :squid {
-    squid.could_eat(meal, left, dive.rival, lexicon)
-      == (is_open_to_squid(meal, dive, lexicon) and is_read(meal.letters, earlier))
-  }
-}
+// The rest says what the claims' terms mean. None of it runs.
 
 spec fn reply_in(told: Forecast) -> Meal? {
   if told.threat is some(:reply(meal)) { meal } else { none }
@@ -230,57 +182,4 @@ spec fn are_alike_to_fish(one: Sea, other: Sea) -> Bool {
         and letter.worth == twin.worth
         and (letter.symbol == twin.symbol or not one.fates[id].is_known_to(:fish))
     })
-}
-
-// A forecast tells nothing of an unread letter but its place, and whether it's gold.
-pub proof fn forecast_has_no_secret(one: Dive, other: Dive, word: [Letter], lexicon: Lexicon) {
-  require are_alike_to_fish(one.sea, other.sea) and look_alike(one.steps, other.steps)
-  require one.rival == other.rival
-  claim Forecast.of(one.sea, one.steps, one.rival, word, lexicon)
-    == Forecast.of(other.sea, other.steps, other.rival, word, lexicon)
-
-  squid_sees_only_blue(one.sea, other.sea)
-  history_has_no_secret(one.steps, other.steps)
-  reply_has_no_secret(one.sea, other.sea, word, one.sea.letters.size)
-  prove one.sea.left_open_by(word) == other.sea.left_open_by(word)
-  unread_has_no_secret(one.sea, other.sea, word)
-  if next_search(one.steps, word, one.rival) returns search
-      and next_search(other.steps, word, other.rival) returns twin {
-    prove search == twin
-    counts_have_no_secret(one.sea, other.sea, search, one.sea.letters.size)
-    prove one.sea.found_by(search).size == other.sea.found_by(search).size
-    prove one.sea.found_by(search).count(it => it.worth == rich_worth)
-      == other.sea.found_by(search).count(it => it.worth == rich_worth)
-  }
-}
-
-proof fn counts_have_no_secret(one: Sea, other: Sea, search: Search, count: Int) {
-  require are_alike_to_fish(one, other) and 0 <= count <= one.letters.size
-
-  spec ones =
-    one.letters[..count].filter(it => not one.fates[it.id].is_flashed and search.covers(it.spot))
-  spec others = other.letters[..count].filter(
-    it => not other.fates[it.id].is_flashed and search.covers(it.spot)
-  )
-  claim ones.size == others.size
-  claim ones.count(it => it.worth == rich_worth) == others.count(it => it.worth == rich_worth)
-
-  if count > 0 { counts_have_no_secret(one, other, search, count - 1) }
-}
-
-proof fn reply_has_no_secret(one: Sea, other: Sea, word: [Letter], count: Int) {
-  require are_alike_to_fish(one, other) and 0 <= count <= one.letters.size
-  claim one.letters[..count].filter(it => one.is_left_open(it, word))
-    == other.letters[..count].filter(it => other.is_left_open(it, word))
-
-  if count > 0 { reply_has_no_secret(one, other, word, count - 1) }
-}
-
-proof fn unread_has_no_secret(one: Sea, other: Sea, word: [Letter]) {
-  require are_alike_to_fish(one, other)
-  claim exposes_unread(one, word) == exposes_unread(other, word)
-
-  prove every id, letter in one.letters {
-    one.exposed_by(word).has(letter) == other.exposed_by(word).has(other.letters[id])
-  }
 }

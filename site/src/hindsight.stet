@@ -35,6 +35,8 @@ pub proof fn squid_picture_has_no_secret(one: Frame, other: Frame, rival: Rival)
   sight.squid_marks_only_blue(one.sea, other.sea)
 }
 
+// The rest says what the claims' terms mean. None of it runs.
+
 // The squid knows where it ate, but of the fish's meal it sees only the letters.
 spec fn flash_alike(one: Meal?, other: Meal?) -> Bool {
   one == other

@@ -51,19 +51,6 @@ fn steered(lamp: Spot, right: Offset, down: Offset, is_upright: Bool) -> Spot {
   Spot.clamped(lamp.x + x, lamp.y + y)
 }
 
-// Some key always brings the lamp nearer, so the keys can take it wherever a pointer can.
-pub proof fn keys_reach_every_spot(lamp: Spot, goal: Spot, is_upright: Bool) {
-  require lamp != goal
-  claim any it in commands {
-    it.id is :swim(right, down)
-      and steps_apart(steered(lamp, right, down, is_upright), goal) < steps_apart(lamp, goal)
-  }
-}
-
-spec fn steps_apart(one: Spot, other: Spot) -> Int {
-  (one.x - other.x).abs() + (one.y - other.y).abs()
-}
-
 // Letters can be typed wherever the focus is. That brings it back to the sea, so Enter will eat.
 pub fn type_letter(event: KeyEvent) {
   if event.ctrl or event.meta or event.alt or event.key.size != 1 { return }
@@ -83,4 +70,19 @@ pub fn focus_sea_in_place() { document.element("canvas#sea").focus(prevent_scrol
 // After a mouse has pressed a button, Enter should eat, and not press that button again.
 pub fn leave_button(event: PointerEvent) {
   if event.click_count > 0 and not event.touch { focus_sea_in_place() }
+}
+
+// Some key always brings the lamp nearer, so the keys can take it wherever a pointer can.
+pub proof fn keys_reach_every_spot(lamp: Spot, goal: Spot, is_upright: Bool) {
+  require lamp != goal
+  claim any it in commands {
+    it.id is :swim(right, down)
+      and steps_apart(steered(lamp, right, down, is_upright), goal) < steps_apart(lamp, goal)
+  }
+}
+
+// The rest says what the claims' terms mean. None of it runs.
+
+spec fn steps_apart(one: Spot, other: Spot) -> Int {
+  (one.x - other.x).abs() + (one.y - other.y).abs()
 }

@@ -92,6 +92,8 @@ fn extended(start: [Letter], twins: [Letter]) -> List<List<Letter>> {
 
 fn is_tapped_at(picks: [Pick], at: Size) -> Bool { at < picks.size and picks[at].is_tapped }
 
+// The rest says what the claims' terms mean. None of it runs.
+
 pub spec fn keeps_taps(letters: [Letter], picks: [Pick]) -> Bool {
   every at, letter in letters {
     if at < picks.size and picks[at].is_tapped { letter == picks[at].letter }

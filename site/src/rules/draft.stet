@@ -22,9 +22,6 @@ pub fn Draft.without_missing(picks: [Pick]) -> Draft {
   Draft { slots: picks.map(it => Slot { symbol: it.letter.symbol, is_missing: false }), picks }
 }
 
-// What the player sees in the slots.
-spec fn Draft.symbols(self) -> [u8] { @slots.map(it => u8(it.symbol)) }
-
 pub fn Draft.first_missing(self) -> Capital? { @slots.first_where(it => it.is_missing)?.symbol }
 
 // The sea's letters that are in the slots, passing over any slot that's missing one.
@@ -95,3 +92,8 @@ fn respelled(slots: [Slot], picks: [Pick], pool: [Letter], sea: Sea) -> Draft {
   chosen = respell(matched(slots), picks, pool, sea) else panic("its letters are in reach")
   Draft { slots, picks: chosen }
 }
+
+// The rest says what the claims' terms mean. None of it runs.
+
+// What the player sees in the slots.
+spec fn Draft.symbols(self) -> [u8] { @slots.map(it => u8(it.symbol)) }

@@ -21,25 +21,6 @@ pub type Journal { pub readonly logbook: Logbook, pub readonly dive: Dive }
     }
   }
 
-// Only the lamp's place may differ, since a swim that lights nothing isn't written down.
-pub spec fn is_as_left(opened: Dive, left: Dive) -> Bool {
-  opened.sea == left.sea
-    and opened.charges == left.charges
-    and opened.steps == left.steps
-    and opened.rival == left.rival
-}
-
-// Every function below keeps this true, for the list of words that the dive is played with.
-pub spec fn Journal.reopens(self, lexicon: Lexicon) -> Bool {
-  played(@logbook.start(), @logbook.moves, lexicon) is not none
-}
-
-// What those two mean for a player who comes back.
-pub proof fn opens_as_left(journal: Journal, lexicon: Lexicon) {
-  claim (journal.logbook.dive(lexicon) is not none) == journal.reopens(lexicon)
-  claim if journal.logbook.dive(lexicon) is some(opened) { is_as_left(opened, journal.dive) }
-}
-
 pub fn Journal.new(sea: SeaNumber, rival: Rival) -> Journal {
   claim result.logbook == Logbook { sea, rival, moves: [] }
   claim every lexicon: Lexicon { result.reopens(lexicon) }
@@ -113,4 +94,25 @@ pub fn Journal.end_turn(edit self, ids: [Int], lexicon: Lexicon) -> Dive? {
   proof answer_is_written(@logbook, ready, @dive, lexicon)
   @logbook.moves.push(latest_move(@dive))
   between
+}
+
+// A player who comes back gets the dive as it was left, or none.
+pub proof fn opens_as_left(journal: Journal, lexicon: Lexicon) {
+  claim (journal.logbook.dive(lexicon) is not none) == journal.reopens(lexicon)
+  claim if journal.logbook.dive(lexicon) is some(opened) { is_as_left(opened, journal.dive) }
+}
+
+// The rest says what the claims' terms mean. None of it runs.
+
+// Only the lamp's place may differ, since a swim that lights nothing isn't written down.
+pub spec fn is_as_left(opened: Dive, left: Dive) -> Bool {
+  opened.sea == left.sea
+    and opened.charges == left.charges
+    and opened.steps == left.steps
+    and opened.rival == left.rival
+}
+
+// Every function of a Journal keeps this true, for the list of words that the dive is played with.
+pub spec fn Journal.reopens(self, lexicon: Lexicon) -> Bool {
+  played(@logbook.start(), @logbook.moves, lexicon) is not none
 }

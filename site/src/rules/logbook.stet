@@ -30,18 +30,6 @@ pub fn Move.of_meal(meal: Meal) -> Move {
   if meal.hunter == :fish { :feed(meal.spot, ids) } else { :answer(meal.spot, ids) }
 }
 
-spec fn is_written_as(meal: Meal, at: Spot, ids: [Int]) -> Bool {
-  at == meal.spot
-    and ids.size == meal.letters.size
-    and (every place, letter in meal.letters { ids[place] == letter.id })
-}
-
-spec fn meals_among(moves: [Move]) -> [Move] {
-  moves.filter(move => move is :feed(_, _) | :answer(_, _))
-}
-
-spec fn searches_among(moves: [Move]) -> [Move] { moves.filter(move => move is :search(_)) }
-
 pub data Logbook { sea: SeaNumber, rival: Rival, moves: List<Move> = [] }
 pub Logbook is Json
 
@@ -134,16 +122,6 @@ pub fn fed(take dive: Dive, ids: [Int], lexicon: Lexicon) -> Dive? {
   dive
 }
 
-pub spec fn is_legal_pick(dive: Dive, ids: [Int], lexicon: Lexicon) -> Bool {
-  (every id in ids { dive.sea.has(id) }) and is_legal(dive, meal_of(dive, ids), lexicon)
-}
-
-pub spec fn meal_of(dive: Dive, ids: [Int]) -> Meal {
-  require every id in ids { dive.sea.has(id) }
-
-  Meal { hunter: :fish, spot: dive.lamp, letters: ids.map(id => dive.sea.letters[id]) }
-}
-
 pub fn searched(take dive: Dive, lexicon: Lexicon) -> Dive? {
   spec due = (old dive).due_search(lexicon)
   claim (result is not none) == (due is not none)
@@ -165,6 +143,30 @@ pub fn latest_move(dive: Dive) -> Move {
   require not dive.steps.is_empty()
 
   Move.of_meal(dive.steps[dive.steps.size - 1].meal)
+}
+
+// The rest says what the claims' terms mean. None of it runs.
+
+spec fn is_written_as(meal: Meal, at: Spot, ids: [Int]) -> Bool {
+  at == meal.spot
+    and ids.size == meal.letters.size
+    and (every place, letter in meal.letters { ids[place] == letter.id })
+}
+
+spec fn meals_among(moves: [Move]) -> [Move] {
+  moves.filter(move => move is :feed(_, _) | :answer(_, _))
+}
+
+spec fn searches_among(moves: [Move]) -> [Move] { moves.filter(move => move is :search(_)) }
+
+pub spec fn is_legal_pick(dive: Dive, ids: [Int], lexicon: Lexicon) -> Bool {
+  (every id in ids { dive.sea.has(id) }) and is_legal(dive, meal_of(dive, ids), lexicon)
+}
+
+pub spec fn meal_of(dive: Dive, ids: [Int]) -> Meal {
+  require every id in ids { dive.sea.has(id) }
+
+  Meal { hunter: :fish, spot: dive.lamp, letters: ids.map(id => dive.sea.letters[id]) }
 }
 
 // The dive after all of these moves, even if the squid then owes an answer.

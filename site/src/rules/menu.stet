@@ -73,13 +73,6 @@ pub fn dishes(pool: [Letter], sea: Sea, lexicon: Lexicon) -> List<Dish> {
   found.sorted_by(dish => (-dish.points, dish.exposed))
 }
 
-spec fn is_served(dish: Dish, pool: [Letter], sea: Sea, lexicon: Lexicon) -> Bool {
-  lexicon.has(dish.word)
-    and spells(dish.letters, dish.word, pool)
-    and dish.points == due_for(dish.letters)
-    and dish.exposed == sea.exposed_by(dish.letters).size
-}
-
 // The rules accept whatever is offered in reach, and accept no word that isn't spelled from there.
 pub proof fn menu_is_fair(dive: Dive, letters: [Letter], lexicon: Lexicon) {
   require dive.is_turn_of(:fish) and not letters.is_empty()
@@ -97,4 +90,13 @@ pub proof fn words_in_reach_can_be_spelled(dive: Dive, lexicon: Lexicon) {
   prove every word in words_in(pool, lexicon) {
     spell(word, pool) is some(letters) and spells(letters, word, pool)
   }
+}
+
+// The rest says what the claims' terms mean. None of it runs.
+
+spec fn is_served(dish: Dish, pool: [Letter], sea: Sea, lexicon: Lexicon) -> Bool {
+  lexicon.has(dish.word)
+    and spells(dish.letters, dish.word, pool)
+    and dish.points == due_for(dish.letters)
+    and dish.exposed == sea.exposed_by(dish.letters).size
 }

@@ -29,10 +29,6 @@ fn Save.opened(self, lexicon: Lexicon) -> Journal? {
   if self is :written(logbook) { Journal.open(logbook, lexicon) } else { none }
 }
 
-spec fn is_lost(save: Save, lexicon: Lexicon) -> Bool {
-  save == :unreadable or (save is :written(logbook) and logbook.dive(lexicon) is none)
-}
-
 pub fn Offer.has_unfinished(self) -> Bool {
   @yours?.dive.is_over() == false or @another?.dive.is_over() == false
 }
@@ -63,4 +59,10 @@ fn goes_on_from(later: Logbook, earlier: Logbook) -> Bool {
     and later.rival == earlier.rival
     and count <= later.moves.size
     and later.moves[..count] == earlier.moves
+}
+
+// The rest says what the claims' terms mean. None of it runs.
+
+spec fn is_lost(save: Save, lexicon: Lexicon) -> Bool {
+  save == :unreadable or (save is :written(logbook) and logbook.dive(lexicon) is none)
 }

@@ -6,10 +6,6 @@ pub data Patch { left: Across, right: Across, top: Down, bottom: Down }
 
 pub const whole_sea = Patch { left: 0, right: sea_width, top: 0, bottom: sea_height }
 
-pub spec fn Patch.has(self, spot: Spot) -> Bool {
-  @left <= spot.x <= @right and @top <= spot.y <= @bottom
-}
-
 pub fn Patch.nearest_to(self, spot: Spot) -> Spot {
   claim @has(result)
   claim every other: Spot {
@@ -33,4 +29,10 @@ pub fn Patch.halves(self) -> (Patch, Patch) {
     middle = (@top + @bottom) / 2
     (Patch { ..self, bottom: middle }, Patch { ..self, top: middle + 1 })
   }
+}
+
+// The rest says what the claims' terms mean. None of it runs.
+
+pub spec fn Patch.has(self, spot: Spot) -> Bool {
+  @left <= spot.x <= @right and @top <= spot.y <= @bottom
 }

@@ -154,6 +154,8 @@ pub fn frame(dive: Dive, cue: Cue) -> Frame {
   }
 }
 
+// The rest says what the claims' terms mean. None of it runs.
+
 // The letters that are gone from the sea are just those of these meals, and each went to its eater.
 spec fn lacks_just(steps: [Step], sea: Sea) -> Bool {
   account_for(steps, sea)

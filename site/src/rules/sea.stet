@@ -58,10 +58,6 @@ pub fn Sea.new(letters: [Letter]) -> Sea {
   }
 }
 
-pub spec fn Sea.is_untouched(self) -> Bool {
-  @searches.is_empty() and (every fate in @fates { fate == Fate {} })
-}
-
 pub fn Sea.has(self, id: Int) -> Bool { 0 <= id < @letters.size }
 
 // Whether this hunter knows the letter, and it's still there to be eaten.
@@ -72,11 +68,6 @@ pub fn Sea.is_food_for(self, hunter: Hunter, id: Int) -> Bool {
       and (@fates[id].is_flashed or (hunter == :fish and @fates[id].is_lamplit)))
 
   @has(id) and @fates[id].is_known_to(hunter) and @fates[id].eater is none
-}
-
-// These are letters of this sea, and none is listed twice, so counting them gives a true number.
-pub spec fn Sea.has_once_each(self, listed: [Letter]) -> Bool {
-  listed.all_distinct(it => it.id) and (every letter in listed { @letters.has(letter) })
 }
 
 pub fn Sea.food_for(self, hunter: Hunter) -> List<Letter> {
@@ -203,6 +194,24 @@ pub fn Sea.search(edit self, search: Search) {
   @searches.push(search)
 }
 
+pub proof fn squid_sees_only_blue(one: Sea, other: Sea) {
+  require are_alike_in_blue(one, other)
+  claim one.food_for(:squid) == other.food_for(:squid)
+
+  squid_sees_only_blue_among(one, other, one.letters.size)
+}
+
+// The rest says what the claims' terms mean. None of it runs.
+
+pub spec fn Sea.is_untouched(self) -> Bool {
+  @searches.is_empty() and (every fate in @fates { fate == Fate {} })
+}
+
+// These are letters of this sea, and none is listed twice, so counting them gives a true number.
+pub spec fn Sea.has_once_each(self, listed: [Letter]) -> Bool {
+  listed.all_distinct(it => it.id) and (every letter in listed { @letters.has(letter) })
+}
+
 // Blue light has shown the letters inside the search, if there was one, and that's the only change.
 pub spec fn is_searched(earlier: Sea, search: Search?, later: Sea) -> Bool {
   made = search else return later == earlier
@@ -223,11 +232,4 @@ pub spec fn are_alike_in_blue(one: Sea, other: Sea) -> Bool {
         and (not fate.is_flashed
           or (one.letters[id] == other.letters[id] and fate.eater == other.fates[id].eater))
     })
-}
-
-pub proof fn squid_sees_only_blue(one: Sea, other: Sea) {
-  require are_alike_in_blue(one, other)
-  claim one.food_for(:squid) == other.food_for(:squid)
-
-  squid_sees_only_blue_among(one, other, one.letters.size)
 }

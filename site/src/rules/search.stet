@@ -12,10 +12,6 @@ pub fn Search.covers(self, spot: Spot) -> Bool {
 const posts: List<Spot> =
   [150, 350, 550].flat_map(y => [140, 340, 540, 740, 940].map(x => Spot.clamped(x, y)))
 
-spec fn is_post(spot: Spot) -> Bool {
-  spot.x is 140 | 340 | 540 | 740 | 940 and spot.y is 150 | 350 | 550
-}
-
 // The post whose nearest old light is farthest away.
 pub fn darkest_post(lights: [Spot], squid: Spot) -> Spot {
   claim is_post(result)
@@ -29,14 +25,6 @@ pub fn darkest_post(lights: [Spot], squid: Spot) -> Spot {
     else panic("there are 15 posts")
 }
 
-// A tie goes to the post nearest the squid, then the smallest y, then the smallest x.
-spec fn goes_before(post: Spot, other: Spot, lights: [Spot], squid: Spot) -> Bool {
-  (near, far) = (post.distance_squared(squid), other.distance_squared(squid))
-  wins_a_tie = near < far or (near == far and (post.y, post.x) <= (other.y, other.x))
-  darkness(post, lights) > darkness(other, lights)
-    or (darkness(post, lights) == darkness(other, lights) and wins_a_tie)
-}
-
 // The square of the distance to the nearest light. With none, it's the same for every post.
 fn darkness(post: Spot, lights: [Spot]) -> Int {
   claim every light in lights { result <= post.distance_squared(light) }
@@ -47,4 +35,18 @@ fn darkness(post: Spot, lights: [Spot]) -> Int {
   }
 
   lights.map(it => post.distance_squared(it)).min() else 0
+}
+
+// The rest says what the claims' terms mean. None of it runs.
+
+spec fn is_post(spot: Spot) -> Bool {
+  spot.x is 140 | 340 | 540 | 740 | 940 and spot.y is 150 | 350 | 550
+}
+
+// A tie goes to the post nearest the squid, then the smallest y, then the smallest x.
+spec fn goes_before(post: Spot, other: Spot, lights: [Spot], squid: Spot) -> Bool {
+  (near, far) = (post.distance_squared(squid), other.distance_squared(squid))
+  wins_a_tie = near < far or (near == far and (post.y, post.x) <= (other.y, other.x))
+  darkness(post, lights) > darkness(other, lights)
+    or (darkness(post, lights) == darkness(other, lights) and wins_a_tie)
 }

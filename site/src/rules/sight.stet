@@ -46,6 +46,15 @@ pub fn meal_seen_by(viewer: Hunter, meal: Meal) -> Meal? {
   if meal.letters.is_empty() { none } else { Meal { ..meal, spot: middle_of(meal.letters) } }
 }
 
+pub proof fn squid_marks_only_blue(one: Sea, other: Sea) {
+  require are_alike_in_blue(one, other)
+  claim marks(one, :squid) == marks(other, :squid)
+
+  squid_marks_only_blue_among(one, other, one.letters.size)
+}
+
+// The rest says what the claims' terms mean. None of it runs.
+
 spec fn is_true_to(sea: Sea, viewer: Hunter, mark: Mark) -> Bool {
   letter = sea.letters[mark.id]
   fate = sea.fates[mark.id]
@@ -56,11 +65,4 @@ spec fn is_true_to(sea: Sea, viewer: Hunter, mark: Mark) -> Bool {
     :blue(symbol) => fate.is_flashed and fate.eater is none and symbol == letter.symbol
     :eaten(hunter) => fate.eater == some(hunter)
   }
-}
-
-pub proof fn squid_marks_only_blue(one: Sea, other: Sea) {
-  require are_alike_in_blue(one, other)
-  claim marks(one, :squid) == marks(other, :squid)
-
-  squid_marks_only_blue_among(one, other, one.letters.size)
 }

@@ -46,19 +46,6 @@ pub fn plan(known: [Letter], rival: Rival, lexicon: Lexicon) -> Meal? {
   best
 }
 
-pub spec fn could_eat(meal: Meal, known: [Letter], rival: Rival, lexicon: Lexicon) -> Bool {
-  meal.letters.size <= rival.longest_word
-    and lexicon.has(word_of(meal.letters))
-    and spells(meal.letters, word_of(meal.letters), known)
-    and is_within(meal, whole_sea, rival.reach)
-}
-
-// The meal is eaten in the patch, from a spot that reaches all of its letters.
-spec fn is_within(meal: Meal, patch: Patch, reach: Radius) -> Bool {
-  patch.has(meal.spot)
-    and (every letter in meal.letters { letter.spot.distance_squared(meal.spot) <= reach * reach })
-}
-
 // Replaces `best` if a spot in the patch has a better meal. No spot there can beat the top word of
 // all the letters that the patch reaches. So it's split only if that word is better, and may be too
 // spread out to eat.
@@ -126,4 +113,19 @@ fn weigh(words: [Text], pool: [Letter], to_beat: Int) -> (List<Text>, List<Lette
   }
 
   (better, top)
+}
+
+// The rest says what the claims' terms mean. None of it runs.
+
+pub spec fn could_eat(meal: Meal, known: [Letter], rival: Rival, lexicon: Lexicon) -> Bool {
+  meal.letters.size <= rival.longest_word
+    and lexicon.has(word_of(meal.letters))
+    and spells(meal.letters, word_of(meal.letters), known)
+    and is_within(meal, whole_sea, rival.reach)
+}
+
+// The meal is eaten in the patch, from a spot that reaches all of its letters.
+spec fn is_within(meal: Meal, patch: Patch, reach: Radius) -> Bool {
+  patch.has(meal.spot)
+    and (every letter in meal.letters { letter.spot.distance_squared(meal.spot) <= reach * reach })
 }

@@ -24,6 +24,19 @@ pub fn went_hungry(steps: [Step]) -> Bool {
   steps.last_where(it => it.meal.hunter == :squid) is some(step) and step.meal.letters.is_empty()
 }
 
+pub proof fn forecast_comes_true(step: Step) {
+  require takes_just_its_meal(step)
+  claim gives_away(step.before, step.after, step.before.exposed_by(step.meal.letters))
+
+  prove every id, letter in step.before.letters {
+    step.after.fates[id].is_flashed
+      == (step.before.fates[id].is_flashed
+        or (any bite in step.meal.letters { is_in_flash(letter, bite) }))
+  }
+}
+
+// The rest says what the claims' terms mean. None of it runs.
+
 // The squid saw the same things happen in both. They may differ in their seas, and in where the
 // fish ate from.
 pub spec fn look_alike(one: [Step], other: [Step]) -> Bool {
@@ -73,16 +86,5 @@ pub spec fn earned_in(steps: [Step], hunter: Hunter) -> Int {
 pub spec fn gives_away(earlier: Sea, later: Sea, shown: [Letter]) -> Bool {
   every id, letter in earlier.letters {
     shown.has(letter) == (later.is_food_for(:squid, id) and not earlier.is_food_for(:squid, id))
-  }
-}
-
-pub proof fn forecast_comes_true(step: Step) {
-  require takes_just_its_meal(step)
-  claim gives_away(step.before, step.after, step.before.exposed_by(step.meal.letters))
-
-  prove every id, letter in step.before.letters {
-    step.after.fates[id].is_flashed
-      == (step.before.fates[id].is_flashed
-        or (any bite in step.meal.letters { is_in_flash(letter, bite) }))
   }
 }

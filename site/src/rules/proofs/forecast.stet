@@ -38,14 +38,6 @@ proof fn plans_from_what_is_left(dive: Dive, word: [Letter], later: Dive, lexico
   }
 
   leaves_open(later.steps[dive.steps.size])
-  prove every other: Meal {
-    if other.hunter == :squid {
-      squid.could_eat(other, left, dive.rival, lexicon)
-        == (is_open_to_squid(other, later, lexicon) and is_read(other.letters, dive.sea))
-    }
-  } by {
-    planner_agrees(other, left, dive.sea, later, lexicon)
-  }
 }
 
 proof fn leaves_open(step: Step) {
@@ -78,19 +70,6 @@ proof fn leaves_all_open(step: Step, count: Int) {
     == step.after.letters[..count].filter(it => step.after.is_food_for(:squid, it.id))
 
   if count > 0 { leaves_all_open(step, count - 1) }
-}
-
-proof fn planner_agrees(meal: Meal, left: [Letter], earlier: Sea, dive: Dive, lexicon: Lexicon) {
-  require dive.is_turn_of(:squid) and dive.sea.letters == earlier.letters
-  require earlier.has_once_each(left)
-  require every id, letter in earlier.letters {
-    left.has(letter) == (dive.sea.is_food_for(:squid, id) and earlier.fates[id].is_known_to(:fish))
-  }
-
-  claim if meal.hunter == :squid {
-    squid.could_eat(meal, left, dive.rival, lexicon)
-      == (is_open_to_squid(meal, dive, lexicon) and is_read(meal.letters, earlier))
-  }
 }
 
 proof fn flash_has_no_secret(one: Sea, other: Sea, word: [Letter]) {

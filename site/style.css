@@ -152,10 +152,14 @@ canvas {
 
 .slots.edible span:not(:empty) { border-color: var(--red) }
 .verdict { display: grid; color: var(--faint); font-size: 0.85rem; line-height: 1.35 }
+.verdict.edible { color: var(--blue) }
+
+/* The two longest verdicts lie unseen under the real one. So the box is as tall as any can need at
+   this width, and trying a word moves nothing below it. */
 .verdict > span, .verdict::before, .verdict::after { grid-area: 1 / 1 }
 .verdict::before { content: attr(data-longest-with-reply); visibility: hidden }
 .verdict::after { content: attr(data-longest-with-search); visibility: hidden }
-.verdict.edible { color: var(--blue) }
+
 .choices { display: flex; gap: 8px }
 .choices .primary { flex: 1 }
 
@@ -259,6 +263,9 @@ canvas {
   list-style: none;
 }
 
+/* Eight turns don't fit in a row here. A stacked window goes over this with its own count. */
+@media (width <= 920px) { .turns { grid-template-columns: repeat(4, 1fr) } }
+
 .turns li { margin: 0 }
 
 .turns button {
@@ -284,7 +291,6 @@ canvas {
 /* The first screen */
 
 .title .panel { gap: 16px; padding: 20px }
-.title .panel:has(> button + button, .save-note) { gap: 8px; padding-block: 12px }
 .lead { font: 1.3rem/1.3 var(--font-heading) }
 
 .primer {
@@ -319,11 +325,13 @@ canvas {
 
 .save-note { color: var(--gold); font-size: 0.85rem; line-height: 1.3 }
 
-/* The rest closes up, so that a note doesn't push a saved dive's button out of the panel. */
-.title:has(.save-note) .lead { font-size: 1.15rem }
-.title:has(.save-note) .primer { gap: 4px }
-.title:has(.save-note) form { gap: 8px }
-.title:has(.save-note) .rivals label { padding-block: 4px }
+/* The panel closes up, so that no saved dive's button is pushed out of it. Its own spacing makes
+   room for a second button, and a note needs the rest too. */
+.title .panel:has(.save-note, > button + button) { gap: 8px; padding-block: 12px }
+.title .panel:has(.save-note) .lead { font-size: 1.15rem }
+.title .panel:has(.save-note) .primer { gap: 4px }
+.title .panel:has(.save-note) form { gap: 8px }
+.title .panel:has(.save-note) .rivals label { padding-block: 4px }
 
 .launch { display: grid; grid-template-columns: 104px 1fr; align-items: end; gap: 10px }
 .launch :is(input, button) { height: 42px }
@@ -345,8 +353,47 @@ dialog.help {
 .help dl { display: block; columns: 220px; column-gap: 32px; margin: 6px 0 16px }
 .help dl > * { break-inside: avoid }
 
-/* On a tall or narrow screen, the panel goes under the sea, which is turned on its side. */
-@media (orientation: portrait), (max-width: 560px) {
+/* Windows of other shapes
+
+   The rules above are for a roomy window. Each block below goes over those before it, and a window
+   gets the ones in its row. A square window counts as upright.
+
+   Window                                           Compact  Low  Stacked  Upright
+   Landscape, over 560px each way (roomy)           -        -    -        -
+   Landscape, over 560px wide but up to 560px high  yes      yes  -        -
+   Landscape, up to 560px wide                      yes      -    yes      -
+   Upright, of any size                             yes      -    yes      yes      */
+
+/* Compact. What's needed on every turn is drawn smaller, so that it fits in with the sea. */
+@media (orientation: portrait), (height <= 560px) {
+  .panel, .title .panel { gap: 8px; padding: 10px 12px }
+  .panel > .notebook { flex: none; height: 260px }
+  .lead { font-size: 1.15rem }
+  .score { display: flex; justify-content: space-between; align-items: center }
+  .score p:not(.turn) { display: flex; align-items: baseline; gap: 6px }
+  .score .squid { flex-direction: row-reverse }
+  .score b { font-size: 1.4rem }
+  .score .turn { padding: 0 }
+  .prompt, .verdict { min-height: 2.4em; line-height: 1.2 }
+  .prompt { font-size: 0.85rem }
+  .rack { gap: 3px }
+  .mouthful { gap: 3px }
+  .slots button { margin-block: -6px }
+  .slots span { height: 32px; font-size: 1.4rem; line-height: 32px }
+  .verdict { font-size: 0.78rem }
+
+  /* Smaller tiles keep a full rack in view on the smallest screens. */
+  @media (width <= 370px), (height <= 640px) { .tile { width: 30px; height: 30px } }
+}
+
+/* Low. A phone on its side has little height to spare. */
+@media (orientation: landscape) and (width > 560px) and (height <= 560px) {
+  .page { gap: 0; padding-block: 0 6px }
+  .hunt .panel { gap: 2px; padding-block: 4px }
+}
+
+/* Stacked. The panel goes under the sea, which in a dive is turned on its side. */
+@media (orientation: portrait), (width <= 560px) {
   .page { display: block; height: auto; min-height: 100dvh; padding: 2px 10px 12px }
   .bar { gap: 0 }
   .bar h1 { font-size: 1.15rem }
@@ -355,6 +402,35 @@ dialog.help {
 
   .stage { flex-direction: column; gap: 8px; --sea-width: 100cqw }
   .panel { width: min(100%, 560px); height: auto }
+
+  /* The letters in reach go beside the sea, where twenty fit without moving anything else. */
+  .hunt {
+    /* The sea gets the height that these leave: 46px for the bar, 25 for the scores, 33 for two
+       lines of advice, 100 for the slots, two lines of verdict and the buttons, 12 for the gaps
+       between them, and 14 to spare. */
+    --controls-height: calc(230px + var(--third-lines, 0px));
+    --sea-height: max(100svh - var(--controls-height), 280px);
+    display: grid;
+    grid-template-columns: min(100% - 84px, var(--sea-height) * 700 / 1080) minmax(0, 150px);
+    grid-template-rows: auto 1fr;
+    align-items: start;
+    gap: 4px 6px;
+  }
+
+  /* The verdict may need a third line, and on the narrowest screens so may the advice. */
+  @media (370px < width < 390px) { .hunt { --third-lines: 15px } }
+  @media (width <= 370px) { .hunt { --third-lines: 34px } }
+
+  #sea { aspect-ratio: 700 / 1080; width: 100% }
+  .hunt .water { grid-area: 1 / 1 / 3 }
+  .hunt .panel { display: contents }
+  .score, .prompt, .mouthful, .notebook { grid-column: 1 / -1 }
+  .notebook { margin-top: 8px; padding: 0 12px 10px; border-radius: 14px; background: var(--panel) }
+  .lamp { grid-area: 1 / 2; flex-wrap: wrap; gap: 2px 4px; padding-block: 2px }
+  .charges { order: 1; gap: 4px; width: 100% }
+  .charges i { width: 9px; height: 9px }
+  .charges-left { font-size: 0.78rem }
+  .rack { grid-area: 2 / 2 }
 
   .debrief { overflow: visible }
   .known { min-height: 20px }
@@ -367,7 +443,7 @@ dialog.help {
   .turns { grid-template-columns: repeat(auto-fill, minmax(110px, 1fr)) }
 }
 
-/* The replay's seas stand upright too, side by side, and leave room for the controls. */
+/* Upright. The replay's seas stand upright too, side by side, and leave room for the controls. */
 @media (orientation: portrait) {
   .debrief { gap: 8px }
 
@@ -386,72 +462,4 @@ dialog.help {
   /* These leave room to grow, so that a button doesn't move from under a finger. */
   .known { min-height: 86px }
   .caption { min-height: 2.6em; line-height: 1.3 }
-}
-
-/* What's needed on every turn is drawn smaller, so that it fits on the screen with the sea. */
-@media (orientation: portrait), (max-height: 560px) {
-  .panel, .title .panel { gap: 8px; padding: 10px 12px }
-  .panel > .notebook { flex: none; height: 260px }
-  .lead { font-size: 1.15rem }
-  .score { display: flex; justify-content: space-between; align-items: center }
-  .score p:not(.turn) { display: flex; align-items: baseline; gap: 6px }
-  .score .squid { flex-direction: row-reverse }
-  .score b { font-size: 1.4rem }
-  .score .turn { padding: 0 }
-  .prompt, .verdict { min-height: 2.4em; line-height: 1.2 }
-  .prompt { font-size: 0.85rem }
-  .rack { gap: 3px }
-  .mouthful { gap: 3px }
-  .slots button { margin-block: -6px }
-  .slots span { height: 32px; font-size: 1.4rem; line-height: 32px }
-  .verdict { font-size: 0.78rem }
-}
-
-/* The letters in reach go beside the upright sea, where twenty fit without moving anything else. */
-@media (orientation: portrait), (max-width: 560px) {
-  .hunt {
-    --controls-height: 230px;
-    --sea-height: max(100svh - var(--controls-height), 280px);
-    display: grid;
-    grid-template-columns: min(100% - 84px, var(--sea-height) * 700 / 1080) minmax(0, 150px);
-    grid-template-rows: auto 1fr;
-    align-items: start;
-    gap: 4px 6px;
-  }
-
-  #sea { aspect-ratio: 700 / 1080; width: 100% }
-  .hunt .water { grid-area: 1 / 1 / 3 }
-  .hunt .panel { display: contents }
-  .score, .prompt, .mouthful, .notebook { grid-column: 1 / -1 }
-  .notebook { margin-top: 8px; padding: 0 12px 10px; border-radius: 14px; background: var(--panel) }
-  .lamp { grid-area: 1 / 2; flex-wrap: wrap; gap: 2px 4px; padding-block: 2px }
-  .charges { order: 1; gap: 4px; width: 100% }
-  .charges i { width: 9px; height: 9px }
-  .charges-left { font-size: 0.78rem }
-  .rack { grid-area: 2 / 2 }
-}
-
-/* Smaller tiles keep a full rack in view on the smallest screens. */
-@media (max-width: 370px), (orientation: portrait) and (max-height: 640px), (max-height: 560px) {
-  .tile { width: 30px; height: 30px }
-}
-
-/* The longest forecast only just fits in two lines here, so it may need a third. */
-@media (width < 390px) {
-  .hunt { --controls-height: 245px }
-}
-
-/* Each of the two messages may need another line. */
-@media (max-width: 370px) {
-  .hunt { --controls-height: 264px }
-}
-
-/* A phone on its side has little height to spare. */
-@media (orientation: landscape) and (width > 560px) and (max-height: 560px) {
-  .page { gap: 0; padding-block: 0 6px }
-  .hunt .panel { gap: 2px; padding-block: 4px }
-}
-
-@media (orientation: landscape) and (560px < width <= 920px) {
-  .turns { grid-template-columns: repeat(4, 1fr) }
 }
